@@ -1,0 +1,75 @@
+// Turns the times at which a bird was plucked into a rhythm that sits on the common pulse.
+import ./pulse { bar, beat, cycle, step_ms }
+
+// A longer rest than this, in steps, ends one phrase and begins another.
+const longest_rest = bar
+
+// A phrase leaves a beat to breathe in before it comes round again.
+const longest_phrase = cycle - beat
+
+// `offsets` has the step of each honk, counted from the first.
+pub type Rhythm { pub readonly offsets: List<Int> }
+  claim @offsets.size > 0 and @offsets[0] == 0
+  claim every offset in @offsets { 0 <= offset <= longest_phrase }
+
+// Gaps are rounded one by one, so even playing stays even at any speed. Two plucks never merge.
+fn steps_between(earlier: Int, later: Int) -> Int {
+  claim result >= 1
+  claim if later - earlier >= step_ms / 2 {
+    -step_ms / 2 <= result * step_ms - (later - earlier) <= step_ms / 2
+  } else {
+    result == 1
+  }
+
+  max(1, (later - earlier + step_ms / 2) / step_ms)
+}
+
+// The last phrase in `plucks`, which are times in order.
+pub fn Rhythm.last_played(plucks: [Int]) -> Rhythm {
+  require plucks.size > 0
+
+  // The honks are the latest plucks, one for each, with the gaps that they were played with.
+  spec first = plucks.size - result.offsets.size
+  claim first >= 0
+  claim every i in 1..result.offsets.size {
+    result.offsets[i] - result.offsets[i - 1]
+      == steps_between(plucks[first + i - 1], plucks[first + i])
+  }
+
+  // An earlier pluck is left out only for a long rest, or because it wouldn't fit.
+  claim if first > 0 {
+    rest = steps_between(plucks[first - 1], plucks[first])
+    rest > longest_rest or result.offsets[result.offsets.size - 1] + rest > longest_phrase
+  }
+
+  var offsets: List<Int> = [0]
+  var length = 0
+  while offsets.size < plucks.size {
+    invariant 0 < offsets.size <= plucks.size
+    invariant offsets[0] == 0 and offsets[offsets.size - 1] == length and length <= longest_phrase
+    invariant every offset in offsets { 0 <= offset <= length }
+    invariant every i in 1..offsets.size {
+      at = plucks.size - offsets.size + i
+      offsets[i] - offsets[i - 1] == steps_between(plucks[at - 1], plucks[at])
+    }
+
+    earliest = plucks.size - offsets.size
+    gap = steps_between(plucks[earliest - 1], plucks[earliest])
+    if gap > longest_rest or length + gap > longest_phrase { break }
+    offsets = [0] + offsets.map(offset => offset + gap)
+    length += gap
+  }
+
+  Rhythm { offsets }
+}
+
+// How often the rhythm repeats, which is every two bars if it fits in them and otherwise four.
+pub fn Rhythm.period(self) -> Int {
+  claim result == 2 * bar or result == cycle
+  claim every offset in @offsets { offset + beat <= result }
+
+  if @offsets.all(offset => offset + beat <= 2 * bar) { 2 * bar } else { cycle }
+}
+
+// Whether there's a honk this many steps after the rhythm first began.
+pub fn Rhythm.has_honk(self, steps: Int) -> Bool { @offsets.has(steps.floor_mod(@period())) }
