@@ -1,0 +1,69 @@
+// One bird. All that it knows is how it has been plucked, so nothing else can thaw it.
+import ./pulse { bar, step_ms, time_of }
+import ./rhythm { Rhythm }
+
+pub const plucks_to_thaw = 8
+
+// How long the walk from the ice to the bank takes.
+pub const walk_ms = 3000
+
+pub type PlucksLeft = Int where 0 <= it <= plucks_to_thaw
+
+// How far a bird was bent, as a percentage of the most that it can be.
+pub type Strength = Int where 0 <= it <= 100
+
+pub data Pluck { time: Int, strength: Strength }
+
+pub type Ice = glassy | rubbery | sloshy | last_pluck | gone
+
+pub table ice_with(plucks_left: PlucksLeft) -> Ice {
+  0     => :gone
+  1     => :last_pluck
+  2..=3 => :sloshy
+  4..=6 => :rubbery
+  else  => :glassy
+}
+
+pub type Flamingo { pub readonly plucks: List<Pluck> }
+  claim @plucks.size <= plucks_to_thaw
+
+pub fn Flamingo.new() -> Flamingo { Flamingo { plucks: [] } }
+
+pub fn Flamingo.plucks_left(self) -> PlucksLeft { plucks_to_thaw - @plucks.size }
+
+pub fn Flamingo.is_free(self) -> Bool { @plucks_left() == 0 }
+
+pub fn Flamingo.freed_at(self) -> Int? {
+  if @is_free() { @plucks[plucks_to_thaw - 1].time } else { none }
+}
+
+pub fn Flamingo.pluck(edit self, pluck: Pluck) {
+  require not @is_free()
+  claim @plucks == old @plucks + [pluck]
+
+  @plucks.push(pluck)
+}
+
+// A rhythm that repeats for ever from `first_step`.
+pub data Mutter { rhythm: Rhythm, first_step: Int }
+
+pub fn Mutter.has_honk(self, step: Int) -> Bool {
+  step >= @first_step and @rhythm.has_honk(step - @first_step)
+}
+
+// The phrase keeps the place in the bar where it was played, to the nearest eighth note, so birds
+// that were played in turn answer each other on the bank.
+pub fn Flamingo.mutter(self) -> Mutter? {
+  claim (result is none) == not @is_free()
+
+  // It begins within a bar of reaching the bank, and not before.
+  claim if result is some(mutter) and @freed_at() is some(freed) {
+    0 <= time_of(mutter.first_step) - (freed + walk_ms) < bar * step_ms
+  }
+
+  arrival = ((try @freed_at()) + walk_ms).ceil_div(step_ms)
+  rhythm = Rhythm.last_played(@plucks.map(pluck => pluck.time))
+  played_at = @plucks[@plucks.size - rhythm.offsets.size].time
+  played_step = 2 * (played_at + step_ms).floor_div(2 * step_ms)
+  Mutter { rhythm, first_step: arrival + (played_step - arrival).floor_mod(bar) }
+}

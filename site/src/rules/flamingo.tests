@@ -1,0 +1,26 @@
+fn plucked_at(times: [Int]) -> Flamingo {
+  var bird = Flamingo()
+  for time in times { bird.pluck(Pluck { time, strength: 50 }) }
+  bird
+}
+
+test "the ice goes from glassy to rubbery to sloshy, and the eighth pluck frees the bird" {
+  var bird = Flamingo()
+  var seen = List<Ice>()
+  while not bird.is_free() {
+    expect bird.mutter() is none
+    seen.push(ice_with(bird.plucks_left()))
+    bird.pluck(Pluck { time: 100 * seen.size, strength: 0 })
+  }
+
+  expect seen == [:glassy, :glassy, :rubbery, :rubbery, :rubbery, :sloshy, :sloshy, :last_pluck]
+  expect bird.freed_at() == 800
+}
+
+test "a free bird mutters its last phrase, from the same place in the bar" {
+  // The second phrase begins at step 68, and the bird reaches the bank at step 94.
+  bird = plucked_at([0, 150, 300, 450, 600, 10_200, 10_650, 11_100])
+  mutter = bird.mutter() else panic("the bird is free")
+  steps = List.filled_by(150, step => step)
+  expect steps.filter(step => mutter.has_honk(step)) == [100, 103, 106, 132, 135, 138]
+}

@@ -1,0 +1,17 @@
+import ./flamingo { Pluck }
+import ./night { Night }
+import ./scale { Place }
+
+// Plucks a bird every `gap` milliseconds until it's free.
+pub fn free_bird(edit night: Night, place: Place, from: Int, gap: Int = 300) {
+  for i in 0..night.birds[place].plucks_left() {
+    night.pluck(place, Pluck { time: from + i * gap, strength: 60 })
+  }
+}
+
+// The birds leave from the highest to the lowest, three seconds apart. The sun rises at 35.1 s.
+pub fn whole_night() -> Night {
+  var night = Night()
+  for place in 0..12 { free_bird(edit night, place, 3000 * (11 - place)) }
+  night
+}

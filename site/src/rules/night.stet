@@ -1,0 +1,50 @@
+// One night's flock, from all frozen to all free.
+import ./flamingo { Flamingo, Pluck, plucks_to_thaw }
+import ./scale { Place, flock_size }
+
+pub type Night { pub readonly birds: List<Flamingo> }
+  claim @birds.size == flock_size
+
+pub fn Night.new() -> Night {
+  claim every bird in result.birds { bird.plucks_left() == plucks_to_thaw }
+
+  Night { birds: List.filled(flock_size, Flamingo()) }
+}
+
+pub fn Night.pluck(edit self, place: Place, pluck: Pluck) {
+  require not @birds[place].is_free()
+  claim @birds[place].plucks == old @birds[place].plucks + [pluck]
+  claim every other in 0..flock_size {
+    other == place or identical(@birds[other], old @birds[other])
+  }
+
+  @birds[place].pluck(pluck)
+}
+
+pub fn Night.free_count(self) -> Int { @birds.count(bird => bird.is_free()) }
+
+// The free birds, in the order that they left.
+pub fn Night.departures(self) -> List<Place> {
+  claim every place in result { @birds[place].is_free() }
+
+  var places = List<Place>()
+  for place, bird in @birds {
+    if bird.is_free() { places.push(place) }
+  }
+
+  places.sort_by(place => @birds[place].freed_at() else 0)
+  places
+}
+
+// Sunrise comes when the last ankle is free.
+pub fn Night.sunrise(self) -> Int? {
+  claim (result is not none) == every bird in @birds { bird.is_free() }
+  claim if result is some(time) {
+    (any bird in @birds { bird.freed_at() == time })
+      and every bird in @birds { bird.freed_at() is some(freed) and freed <= time }
+  }
+
+  var latest = try @birds[0].freed_at()
+  for bird in @birds { latest = max(latest, try bird.freed_at()) }
+  latest
+}

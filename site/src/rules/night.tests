@@ -1,0 +1,21 @@
+import ./helpers { free_bird, whole_night }
+
+test "the sun waits for the last pluck of the last bird" {
+  var night = Night()
+  for place in 1..12 { free_bird(edit night, place, 0) }
+  for _ in 0..7 { night.pluck(0, Pluck { time: 5000, strength: 100 }) }
+  expect night.free_count() == 11 and night.sunrise() is none
+
+  night.pluck(0, Pluck { time: 9000, strength: 1 })
+  expect night.sunrise() == 9000
+}
+
+test "departures are in the order of leaving, and a tie goes to the lower bird" {
+  expect Night().departures() == []
+  expect whole_night().departures() == [11, 10, 9, 8, 7, 6, 5, 4, 3, 2, 1, 0]
+
+  var night = Night()
+  free_bird(edit night, 7, 0)
+  free_bird(edit night, 2, 0)
+  expect night.departures() == [2, 7]
+}
