@@ -1,0 +1,126 @@
+// The accompaniment, which is everything that sounds on the pulse, and how it ends.
+import ./cue { Cue, Loudness, Sound }
+import ./flamingo { walk_ms }
+import ./night { Night }
+import ./pulse { bar, beat, cycle, step_at, step_ms, time_of }
+import ./scale { Place, flock_size }
+
+// The bass moves under the birds a bar at a time, through the notes at these places.
+const bass_line: List<Place> = [0, 4, 1, 3]
+const dawn_chord: List<Place> = [0, 3, 7, 10]
+
+// From this many birds on, the bank also shuffles between the beats.
+const shuffling_crowd = 5
+
+// After sunrise the bank plays on until the last bird has had its say. Then each bird honks once,
+// in the order that they left, they all hold a chord, and the first to leave has the last word.
+pub data Ending { roll_call: Int }
+
+pub fn Ending.after(sunrise: Int) -> Ending {
+  // The last bird may wait a bar to begin, and its phrase may fill a cycle.
+  claim time_of(result.roll_call) >= sunrise + walk_ms + (bar + cycle) * step_ms
+  claim result.roll_call.floor_mod(bar) == 0
+
+  Ending { roll_call: (sunrise + walk_ms).ceil_div(bar * step_ms) * bar + bar + cycle }
+}
+
+pub fn Ending.of(night: Night) -> Ending? { Ending.after(try night.sunrise()) }
+
+pub fn Ending.chord(self) -> Int { @roll_call + bar }
+
+pub fn Ending.last_word(self) -> Int { @chord() + bar + 2 * beat }
+
+// Everything that sounds from step `from` up to step `to`.
+pub fn cues_between(night: Night, from: Int, to: Int) -> List<Cue> {
+  // Nothing in the accompaniment is ever off the pulse.
+  claim every cue in result {
+    cue.time % step_ms == 0 and from * step_ms <= cue.time < to * step_ms
+  }
+
+  var cues = List<Cue>()
+  for step in from..to {
+    for sound in sounds_at(night, step) { cues.push(Cue { time: time_of(step), sound }) }
+  }
+
+  cues
+}
+
+fn sounds_at(night: Night, step: Int) -> List<Sound> {
+  var sounds = footwork(night, step) + sunlight(night, step)
+  for place in 0..flock_size {
+    if call_of(night, place, step) is some(sound) { sounds.push(sound) }
+  }
+
+  sounds
+}
+
+// What one bird does by itself on a step.
+pub fn call_of(night: Night, place: Place, step: Int) -> Sound? {
+  spec is_ending = Ending.of(night) is some(ending) and step >= ending.roll_call
+  spec is_due = night.birds[place].mutter() is some(mutter) and mutter.has_honk(step)
+  claim is_ending or (result is some(:honk(_, _))) == is_due
+
+  // A bird never honks another's note, and never honks from the ice.
+  claim if result is some(:honk(honker, _)) { honker == place and night.birds[place].is_free() }
+
+  // A drip always means one pluck left, and such a bird drips twice in every bar.
+  claim (result == some(:drip(place)))
+    == (night.birds[place].plucks_left() == 1 and (step + 3 * place).floor_mod(8) == 0)
+
+  if Ending.of(night) is some(ending) and step >= ending.roll_call {
+    return closing_call(ending, night.departures(), place, step)
+  }
+
+  bird = night.birds[place]
+  if bird.plucks_left() == 1 and is_drip_due(place, step) { return :drip(place) }
+  mutter = try bird.mutter()
+  if not mutter.has_honk(step) { return none }
+  is_new = step < mutter.first_step + mutter.rhythm.period()
+  :honk(place, honk_loudness(night.free_count(), step, is_new or has_floor(place, step)))
+}
+
+// The birds drip at different moments, so that several can be told apart.
+fn is_drip_due(place: Place, step: Int) -> Bool { (step + 3 * place).floor_mod(2 * beat) == 0 }
+
+// A third of the birds speak up for two bars at a time, which keeps a full bank from being a wall.
+fn has_floor(place: Place, step: Int) -> Bool {
+  (step.floor_div(2 * bar) + place).floor_mod(3) == 0
+}
+
+// Honks lean on the beat, and each is softer in a larger crowd.
+fn honk_loudness(crowd: Int, step: Int, is_leading: Bool) -> Loudness {
+  accent = if step % beat == 0 { 100 } else if step % 2 == 0 { 82 } else { 64 }
+  presence = 100 - crowd * (if is_leading { 2 } else { 5 })
+  accent * presence / 100
+}
+
+fn closing_call(ending: Ending, departures: [Place], place: Place, step: Int) -> Sound? {
+  if departures.get(step - ending.roll_call) == place { return :honk(place, 100) }
+  if step == ending.chord() { return :long_honk(place) }
+  if step == ending.last_word() and departures.first() == place { return :honk(place, 70) }
+  none
+}
+
+fn footwork(night: Night, step: Int) -> List<Sound> {
+  if Ending.of(night) is some(ending) and step > ending.roll_call {
+    return if step == ending.chord() { [:stamp(0, 100)] } else { [] }
+  }
+
+  crowd =
+    night.birds.count(bird => bird.freed_at() is some(freed) and freed + walk_ms <= time_of(step))
+  if crowd == 0 { return [] }
+
+  bass = bass_line[step.floor_mod(cycle) / bar]
+  if step % bar == 0 { return [:stamp(bass, 52 + 4 * crowd)] }
+  if step % beat == 0 { return [:stamp(bass, 24 + 3 * crowd)] }
+  if step % 2 == 0 and crowd >= shuffling_crowd { [:shuffle(8 * crowd)] } else { [] }
+}
+
+// The sun's chord swells a beat after sunrise, and again every two bars until the end.
+fn sunlight(night: Night, step: Int) -> List<Sound> {
+  sunrise = night.sunrise() else return []
+  first = step_at(sunrise) + beat
+  last = Ending.after(sunrise).chord()
+  is_due = step == first or (first + bar <= step <= last and (last - step) % (2 * bar) == 0)
+  if is_due { dawn_chord.map(place => Sound.glow(place)) } else { [] }
+}

@@ -1,0 +1,28 @@
+// What the rules ask to be heard. A sound names a bird and never a pitch, so no rule can detune
+// one.
+import ./flamingo { PlucksLeft, Strength }
+import ./scale { Place }
+
+// A percentage of a sound's full volume.
+pub type Loudness = Int where 0 <= it <= 100
+
+pub type Sound =
+  // A bird is taken hold of.
+  | creak(Place)
+  // A bird is let go, and now has `plucks_left` to go.
+  | twang(place: Place, plucks_left: PlucksLeft, strength: Strength)
+  // A hand finds only the hole that a bird has left.
+  | splash(Place)
+  // A bird with one pluck left drips until it gets it.
+  | drip(Place)
+  | honk(place: Place, loudness: Loudness)
+  | long_honk(Place)
+  // The bank's feet keep the beat, an octave below this bird's note.
+  | stamp(place: Place, loudness: Loudness)
+  | shuffle(Loudness)
+  // One note of the chord that the sun rises to.
+  | glow(Place)
+  // The ice closes round a bird again.
+  | freeze(Place)
+
+pub data Cue { time: Int, sound: Sound }
