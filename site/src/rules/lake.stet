@@ -1,0 +1,137 @@
+// The whole instrument: the night, the hands that are on it, and the passing of time.
+import ./bank { Ending }
+import ./cue { Cue, Sound }
+import ./flamingo { Pluck }
+import ./hold { Hand, Hold }
+import ./night { Night }
+import ./pulse { bar, step_at, step_ms, time_of }
+import ./scale { Place, flock_size }
+
+// How long the birds take to walk back and freeze.
+pub const dusk_ms = 4500
+
+// The accompaniment is handed out this far ahead, so that a slow frame can't make it late.
+pub const lookahead_ms = 250
+
+pub table Nightfall | label: Str       | description: Str {
+  when_called       | "When I call it" | "The birds stand in the sun until you're ready."
+  by_itself         | "By itself"      | "They walk back a few bars after the piece ends."
+}
+
+pub type Lake {
+  pub readonly night: Night,
+  pub readonly holds: List<Hold?>,
+  pub readonly now: Int = 0,
+  // When the birds began walking back, for as long as they're doing so.
+  pub readonly dusk: Int? = none,
+  // The first step whose accompaniment hasn't been handed out.
+  pub readonly next_step: Int = 0,
+}
+  claim @holds.size == flock_size
+  // Only a bird that's in the ice can be held.
+  claim every place in 0..flock_size { @holds[place] is none or not @night.birds[place].is_free() }
+
+fn no_holds() -> List<Hold?> { List.filled(flock_size, none) }
+
+pub fn Lake.new() -> Lake { Lake { night: Night(), holds: no_holds() } }
+
+pub fn Lake.held_by(self, hand: Hand) -> Place? { @holds.find_where(hold => hold?.hand == hand) }
+
+// A hand holds one bird, and a bird stays with the first hand that took it.
+pub fn Lake.grab(edit self, place: Place, hand: Hand) -> Sound? {
+  claim identical(@night, old @night)
+
+  if @dusk is not none or @holds[place] is not none or @held_by(hand) is not none { return none }
+  if @night.birds[place].is_free() { return :splash(place) }
+  @holds[place] = Hold { hand, since: @now }
+  :creak(place)
+}
+
+pub fn Lake.pull(edit self, hand: Hand, pull: F64) {
+  claim identical(@night, old @night)
+
+  place = @held_by(hand) else return
+  if edit @holds[place] is some(hold) { hold.pull = pull }
+}
+
+// Letting go is the only thing that thaws a bird. Its note is returned to be played at once, and
+// never waits for the pulse.
+pub fn Lake.release(edit self, hand: Hand) -> Sound? {
+  spec held = (old self).held_by(hand)
+  claim every place in 0..flock_size {
+    thawed = old @night.birds[place].plucks_left() - @night.birds[place].plucks_left()
+    thawed == if held == place { 1 } else { 0 }
+  }
+
+  claim match held {
+    none => result is none
+    some(place) => result is some(:twang(played, left, _))
+      and played == place
+      and left == @night.birds[place].plucks_left()
+  }
+
+  place = try @held_by(hand)
+  hold = try @holds[place].take()
+  strength = hold.strength(@now)
+  @night.pluck(place, Pluck { time: @now, strength })
+  :twang(place, @night.birds[place].plucks_left(), strength)
+}
+
+// A gesture that's interrupted wasn't played, so the bird eases back without a note.
+pub fn Lake.slip(edit self, hand: Hand) {
+  claim identical(@night, old @night)
+
+  if @held_by(hand) is some(place) { @holds[place] = none }
+}
+
+pub fn Lake.slip_all(edit self) {
+  claim identical(@night, old @night)
+
+  @holds = no_holds()
+}
+
+// Sends the birds back to the ice, and returns the sound of it closing round each in turn.
+pub fn Lake.call_night(edit self) -> List<Cue> {
+  claim identical(@night, old @night)
+
+  if @dusk is not none { return [] }
+  @slip_all()
+  @dusk = @now
+  first = step_at(@now + dusk_ms) - flock_size + 1
+  List.filled_by(flock_size, place => Cue { time: time_of(first + place), sound: :freeze(place) })
+}
+
+pub fn Lake.is_piece_over(self) -> Bool {
+  Ending.of(@night) is some(ending) and step_at(@now) >= ending.chord()
+}
+
+// Lets time pass, and returns the accompaniment that's now nearly due.
+pub fn Lake.advance(edit self, elapsed_ms: Size, nightfall: Nightfall) -> List<Cue> {
+  // Waiting never thaws a bird, and never undoes any playing unless night has been called.
+  claim every place in 0..flock_size {
+    @night.birds[place].plucks_left() >= old @night.birds[place].plucks_left()
+  }
+
+  claim if old @dusk is none { identical(@night, old @night) }
+  claim every cue in result { cue.time % step_ms == 0 }
+
+  @now += elapsed_ms
+  from = @next_step
+  @next_step = step_at(@now + lookahead_ms) + 1
+  if @dusk is some(began) {
+    if @now >= began + dusk_ms { @freeze() }
+    return []
+  }
+
+  if nightfall == :by_itself and @has_basked() { return @call_night() }
+  bank.cues_between(@night, from, @next_step)
+}
+
+fn Lake.has_basked(self) -> Bool {
+  Ending.of(@night) is some(ending) and step_at(@now) >= ending.last_word() + 2 * bar
+}
+
+fn Lake.freeze(edit self) {
+  @night = Night()
+  @dusk = none
+}
