@@ -1,0 +1,118 @@
+// The parts that make up each sound.
+import ../rules/cue { Sound }
+import ../rules/flamingo { PlucksLeft }
+import ../rules/scale { Scale }
+import ./honk { Honk, HonkVoice }
+import ./part { Blip, Hiss, Part }
+import ./signal { Envelope, sine }
+import ./twang { Twang, TwangVoice }
+
+pub data Voicing { scale: Scale = :lagoon, twang: TwangVoice = :ruler, honk: HonkVoice = :deadpan }
+
+pub fn parts_of(sound: Sound, voicing: Voicing) -> List<Part> {
+  scale = voicing.scale
+  match sound {
+    :creak(place) => creak(scale.hertz(place))
+    :twang(place, left, strength) => pluck(voicing.twang, scale.hertz(place), left, share(strength))
+    :splash(_) => splash(0.5)
+    :drip(place) => [drip(scale.hertz(place), 0.075)]
+    :honk(place, loudness) => [honk(voicing.honk, scale.hertz(place), 0.075, 0.3 * share(loudness))]
+    :long_honk(place) => [honk(voicing.honk, scale.hertz(place), 2.2, chord_volume(place))]
+    :stamp(place, loudness) => stamp(scale.hertz(place) / 2.0, share(loudness))
+    :shuffle(loudness) => [Part(:hiss(Hiss(6500.0)), Envelope(0.008, 0.1), 0.09 * share(loudness))]
+    :glow(place) => [Part(:blip(Blip(scale.hertz(place))), Envelope(1.6, 6.0, hold: 1.6), 0.045)]
+    :freeze(place) => chime(2.0 * scale.hertz(place))
+  }
+}
+
+fn share(percent: Int) -> F64 { F64(percent) / 100.0 }
+
+fn pluck(voice: TwangVoice, hertz: F64, plucks_left: PlucksLeft, force: F64) -> List<Part> {
+  note = Part(
+    :twang(Twang(voice, hertz, plucks_left, force)),
+    Envelope(0.002, voice.ring * (0.8 + 0.4 * force)),
+    0.26 + 0.2 * force,
+  )
+
+  ice: List<Part> = match plucks_left {
+    0 => pop() + splash(1.0)
+    1 => warning(hertz) + splash(0.8)
+    2 => splash(0.7)
+    else => [crack(700.0 * F64(plucks_left), 0.5, 0.0)]
+  }
+
+  [note] + ice
+}
+
+fn crack(hertz: F64, volume: F64, delay: F64) -> Part {
+  Part(:hiss(Hiss(hertz, resonance: 4.0)), Envelope(0.0005, 0.045), volume, delay: delay)
+}
+
+fn creak(hertz: F64) -> List<Part> {
+  List.filled_by(4, i => crack(900.0 + hertz + 160.0 * F64(i), 0.16, 0.022 * F64(i)))
+}
+
+// The ice splits with a rattle, and then the bird drips three times, loudly.
+fn warning(hertz: F64) -> List<Part> {
+  rattle = List.filled_by(7, i => shard(F64(i)))
+  rattle + List.filled_by(3, i => Part { ..drip(hertz, 0.22), delay: 0.3 + 0.15 * F64(i) })
+}
+
+// These are pitched above the twang's own overtones, or a hard pluck would drown them.
+fn shard(index: F64) -> Part {
+  noise = Hiss(7600.0 - 450.0 * index, resonance: 3.0)
+  Part(:hiss(noise), Envelope(0.0005, 0.09), 1.1, delay: 0.04 + 0.03 * index)
+}
+
+fn drip(hertz: F64, volume: F64) -> Part {
+  Part(:blip(Blip(4.0 * hertz, from: 0.45, slide: 0.009)), Envelope(0.003, 0.3), volume)
+}
+
+// It comes just after the last twang, as the foot clears the ice.
+fn pop() -> List<Part> {
+  [
+    Part(
+      :blip(Blip(1100.0, from: 0.2, slide: 0.025)),
+      Envelope(0.002, 0.1, hold: 0.012),
+      0.55,
+      delay: 0.32,
+    ),
+    crack(1500.0, 0.8, 0.32),
+  ]
+}
+
+fn splash(size: F64) -> List<Part> {
+  wash = Part(:hiss(Hiss(1300.0)), Envelope(0.06, 0.8), 0.2 * size)
+  [wash] + List.filled_by(5, i => bubble(F64(i), 0.08 * size))
+}
+
+fn bubble(index: F64, volume: F64) -> Part {
+  scatter = sine(0.382 * index)
+  rising = Blip(1000.0 + 350.0 * scatter, from: 0.4, slide: 0.05)
+  Part(:blip(rising), Envelope(0.004, 0.13), volume, delay: 0.11 * index + 0.03 * scatter)
+}
+
+fn honk(voice: HonkVoice, hertz: F64, seconds: F64, volume: F64) -> Part {
+  Part(:honk(Honk(voice, hertz)), Envelope(0.012, 0.07, hold: seconds), volume)
+}
+
+// The roots and fifths carry the last chord, so that twelve notes at once still sound like home.
+fn chord_volume(place: Int) -> F64 {
+  if place % 5 is 0 | 3 { 0.17 } else { 0.07 }
+}
+
+// The overtone is for small speakers, which can't play the note itself.
+fn stamp(hertz: F64, weight: F64) -> List<Part> {
+  envelope = Envelope(0.004, 2.6 * weight * weight + 0.25)
+  [
+    Part(:blip(Blip(hertz, from: 2.0, slide: 0.008)), envelope, 0.26 * weight),
+    Part(:blip(Blip(2.0 * hertz)), envelope, 0.1 * weight),
+  ]
+}
+
+fn chime(hertz: F64) -> List<Part> {
+  [
+    Part(:blip(Blip(hertz)), Envelope(0.002, 1.8), 0.11),
+    Part(:blip(Blip(4.0 * hertz)), Envelope(0.001, 0.6), 0.04),
+  ]
+}
