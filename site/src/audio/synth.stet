@@ -1,0 +1,135 @@
+// Mixes the sounds into stereo. It runs on the browser's audio thread, and uses no ports.
+import ../rules/cue { Cue, Sound }
+import ../rules/scale { Place, flock_size }
+import ./echo { Echo }
+import ./part { Hiss, Part }
+import ./recipes { Voicing, parts_of }
+import ./signal { sample_rate, samples_in }
+
+pub const samples_per_ms = sample_rate / 1000
+
+// What the page can ask for. `now` is the lake's time as the cues are sent.
+pub type Request =
+  | play(Sound)
+  | schedule(cues: List<Cue>, now: Int)
+  | set_voicing(Voicing)
+  | set_levels(volume: F64, drizzle: F64)
+
+// `wait` counts the samples until it begins, and `pan` goes from 0 at the left to 1 at the right.
+data Playing { sound: Sound, part: Part, wait: Int, pan: F64 }
+
+// A level that glides to its target, since a jump would click.
+data Level { target: F64, value: F64 }
+
+fn Level.next(edit self) -> F64 {
+  @value += 0.0005 * (@target - @value)
+  @value
+}
+
+pub type Synth {
+  voicing: Voicing = Voicing {},
+  playing: List<Playing> = [],
+  echo: Echo,
+  rain: Hiss,
+  volume: Level = Level { target: 1.0, value: 1.0 },
+  drizzle: Level = Level { target: 0.0, value: 0.0 },
+  peak: F64 = 1.0,
+  // The lake's time at the next sample, in samples.
+  clock: Int = 0,
+}
+
+pub fn Synth.new() -> Synth { Synth { echo: Echo(), rain: Hiss(3800.0, resonance: 0.5) } }
+
+pub fn Synth.obey(edit self, request: Request) {
+  match request {
+    :play(sound) => @start(sound, 0)
+    :schedule(cues, now) => @schedule(cues, now)
+    :set_voicing(voicing) => @voicing = voicing
+    :set_levels(volume, drizzle) => {
+      @volume.target = volume
+      @drizzle.target = drizzle
+    }
+  }
+}
+
+// Requests arrive unevenly, so the synth keeps its own time and resets it only when it's this far
+// from the page's.
+const drift_limit = 90 * samples_per_ms
+
+// A cue that's already late is dropped, since it would be off the pulse.
+fn Synth.schedule(edit self, cues: [Cue], now: Int) {
+  if (@clock - now * samples_per_ms).abs() > drift_limit { @clock = now * samples_per_ms }
+  for cue in cues {
+    wait = cue.time * samples_per_ms - @clock
+    if wait >= 0 { @start(cue.sound, wait) }
+  }
+}
+
+fn Synth.start(edit self, sound: Sound, wait: Int) {
+  if sound is :twang(place, _, _) { @damp(place) }
+  for part in take parts_of(sound, @voicing) {
+    @playing.push(Playing { sound, wait: wait + samples_in(part.delay), pan: pan_of(sound), part })
+  }
+}
+
+// A bird has one note to give, so a new twang takes over from its last.
+fn Synth.damp(edit self, place: Place) {
+  for edit playing in @playing {
+    if playing.sound is :twang(earlier, _, _)
+        and earlier == place
+        and playing.part.source is :twang(_) {
+      playing.part.envelope.damp()
+    }
+  }
+}
+
+fn pan_of(sound: Sound) -> F64 {
+  match sound {
+    :stamp(_, _) | :shuffle(_) => 0.5
+    :creak(place)
+      | :twang(place, _, _)
+      | :splash(place)
+      | :drip(place)
+      | :honk(place, _)
+      | :long_honk(place)
+      | :glow(place)
+      | :freeze(place) => 0.2 + 0.6 * F64(place) / F64(flock_size - 1)
+  }
+}
+
+// Writes the next samples, with the left and the right in turn.
+pub fn Synth.fill(edit self, edit block: [F32]) {
+  block.fill(0.0)
+  for edit playing in @playing { playing.add_to(edit block) }
+  @playing.retain(playing => not playing.part.envelope.is_over())
+
+  for at in 0..block.size - 1 by 2 {
+    (left, right) = (F64(block[at]), F64(block[at + 1]))
+    rain = 0.006 * @drizzle.next() * @rain.next()
+    (left_echo, right_echo) = @echo.next(0.07 * (left + right) + 0.4 * rain)
+    (left_mix, right_mix) = (left + left_echo + rain, right + right_echo + rain)
+    gain = @volume.next() * @limit(max(left_mix.abs(), right_mix.abs()))
+    block[at] = F32(gain * left_mix)
+    block[at + 1] = F32(gain * right_mix)
+  }
+
+  @clock += block.size / 2
+}
+
+fn Playing.add_to(edit self, edit block: [F32]) {
+  frames = block.size / 2
+  (left, right) = ((1.0 - @pan).sqrt(), @pan.sqrt())
+  for frame in min(@wait, frames)..frames {
+    sample = @part.next()
+    block[2 * frame] += F32(left * sample)
+    block[2 * frame + 1] += F32(right * sample)
+  }
+
+  @wait = max(0, @wait - frames)
+}
+
+// The gain that keeps any number of birds from clipping. It drops at once, and recovers slowly.
+fn Synth.limit(edit self, size: F64) -> F64 {
+  @peak = max(size, max(1.0, 0.99996 * @peak))
+  0.95 / @peak
+}

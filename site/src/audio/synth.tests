@@ -1,0 +1,74 @@
+import ./ear { amplitude_at, between, loudness }
+
+// The next samples of one channel, made in blocks of 2 ms.
+fn Synth.listen(edit self, ms: Int, channel: Int = 0) -> List<F64> {
+  var samples = List<F64>()
+  var block = List.filled(192, F32(0.0))
+  for _ in 0..ms / 2 {
+    @fill(edit block)
+    for at in channel..block.size by 2 { samples.push(F64(block[at])) }
+  }
+
+  samples
+}
+
+fn first_sound(samples: [F64]) -> Int? { samples.find_where(sample => sample != 0.0) }
+
+fn honk_at(time: Int) -> List<Cue> { [Cue { time, sound: :honk(3, 100) }] }
+
+test "a released note sounds from the very next sample" {
+  var synth = Synth()
+  expect first_sound(synth.listen(74)) is none
+  synth.obey(:play(:twang(0, 7, 50)))
+  expect first_sound(synth.listen(2)) == 0
+}
+
+test "a honk lands on its exact sample, though its request is a little early or late" {
+  var synth = Synth()
+  _ = synth.listen(100)
+  synth.obey(:schedule(honk_at(300), each(40, 100, 170)))
+  expect first_sound(synth.listen(300)) == 200 * 48
+}
+
+test "the synth catches up with a page that's far ahead, and drops a cue that's past" {
+  var synth = Synth()
+  synth.obey(:schedule(honk_at(59_850) + honk_at(60_150), 60_000))
+  expect first_sound(synth.listen(300)) == 150 * 48
+}
+
+test "a new scale retunes the next note" {
+  var synth = Synth()
+  synth.obey(:set_voicing(Voicing { scale: :midnight }))
+  synth.obey(:play(:twang(1, 7, 50)))
+  samples = synth.listen(500)
+  expect amplitude_at(samples, 174.61) > 20.0 * amplitude_at(samples, 164.81)
+}
+
+test "the lowest bird is heard on the left" {
+  var synth = Synth()
+  synth.obey(:play(:honk(0, 100)))
+  var twin = copy synth
+  expect loudness(synth.listen(50)) > 1.5 * loudness(twin.listen(50, channel: 1))
+}
+
+test "every bird at once, over and over, never clips or piles up, and dies away" {
+  var synth = Synth()
+  for plucks_left in reverse 0..8 {
+    for place in 0..12 { synth.obey(:play(:twang(place, plucks_left, 100))) }
+    expect synth.listen(100).all(sample => sample.abs() < 1.0)
+    expect synth.playing.count(playing => playing.part.source is :twang(_)) == 12
+  }
+
+  expect loudness(between(synth.listen(8000), 7900, 8000)) < 0.0001
+  expect synth.playing.is_empty()
+}
+
+test "the drizzle is faint, and no volume is silence" {
+  var synth = Synth()
+  synth.obey(:set_levels(1.0, 1.0))
+  expect 0.001 < loudness(synth.listen(1000)) < 0.005
+
+  synth.obey(:set_levels(0.0, 1.0))
+  synth.obey(:play(:twang(0, 7, 100)))
+  expect loudness(between(synth.listen(600), 500, 600)) < 0.00001
+}
