@@ -1,7 +1,10 @@
 // The canvas that fills the window, and is painted afresh for each frame.
 import browser
+import ./picture/figure
+import ./picture/pose { Pose }
 import ./picture/scenery
 import ./picture/stage { Stage }
+import ./rules/scale { flock_size }
 import ./screen
 
 pub view Scene() {
@@ -38,5 +41,11 @@ fn fit(pen: CanvasRenderingContext2D, stage: Stage) {
 
 fn draw(pen: CanvasRenderingContext2D, stage: Stage) {
   scenery.draw_land(pen, stage, 0.0)
+  for place in reverse 0..flock_size {
+    pose = Pose { spot: stage.ice_spot(place) }
+    figure.draw_reflection(pen, pose, figure.plumage(place))
+    figure.draw_bird(pen, pose, figure.plumage(place), 0.0)
+  }
+
   scenery.draw_drizzle(pen, stage, 1.0, 0.0)
 }

@@ -20,7 +20,7 @@ pub fn Palette.at(daylight: F64) -> Palette {
     hills: blend([0x0b0c26, 0x19153f, 0x35215a, 0x453a78], daylight),
     bank: blend([0x060716, 0x0d0c26, 0x1f153c, 0x2a2552], daylight),
     far_ice: blend([0x1a2050, 0x413574, 0xb9648a, 0xeaa9a0], daylight),
-    near_ice: blend([0x050819, 0x0b1030, 0x22225a, 0x2c4682], daylight),
+    near_ice: blend([0x0a1230, 0x101a42, 0x22225a, 0x2c4682], daylight),
   }
 }
 
