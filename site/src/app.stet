@@ -1,11 +1,17 @@
 // Flamingos Until Sunrise, an instrument that melts as it's played.
+import ./flock { Flock }
+import ./keyboard
 import ./scene { Scene }
+import ./speaker { BrowserSpeaker, Speaker }
+
+with Speaker = BrowserSpeaker {}
 
 view Page() {
-  <main class="dark">
+  <main class="dark" on.keydown={keyboard.press(event)} on.keyup={keyboard.let_go(event)}>
     <Scene/>
     <header>
       <h1>"Flamingos " <span>"until sunrise"</span></h1>
     </header>
+    <Flock/>
   </main>
 }

@@ -77,7 +77,7 @@ pub fn Lake.release(edit self, hand: Hand) -> Sound? {
   :twang(place, @night.birds[place].plucks_left(), strength)
 }
 
-// A gesture that's interrupted wasn't played, so the bird eases back without a note.
+// A gesture that's interrupted wasn't played, so the bird straightens without a note.
 pub fn Lake.slip(edit self, hand: Hand) {
   claim identical(@night, old @night)
 

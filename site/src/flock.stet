@@ -1,0 +1,88 @@
+// The buttons that lie over the painted birds, for pointers, the focus and screen readers.
+import ./keyboard
+import ./picture/stage { Point }
+import ./rules/flamingo { Flamingo, Ice, ice_with, plucks_to_thaw }
+import ./rules/scale { Place, Scale, flock_size }
+import ./screen
+import ./session
+
+pub view Flock() {
+  <div role="group" aria-label="Flamingos">
+    for place in 0..flock_size { <Bird place={place}/> }
+  </div>
+}
+
+view Bird(place: Place) {
+  var grabbed_at = Point {}
+  var let_go_at: Int? = none
+  live bird = session.night.birds[place]
+  live note = Scale.lagoon.note_name(place)
+  live reach = screen.stage.reach(place)
+  live is_held = session.lake.holds[place] is not none
+
+  fn grab(event: PointerEvent) {
+    if event.button != 0 or @is_held { return }
+    @grabbed_at = position_of(event)
+    session.grab(place, :pointer(event.id))
+  }
+
+  fn drag(event: PointerEvent) {
+    if session.lake.held_by(:pointer(event.id)) != place { return }
+    session.pull(:pointer(event.id), pull_of((position_of(event) - @grabbed_at) / @reach.width))
+  }
+
+  fn let_go(event: PointerEvent) {
+    session.release(:pointer(event.id))
+    @let_go_at = session.lake.now
+  }
+
+  // A screen reader may send a click with no press. A pointer's own click has already been played.
+  fn click() {
+    if @let_go_at is some(time) and session.lake.now - time < 500 { return }
+    session.grab(place, :key("click"))
+    session.release(:key("click"))
+  }
+
+  <button
+    id="bird-{place}"
+    class="plain bird"
+    class.held={@is_held}
+    class.loose={@bird.plucks_left() == 1}
+    class.free={@bird.is_free()}
+    aria-label="Flamingo {place + 1}, {@note}, {describe(@bird)}"
+    aria-keyshortcuts={keyboard.labels[place]}
+    style.left="{@reach.left}px"
+    style.top="{@reach.top}px"
+    style.width="{@reach.width}px"
+    style.height="{@reach.height}px"
+    on.pointerdown={grab(event)}
+    on.pointermove={drag(event)}
+    on.pointerup={let_go(event)}
+    on.pointercancel={session.slip(:pointer(event.id))}
+    on.contextmenu={event.prevent_default()}
+    on.keydown={keyboard.press_on(place, event)}
+    on.click={click()}
+  >
+    <span class="name"><kbd>{keyboard.labels[place]}</kbd><span class="note">{@note}</span></span>
+    <span class="ice">
+      for pip in 0..plucks_to_thaw { <i class.frozen={pip < @bird.plucks_left()}></i> }
+    </span>
+  </button>
+}
+
+fn position_of(event: PointerEvent) -> Point { Point(event.client_x, event.client_y) }
+
+// `drag` is in columns. Pulling down bends the bird too, backward unless it's clearly going
+// forward.
+fn pull_of(drag: Point) -> F64 {
+  side = (6.0 * drag.x - 1.5).clamp(-1.0, 1.0)
+  drag.x + 0.7 * side * max(drag.y, 0.0)
+}
+
+fn describe(bird: Flamingo) -> Text {
+  match ice_with(bird.plucks_left()) {
+    :gone => "on the bank"
+    :last_pluck => "one pluck left"
+    ice => "{ice.name}, {bird.plucks_left()} plucks left"
+  }
+}

@@ -1,0 +1,90 @@
+import test_tabs { css, wait }
+import ./player { SilentSpeaker, bird, open_lake, pluck, twangs }
+import ./speaker { Speaker }
+
+with test_tabs, Speaker = SilentSpeaker {}
+
+test "a key plays nothing while it's held, and one note as it's let go" {
+  tab = open_lake()
+  tab.key_down("e")
+  wait(1s)
+  tab.key_repeat("e")
+  expect twangs() == [] and tab.count(css("#bird-2.held")) == 1
+
+  tab.key_up("e")
+  expect twangs() == [(2, 7, 100)] and tab.count(css(".held")) == 0
+}
+
+test "each bird is played by the key that's written under it" {
+  tab = open_lake()
+  expect tab.texts(css(".bird .note")).join(" ") == "D E F♯ A B D E F♯ A B D E"
+  for label in tab.texts(css(".bird kbd")) { tab.press(label.lower_ascii()) }
+  expect twangs().map(twang => twang.0) == [0, 1, 2, 3, 4, 5, 6, 7, 8, 9, 10, 11]
+}
+
+test "a bird shows how much ice it has left, and gives no note once it's gone" {
+  tab = open_lake()
+  expect tab.name_of(bird(3)) == "Flamingo 4, A, glassy, 8 plucks left"
+  pluck(tab, "r", 3)
+  expect tab.name_of(bird(3)) == "Flamingo 4, A, rubbery, 5 plucks left"
+  expect tab.count(css("#bird-3 .frozen")) == 5 and tab.count(css(".frozen")) == 93
+  pluck(tab, "r", 4)
+  expect tab.name_of(css(".loose")) == "Flamingo 4, A, one pluck left"
+  pluck(tab, "r", 3)
+  expect tab.name_of(bird(3)) == "Flamingo 4, A, on the bank"
+  expect twangs().map(twang => twang.1) == [7, 6, 5, 4, 3, 2, 1, 0]
+}
+
+test "a pull is harder than a press, and keeps its bird as it crosses the others" {
+  tab = open_lake()
+  for (x, y) in [(50.0, 50.0), (-200.0, 50.0), (50.0, 250.0)] {
+    tab.point_at(bird(5), 50.0, 50.0)
+    tab.pointer_down()
+    tab.point_at(bird(5), x, y)
+    wait(1s)
+    tab.pointer_up()
+  }
+
+  expect twangs() == [(5, 7, 30), (5, 6, 100), (5, 5, 100)]
+}
+
+test "keys and fingers make a chord, and two hands on one bird pluck it once" {
+  tab = open_lake()
+  tab.key_down("q")
+  tab.finger_down(bird(0), 50.0, 50.0)
+  tab.finger_down(bird(4), 50.0, 50.0, finger: 2)
+  tab.finger_down(bird(7), 50.0, 50.0, finger: 3)
+  expect tab.count(css(".held")) == 3
+
+  for finger in [3, 1, 2] { tab.finger_up(finger: finger) }
+  tab.key_up("q")
+  expect twangs().map(twang => (twang.0, twang.1)) == [(7, 7), (4, 7), (0, 7)]
+}
+
+test "a click, a tap, Space, Enter and a screen reader each pluck just once" {
+  tab = open_lake()
+  tab.click(bird(1))
+  tab.tap(bird(2))
+  tab.press_in(bird(3), "space")
+  tab.press_in(bird(4), "enter")
+  tab.fire_event(bird(5), "click")
+  expect twangs().map(twang => twang.0) == [1, 2, 3, 4, 5]
+}
+
+test "an interrupted gesture, a shortcut and a right click play nothing and thaw nothing" {
+  tab = open_lake()
+  tab.finger_down(bird(0), 50.0, 50.0)
+  tab.cancel_touch()
+  expect tab.count(css(".held")) == 0
+
+  tab.key_down("w")
+  tab.hide()
+  tab.show()
+  tab.key_up("w")
+  tab.key_down("e")
+  tab.press("meta+k")
+  tab.key_up("e")
+  tab.press("ctrl+y")
+  tab.right_click(bird(6))
+  expect twangs() == [] and tab.count(css(".frozen")) == 96 and tab.count(css(".held")) == 0
+}

@@ -1,0 +1,60 @@
+// The lake that's being played. This connects its rules to the clock and the speaker.
+import ./rules/cue { Sound }
+import ./rules/hold { Hand }
+import ./rules/lake { Lake }
+import ./rules/scale { Place }
+import ./speaker { Speaker }
+
+pub var lake = Lake()
+
+// The lake changes with every frame, and its night only with a pluck.
+pub live night = @lake.night
+
+var last_tick = clock_ms()
+
+fn clock_ms() -> Int { Clock.monotonic_micros() / 1000 }
+
+// A hidden tab gets no frames. The lake stands still meanwhile, so that nobody misses the sunrise.
+const longest_tick_ms = 1000
+
+fn tick() {
+  now = clock_ms()
+  cues = @lake.advance((now - @last_tick).clamp(0, longest_tick_ms), :when_called)
+  @last_tick = now
+  if not cues.is_empty() { Speaker.send(:schedule(cues, @lake.now)) }
+}
+
+task keep_time {
+  loop {
+    _ = await Window.next_frame()
+    tick()
+  }
+}
+
+fn play(sound: Sound?) {
+  if sound is some(heard) { Speaker.send(:play(heard)) }
+}
+
+pub fn grab(place: Place, hand: Hand) {
+  tick()
+  play(@lake.grab(place, hand))
+}
+
+pub fn pull(hand: Hand, distance: F64) { @lake.pull(hand, distance) }
+
+pub fn release(hand: Hand) {
+  tick()
+  play(@lake.release(hand))
+}
+
+pub fn slip(hand: Hand) { @lake.slip(hand) }
+
+pub fn slip_all() { @lake.slip_all() }
+
+// A key that's let go in another window is never reported.
+task slip_when_away {
+  loop {
+    await Window.wait_for(["blur"])
+    slip_all()
+  }
+}

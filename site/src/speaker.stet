@@ -1,0 +1,66 @@
+// Carries requests to the synth on the browser's audio thread. It's a port so that tests can
+// listen.
+import browser
+import sound
+import ./audio/signal { sample_rate }
+import ./audio/synth { Request, Synth }
+
+pub port Speaker {
+  send(request: Request)
+}
+
+pub data BrowserSpeaker {}
+
+pub BrowserSpeaker is Speaker {
+  fn send(self, request: Request) { post(request) }
+}
+
+pub type Status = starting | ready | unavailable
+
+pub var status = Status.starting
+
+var audio: AudioContext? = none
+var outbox: List<Request> = []
+
+fn post(request: Request) {
+  if @status == :unavailable { return }
+
+  // While the browser has sound paused, honks would pile up and then all come at once.
+  if request is :schedule(_, _) and @audio?.state != :running { return }
+  @outbox.push(request)
+  if request is :play(_) { wake() }
+}
+
+// A browser allows sound only from a gesture, and may take it away again, as for a phone call.
+action wake() {
+  overlap if running
+
+  context = @audio else return
+
+  // This fails only if the context has been closed, and then there's nothing to wake.
+  if context.state != :running {
+    await context.resume() catch _ {}
+  }
+}
+
+// The synth is loaded with the page, so that even the first note has nothing to wait for.
+task run_synth {
+  if window.supports("AudioContext") and window.is_secure_context { await deliver_requests() }
+  @status = :unavailable
+}
+
+fn deliver_requests() {
+  context = AudioContext(latency_hint: :interactive, sample_rate: sample_rate)
+  @audio = context
+  var (node, kept) = await sound.keep(context, () => Synth(), Synth.fill, channels: 2) else return
+  node.connect(context.destination)
+  @status = :ready
+
+  loop {
+    await until not @outbox.is_empty()
+    requests = replace(edit @outbox, [])
+    await kept.run((edit it) => {
+      for request in requests { it.obey(request) }
+    })
+  }
+}
