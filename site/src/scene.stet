@@ -1,11 +1,14 @@
 // The canvas that fills the window, and is painted afresh for each frame.
 import browser
+import ./picture/ankle
 import ./picture/figure
-import ./picture/pose { Pose }
+import ./picture/motion
 import ./picture/scenery
 import ./picture/stage { Stage }
+import ./rules/lake { Lake }
 import ./rules/scale { flock_size }
 import ./screen
+import ./session
 
 pub view Scene() {
   <canvas role="img" aria-label="A frozen lake" on.mount={await animate(element)}></canvas>
@@ -15,7 +18,7 @@ fn animate(canvas: HTMLCanvasElement) {
   pen = canvas.get_context("2d") else return
   loop {
     fit(pen, screen.stage)
-    draw(pen, screen.stage)
+    draw(pen, screen.stage, session.lake)
     _ = await Window.next_frame()
   }
 }
@@ -39,13 +42,25 @@ fn fit(pen: CanvasRenderingContext2D, stage: Stage) {
   pen.line_join = :round
 }
 
-fn draw(pen: CanvasRenderingContext2D, stage: Stage) {
+fn draw(pen: CanvasRenderingContext2D, stage: Stage, lake: Lake) {
   scenery.draw_land(pen, stage, 0.0)
-  for place in reverse 0..flock_size {
-    pose = Pose { spot: stage.ice_spot(place) }
+  draw_flock(pen, stage, lake, 0.0)
+
+  is_still = Window.matches_media("(prefers-reduced-motion: reduce)")
+  scenery.draw_drizzle(pen, stage, 1.0, if is_still { 0.0 } else { F64(lake.now) / 1000.0 })
+}
+
+fn draw_flock(pen: CanvasRenderingContext2D, stage: Stage, lake: Lake, daylight: F64) {
+  far_to_near = List
+    .filled_by(flock_size, place => (place, motion.pose_of(lake, place, stage)))
+    .sorted_by(((_, pose)) => pose.spot.y.to_int_clamped())
+  for (place, pose) in far_to_near {
     figure.draw_reflection(pen, pose, figure.plumage(place))
-    figure.draw_bird(pen, pose, figure.plumage(place), 0.0)
+    ankle.draw_ice(pen, lake, place, stage.ice_spot(place))
   }
 
-  scenery.draw_drizzle(pen, stage, 1.0, 0.0)
+  for (place, pose) in far_to_near {
+    figure.draw_bird(pen, pose, figure.plumage(place), daylight)
+    ankle.draw_grip(pen, lake, place, stage.ice_spot(place))
+  }
 }

@@ -1,6 +1,7 @@
 // The parts that make up each sound.
+import ../rules/bank { chord_ms }
 import ../rules/cue { Sound }
-import ../rules/flamingo { PlucksLeft }
+import ../rules/flamingo { PlucksLeft, pop_ms }
 import ../rules/scale { Scale }
 import ./honk { Honk, HonkVoice }
 import ./part { Blip, Hiss, Part }
@@ -16,8 +17,8 @@ pub fn parts_of(sound: Sound, voicing: Voicing) -> List<Part> {
     :twang(place, left, strength) => pluck(voicing.twang, scale.hertz(place), left, share(strength))
     :splash(_) => splash(0.5)
     :drip(place) => [drip(scale.hertz(place), 0.075)]
-    :honk(place, loudness) => [honk(voicing.honk, scale.hertz(place), 0.075, 0.3 * share(loudness))]
-    :long_honk(place) => [honk(voicing.honk, scale.hertz(place), 2.2, chord_volume(place))]
+    :honk(place, loudness) => [honk(voicing.honk, scale.hertz(place), 75, 0.3 * share(loudness))]
+    :long_honk(place) => [honk(voicing.honk, scale.hertz(place), chord_ms, chord_volume(place))]
     :stamp(place, loudness) => stamp(scale.hertz(place) / 2.0, share(loudness))
     :shuffle(loudness) => [Part(:hiss(Hiss(6500.0)), Envelope(0.008, 0.1), 0.09 * share(loudness))]
     :glow(place) => [Part(:blip(Blip(scale.hertz(place))), Envelope(1.6, 6.0, hold: 1.6), 0.045)]
@@ -70,14 +71,11 @@ fn drip(hertz: F64, volume: F64) -> Part {
 
 // It comes just after the last twang, as the foot clears the ice.
 fn pop() -> List<Part> {
+  delay = F64(pop_ms) / 1000.0
+  cork = Blip(1100.0, from: 0.2, slide: 0.025)
   [
-    Part(
-      :blip(Blip(1100.0, from: 0.2, slide: 0.025)),
-      Envelope(0.002, 0.1, hold: 0.012),
-      0.55,
-      delay: 0.32,
-    ),
-    crack(1500.0, 0.8, 0.32),
+    Part(:blip(cork), Envelope(0.002, 0.1, hold: 0.012), 0.55, delay: delay),
+    crack(1500.0, 0.8, delay),
   ]
 }
 
@@ -92,8 +90,8 @@ fn bubble(index: F64, volume: F64) -> Part {
   Part(:blip(rising), Envelope(0.004, 0.13), volume, delay: 0.11 * index + 0.03 * scatter)
 }
 
-fn honk(voice: HonkVoice, hertz: F64, seconds: F64, volume: F64) -> Part {
-  Part(:honk(Honk(voice, hertz)), Envelope(0.012, 0.07, hold: seconds), volume)
+fn honk(voice: HonkVoice, hertz: F64, ms: Int, volume: F64) -> Part {
+  Part(:honk(Honk(voice, hertz)), Envelope(0.012, 0.07, hold: F64(ms) / 1000.0), volume)
 }
 
 // The roots and fifths carry the last chord, so that twelve notes at once still sound like home.

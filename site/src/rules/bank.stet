@@ -12,6 +12,9 @@ const dawn_chord: List<Place> = [0, 3, 7, 10]
 // From this many birds on, the bank also shuffles between the beats.
 const shuffling_crowd = 5
 
+// How long the closing chord is held.
+pub const chord_ms = 2200
+
 // After sunrise the bank plays on until the last bird has had its say. Then each bird honks once,
 // in the order that they left, they all hold a chord, and the first to leave has the last word.
 pub data Ending { roll_call: Int }

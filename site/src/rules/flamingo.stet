@@ -4,7 +4,8 @@ import ./rhythm { Rhythm }
 
 pub const plucks_to_thaw = 8
 
-// How long the walk from the ice to the bank takes.
+// After its last pluck, a bird's foot pops out and it reaches the bank at these times.
+pub const pop_ms = 320
 pub const walk_ms = 3000
 
 pub type PlucksLeft = Int where 0 <= it <= plucks_to_thaw
@@ -12,7 +13,7 @@ pub type PlucksLeft = Int where 0 <= it <= plucks_to_thaw
 // How far a bird was bent, as a percentage of the most that it can be.
 pub type Strength = Int where 0 <= it <= 100
 
-pub data Pluck { time: Int, strength: Strength }
+pub data Pluck { time: Int, strength: Strength, is_forward: Bool = false }
 
 pub type Ice = glassy | rubbery | sloshy | last_pluck | gone
 

@@ -73,7 +73,7 @@ pub fn Lake.release(edit self, hand: Hand) -> Sound? {
   place = try @held_by(hand)
   hold = try @holds[place].take()
   strength = hold.strength(@now)
-  @night.pluck(place, Pluck { time: @now, strength })
+  @night.pluck(place, Pluck { time: @now, strength, is_forward: hold.bend(@now) > 0.0 })
   :twang(place, @night.birds[place].plucks_left(), strength)
 }
 
@@ -97,8 +97,15 @@ pub fn Lake.call_night(edit self) -> List<Cue> {
   if @dusk is not none { return [] }
   @slip_all()
   @dusk = @now
-  first = step_at(@now + dusk_ms) - flock_size + 1
-  List.filled_by(flock_size, place => Cue { time: time_of(first + place), sound: :freeze(place) })
+  List.filled_by(flock_size, place => Cue {
+    time: freezing_time(@now, place),
+    sound: :freeze(place),
+  })
+}
+
+// The birds freeze one to a step, from the lowest up, as dusk ends.
+pub fn freezing_time(dusk: Int, place: Place) -> Int {
+  time_of(step_at(dusk + dusk_ms) - (flock_size - 1 - place))
 }
 
 pub fn Lake.is_piece_over(self) -> Bool {

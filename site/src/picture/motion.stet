@@ -1,0 +1,89 @@
+// Works out each bird's pose from the lake, as it's bent, rings, walks off, honks and comes back.
+import math { pi, tau }
+import ../rules/bank { Ending, chord_ms }
+import ../rules/flamingo { Flamingo, plucks_to_thaw, pop_ms, walk_ms }
+import ../rules/lake { Lake, freezing_time }
+import ../rules/pulse { beat, step_at, step_ms, time_of }
+import ../rules/scale { Place, flock_size }
+import ./pose { Pose }
+import ./stage { Stage }
+
+// How far `now` is from `start` to `end`, from 0 to 1.
+pub fn progress(now: Int, start: Int, end: Int) -> F64 {
+  (F64(now - start) / F64(end - start)).clamp(0.0, 1.0)
+}
+
+// It's 0 for a bird in the ice, and 1 for a bird on the bank.
+pub fn distance_walked(lake: Lake, place: Place) -> F64 {
+  freed = lake.night.birds[place].freed_at() else return 0.0
+  outward = progress(lake.dusk else lake.now, freed + pop_ms, freed + walk_ms)
+  dusk = lake.dusk else return outward
+  outward * (1.0 - progress(lake.now, dusk + 100 * place, freezing_time(dusk, place)))
+}
+
+pub fn pose_of(lake: Lake, place: Place, stage: Stage) -> Pose {
+  walked = distance_walked(lake, place)
+  if walked == 1.0 {
+    return on_bank(lake, place, Pose { spot: stage.bank_spot(place) })
+  }
+
+  upright = Pose { spot: stage.ice_spot(place) }
+  if lake.holds[place] is some(hold) {
+    bend = hold.bend(lake.now)
+    return Pose { ..upright, bend, flare: 0.4 * bend.abs() }
+  }
+
+  pose = ringing(lake.night.birds[place], lake.now, upright)
+  if walked == 0.0 { return pose }
+
+  journey = stage.bank_spot(place) - pose.spot
+  is_going_right = (journey.x > 0.0) == (lake.dusk is none)
+  var spot = pose.spot + journey * walked
+  spot.x += journey.x.sign() * 0.45 * stage.column_width() * (pi * walked).sin()
+  calm = (1.0 - walked).powi(6)
+  Pose {
+    spot,
+    facing: if is_going_right { 1.0 } else { -1.0 },
+    bend: pose.bend * calm,
+    whip: pose.whip * calm + 0.07 * (8.0 * tau * walked).sin(),
+    strides: 4.0 * (if lake.dusk is none { walked } else { -walked }),
+    flare: pose.flare,
+  }
+}
+
+// Hard ice makes a bird quiver in a blur. As the ice softens it swings slowly, and its neck flops.
+fn ringing(bird: Flamingo, now: Int, upright: Pose) -> Pose {
+  pluck = bird.plucks.last() else return upright
+  seconds = F64(now - pluck.time) / 1000.0
+  softness = F64(bird.plucks.size - 1) / F64(plucks_to_thaw - 1)
+  angle = tau * (7.0 - 4.8 * softness) * seconds
+  reach = (0.2 + 0.008 * F64(pluck.strength)) * (if pluck.is_forward { 1.0 } else { -1.0 })
+  swing = reach * (-seconds / (0.25 + 0.6 * softness)).exp()
+  Pose {
+    ..upright,
+    bend: swing * angle.cos(),
+    whip: swing * softness * angle.sin(),
+    blur: reach.abs() * (0.3 - 0.24 * softness) * (-seconds / 0.8).exp(),
+    flare: (-seconds / 0.9).exp(),
+  }
+}
+
+// The bank faces its middle, and every foot comes down on the beat.
+fn on_bank(lake: Lake, place: Place, upright: Pose) -> Pose {
+  facing = if place < flock_size / 2 { 1.0 } else { -1.0 }
+  voice = voice_of(lake, place)
+  through_beat = F64(lake.now % time_of(beat)) / F64(time_of(beat))
+  raised_foot = if lake.is_piece_over() { 1.0 } else { 0.5 * (pi * through_beat.powi(2)).sin() }
+  Pose { ..upright, facing, raised_foot, whip: -0.3 * facing * voice, beak: voice, flare: voice }
+}
+
+// How much of a honk is coming out of a bird, from 0 to 1.
+fn voice_of(lake: Lake, place: Place) -> F64 {
+  if Ending.of(lake.night) is some(ending) and 0 <= lake.now - time_of(ending.chord()) < chord_ms {
+    return 1.0
+  }
+
+  step = step_at(lake.now)
+  if bank.call_of(lake.night, place, step) is none { return 0.0 }
+  1.0 - progress(lake.now, time_of(step), time_of(step + 1)).powi(2)
+}
