@@ -3,6 +3,7 @@ import ./flock { Flock }
 import ./keyboard
 import ./scene { Scene }
 import ./speaker { BrowserSpeaker, Speaker }
+import ./story { Story }
 
 with Speaker = BrowserSpeaker {}
 
@@ -13,5 +14,6 @@ view Page() {
       <h1>"Flamingos " <span>"until sunrise"</span></h1>
     </header>
     <Flock/>
+    <Story/>
   </main>
 }

@@ -22,12 +22,31 @@ pub fn pluck(tab: BrowserTab, key: Str, times: Int) {
   for _ in 0..times { tab.press(key) }
 }
 
+pub fn free_all(tab: BrowserTab, but: Str = "") {
+  for key in "q w e r t y u i o p [ ]".words() {
+    if key != but { pluck(tab, key, 8) }
+  }
+}
+
 // Each twang so far, as its place, its plucks left and its strength.
 pub fn twangs() -> List<(Int, Int, Int)> {
   var found = List<(Int, Int, Int)>()
   for call in Speaker.send.calls {
     if call.args.request is :play(:twang(place, left, strength)) {
       found.push((place, left, strength))
+    }
+  }
+
+  found
+}
+
+// Each honk so far, as its time and its place.
+pub fn honks() -> List<(Int, Int)> {
+  var found = List<(Int, Int)>()
+  for call in Speaker.send.calls {
+    :schedule(cues, _) = call.args.request else continue
+    for cue in cues {
+      if cue.sound is :honk(place, _) { found.push((cue.time, place)) }
     }
   }
 

@@ -1,6 +1,7 @@
 // The canvas that fills the window, and is painted afresh for each frame.
 import browser
 import ./picture/ankle
+import ./picture/daylight { daylight_of, drizzle_of }
 import ./picture/figure
 import ./picture/motion
 import ./picture/scenery
@@ -43,14 +44,19 @@ fn fit(pen: CanvasRenderingContext2D, stage: Stage) {
 }
 
 fn draw(pen: CanvasRenderingContext2D, stage: Stage, lake: Lake) {
-  scenery.draw_land(pen, stage, 0.0)
-  draw_flock(pen, stage, lake, 0.0)
+  scenery.draw_land(pen, stage, daylight_of(lake))
+  draw_flock(pen, stage, lake)
 
   is_still = Window.matches_media("(prefers-reduced-motion: reduce)")
-  scenery.draw_drizzle(pen, stage, 1.0, if is_still { 0.0 } else { F64(lake.now) / 1000.0 })
+  scenery.draw_drizzle(
+    pen,
+    stage,
+    drizzle_of(lake),
+    if is_still { 0.0 } else { F64(lake.now) / 1000.0 },
+  )
 }
 
-fn draw_flock(pen: CanvasRenderingContext2D, stage: Stage, lake: Lake, daylight: F64) {
+fn draw_flock(pen: CanvasRenderingContext2D, stage: Stage, lake: Lake) {
   far_to_near = List
     .filled_by(flock_size, place => (place, motion.pose_of(lake, place, stage)))
     .sorted_by(((_, pose)) => pose.spot.y.to_int_clamped())
@@ -60,7 +66,7 @@ fn draw_flock(pen: CanvasRenderingContext2D, stage: Stage, lake: Lake, daylight:
   }
 
   for (place, pose) in far_to_near {
-    figure.draw_bird(pen, pose, figure.plumage(place), daylight)
+    figure.draw_bird(pen, pose, figure.plumage(place), daylight_of(lake))
     ankle.draw_grip(pen, lake, place, stage.ice_spot(place))
   }
 }

@@ -1,5 +1,5 @@
 // The lake that's being played. This connects its rules to the clock and the speaker.
-import ./rules/cue { Sound }
+import ./rules/cue { Cue, Sound }
 import ./rules/hold { Hand }
 import ./rules/lake { Lake }
 import ./rules/scale { Place }
@@ -19,8 +19,11 @@ const longest_tick_ms = 1000
 
 fn tick() {
   now = clock_ms()
-  cues = @lake.advance((now - @last_tick).clamp(0, longest_tick_ms), :when_called)
+  schedule(@lake.advance((now - @last_tick).clamp(0, longest_tick_ms), :when_called))
   @last_tick = now
+}
+
+fn schedule(cues: [Cue]) {
   if not cues.is_empty() { Speaker.send(:schedule(cues, @lake.now)) }
 }
 
@@ -46,6 +49,8 @@ pub fn release(hand: Hand) {
   tick()
   play(@lake.release(hand))
 }
+
+pub fn call_night() { schedule(@lake.call_night()) }
 
 pub fn slip(hand: Hand) { @lake.slip(hand) }
 

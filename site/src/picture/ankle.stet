@@ -82,7 +82,7 @@ fn draw_hole(pen: CanvasRenderingContext2D, spot: Spot, place: Place, thaw: F64)
   }
 
   hole.close_path()
-  pen.fill_style = water.css()
+  pen.fill_style = water.css(alpha: 0.55)
   pen.fill(hole)
   stroke(pen, hole, 1.4, frost.css(alpha: 0.65))
 }

@@ -48,8 +48,10 @@ pub fn draw_bird(pen: CanvasRenderingContext2D, pose: Pose, color: Color, daylig
   // By night a bird is only an outline, and the sun fills it in.
   pen.fill_style = shadow.toward(color, 0.25 + 0.3 * pose.flare + 0.6 * daylight).css(alpha: 0.85)
   pen.fill(curve(pose, body))
-  draw_tube(pen, outline(pose), tube_width(pose), color, lit)
-  draw_face(pen, pose, color, lit)
+  glass = color.toward(shadow, 0.2 * daylight)
+  draw_tube(pen, outline(pose), tube_width(pose), glass, lit)
+  draw_face(pen, pose, color.toward(white, 0.45 - 0.3 * daylight))
+  draw_bill(pen, pose, bill_color.toward(shadow, daylight * daylight), 0.5 * lit)
 }
 
 pub fn draw_reflection(pen: CanvasRenderingContext2D, pose: Pose, color: Color) {
@@ -83,7 +85,7 @@ fn draw_tube(pen: CanvasRenderingContext2D, path: Path2D, width: F64, color: Col
   stroke(pen, path, 5.0 * width, color.css(alpha: 0.07 * lit))
   stroke(pen, path, 2.6 * width, color.css(alpha: 0.18 * lit))
   stroke(pen, path, 1.25 * width, color.css())
-  stroke(pen, path, 0.5 * width, color.toward(white, 0.5 + 0.25 * lit).css())
+  stroke(pen, path, 0.5 * width, color.toward(white, min(1.0, 0.75 * lit)).css())
 }
 
 fn draw_blur(pen: CanvasRenderingContext2D, pose: Pose, color: Color) {
@@ -94,12 +96,14 @@ fn draw_blur(pen: CanvasRenderingContext2D, pose: Pose, color: Color) {
 }
 
 // The eye is always half shut, whatever is being done to its owner.
-fn draw_face(pen: CanvasRenderingContext2D, pose: Pose, color: Color, lit: F64) {
-  pen.fill_style = color.toward(white, 0.45).css()
+fn draw_face(pen: CanvasRenderingContext2D, pose: Pose, color: Color) {
+  pen.fill_style = color.css()
   pen.fill(curve(pose, head))
   disc(pen, pose.locate(0.099, 0.959), 0.009 * pose.spot.size, shadow.css())
   stroke(pen, line(pose, [(0.084, 0.966), (0.114, 0.966)]), 0.006 * pose.spot.size, shadow.css())
+}
 
+fn draw_bill(pen: CanvasRenderingContext2D, pose: Pose, color: Color, lit: F64) {
   gape = 0.06 * pose.beak
   bill = curve(pose, upper_bill)
   bill.add_path(curve(pose, [
@@ -108,7 +112,7 @@ fn draw_face(pen: CanvasRenderingContext2D, pose: Pose, color: Color, lit: F64) 
     (0.16 - gape / 2.0, 0.9),
     (0.168 - gape, 0.868),
   ]))
-  draw_tube(pen, bill, 0.6 * tube_width(pose), bill_color, 0.5 * lit)
+  draw_tube(pen, bill, 0.6 * tube_width(pose), color, lit)
 }
 
 fn outline(pose: Pose) -> Path2D {

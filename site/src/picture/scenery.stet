@@ -1,16 +1,20 @@
 // The sky, the hills, the bank, the frozen lake and the drizzle.
 import browser
-import ./paint { Color, glow, scatter, stroke, white }
+import ./daylight { first_light }
+import ./paint { Color, disc, glow, scatter, stroke, white }
 import ./palette { Palette }
 import ./stage { Point, Stage }
 
 pub fn draw_land(pen: CanvasRenderingContext2D, stage: Stage, daylight: F64) {
   colors = Palette.at(daylight)
+  risen = max(0.0, daylight - first_light) / (1.0 - first_light)
   draw_sky(pen, stage, colors)
+  if risen > 0.0 { draw_sun(pen, stage, risen) }
   draw_clouds(pen, stage, colors)
-  draw_ridge(pen, stage, 0.135, 1, colors.hills.toward(colors.horizon, 0.3))
+  draw_ridge(pen, stage, 0.15, 1, colors.hills.toward(colors.sky.toward(colors.horizon, 0.25), 0.45))
   draw_ridge(pen, stage, 0.095, 2, colors.hills)
   draw_ice(pen, stage, colors)
+  if risen > 0.0 { draw_glitter(pen, stage, risen) }
   draw_ridge(pen, stage, 0.024, 3, colors.bank)
   draw_reeds(pen, stage, colors)
 }
@@ -22,6 +26,28 @@ fn draw_sky(pen: CanvasRenderingContext2D, stage: Stage, colors: Palette) {
   sky.add_color_stop(0.85, colors.horizon.css())
   pen.fill_style = sky
   pen.fill_rect(0, 0, stage.width, stage.shore() + 1.0)
+}
+
+fn sun_color(risen: F64) -> Color { Color(0xff7a52).toward(Color(0xfff3cf), risen) }
+
+fn draw_sun(pen: CanvasRenderingContext2D, stage: Stage, risen: F64) {
+  center = Point(stage.width / 2.0, stage.shore() - 0.13 * stage.height * risen)
+  glow(pen, center, 0.55 * stage.height, Color(0xffb066), 0.85 * risen, flatness: 0.5)
+  glow(pen, center, 0.17 * stage.height, sun_color(risen), risen)
+  disc(pen, center, 0.07 * stage.height, sun_color(risen).css(alpha: min(1.0, 10.0 * risen)))
+}
+
+// The sun's path across the ice.
+fn draw_glitter(pen: CanvasRenderingContext2D, stage: Stage, risen: F64) {
+  for i in 0..26 {
+    nearness = (F64(i + 2) / 28.0).powi(2)
+    at = Point(
+      stage.width / 2.0 + 70.0 * nearness * (scatter(i, 14) - 0.5),
+      stage.shore() + 0.8 * nearness * (stage.height - stage.shore()),
+    )
+    radius = stage.height * (0.08 + 0.14 * nearness + 0.07 * scatter(i, 15))
+    glow(pen, at, radius, sun_color(0.8 * risen), risen * (0.9 - 0.7 * nearness), flatness: 0.035)
+  }
 }
 
 fn draw_clouds(pen: CanvasRenderingContext2D, stage: Stage, colors: Palette) {
@@ -72,7 +98,8 @@ fn draw_ice(pen: CanvasRenderingContext2D, stage: Stage, colors: Palette) {
   ice = pen.create_linear_gradient(0, stage.shore(), 0, stage.height)
   ice.add_color_stop(0, colors.far_ice.toward(colors.hills, 0.6).css())
   ice.add_color_stop(0.09, colors.far_ice.css())
-  ice.add_color_stop(0.8, colors.near_ice.css())
+  ice.add_color_stop(0.45, (colors.far_ice * 0.3 + colors.sky * 0.4 + colors.near_ice * 0.3).css())
+  ice.add_color_stop(1, colors.near_ice.css())
   pen.fill_style = ice
   pen.fill_rect(0, stage.shore(), stage.width, depth)
 
