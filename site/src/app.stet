@@ -3,6 +3,7 @@ import ./flock { Flock }
 import ./keyboard
 import ./scene { Scene }
 import ./speaker { BrowserSpeaker, Speaker }
+import ./stars { Stars }
 import ./story { Story }
 
 with Speaker = BrowserSpeaker {}
@@ -10,6 +11,7 @@ with Speaker = BrowserSpeaker {}
 view Page() {
   <main class="dark" on.keydown={keyboard.press(event)} on.keyup={keyboard.let_go(event)}>
     <Scene/>
+    <Stars/>
     <header>
       <h1>"Flamingos " <span>"until sunrise"</span></h1>
     </header>

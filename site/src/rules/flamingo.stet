@@ -1,5 +1,5 @@
 // One bird. All that it knows is how it has been plucked, so nothing else can thaw it.
-import ./pulse { bar, step_ms, time_of }
+import ./pulse { bar, cycle, step_ms, time_of }
 import ./rhythm { Rhythm }
 
 pub const plucks_to_thaw = 8
@@ -50,6 +50,11 @@ pub data Mutter { rhythm: Rhythm, first_step: Int }
 
 pub fn Mutter.has_honk(self, step: Int) -> Bool {
   step >= @first_step and @rhythm.has_honk(step - @first_step)
+}
+
+// The steps of each cycle that it honks on, once it has begun.
+pub fn Mutter.steps_in_cycle(self) -> List<Int> {
+  List.filled_by(cycle, step => step).filter(step => @rhythm.has_honk(step - @first_step))
 }
 
 // The phrase keeps the place in the bar where it was played, to the nearest eighth note, so birds

@@ -1,0 +1,59 @@
+// The bank's rhythms, written across the sky. Each bird has a row, at the height of its note, with
+// a star for each of its honks in four bars.
+import ./rules/bank { Ending }
+import ./rules/flamingo { Mutter }
+import ./rules/pulse { cycle, step_at }
+import ./rules/scale { Place, flock_size }
+import ./screen
+import ./session
+
+// The step that's sounding, for as long as the bank is muttering.
+live current_step: Int? = {
+  step = step_at(session.lake.now)
+  is_ending = Ending.of(session.night) is some(ending) and step >= ending.roll_call
+  if is_ending or @is_dusk { none } else { step }
+}
+
+live is_dusk = session.lake.dusk is not none
+
+pub view Stars() {
+  if session.night.free_count() == 0 { return }
+
+  <svg
+    class="stars"
+    class.narrow-sky={screen.stage.has_two_rows()}
+    class.setting={@is_dusk}
+    role="img"
+    aria-label="The rhythms on the bank, as rows of stars"
+  >
+    if @current_step is some(step) {
+      <line class="playhead" x1={across(step)} x2={across(step)} y1="0%" y2="100%"/>
+    }
+    for place, bird in session.night.birds key place {
+      if bird.mutter() is some(mutter) { <Row place={place} mutter={mutter}/> }
+    }
+  </svg>
+}
+
+view Row(place: Place, mutter: Mutter) {
+  live height = percent(flock_size - 1 - place, flock_size)
+  live sounding: Int? = if @current_step is some(step) and mutter.has_honk(step) {
+    step % cycle
+  } else {
+    none
+  }
+
+  <g id="stars-{place}">
+    <line class="staff" x1="0%" x2="100%" y1={@height} y2={@height}/>
+    for step in mutter.steps_in_cycle() {
+      <circle class.sounding={@sounding == step} cx={across(step)} cy={@height} r="2"/>
+    }
+  </g>
+}
+
+fn across(step: Int) -> Text { percent(step % cycle, cycle) }
+
+// The middle of one of `count` equal slots.
+fn percent(slot: Int, count: Int) -> Text {
+  "{(100.0 * (F64(slot) + 0.5) / F64(count)).to_fixed(2)}%"
+}
