@@ -45,3 +45,12 @@ h1 span {
   color: var(--soft-ink);
   text-shadow: none;
 }
+
+main > header .ghost { color: var(--ink); }
+
+.choices {
+  --popover-width: 21.5rem;
+  border-color: #ffffff26;
+  background: #161538;
+  color: var(--ink);
+}

@@ -1,4 +1,5 @@
 // Flamingos Until Sunrise, an instrument that melts as it's played.
+import ./controls { Controls }
 import ./flock { Flock }
 import ./keyboard
 import ./scene { Scene }
@@ -14,6 +15,7 @@ view Page() {
     <Stars/>
     <header>
       <h1>"Flamingos " <span>"until sunrise"</span></h1>
+      <Controls/>
     </header>
     <Flock/>
     <Story/>

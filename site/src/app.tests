@@ -1,4 +1,6 @@
+// These tests use the real speaker, so they also run the synth on the audio thread.
 import test_tabs { css, open_tab }
+import ./player { open_lake }
 
 with test_tabs
 
@@ -7,4 +9,16 @@ test "the page opens at night" {
   expect tab.title() == "Flamingos Until Sunrise"
   sky = tab.color_at(css("canvas"), 640.0, 20.0)
   expect sky.a == 255 and sky.r < 60 and sky.b < 90
+}
+
+test "choices outlast a reload, and ones that can't be read are forgotten" {
+  tab = open_lake()
+  tab.click("Tune")
+  tab.click("Midnight")
+  tab.reload()
+  expect tab.texts(css(".bird .note")).join(" ") == "D F G A C D F G A C D F"
+
+  tab.store(:local, "preferences", `{"scale": "bagpipe"}`)
+  tab.reload()
+  expect tab.texts(css(".bird .note")).join(" ") == "D E F♯ A B D E F♯ A B D E"
 }

@@ -1,8 +1,9 @@
 // The buttons that lie over the painted birds, for pointers, the focus and screen readers.
 import ./keyboard
 import ./picture/stage { Point }
+import ./preferences
 import ./rules/flamingo { Flamingo, Ice, ice_with, plucks_to_thaw }
-import ./rules/scale { Place, Scale, flock_size }
+import ./rules/scale { Place, flock_size }
 import ./screen
 import ./session
 
@@ -16,7 +17,7 @@ view Bird(place: Place) {
   var grabbed_at = Point {}
   var let_go_at: Int? = none
   live bird = session.night.birds[place]
-  live note = Scale.lagoon.note_name(place)
+  live note = preferences.chosen.scale.note_name(place)
   live reach = screen.stage.reach(place)
   live is_held = session.lake.holds[place] is not none
 

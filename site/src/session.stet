@@ -1,4 +1,5 @@
 // The lake that's being played. This connects its rules to the clock and the speaker.
+import ./preferences
 import ./rules/cue { Cue, Sound }
 import ./rules/hold { Hand }
 import ./rules/lake { Lake }
@@ -19,7 +20,9 @@ const longest_tick_ms = 1000
 
 fn tick() {
   now = clock_ms()
-  schedule(@lake.advance((now - @last_tick).clamp(0, longest_tick_ms), :when_called))
+  schedule(
+    @lake.advance((now - @last_tick).clamp(0, longest_tick_ms), preferences.chosen.nightfall)
+  )
   @last_tick = now
 }
 

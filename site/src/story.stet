@@ -55,6 +55,6 @@ fn caption_of(lake: Lake) -> Text {
     return "Hear that drip? That bird has one pluck left."
   }
 
-  if birds.any(bird => not bird.plucks.is_empty()) { return "Every pluck loosens the ice." }
+  if not lake.night.is_untouched() { return "Every pluck loosens the ice." }
   to_go
 }

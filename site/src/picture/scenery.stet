@@ -11,7 +11,13 @@ pub fn draw_land(pen: CanvasRenderingContext2D, stage: Stage, daylight: F64) {
   draw_sky(pen, stage, colors)
   if risen > 0.0 { draw_sun(pen, stage, risen) }
   draw_clouds(pen, stage, colors)
-  draw_ridge(pen, stage, 0.15, 1, colors.hills.toward(colors.sky.toward(colors.horizon, 0.25), 0.45))
+  draw_ridge(
+    pen,
+    stage,
+    0.15,
+    1,
+    colors.hills.toward(colors.sky.toward(colors.horizon, 0.25), 0.45),
+  )
   draw_ridge(pen, stage, 0.095, 2, colors.hills)
   draw_ice(pen, stage, colors)
   if risen > 0.0 { draw_glitter(pen, stage, risen) }

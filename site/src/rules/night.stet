@@ -21,6 +21,8 @@ pub fn Night.pluck(edit self, place: Place, pluck: Pluck) {
   @birds[place].pluck(pluck)
 }
 
+pub fn Night.is_untouched(self) -> Bool { @birds.all(bird => bird.plucks.is_empty()) }
+
 pub fn Night.free_count(self) -> Int { @birds.count(bird => bird.is_free()) }
 
 // The free birds, in the order that they left.

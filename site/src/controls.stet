@@ -1,0 +1,103 @@
+// The buttons in the corner, and the choices behind them.
+import icons { Icon }
+import widgets/floating
+import widgets/menus
+import ./audio/honk { HonkVoice }
+import ./audio/twang { TwangVoice }
+import ./mixer
+import ./preferences { Preferences }
+import ./rules/cue { Sound }
+import ./rules/lake { Nightfall }
+import ./rules/scale { Scale }
+import ./session
+
+pub view Controls() {
+  <button
+    class="ghost icon"
+    aria-label={if mixer.is_muted { "Unmute" } else { "Mute" }}
+    on.click={mixer.toggle_mute()}
+  >
+    <Icon name={if mixer.is_muted { icons.volume_x } else { icons.volume_2 }}/>
+  </button>
+  <menus.Popover
+    class="ghost"
+    popup_label="Choices"
+    popup_class="choices"
+    placement={floating.Placement { align: :end }}
+  >
+    view label() { <Icon name={icons.sliders_horizontal}/>"Tune" }
+    <Choices/>
+  </menus.Popover>
+}
+
+view Choices() {
+  live chosen = preferences.chosen
+  live is_frozen = session.lake.dusk is not none or session.night.is_untouched()
+
+  <fieldset>
+    <legend>"Scale"</legend>
+    for scale in Scale.all {
+      <Choice
+        label={scale.label}
+        is_chosen={@chosen.scale == scale}
+        on.click={choose_scale(scale)}
+      />
+    }
+    <small>{@chosen.scale.description}</small>
+  </fieldset>
+  <fieldset>
+    <legend>"Twang"</legend>
+    for twang in TwangVoice.all {
+      <Choice
+        label={twang.label}
+        is_chosen={@chosen.twang == twang}
+        on.click={choose_twang(twang)}
+      />
+    }
+  </fieldset>
+  <fieldset>
+    <legend>"Honk"</legend>
+    for honk in HonkVoice.all {
+      <Choice label={honk.label} is_chosen={@chosen.honk == honk} on.click={choose_honk(honk)}/>
+    }
+  </fieldset>
+  <fieldset>
+    <legend>"Night returns"</legend>
+    for nightfall in Nightfall.all {
+      <Choice
+        label={nightfall.label}
+        is_chosen={@chosen.nightfall == nightfall}
+        on.click={preferences.choose(Preferences { ..@chosen, nightfall })}
+      />
+    }
+    <small>{@chosen.nightfall.description}</small>
+  </fieldset>
+  <button disabled={@is_frozen} on.click={start_over()}>
+    <Icon name={icons.snowflake}/>"Refreeze and start over"
+  </button>
+}
+
+view Choice(label: Str, is_chosen: Bool, on.click) {
+  <button class="choice" aria-pressed={is_chosen} on.click={on.click()}>{label}</button>
+}
+
+fn choose_scale(scale: Scale) {
+  preferences.choose(Preferences { ..preferences.chosen, scale })
+  mixer.audition(List.filled_by(6, step => Sound.twang(5 + step, 7, 10)))
+}
+
+// It's heard glassy, rubbery and then sloshy.
+fn choose_twang(twang: TwangVoice) {
+  preferences.choose(Preferences { ..preferences.chosen, twang })
+  mixer.audition([:twang(5, 7, 60), :twang(3, 4, 60), :twang(0, 2, 60)])
+}
+
+fn choose_honk(honk: HonkVoice) {
+  preferences.choose(Preferences { ..preferences.chosen, honk })
+  mixer.audition([:honk(3, 100), :honk(3, 70), :honk(5, 100)])
+}
+
+fn start_over() {
+  menus.close_popover()
+  session.call_night()
+}

@@ -1,0 +1,72 @@
+import test_tabs { css, wait }
+import ./audio/recipes { Voicing }
+import ./player { SilentSpeaker, free_all, open_lake, pluck, twangs }
+import ./speaker { Speaker }
+
+with test_tabs, Speaker = SilentSpeaker {}
+
+// The voices and the volume that the synth was last given.
+fn synth_settings() -> (Voicing?, F64?) {
+  var settings: (Voicing?, F64?) = (none, none)
+  for call in Speaker.send.calls {
+    if call.args.request is :set_voicing(voicing) { settings.0 = voicing }
+    if call.args.request is :set_levels(volume, _) { settings.1 = volume }
+  }
+
+  settings
+}
+
+test "choices reach the synth and the labels, thaw nothing, and hold in a new tab" {
+  tab = open_lake()
+  tab.click("Tune")
+  for choice in ["Frost", "Jaw harp", "Taxi"] {
+    tab.click(choice)
+    wait(1s)
+  }
+
+  expect twangs().size == 9
+  expect synth_settings().0 == Voicing { scale: :frost, twang: :jaw_harp, honk: :taxi }
+  expect tab.texts(css("[aria-pressed=true]")) == ["Frost", "Jaw harp", "Taxi", "When I call it"]
+  expect tab.texts(css(".bird .note")).join(" ") == "D E F A B♭ D E F A B♭ D E"
+  expect tab.count(css(".frozen")) == 96
+
+  _ = open_lake()
+  expect synth_settings().0 == Voicing { scale: :frost, twang: :jaw_harp, honk: :taxi }
+}
+
+test "the page is silent while it's muted or hidden" {
+  tab = open_lake()
+  tab.click("Mute")
+  expect synth_settings().1 == 0.0
+  tab.click("Unmute")
+  expect synth_settings().1 == 1.0
+  tab.hide()
+  expect synth_settings().1 == 0.0
+  tab.show()
+  expect synth_settings().1 == 1.0
+}
+
+test "starting over refreezes every bird, even one that's being held" {
+  tab = open_lake()
+  tab.click("Tune")
+  expect tab.is_disabled("Refreeze and start over")
+  pluck(tab, "q", 8)
+  tab.key_down("w")
+  tab.click("Refreeze and start over")
+  wait(5s)
+  tab.key_up("w")
+  expect twangs().size == 8 and tab.count(css(".frozen")) == 96 and tab.count(css(".stars")) == 0
+}
+
+test "night can return by itself" {
+  set_time_limit(180s)
+  tab = open_lake()
+  tab.resize(640, 400)
+  free_all(tab)
+  tab.click("Tune")
+  tab.click("By itself")
+  wait(22s)
+  expect tab.is_visible("That was your piece.")
+  wait(14s)
+  expect tab.count(css(".frozen")) == 96 and not tab.is_visible("That was your piece.")
+}

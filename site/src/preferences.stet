@@ -1,0 +1,22 @@
+// What the player has chosen. It's kept in the browser.
+import json { Json }
+import storage
+import ./audio/honk { HonkVoice }
+import ./audio/twang { TwangVoice }
+import ./rules/lake { Nightfall }
+import ./rules/scale { Scale }
+
+pub data Preferences {
+  scale: Scale = :lagoon,
+  twang: TwangVoice = :ruler,
+  honk: HonkVoice = :deadpan,
+  nightfall: Nightfall = :when_called,
+}
+
+pub Preferences is Json
+
+live saved = storage.slot("preferences", Preferences {})
+
+pub live chosen = @saved.value
+
+pub fn choose(preferences: Preferences) { @saved.set(preferences) }
