@@ -40,8 +40,8 @@ test "a bird honks back the rhythm that was last tapped on its key, every two ba
   expect honks() == [0, 450, 900, 1200, 4800, 5250, 5700, 6000].map(ms => (first + ms, 6))
 }
 
-test "a whole night ends in sunrise and silence, and then night can be brought back" {
-  set_time_limit(120s)
+test "a whole night ends in sunrise and silence, can be saved, and gives way to another" {
+  set_time_limit(240s)
   tab = open_lake()
   free_all(tab, but: "y")
   pluck(tab, "y", 7)
@@ -58,6 +58,7 @@ test "a whole night ends in sunrise and silence, and then night can be brought b
   wait(10s)
   expect tab.is_visible("That was your piece.") and honks().size == heard
 
+  tab.double_click("Save it as a WAV")
   tab.click("Bring back the night")
   tab.press("q")
   expect caption(tab) == "Night is coming back. So are they."
@@ -65,4 +66,9 @@ test "a whole night ends in sunrise and silence, and then night can be brought b
   expect caption(tab) == "12 ankles until sunrise." and not is_sun_up(tab)
   tab.press("q")
   expect twangs().size == 97 and tab.count(css(".frozen")) == 95
+
+  // With its rest cut short the piece lasts about 32 seconds, and each is 192,000 bytes.
+  [file] = tab.downloads() else panic("there should be one download")
+  expect file.name == "flamingos-until-sunrise.wav" and file.body.starts_with("RIFF")
+  expect 28 <= file.body.size / 192_000 <= 36
 }

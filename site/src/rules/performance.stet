@@ -1,0 +1,48 @@
+// A finished night as a list of cues, which is worked out by playing its plucks again.
+import ./bank { Ending }
+import ./cue { Cue }
+import ./flamingo { Pluck }
+import ./night { Night }
+import ./pulse { bar, beat, cycle, step_at, time_of }
+import ./scale { Place }
+
+// Everything from the first twang to the last word, in order. It's none until sunrise.
+pub fn cues_of(played: Night) -> List<Cue>? {
+  var night = Night()
+  var cues = List<Cue>()
+  var next_step = 0
+  for (place, pluck) in without_long_rests(plucks_in_order(played)) {
+    cues.append(bank.cues_between(night, next_step, step_at(pluck.time) + 1))
+    next_step = step_at(pluck.time) + 1
+    night.pluck(place, pluck)
+    plucks_left = night.birds[place].plucks_left()
+    cues.push(Cue { time: pluck.time, sound: :twang(place, plucks_left, pluck.strength) })
+  }
+
+  ending = try Ending.of(night)
+  cues + bank.cues_between(night, next_step, ending.last_word() + 1)
+}
+
+fn plucks_in_order(night: Night) -> List<(Place, Pluck)> {
+  var plucks = List<(Place, Pluck)>()
+  for place, bird in night.birds {
+    for pluck in bird.plucks { plucks.push((place, pluck)) }
+  }
+
+  plucks.sorted_by(((_, pluck)) => pluck.time)
+}
+
+// A rest loses whole cycles and keeps over a bar, so no rhythm changes or moves against the others.
+fn without_long_rests(plucks: [(Place, Pluck)]) -> List<(Place, Pluck)> {
+  var shortened = List<(Place, Pluck)>()
+  var previous = 0
+  var cut = 0
+  for (place, pluck) in plucks {
+    spare = max(0, pluck.time - previous - time_of(bar + beat))
+    cut += spare - spare % time_of(cycle)
+    previous = pluck.time
+    shortened.push((place, Pluck { ..pluck, time: pluck.time - cut }))
+  }
+
+  shortened
+}
