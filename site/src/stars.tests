@@ -27,7 +27,7 @@ test "the sky has a star for each honk that's heard, at its time and its height"
 
   tab.press("p")
   wait(16s)
-  for (place, row, count) in [(1, 10, 6), (9, 2, 2)] {
+  for (place, row, count) in [(1, 10, 6), (9, 2, 16)] {
     heard = Set.of(honks().filter(honk => honk.1 == place).map(honk => (honk.0 / 150 % 64, row)))
     expect drawn(tab, place).size == count and Set.of(drawn(tab, place)) == heard
   }

@@ -24,6 +24,22 @@ fn steps_between(earlier: Int, later: Int) -> Int {
   max(1, (later - earlier + step_ms / 2) / step_ms)
 }
 
+// A bird with one pluck left is often spared for a while, and one note alone isn't a rhythm. So a
+// long rest before the very last pluck loses whole bars, which joins that pluck to the phrase
+// before.
+fn gap_before(plucks: [Int], index: Int) -> Int {
+  require 0 < index < plucks.size
+  spec played = steps_between(plucks[index - 1], plucks[index])
+  claim if index < plucks.size - 1 or played <= longest_rest {
+    result == played
+  } else {
+    1 <= result <= longest_rest and (played - result) % bar == 0
+  }
+
+  steps = steps_between(plucks[index - 1], plucks[index])
+  if index == plucks.size - 1 { (steps - 1) % bar + 1 } else { steps }
+}
+
 // The last phrase in `plucks`, which are times in order.
 pub fn Rhythm.last_played(plucks: [Int]) -> Rhythm {
   require plucks.size > 0
@@ -32,13 +48,12 @@ pub fn Rhythm.last_played(plucks: [Int]) -> Rhythm {
   spec first = plucks.size - result.offsets.size
   claim first >= 0
   claim every i in 1..result.offsets.size {
-    result.offsets[i] - result.offsets[i - 1]
-      == steps_between(plucks[first + i - 1], plucks[first + i])
+    result.offsets[i] - result.offsets[i - 1] == gap_before(plucks, first + i)
   }
 
   // An earlier pluck is left out only for a long rest, or because it wouldn't fit.
   claim if first > 0 {
-    rest = steps_between(plucks[first - 1], plucks[first])
+    rest = gap_before(plucks, first)
     rest > longest_rest or result.offsets[result.offsets.size - 1] + rest > longest_phrase
   }
 
@@ -50,11 +65,11 @@ pub fn Rhythm.last_played(plucks: [Int]) -> Rhythm {
     invariant every offset in offsets { 0 <= offset <= length }
     invariant every i in 1..offsets.size {
       at = plucks.size - offsets.size + i
-      offsets[i] - offsets[i - 1] == steps_between(plucks[at - 1], plucks[at])
+      offsets[i] - offsets[i - 1] == gap_before(plucks, at)
     }
 
     earliest = plucks.size - offsets.size
-    gap = steps_between(plucks[earliest - 1], plucks[earliest])
+    gap = gap_before(plucks, earliest)
     if gap > longest_rest or length + gap > longest_phrase { break }
     offsets = [0] + offsets.map(offset => offset + gap)
     length += gap

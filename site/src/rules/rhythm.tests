@@ -16,7 +16,11 @@ test "plucks that are quicker than the pulse, or at one instant, each get a honk
 test "a rest of over a bar begins a new phrase" {
   expect offsets_of([0, 300, 2700, 3150]) == [0, 2, 18, 21]
   expect offsets_of([0, 300, 2850, 3300]) == [0, 3]
-  expect offsets_of([0, 300, 86_400_000]) == [0]
+}
+
+test "a last pluck that comes by itself, even a day later, joins the phrase before it" {
+  expect offsets_of([0, 300, 600, 6000]) == [0, 2, 4, 8]
+  expect offsets_of([0, 300, 86_400_000]) == [0, 2, 16]
 }
 
 test "a phrase that's too long keeps its end" {
