@@ -1,5 +1,6 @@
-// The canvas that fills the window, and is painted afresh for each frame.
+// The two canvases that fill the window, one for the land and one for all that moves.
 import browser
+import tab
 import ./picture/ankle
 import ./picture/daylight { daylight_of, drizzle_of }
 import ./picture/figure
@@ -11,15 +12,36 @@ import ./rules/scale { flock_size }
 import ./screen
 import ./session
 
+// The land is repainted only when one of these changes. A browser may wipe a hidden tab's canvas.
+live land = (screen.stage, daylight_of(session.lake), tab.visible)
+
 pub view Scene() {
-  <canvas role="img" aria-label="A frozen lake" on.mount={await animate(element)}></canvas>
+  <canvas
+    id="land"
+    role="img"
+    aria-label="A frozen lake"
+    on.mount={await paint_land(element)}
+  ></canvas>
+  <canvas id="birds" aria-hidden="true" on.mount={await paint_birds(element)}></canvas>
 }
 
-fn animate(canvas: HTMLCanvasElement) {
+fn paint_land(canvas: HTMLCanvasElement) {
+  pen = canvas.get_context("2d") else return
+  loop {
+    painted = @land
+    fit(pen, screen.stage)
+    scenery.draw_land(pen, screen.stage, daylight_of(session.lake))
+    await until @land != painted
+  }
+}
+
+fn paint_birds(canvas: HTMLCanvasElement) {
   pen = canvas.get_context("2d") else return
   loop {
     fit(pen, screen.stage)
-    draw(pen, screen.stage, session.lake)
+    pen.clear_rect(0, 0, screen.stage.width, screen.stage.height)
+    draw_flock(pen, screen.stage, session.lake)
+    draw_weather(pen, screen.stage, session.lake)
     _ = await Window.next_frame()
   }
 }
@@ -43,17 +65,10 @@ fn fit(pen: CanvasRenderingContext2D, stage: Stage) {
   pen.line_join = :round
 }
 
-fn draw(pen: CanvasRenderingContext2D, stage: Stage, lake: Lake) {
-  scenery.draw_land(pen, stage, daylight_of(lake))
-  draw_flock(pen, stage, lake)
-
+fn draw_weather(pen: CanvasRenderingContext2D, stage: Stage, lake: Lake) {
   is_still = Window.matches_media("(prefers-reduced-motion: reduce)")
-  scenery.draw_drizzle(
-    pen,
-    stage,
-    drizzle_of(lake),
-    if is_still { 0.0 } else { F64(lake.now) / 1000.0 },
-  )
+  seconds = if is_still { 0.0 } else { F64(lake.now) / 1000.0 }
+  scenery.draw_drizzle(pen, stage, drizzle_of(lake), seconds)
 }
 
 fn draw_flock(pen: CanvasRenderingContext2D, stage: Stage, lake: Lake) {

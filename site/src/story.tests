@@ -7,7 +7,7 @@ with test_tabs, Speaker = SilentSpeaker {}
 fn caption(tab: BrowserTab) -> Text { tab.texts(css(".caption")).join("") }
 
 fn is_sun_up(tab: BrowserTab) -> Bool {
-  sun = tab.color_at(css("canvas"), 640.0, 235.0)
+  sun = tab.color_at(css("#land"), 640.0, 235.0)
   sun.r > 240 and sun.g > 220
 }
 
