@@ -47,10 +47,10 @@ h1 span {
 }
 
 main > header .ghost { color: var(--ink); }
+main > header .ghost:is(:hover, [aria-expanded="true"]) { background: #ffffff1f; }
 
 .choices {
   --popover-width: 21.5rem;
-  border-color: #ffffff26;
-  background: #161538;
+  --popover: #17163a;
   color: var(--ink);
 }

@@ -2,13 +2,14 @@ fieldset {
   display: flex;
   flex-flow: row wrap;
   gap: 0.35rem;
-  margin: 0 0 0.4rem;
+  margin: 0 0 1rem;
   padding: 0;
   border: 0;
 }
 
 legend {
-  margin-bottom: 0.4rem;
+  margin-bottom: 0.35rem;
+  padding: 0;
   font: italic 1.1rem var(--font-heading);
 }
 
@@ -17,13 +18,16 @@ small {
   color: var(--soft-ink);
 }
 
-button {
-  border-color: #ffffff30;
+.choice,
+.start-over {
+  border: 1px solid #ffffff30;
   background: none;
   color: var(--ink);
 }
 
-button:enabled:hover { border-color: var(--neon); }
+:is(.choice, .start-over):enabled:hover { border-color: var(--neon); }
+
+.start-over { width: 100%; }
 
 .choice {
   flex: auto;

@@ -72,7 +72,7 @@ view Choices() {
     }
     <small>{@chosen.nightfall.description}</small>
   </fieldset>
-  <button disabled={@is_frozen} on.click={start_over()}>
+  <button class="start-over" disabled={@is_frozen} on.click={start_over()}>
     <Icon name={icons.snowflake}/>"Refreeze and start over"
   </button>
 }

@@ -23,16 +23,15 @@ g { animation: come-out 3s; }
 .playhead { stroke: #ffffff38; }
 
 circle {
-  fill: #fff3dc;
-  stroke: #ffffff1a;
-  stroke-width: min(4px, 0.3vw);
-  paint-order: stroke;
-  transition: stroke 0.7s, stroke-width 0.7s;
+  transform-box: fill-box;
+  transform-origin: center;
+  transition: transform 0.7s;
 }
 
+.narrow-sky circle { scale: 2; }
+
 .sounding {
-  stroke: #ff7cc0cc;
-  stroke-width: min(12px, 1.6vw);
+  transform: scale(2.6);
   transition: none;
 }
 

@@ -26,6 +26,11 @@ pub view Stars() {
     role="img"
     aria-label="The rhythms on the bank, as rows of stars"
   >
+    <radialGradient id="starlight">
+      <stop offset="0.25" stop-color="#fff8e8"/>
+      <stop offset="0.42" stop-color="#ff8cc8" stop-opacity="0.5"/>
+      <stop offset="1" stop-color="#ff5fb0" stop-opacity="0"/>
+    </radialGradient>
     if @current_step is some(step) {
       <line class="playhead" x1={across(step)} x2={across(step)} y1="0%" y2="100%"/>
     }
@@ -46,7 +51,13 @@ view Row(place: Place, mutter: Mutter) {
   <g id="stars-{place}">
     <line class="staff" x1="0%" x2="100%" y1={@height} y2={@height}/>
     for step in mutter.steps_in_cycle() {
-      <circle class.sounding={@sounding == step} cx={across(step)} cy={@height} r="2"/>
+      <circle
+        class.sounding={@sounding == step}
+        cx={across(step)}
+        cy={@height}
+        r="0.85%"
+        fill="url(#starlight)"
+      />
     }
   </g>
 }

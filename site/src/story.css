@@ -50,6 +50,9 @@ p {
   margin-top: 2vh;
 }
 
+.morning button { flex: auto; }
+.morning button:not(.primary) { background: #ffffff1f; }
+
 .for-touch { display: none; }
 
 @media (hover: none) and (pointer: coarse) {

@@ -17,7 +17,7 @@ pub fn parts_of(sound: Sound, voicing: Voicing) -> List<Part> {
     :twang(place, left, strength) => pluck(voicing.twang, scale.hertz(place), left, share(strength))
     :splash(_) => splash(0.5)
     :drip(place) => [drip(scale.hertz(place), 0.075)]
-    :honk(place, loudness) => [honk(voicing.honk, scale.hertz(place), 75, 0.3 * share(loudness))]
+    :honk(place, loudness) => [honk(voicing.honk, scale.hertz(place), 75, 0.38 * share(loudness))]
     :long_honk(place) => [honk(voicing.honk, scale.hertz(place), chord_ms, chord_volume(place))]
     :stamp(place, loudness) => stamp(scale.hertz(place) / 2.0, share(loudness))
     :shuffle(loudness) => [Part(:hiss(Hiss(6500.0)), Envelope(0.008, 0.1), 0.09 * share(loudness))]

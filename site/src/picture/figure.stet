@@ -2,6 +2,7 @@
 import browser
 import math
 import ../rules/scale { Place, flock_size }
+import ./daylight { first_light }
 import ./paint { Color, disc, glow, stroke, white }
 import ./pose { Pose }
 import ./stage { Point }
@@ -51,7 +52,10 @@ pub fn draw_bird(pen: CanvasRenderingContext2D, pose: Pose, color: Color, daylig
   glass = color.toward(shadow, 0.2 * daylight)
   draw_tube(pen, outline(pose), tube_width(pose), glass, lit)
   draw_face(pen, pose, color.toward(white, 0.45 - 0.3 * daylight))
-  draw_bill(pen, pose, bill_color.toward(shadow, daylight * daylight), 0.5 * lit)
+
+  // A pale bill would be lost against the sunrise.
+  darkness = (6.0 * (daylight - first_light)).clamp(0.0, 1.0)
+  draw_bill(pen, pose, bill_color.toward(shadow, darkness), 0.5 * lit)
 }
 
 pub fn draw_reflection(pen: CanvasRenderingContext2D, pose: Pose, color: Color) {

@@ -79,6 +79,7 @@ fn on_bank(lake: Lake, place: Place, upright: Pose) -> Pose {
 
 // How much of a honk is coming out of a bird, from 0 to 1.
 fn voice_of(lake: Lake, place: Place) -> F64 {
+  if lake.dusk is not none { return 0.0 }
   if Ending.of(lake.night) is some(ending) and 0 <= lake.now - time_of(ending.chord()) < chord_ms {
     return 1.0
   }

@@ -75,7 +75,7 @@ fn draw_ridge(pen: CanvasRenderingContext2D, stage: Stage, height: F64, seed: In
     along = (across - 0.5) * stage.width / stage.height + 2.1 * F64(seed)
     roll =
       0.82 + 0.12 * (7.0 * along).sin() + 0.05 * (17.0 * along).sin() + 0.015 * (41.0 * along).sin()
-    valley = 0.7 + 0.6 * (across - 0.5).abs()
+    valley = 0.72 + 1.3 * (across - 0.5).powi(2)
     pen.line_to(across * stage.width, stage.shore() - height * stage.height * roll * valley)
   }
 
