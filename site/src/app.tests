@@ -22,3 +22,8 @@ test "choices outlast a reload, and ones that can't be read are forgotten" {
   tab.reload()
   expect tab.texts(css(".bird .note")).join(" ") == "D E F♯ A B D E F♯ A B D E"
 }
+
+test "random clicks and keys never break the page" {
+  set_time_limit(120s)
+  open_lake().run_random_steps(60)
+}
