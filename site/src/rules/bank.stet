@@ -29,6 +29,14 @@ pub fn Ending.after(sunrise: Int) -> Ending {
 
 pub fn Ending.of(night: Night) -> Ending? { Ending.after(try night.sunrise()) }
 
+// However the night was played, the ending never cuts a bird off before it has said its rhythm.
+pub proof fn every_bird_has_its_say(night: Night, place: Place) {
+  claim if Ending.of(night) is some(ending) {
+    night.birds[place].mutter() is some(mutter)
+      and every offset in mutter.rhythm.offsets { mutter.first_step + offset < ending.roll_call }
+  }
+}
+
 pub fn Ending.chord(self) -> Int { @roll_call + bar }
 
 pub fn Ending.last_word(self) -> Int { @chord() + bar + 2 * beat }

@@ -61,6 +61,9 @@ pub fn Mutter.steps_in_cycle(self) -> List<Int> {
 // that were played in turn answer each other on the bank.
 pub fn Flamingo.mutter(self) -> Mutter? {
   claim (result is none) == not @is_free()
+  claim if result is some(mutter) {
+    mutter.rhythm == Rhythm.last_played(@plucks.map(pluck => pluck.time))
+  }
 
   // It begins within a bar of reaching the bank, and not before.
   claim if result is some(mutter) and @freed_at() is some(freed) {

@@ -41,6 +41,12 @@ pub fn Lake.held_by(self, hand: Hand) -> Place? { @holds.find_where(hold => hold
 pub fn Lake.grab(edit self, place: Place, hand: Hand) -> Sound? {
   claim identical(@night, old @night)
 
+  // At night, an empty hand can always take a frozen bird that nobody is holding.
+  spec is_available = old @holds[place] is none and not (old @night).birds[place].is_free()
+  claim if old @dusk is none and is_available and (old self).held_by(hand) is none {
+    @held_by(hand) == place
+  }
+
   if @dusk is not none or @holds[place] is not none or @held_by(hand) is not none { return none }
   if @night.birds[place].is_free() { return :splash(place) }
   @holds[place] = Hold { hand, since: @now }
