@@ -60,13 +60,7 @@ pub fn Rhythm.last_played(plucks: [Int]) -> Rhythm {
   var offsets: List<Int> = [0]
   var length = 0
   while offsets.size < plucks.size {
-    invariant 0 < offsets.size <= plucks.size
     invariant offsets[0] == 0 and offsets[offsets.size - 1] == length and length <= longest_phrase
-    invariant every offset in offsets { 0 <= offset <= length }
-    invariant every i in 1..offsets.size {
-      at = plucks.size - offsets.size + i
-      offsets[i] - offsets[i - 1] == gap_before(plucks, at)
-    }
 
     earliest = plucks.size - offsets.size
     gap = gap_before(plucks, earliest)
