@@ -88,3 +88,12 @@ test "an interrupted gesture, a shortcut and a right click play nothing and thaw
   tab.right_click(bird(6))
   expect twangs() == [] and tab.count(css(".frozen")) == 96 and tab.count(css(".held")) == 0
 }
+
+test "a key that's held over an empty hole splashes once, however often it repeats" {
+  tab = open_lake()
+  pluck(tab, "q", 8)
+  tab.key_down("q")
+  for _ in 0..3 { tab.key_repeat("q") }
+  tab.key_up("q")
+  expect Speaker.send.calls.count(call => call.args.request is :play(:splash(0))) == 1
+}
