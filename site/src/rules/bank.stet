@@ -41,6 +41,13 @@ pub fn Ending.chord(self) -> Int { @roll_call + bar }
 
 pub fn Ending.last_word(self) -> Int { @chord() + bar + 2 * beat }
 
+// The accompaniment is the birds' own calls, their feet and the sun's chord.
+pub spec fn is_due(night: Night, step: Int, sound: Sound) -> Bool {
+  footwork(night, step).has(sound)
+    or sunlight(night, step).has(sound)
+    or any place in 0..flock_size { call_of(night, place, step) == sound }
+}
+
 // Everything that sounds from step `from` up to step `to`.
 pub fn cues_between(night: Night, from: Int, to: Int) -> List<Cue> {
   // Nothing in the accompaniment is ever off the pulse.
@@ -48,15 +55,40 @@ pub fn cues_between(night: Night, from: Int, to: Int) -> List<Cue> {
     cue.time % step_ms == 0 and from * step_ms <= cue.time < to * step_ms
   }
 
+  // Nothing that's due is left out, and nothing else is put in.
+  claim has_all_due(result, night, from, to)
+  claim every cue in result { is_due(night, step_at(cue.time), cue.sound) }
+  claim has_no_repeats(result)
+
   var cues = List<Cue>()
   for step in from..to {
-    for sound in sounds_at(night, step) { cues.push(Cue { time: time_of(step), sound }) }
+    invariant has_all_due(cues, night, from, step)
+
+    cues.append(sounds_at(night, step).map(sound => Cue { time: time_of(step), sound }))
   }
 
   cues
 }
 
+spec fn has_all_due(cues: [Cue], night: Night, from: Int, to: Int) -> Bool {
+  every cue: Cue {
+    step = step_at(cue.time)
+    if cue.time % step_ms == 0 and from <= step < to and is_due(night, step, cue.sound) {
+      cues.has(cue)
+    }
+  }
+}
+
+pub spec fn has_no_repeats<T: Equal>(items: [T]) -> Bool {
+  every later in 0..items.size {
+    every earlier in 0..later { items[earlier] != items[later] }
+  }
+}
+
 fn sounds_at(night: Night, step: Int) -> List<Sound> {
+  claim every sound: Sound { result.has(sound) == is_due(night, step, sound) }
+  claim has_no_repeats(result)
+
   var sounds = footwork(night, step) + sunlight(night, step)
   for place in 0..flock_size {
     if call_of(night, place, step) is some(sound) { sounds.push(sound) }
@@ -68,11 +100,16 @@ fn sounds_at(night: Night, step: Int) -> List<Sound> {
 // What one bird does by itself on a step.
 pub fn call_of(night: Night, place: Place, step: Int) -> Sound? {
   spec is_ending = Ending.of(night) is some(ending) and step >= ending.roll_call
-  spec is_due = night.birds[place].mutter() is some(mutter) and mutter.has_honk(step)
-  claim is_ending or (result is some(:honk(_, _))) == is_due
+  spec is_in_rhythm = night.birds[place].mutter() is some(mutter) and mutter.has_honk(step)
+  claim is_ending or (result is some(:honk(_, _))) == is_in_rhythm
 
-  // A bird never honks another's note, and never honks from the ice.
-  claim if result is some(:honk(honker, _)) { honker == place and night.birds[place].is_free() }
+  // A bird never sounds another's note, and never honks from the ice.
+  claim match result {
+    some(:honk(honker, _)) | some(:long_honk(honker)) =>
+      honker == place and night.birds[place].is_free()
+    some(sound) => sound == :drip(place)
+    none => true
+  }
 
   // A drip always means one pluck left, and such a bird drips twice in every bar.
   claim (result == some(:drip(place)))
@@ -113,6 +150,8 @@ fn closing_call(ending: Ending, departures: [Place], place: Place, step: Int) ->
 }
 
 fn footwork(night: Night, step: Int) -> List<Sound> {
+  claim every sound in result { sound is :stamp(_, _) | :shuffle(_) }
+
   if Ending.of(night) is some(ending) and step > ending.roll_call {
     return if step == ending.chord() { [:stamp(0, 100)] } else { [] }
   }
@@ -129,6 +168,8 @@ fn footwork(night: Night, step: Int) -> List<Sound> {
 
 // The sun's chord swells a beat after sunrise, and again every two bars until the end.
 fn sunlight(night: Night, step: Int) -> List<Sound> {
+  claim every sound in result { sound is :glow(_) and night.sunrise() is not none }
+
   sunrise = night.sunrise() else return []
   first = step_at(sunrise) + beat
   last = Ending.after(sunrise).chord()

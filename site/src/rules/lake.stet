@@ -24,8 +24,6 @@ pub type Lake {
   pub readonly now: Int = 0,
   // When the birds began walking back, for as long as they're doing so.
   pub readonly dusk: Int? = none,
-  // The first step whose accompaniment hasn't been handed out.
-  pub readonly next_step: Int = 0,
 }
   claim @holds.size == flock_size
   // Only a bird that's in the ice can be held.
@@ -120,25 +118,46 @@ pub fn Lake.is_piece_over(self) -> Bool {
 
 // Lets time pass, and returns the accompaniment that's now nearly due.
 pub fn Lake.advance(edit self, elapsed_ms: Size, nightfall: Nightfall) -> List<Cue> {
+  claim @now == old @now + elapsed_ms
+
   // Waiting never thaws a bird, and never undoes any playing unless night has been called.
   claim every place in 0..flock_size {
     @night.birds[place].plucks_left() >= old @night.birds[place].plucks_left()
   }
 
   claim if old @dusk is none { identical(@night, old @night) }
-  claim every cue in result { cue.time % step_ms == 0 }
 
+  claim every cue in result { cue.time % step_ms == 0 }
+  claim bank.has_no_repeats(result)
+
+  // Each call takes up where the last one stopped, and has just what's due.
+  claim if old @dusk is none and @dusk is none {
+    every cue: Cue {
+      result.has(cue)
+        == (old @now < cue.time - lookahead_ms <= @now
+          and cue.time % step_ms == 0
+          and bank.is_due(@night, step_at(cue.time), cue.sound))
+    }
+  }
+
+  // At seven frames a second, a cue is still early by more than the 90 ms that the synth may drift.
+  claim if elapsed_ms <= 160 {
+    every cue in result { cue.time > @now + 90 }
+  }
+
+  from = @next_step()
   @now += elapsed_ms
-  from = @next_step
-  @next_step = step_at(@now + lookahead_ms) + 1
   if @dusk is some(began) {
     if @now >= began + dusk_ms { @freeze() }
     return []
   }
 
   if nightfall == :by_itself and @has_basked() { return @call_night() }
-  bank.cues_between(@night, from, @next_step)
+  bank.cues_between(@night, from, @next_step())
 }
+
+// The first step whose accompaniment hasn't been handed out.
+fn Lake.next_step(self) -> Int { step_at(@now + lookahead_ms) + 1 }
 
 fn Lake.has_basked(self) -> Bool {
   Ending.of(@night) is some(ending) and step_at(@now) >= ending.last_word() + 2 * bar

@@ -53,6 +53,15 @@ test "a bird that has left can't be played" {
   expect lake.release(q) is none
 }
 
+test "a bird drips twice a bar after its seventh pluck, and not after its sixth or eighth" {
+  plucks = each(6, 7, 8)
+  var lake = Lake()
+  lake.tap(2, plucks)
+  drips = lake.advance(4800, :when_called).filter(cue => cue.sound == :drip(2))
+  expected: List<Int> = if plucks == 7 { [2700, 3900, 5100, 6300] } else { [] }
+  expect drips.map(cue => cue.time) == expected
+}
+
 test "the accompaniment is the same however time is cut into frames" (frames: List<u8>) {
   var lake = Lake()
   lake.tap(2, 8)

@@ -1,0 +1,37 @@
+// What a player can count on, as short stories that are proved for every lake. The page never runs
+// them. They give their numbers outright, so that changing a constant can't change a promise too.
+import ./bank { Ending }
+import ./cue { Cue }
+import ./lake { Lake, Nightfall, lookahead_ms }
+import ./scale { Place }
+
+// In any half a bar, a bird drips if it has one pluck left, and otherwise it doesn't.
+pub fn one_pluck_left_is_heard(take lake: Lake, place: Place, nightfall: Nightfall) -> Bool {
+  require lake.dusk is none
+  claim result
+
+  spec first = (lake.now + lookahead_ms).floor_div(150) + 1
+  spec step = first + (-first - 3 * place).floor_mod(8)
+  is_loose = lake.night.birds[place].plucks.size == 7
+  cues = lake.advance(1200, nightfall)
+  prove if is_loose { bank.call_of(lake.night, place, step) == :drip(place) }
+  prove if is_loose { cues.has(Cue { time: 150 * step, sound: :drip(place) }) }
+  cues.any(cue => cue.sound == :drip(place)) == is_loose
+}
+
+// Until the ending, a frame hands out a bird's honk on just those steps that its rhythm has.
+pub fn a_rhythm_is_heard(take lake: Lake, place: Place, step: Int, frame_ms: Size) -> Bool {
+  require lake.dusk is none
+  require 0 < 150 * step - (lake.now + lookahead_ms) <= frame_ms
+  require if Ending.of(lake.night) is some(ending) { step < ending.roll_call } else { true }
+  claim result
+
+  cues = lake.advance(frame_ms, :when_called)
+  prove if bank.call_of(lake.night, place, step) is some(sound) {
+    cues.has(Cue { time: 150 * step, sound })
+  }
+
+  is_heard =
+    cues.any(cue => cue.time == 150 * step and cue.sound is :honk(bird, _) and bird == place)
+  is_heard == (lake.night.birds[place].mutter() is some(mutter) and mutter.has_honk(step))
+}
