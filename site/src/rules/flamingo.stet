@@ -35,6 +35,8 @@ pub fn Flamingo.plucks_left(self) -> PlucksLeft { plucks_to_thaw - @plucks.size 
 pub fn Flamingo.is_free(self) -> Bool { @plucks_left() == 0 }
 
 pub fn Flamingo.freed_at(self) -> Int? {
+  claim result == if @plucks.size == 8 { @plucks.last()?.time } else { none }
+
   if @is_free() { @plucks[plucks_to_thaw - 1].time } else { none }
 }
 

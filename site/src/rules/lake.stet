@@ -28,16 +28,27 @@ pub type Lake {
   claim @holds.size == flock_size
   // Only a bird that's in the ice can be held.
   claim every place in 0..flock_size { @holds[place] is none or not @night.birds[place].is_free() }
+  // No pluck is in the future, so each new one is the latest.
+  claim every bird in @night.birds {
+    every pluck in bird.plucks { pluck.time <= @now }
+  }
 
 fn no_holds() -> List<Hold?> { List.filled(flock_size, none) }
 
 pub fn Lake.new() -> Lake { Lake { night: Night(), holds: no_holds() } }
 
-pub fn Lake.held_by(self, hand: Hand) -> Place? { @holds.find_where(hold => hold?.hand == hand) }
+pub fn Lake.held_by(self, hand: Hand) -> Place? {
+  claim match result {
+    some(place) => @holds[place]?.hand == hand
+    none => every hold in @holds { hold?.hand != hand }
+  }
+
+  @holds.find_where(hold => hold?.hand == hand)
+}
 
 // A hand holds one bird, and a bird stays with the first hand that took it.
 pub fn Lake.grab(edit self, place: Place, hand: Hand) -> Sound? {
-  claim identical(@night, old @night)
+  claim identical(self, Lake { ..old self, holds: @holds })
 
   // At night, an empty hand can always take a frozen bird that nobody is holding.
   spec is_available = old @holds[place] is none and not (old @night).birds[place].is_free()
@@ -52,7 +63,7 @@ pub fn Lake.grab(edit self, place: Place, hand: Hand) -> Sound? {
 }
 
 pub fn Lake.pull(edit self, hand: Hand, pull: F64) {
-  claim identical(@night, old @night)
+  claim identical(self, Lake { ..old self, holds: @holds })
 
   place = @held_by(hand) else return
   if edit @holds[place] is some(hold) { hold.pull = pull }
@@ -72,6 +83,23 @@ pub fn Lake.release(edit self, hand: Hand) -> Sound? {
     some(place) => result is some(:twang(played, left, _))
       and played == place
       and left == @night.birds[place].plucks_left()
+      and @holds[place] is none
+  }
+
+  // The pluck is recorded as it was heard, at this moment, and the rest of the lake is left alone.
+  claim if result is some(:twang(place, _, strength)) {
+    plucks = @night.birds[place].plucks
+    plucks.last() is some(pluck)
+      and pluck.time == @now
+      and pluck.strength == strength
+      and plucks == (old @night).birds[place].plucks + [pluck]
+  }
+
+  claim @now == old @now and @dusk == old @dusk
+  claim every place in 0..flock_size {
+    held == place
+      or (identical(@night.birds[place], old @night.birds[place])
+        and identical(@holds[place], old @holds[place]))
   }
 
   place = try @held_by(hand)
@@ -83,13 +111,13 @@ pub fn Lake.release(edit self, hand: Hand) -> Sound? {
 
 // A gesture that's interrupted wasn't played, so the bird straightens without a note.
 pub fn Lake.slip(edit self, hand: Hand) {
-  claim identical(@night, old @night)
+  claim identical(self, Lake { ..old self, holds: @holds })
 
   if @held_by(hand) is some(place) { @holds[place] = none }
 }
 
 pub fn Lake.slip_all(edit self) {
-  claim identical(@night, old @night)
+  claim identical(self, Lake { ..old self, holds: @holds })
 
   @holds = no_holds()
 }

@@ -20,6 +20,15 @@ test "a key plays harder the longer it's held" {
   expect lake.release(q) is none
 }
 
+test "a pluck is timed by its release, and not by its grab or by the pulse" {
+  var lake = Lake()
+  lake.wait(1000)
+  _ = lake.grab(4, q)
+  lake.wait(337)
+  _ = lake.release(q)
+  expect lake.night.birds[4].plucks.map(pluck => pluck.time) == [1337]
+}
+
 test "a pointer plays harder the further it pulls, either way" {
   (pull, strength) = each((-0.5, 50), (0.25, 25), (-9.0, 100))
   var lake = Lake()

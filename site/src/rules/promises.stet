@@ -2,8 +2,20 @@
 // them. They give their numbers outright, so that changing a constant can't change a promise too.
 import ./bank { Ending }
 import ./cue { Cue }
+import ./hold { Hand }
 import ./lake { Lake, Nightfall, lookahead_ms }
 import ./scale { Place }
+
+// Letting go brings the sun just if it frees the last bird, and then the sun comes at that moment.
+pub fn the_last_release_is_sunrise(take lake: Lake, hand: Hand, place: Place) -> Bool {
+  require lake.held_by(hand) == place
+  claim result
+
+  was_night = lake.night.sunrise() is none
+  _ = lake.release(hand)
+  is_last = lake.night.birds.all(bird => bird.plucks.size == 8)
+  was_night and lake.night.sunrise() == if is_last { lake.now } else { none }
+}
 
 // In any half a bar, a bird drips if it has one pluck left, and otherwise it doesn't.
 pub fn one_pluck_left_is_heard(take lake: Lake, place: Place, nightfall: Nightfall) -> Bool {
