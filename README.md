@@ -33,7 +33,7 @@ to the speakers and the screen, is only tested.
 | A note sounds the instant it's released. | At night, an empty hand can take any frozen bird that nobody holds. Letting go returns that bird's twang there and then. | The page sends it at once, and the synth starts it on its next sample. |
 | Notes stay in tune however wet they get. | In every scale, the twelve notes rise from the first bird to the last. | Twangs measure within two cents, at every stage of the thaw, in each voice, on low, middle and high notes. Honks do too. |
 | You can hear when one pluck is left. | A bird is due to drip twice a bar if it has one pluck left, and otherwise never. | The seventh pluck has a rattle that the sixth and eighth don't, and only the eighth pops. |
-| A bird mutters what you last played on it. | Its rhythm has a honk for each pluck of its last phrase, with each gap rounded to the nearest sixteenth note, and to at least one. Until the ending, it's due to honk its own note just when that rhythm says. It begins within a bar of reaching the bank. | The rhythm repeats, and keeps its place in the bar. The honks that are due get sent, and the stars and beaks match them. |
+| A bird mutters what you last played on it. | Its rhythm has a honk for each pluck of its last phrase, with each gap rounded to the nearest sixteenth note, and to at least one. Until the ending, it's due to honk its own note just when that rhythm says. It begins within a bar of reaching the bank, and repeats every two or four bars. It keeps its place in the bar to the nearest eighth note, so a phrase begun on the second sixteenth comes back on the third. | The honks that are due get sent, and the stars and beaks match them. |
 | The bank keeps a common pulse. | Every sound of the accompaniment is timed on one grid of sixteenth notes. | Uneven frames lose and repeat nothing. The synth hits the exact sample, or drops a sound that's late. |
 | Sunrise comes when the last ankle is free. | There's a sunrise just when all twelve are free, at the moment that the last one was. | The painted sun follows that. |
 | Even careless playing ends as a piece. | The ending starts on a bar line, and after every bird has been through its rhythm once. | It has a roll call, a chord and one last honk, and then the bank is silent. |

@@ -51,6 +51,12 @@ pub fn Flamingo.pluck(edit self, pluck: Pluck) {
 pub data Mutter { rhythm: Rhythm, first_step: Int }
 
 pub fn Mutter.has_honk(self, step: Int) -> Bool {
+  // Each honk of the rhythm comes at its offset and then once a period, and there are no others.
+  claim result == any offset in @rhythm.offsets {
+    since = step - @first_step - offset
+    since >= 0 and (since % 64 == 0 or (since % 32 == 0 and @rhythm.period() == 32))
+  }
+
   step >= @first_step and @rhythm.has_honk(step - @first_step)
 }
 
@@ -70,6 +76,14 @@ pub fn Flamingo.mutter(self) -> Mutter? {
   // It begins within a bar of reaching the bank, and not before.
   claim if result is some(mutter) and @freed_at() is some(freed) {
     0 <= time_of(mutter.first_step) - (freed + walk_ms) < bar * step_ms
+  }
+
+  // It begins on the eighth note of the bar that's nearest to where it was begun, or of two that
+  // are as near, the later.
+  claim if result is some(mutter) {
+    begun = @plucks[@plucks.size - mutter.rhythm.offsets.size].time
+    late_ms = (150 * mutter.first_step - begun + 1200).floor_mod(2400) - 1200
+    mutter.first_step % 2 == 0 and -150 < late_ms <= 150
   }
 
   arrival = ((try @freed_at()) + walk_ms).ceil_div(step_ms)

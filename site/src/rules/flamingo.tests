@@ -24,3 +24,11 @@ test "a free bird mutters its last phrase, from the same place in the bar" {
   steps = List.filled_by(150, step => step)
   expect steps.filter(step => mutter.has_honk(step)) == [100, 103, 106, 132, 135, 138]
 }
+
+test "a phrase keeps its place in the bar only to the nearest eighth note" {
+  // The bar's second sixteenth is at 150 ms, and a phrase that's begun there moves to its third.
+  (begun, sixteenth) = each((0, 1), (149, 1), (150, 3), (449, 3), (450, 5), (2249, 15), (2250, 1))
+  bird = plucked_at(List.filled_by(8, i => 4800 + begun + 300 * i))
+  mutter = bird.mutter() else panic("the bird is free")
+  expect mutter.first_step % 16 + 1 == sixteenth
+}

@@ -51,6 +51,9 @@ pub fn Rhythm.last_played(plucks: [Int]) -> Rhythm {
     result.offsets[i] - result.offsets[i - 1] == gap_before(plucks, first + i)
   }
 
+  // No two honks merge, and no phrase runs on over a rest of more than a bar.
+  claim every i in 1..result.offsets.size { 1 <= result.offsets[i] - result.offsets[i - 1] <= 16 }
+
   // An earlier pluck is left out only for a long rest, or because it wouldn't fit.
   claim if first > 0 {
     rest = gap_before(plucks, first)
