@@ -21,13 +21,22 @@ pub data Ending { roll_call: Int }
 
 pub fn Ending.after(sunrise: Int) -> Ending {
   // The last bird may wait a bar to begin, and its phrase may fill a cycle.
-  claim time_of(result.roll_call) >= sunrise + walk_ms + (bar + cycle) * step_ms
+  claim result.roll_call * step_ms >= sunrise + walk_ms + (bar + cycle) * step_ms
   claim result.roll_call.floor_mod(bar) == 0
 
   Ending { roll_call: (sunrise + walk_ms).ceil_div(bar * step_ms) * bar + bar + cycle }
 }
 
-pub fn Ending.of(night: Night) -> Ending? { Ending.after(try night.sunrise()) }
+pub fn Ending.of(night: Night) -> Ending? {
+  claim (result is none) == (night.sunrise() is none)
+
+  // It's on the first bar line that's at least fifteen seconds after sunrise.
+  claim if result is some(ending) and night.sunrise() is some(sunrise) {
+    ending.roll_call.floor_mod(16) == 0 and 15_000 <= 150 * ending.roll_call - sunrise < 17_400
+  }
+
+  Ending.after(try night.sunrise())
+}
 
 // However the night was played, the ending never cuts a bird off before it has said its rhythm.
 pub proof fn every_bird_has_its_say(night: Night, place: Place) {
@@ -40,6 +49,34 @@ pub proof fn every_bird_has_its_say(night: Night, place: Place) {
 pub fn Ending.chord(self) -> Int { @roll_call + bar }
 
 pub fn Ending.last_word(self) -> Int { @chord() + bar + 2 * beat }
+
+// However the night was played, the ending has a bar for the roll call, then the chord, and a bar
+// and a half later the last word. The birds say nothing else in it.
+pub proof fn every_night_has_the_same_ending(
+  night: Night,
+  ending: Ending,
+  place: Place,
+  step: Int,
+) {
+  require Ending.of(night) == ending and step >= ending.roll_call
+
+  spec call = call_of(night, place, step)
+  spec order = night.departures()
+  claim order.size == 12 and order.has(place)
+  claim match step - ending.roll_call {
+    0..=11 => call
+      == if order[step - ending.roll_call] == place { some(Sound.honk(place, 100)) } else { none }
+    16 => call == :long_honk(place)
+    40 => call == if order[0] == place { some(Sound.honk(place, 70)) } else { none }
+    else => call is none
+  }
+}
+
+pub proof fn silence_follows_the_last_word(night: Night, step: Int, sound: Sound) {
+  claim if Ending.of(night) is some(ending) and step > ending.last_word() {
+    not is_due(night, step, sound)
+  }
+}
 
 // The accompaniment is the birds' own calls, their feet and the sun's chord.
 pub spec fn is_due(night: Night, step: Int, sound: Sound) -> Bool {
@@ -111,6 +148,9 @@ pub fn call_of(night: Night, place: Place, step: Int) -> Sound? {
     none => true
   }
 
+  // However large the crowd, no honk is too soft to hear.
+  claim if result is some(:honk(_, loudness)) { loudness >= 25 }
+
   // A drip always means one pluck left, and such a bird drips twice in every bar.
   claim (result == some(:drip(place)))
     == (night.birds[place].plucks_left() == 1 and (step + 3 * place).floor_mod(8) == 0)
@@ -151,6 +191,15 @@ fn closing_call(ending: Ending, departures: [Place], place: Place, step: Int) ->
 
 fn footwork(night: Night, step: Int) -> List<Sound> {
   claim every sound in result { sound is :stamp(_, _) | :shuffle(_) }
+
+  // From the first bird's arrival to the ending, the feet stamp on each beat and never between.
+  spec is_ending = Ending.of(night) is some(ending) and step > ending.roll_call
+  spec is_anyone_there = any bird in night.birds {
+    bird.freed_at() is some(freed) and freed + walk_ms <= step * step_ms
+  }
+
+  claim is_ending
+    or result.any(sound => sound is :stamp(_, _)) == (is_anyone_there and step % 4 == 0)
 
   if Ending.of(night) is some(ending) and step > ending.roll_call {
     return if step == ending.chord() { [:stamp(0, 100)] } else { [] }

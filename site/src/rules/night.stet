@@ -28,9 +28,25 @@ pub fn Night.free_count(self) -> Int { @birds.count(bird => bird.is_free()) }
 // The free birds, in the order that they left.
 pub fn Night.departures(self) -> List<Place> {
   claim every place in result { @birds[place].is_free() }
+  claim every place in 0..flock_size {
+    if @birds[place].is_free() { result.has(place) }
+  }
+
+  claim result.size == @free_count()
+  claim every later in 0..result.size {
+    every earlier in 0..later {
+      result[earlier] != result[later]
+        and (@birds[result[earlier]].freed_at() else 0) <= (@birds[result[later]].freed_at() else 0)
+    }
+  }
 
   var places = List<Place>()
   for place, bird in @birds {
+    invariant every listed in places { listed < place }
+    invariant every later in 0..places.size {
+      every earlier in 0..later { places[earlier] != places[later] }
+    }
+
     if bird.is_free() { places.push(place) }
   }
 
