@@ -28,6 +28,8 @@ pub type Lake {
   claim @holds.size == flock_size
   // Only a bird that's in the ice can be held.
   claim every place in 0..flock_size { @holds[place] is none or not @night.birds[place].is_free() }
+  // Nothing is held while the birds walk back.
+  claim @dusk is none or every hold in @holds { hold is none }
   // No pluck is in the future, so each new one is the latest.
   claim every bird in @night.birds {
     every pluck in bird.plucks { pluck.time <= @now }
@@ -124,7 +126,8 @@ pub fn Lake.slip_all(edit self) {
 
 // Sends the birds back to the ice, and returns the sound of it closing round each in turn.
 pub fn Lake.call_night(edit self) -> List<Cue> {
-  claim identical(@night, old @night)
+  claim identical(@night, old @night) and @now == old @now
+  claim @dusk == ((old @dusk) else @now)
 
   if @dusk is not none { return [] }
   @slip_all()
@@ -154,6 +157,17 @@ pub fn Lake.advance(edit self, elapsed_ms: Size, nightfall: Nightfall) -> List<C
   }
 
   claim if old @dusk is none { identical(@night, old @night) }
+
+  // Dusk comes uncalled just if that was chosen, and it's two bars since the last word.
+  claim if old @dusk is none {
+    is_over = Ending.of(@night) is some(ending) and @now >= 150 * (ending.last_word() + 32)
+    @dusk == if nightfall == :by_itself and is_over { some(@now) } else { none }
+  }
+
+  // Dusk always ends, and then every bird is as frozen as it was at first.
+  claim if old @dusk is some(began) {
+    if @now < began + dusk_ms { @dusk == began } else { @dusk is none and @night.is_untouched() }
+  }
 
   claim every cue in result { cue.time % step_ms == 0 }
   claim bank.has_no_repeats(result)
