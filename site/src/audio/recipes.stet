@@ -4,13 +4,23 @@ import ../rules/cue { Sound }
 import ../rules/flamingo { PlucksLeft, pop_ms }
 import ../rules/scale { Scale }
 import ./honk { Honk, HonkVoice }
-import ./part { Blip, Hiss, Part }
+import ./part { Blip, Hiss, Part, Source }
 import ./signal { Envelope, sine }
 import ./twang { Twang, TwangVoice }
 
 pub data Voicing { scale: Scale = :lagoon, twang: TwangVoice = :ruler, honk: HonkVoice = :deadpan }
 
 pub fn parts_of(sound: Sound, voicing: Voicing) -> List<Part> {
+  // A twang or a honk has the chosen voice and its bird's note in the chosen scale, with no delay.
+  claim if sound is :twang(place, plucks_left, strength) {
+    note = Twang(voicing.twang, voicing.scale.hertz(place), plucks_left, F64(strength) / 100.0)
+    leads_with(result, :twang(note))
+  }
+
+  claim if sound is :honk(place, _) | :long_honk(place) {
+    leads_with(result, :honk(Honk(voicing.honk, voicing.scale.hertz(place))))
+  }
+
   scale = voicing.scale
   match sound {
     :creak(place) => creak(scale.hertz(place))
@@ -24,6 +34,10 @@ pub fn parts_of(sound: Sound, voicing: Voicing) -> List<Part> {
     :glow(place) => [Part(:blip(Blip(scale.hertz(place))), Envelope(1.6, 6.0, hold: 1.6), 0.045)]
     :freeze(place) => chime(2.0 * scale.hertz(place))
   }
+}
+
+spec fn leads_with(parts: [Part], source: Source) -> Bool {
+  parts.first() is some(part) and identical(part.source, source) and part.delay == 0.0
 }
 
 fn share(percent: Int) -> F64 { F64(percent) / 100.0 }

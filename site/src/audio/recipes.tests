@@ -30,6 +30,45 @@ test "a bird honks at its own pitch, in every voice" {
   expect amplitude_at(samples, Scale.frost.hertz(place)) > 0.3 * loudness(samples)
 }
 
+test "the bass, the drips, the sun's chord and the chimes are in tune with their birds" {
+  place = each(0..12)
+  scale = Scale.all[(place + 1) % 4]
+  (sound, ratio) = each(
+    (Sound.stamp(place, 100), 0.5),
+    (Sound.stamp(place, 100), 1.0),
+    (Sound.drip(place), 4.0),
+    (Sound.glow(place), 1.0),
+    (Sound.freeze(place), 2.0),
+    (Sound.freeze(place), 8.0),
+  )
+
+  // This is after a stamp or a drip has slid to its note, and before a chime's overtone has died.
+  settled = between(heard(sound, 310, voicing: Voicing { scale }), 60, 310)
+  hertz = ratio * scale.hertz(place)
+  expect cents_off(settled, hertz).abs() <= 2
+  expect amplitude_at(settled, hertz) > 0.1 * loudness(settled)
+}
+
+// The multiple of the fourth bird's A that's loudest, after the note itself.
+fn strongest_overtone(samples: [F64]) -> Int? {
+  List.filled_by(10, i => i + 2).max_by(multiple => amplitude_at(samples, 220.0 * F64(multiple)))
+}
+
+test "each twang that can be chosen has a sound of its own" {
+  (twang, strongest) = each((TwangVoice.ruler, 2), (TwangVoice.neon, 3), (TwangVoice.jaw_harp, 4))
+  expect strongest_overtone(heard(:twang(3, 4, 60), 500, voicing: Voicing { twang })) == strongest
+}
+
+test "each honk that can be chosen has a sound of its own" {
+  (honk, strongest) = each((HonkVoice.deadpan, 4), (HonkVoice.taxi, 5), (HonkVoice.bassoon, 2))
+  sound = each(Sound.honk(3, 100), Sound.long_honk(3))
+  expect strongest_overtone(heard(sound, 120, voicing: Voicing { honk })) == strongest
+}
+
+test "a drip, the softest honk and the softest stamp are all well above the drizzle" {
+  expect loudness(heard(each(Sound.drip(3), Sound.honk(3, 25), Sound.stamp(3, 27)), 100)) > 0.02
+}
+
 test "the lightest twang starts within three milliseconds, and still rings after two seconds" {
   samples = heard(:twang(5, each(0..8), 0), 2100)
   expect loudness(between(samples, 0, 3)) > 0.04

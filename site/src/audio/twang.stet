@@ -38,9 +38,13 @@ pub type Twang {
   buzz: F64 = 0.0,
   shimmer: F64 = 0.0,
 }
+  // However wet it is and however long it has rung, its oscillator runs at its note.
+  claim @note.has_pitch_of(Oscillator(@hertz))
 
 // `force` is from 0 to 1.
 pub fn Twang.new(voice: TwangVoice, hertz: F64, plucks_left: PlucksLeft, force: F64) -> Twang {
+  claim result.voice == voice and identical(result.hertz, hertz)
+
   Twang {
     voice,
     tone: tone_leaving(plucks_left),
@@ -57,6 +61,8 @@ pub fn Twang.new(voice: TwangVoice, hertz: F64, plucks_left: PlucksLeft, force: 
 fn slap_hertz(hertz: F64) -> F64 { hertz / (hertz / 26.0).log2().floor().exp2() }
 
 pub fn Twang.next(edit self) -> F64 {
+  claim @voice == old @voice and identical(@hertz, old @hertz)
+
   if @age % samples_per_sweep == 0 { @sweep(seconds_in(@age)) }
   @age += 1
   @note.advance()
