@@ -5,13 +5,15 @@ import ../rules/flamingo { PlucksLeft, pop_ms }
 import ../rules/scale { Scale }
 import ./honk { Honk, HonkVoice }
 import ./part { Blip, Hiss, Part, Source }
-import ./signal { Envelope, sine }
+import ./signal { Envelope, samples_in, sine }
 import ./twang { Twang, TwangVoice }
 
 pub data Voicing { scale: Scale = :lagoon, twang: TwangVoice = :ruler, honk: HonkVoice = :deadpan }
 
 pub fn parts_of(sound: Sound, voicing: Voicing) -> List<Part> {
-  // A twang or a honk has the chosen voice and its bird's note in the chosen scale, with no delay.
+  claim result.first() is some(part) and samples_in(part.delay) == 0
+
+  // A twang or a honk has the chosen voice and its bird's note in the chosen scale.
   claim if sound is :twang(place, plucks_left, strength) {
     note = Twang(voicing.twang, voicing.scale.hertz(place), plucks_left, F64(strength) / 100.0)
     leads_with(result, :twang(note))
@@ -37,7 +39,7 @@ pub fn parts_of(sound: Sound, voicing: Voicing) -> List<Part> {
 }
 
 spec fn leads_with(parts: [Part], source: Source) -> Bool {
-  parts.first() is some(part) and identical(part.source, source) and part.delay == 0.0
+  parts.first() is some(part) and identical(part.source, source)
 }
 
 fn share(percent: Int) -> F64 { F64(percent) / 100.0 }

@@ -20,7 +20,9 @@ pub type Oscillator { stride: F64, pub readonly phase: F64 = 0.0 }
 
 pub fn Oscillator.new(hertz: F64) -> Oscillator { Oscillator { stride: hertz / F64(sample_rate) } }
 
-pub spec fn Oscillator.has_pitch_of(self, other: Oscillator) -> Bool { identical(@stride, other.stride) }
+pub spec fn Oscillator.has_pitch_of(self, other: Oscillator) -> Bool {
+  identical(@stride, other.stride)
+}
 
 pub fn Oscillator.advance(edit self) {
   claim @has_pitch_of(old self)

@@ -40,7 +40,22 @@ pub type Synth {
 
 pub fn Synth.new() -> Synth { Synth { echo: Echo(), rain: Hiss(3800.0, resonance: 0.5) } }
 
+spec fn Synth.begins(self, sound: Sound, sample: Int) -> Bool {
+  any playing in @playing { playing.sound == sound and @clock + playing.wait == sample }
+}
+
+// Each cue that came 90 ms early is set for its exact sample.
+spec fn Synth.keeps_time(self, cues: [Cue], now: Int) -> Bool {
+  every cue in cues {
+    if cue.time >= now + 90 { @begins(cue.sound, 48 * cue.time) }
+  }
+}
+
 pub fn Synth.obey(edit self, request: Request) {
+  claim if request is :play(sound) { @begins(sound, @clock) }
+  claim if request is :schedule(cues, now) { @keeps_time(cues, now) }
+  claim @voicing == if request is :set_voicing(chosen) { chosen } else { old @voicing }
+
   match request {
     :play(sound) => @start(sound, 0)
     :schedule(cues, now) => @schedule(cues, now)
@@ -58,6 +73,8 @@ const drift_limit = 90 * samples_per_ms
 
 // A cue that's already late is dropped, since it would be off the pulse.
 fn Synth.schedule(edit self, cues: [Cue], now: Int) {
+  claim @keeps_time(cues, now)
+
   if (@clock - now * samples_per_ms).abs() > drift_limit { @clock = now * samples_per_ms }
   for cue in cues {
     wait = cue.time * samples_per_ms - @clock
@@ -65,7 +82,15 @@ fn Synth.schedule(edit self, cues: [Cue], now: Int) {
   }
 }
 
+spec fn Synth.has_all_of(self, earlier: Synth) -> Bool {
+  every i, playing in earlier.playing {
+    @playing.get(i) is some(kept) and kept.sound == playing.sound and kept.wait == playing.wait
+  }
+}
+
 fn Synth.start(edit self, sound: Sound, wait: Int) {
+  claim @begins(sound, @clock + wait) and @has_all_of(old self)
+
   if sound is :twang(place, _, _) { @damp(place) }
   for part in take parts_of(sound, @voicing) {
     @playing.push(Playing { sound, wait: wait + samples_in(part.delay), pan: pan_of(sound), part })
@@ -74,6 +99,8 @@ fn Synth.start(edit self, sound: Sound, wait: Int) {
 
 // A bird has one note to give, so a new twang takes over from its last.
 fn Synth.damp(edit self, place: Place) {
+  claim @has_all_of(old self)
+
   for edit playing in @playing {
     if playing.sound is :twang(earlier, _, _)
         and earlier == place

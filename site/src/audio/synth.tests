@@ -1,3 +1,4 @@
+import ../rules/lake { Lake }
 import ./ear { amplitude_at, between, loudness }
 
 // The next samples of one channel, made in blocks of 2 ms.
@@ -34,6 +35,42 @@ test "the synth catches up with a page that's far ahead, and drops a cue that's 
   var synth = Synth()
   synth.obey(:schedule(honk_at(59_850) + honk_at(60_150), 60_000))
   expect first_sound(synth.listen(300)) == 150 * 48
+}
+
+test "the lake's first drip is heard on its exact sample, though frames are slow and requests late" {
+  frame_ms = each(16, 70, 160)
+  var lake = Lake()
+  for _ in 0..7 {
+    _ = lake.grab(0, :pointer(1))
+    _ = lake.release(:pointer(1))
+  }
+
+  // The synth has run on by this much when each request reaches it.
+  var synth = Synth()
+  var samples = synth.listen(each(0, 90))
+  while lake.now < 1400 {
+    samples.append(synth.listen(frame_ms))
+    cues = lake.advance(frame_ms, :when_called)
+    synth.obey(:schedule(cues, lake.now))
+  }
+
+  expect first_sound(samples) == 1200 * 48
+}
+
+test "the pop waits for the foot to clear the ice" {
+  var synth = Synth()
+  synth.obey(:play(:twang(3, 0, 60)))
+  samples = synth.listen(400)
+  expect loudness(between(samples, 320, 356)) > 1.8 * loudness(between(samples, 260, 296))
+}
+
+test "a twang rings on under another bird's" {
+  var alone = Synth()
+  alone.obey(:play(:twang(3, 7, 50)))
+  _ = alone.listen(100)
+  var joined = copy alone
+  joined.obey(:play(:twang(4, 7, 50)))
+  expect amplitude_at(joined.listen(500), 220.0) > 0.8 * amplitude_at(alone.listen(500), 220.0)
 }
 
 test "a new scale retunes the next note" {
