@@ -1,4 +1,5 @@
 import test_tabs { BrowserTab, css, role, wait }
+import ./audio/ear { amplitude_at, between, cents_off, left_of, strongest_overtone }
 import ./player { SilentSpeaker, free_all, honks, open_lake, pluck, twangs }
 import ./speaker { Speaker }
 
@@ -71,4 +72,35 @@ test "a whole night ends in sunrise and silence, can be saved, and gives way to 
   [file] = tab.downloads() else panic("there should be one download")
   expect file.name == "flamingos-until-sunrise.wav" and file.body.starts_with("RIFF")
   expect 28 <= file.body.size / 192_000 <= 36
+}
+
+test "a piece is saved in the scale and the voices that are chosen by then" {
+  set_time_limit(240s)
+  tab = open_lake()
+  tab.resize(640, 400)
+
+  // The third bird starts alone, and has the last word. It's F♯ in Lagoon, and G in Midnight.
+  tab.press("e")
+  wait(1s)
+  pluck(tab, "e", 7)
+  wait(1s)
+  free_all(tab, but: "e")
+  wait(20s)
+  for button in ["Tune", "Midnight", "Neon tube", "Bassoon", "Tune", "Save it as a WAV"] {
+    tab.click(button)
+  }
+
+  wait(1s)
+
+  [file] = tab.downloads() else panic("there should be one download")
+  left = left_of(file.body)
+  twang = between(left, 300, 800)
+  expect cents_off(twang, 196.0).abs() <= 2
+
+  // Of the twangs, only the neon tube has no octave in it.
+  expect amplitude_at(twang, 392.0) < 0.05 * amplitude_at(twang, 196.0)
+
+  last_word_ms = left.size / 48 - 3000
+  honk = between(left, last_word_ms, last_word_ms + 120)
+  expect cents_off(honk, 196.0).abs() <= 2 and strongest_overtone(honk, 196.0) == 2
 }

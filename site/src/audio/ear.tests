@@ -5,6 +5,14 @@ pub fn between(samples: [F64], from_ms: Int, to_ms: Int) -> [F64] {
   samples[48 * from_ms..48 * to_ms]
 }
 
+// The left channel of a 16-bit stereo WAV file.
+pub fn left_of(wav: [u8]) -> List<F64> {
+  List.filled_by((wav.size - 44) / 4, frame => {
+    word = wav.le16(44 + 4 * frame) else panic("the frame is within the file")
+    F64(i16.wrap(word)) / 32_768.0
+  })
+}
+
 pub fn loudness(samples: [F64]) -> F64 { (math.dot(samples, samples) / F64(samples.size)).sqrt() }
 
 // This grows with the share of the sound that's in its high frequencies.
@@ -38,4 +46,9 @@ pub fn cents_off(samples: [F64], hertz: F64) -> Int {
       .filled_by(101, i => 2 * i - 100)
       .max_by(cents => amplitude(window, hertz * (F64(cents) / 1200.0).exp2()))
     else panic("the list isn't empty")
+}
+
+// The multiple of `hertz` that's loudest, after the note itself. It tells the voices apart.
+pub fn strongest_overtone(samples: [F64], hertz: F64) -> Int? {
+  List.filled_by(10, i => i + 2).max_by(multiple => amplitude_at(samples, hertz * F64(multiple)))
 }

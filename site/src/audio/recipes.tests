@@ -1,4 +1,4 @@
-import ./ear { amplitude_at, between, cents_off, loudness }
+import ./ear { amplitude_at, between, cents_off, loudness, strongest_overtone }
 import ./signal { samples_in }
 
 fn heard(sound: Sound, ms: Int, voicing: Voicing = Voicing {}) -> List<F64> {
@@ -49,20 +49,16 @@ test "the bass, the drips, the sun's chord and the chimes are in tune with their
   expect amplitude_at(settled, hertz) > 0.1 * loudness(settled)
 }
 
-// The multiple of the fourth bird's A that's loudest, after the note itself.
-fn strongest_overtone(samples: [F64]) -> Int? {
-  List.filled_by(10, i => i + 2).max_by(multiple => amplitude_at(samples, 220.0 * F64(multiple)))
-}
-
 test "each twang that can be chosen has a sound of its own" {
   (twang, strongest) = each((TwangVoice.ruler, 2), (TwangVoice.neon, 3), (TwangVoice.jaw_harp, 4))
-  expect strongest_overtone(heard(:twang(3, 4, 60), 500, voicing: Voicing { twang })) == strongest
+  samples = heard(:twang(3, 4, 60), 500, voicing: Voicing { twang })
+  expect strongest_overtone(samples, 220.0) == strongest
 }
 
 test "each honk that can be chosen has a sound of its own" {
   (honk, strongest) = each((HonkVoice.deadpan, 4), (HonkVoice.taxi, 5), (HonkVoice.bassoon, 2))
   sound = each(Sound.honk(3, 100), Sound.long_honk(3))
-  expect strongest_overtone(heard(sound, 120, voicing: Voicing { honk })) == strongest
+  expect strongest_overtone(heard(sound, 120, voicing: Voicing { honk }), 220.0) == strongest
 }
 
 test "a drip, the softest honk and the softest stamp are all well above the drizzle" {

@@ -1,4 +1,4 @@
-import ./ear { between, cents_off, loudness }
+import ./ear { between, cents_off, left_of, loudness }
 
 test "a recording is a stereo WAV file with the note in it, in the chosen scale" {
   wav = wav_of([Cue { time: 7005, sound: :twang(2, 4, 80) }], Voicing { scale: :midnight })
@@ -9,11 +9,7 @@ test "a recording is a stereo WAV file with the note in it, in the chosen scale"
   expect wav.le32(4) == u32(wav.size - 8) and wav.le32(40) == u32(wav.size - 44)
   expect wav.le16(22) == 2 and wav.le32(24) == 48_000 and wav.le32(28) == 192_000
 
-  left = List.filled_by(3300 * 48, frame => {
-    word = wav.le16(44 + 4 * frame) else panic("the size was checked")
-    F64(i16.wrap(word)) / 32_768.0
-  })
-
+  left = left_of(wav)
   expect loudness(between(left, 0, 300)) == 0.0 and loudness(between(left, 300, 305)) > 0.05
   expect cents_off(between(left, 300, 800), 196.0).abs() <= 2
 }
