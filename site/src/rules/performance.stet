@@ -34,6 +34,9 @@ fn plucks_in_order(night: Night) -> List<(Place, Pluck)> {
 
 // A rest loses whole cycles and keeps over a bar, so no rhythm changes or moves against the others.
 fn without_long_rests(plucks: [(Place, Pluck)]) -> List<(Place, Pluck)> {
+  claim result.size == plucks.size
+  claim every i in 0..plucks.size { keeps_pluck(plucks, result, i) }
+
   var shortened = List<(Place, Pluck)>()
   var previous = 0
   var cut = 0
@@ -45,4 +48,21 @@ fn without_long_rests(plucks: [(Place, Pluck)]) -> List<(Place, Pluck)> {
   }
 
   shortened
+}
+
+// Only its time changes, by whole cycles. A rest is shortened just if it's 12.6 seconds or more.
+spec fn keeps_pluck(played: [(Place, Pluck)], kept: [(Place, Pluck)], i: Int) -> Bool {
+  (place, pluck) = played[i]
+  rest = rest_before(played, i)
+  kept[i] == (place, Pluck { ..pluck, time: kept[i].1.time })
+    and (pluck.time - kept[i].1.time) % 9600 == 0
+    and if rest < 12_600 {
+      rest_before(kept, i) == rest
+    } else {
+      3000 <= rest_before(kept, i) < 12_600
+    }
+}
+
+spec fn rest_before(plucks: [(Place, Pluck)], i: Int) -> Int {
+  plucks[i].1.time - if i == 0 { 0 } else { plucks[i - 1].1.time }
 }

@@ -1,4 +1,31 @@
 import ./helpers { free_bird, whole_night }
+import ./lake { Lake }
+
+data Move { place: Place, rest_ms: u16 }
+
+// Plays a whole night on a lake, and returns it with all that was heard. The moves repeat, their
+// rests are kept under `limit_ms`, and a move whose bird has left plays the lowest that hasn't.
+fn play_live(moves: [Move], limit_ms: Int) -> (Night, List<Cue>) {
+  var lake = Lake()
+  var heard = List<Cue>()
+  for i in 0..96 {
+    move = if moves.is_empty() { Move { place: 0, rest_ms: 0 } } else { moves[i % moves.size] }
+    lowest = lake.night.birds.find_where(bird => not bird.is_free()) else panic("a pluck is left")
+    _ = lake.grab(
+      if lake.night.birds[move.place].is_free() { lowest } else { move.place },
+      :pointer(1),
+    )
+    heard.append(lake.advance(Int(move.rest_ms) % limit_ms, :when_called))
+    twang = lake.release(:pointer(1)) else panic("a bird is held")
+    heard.push(Cue { time: lake.now, sound: twang })
+  }
+
+  heard.append(lake.advance(60_000, :when_called))
+
+  // Twangs at one instant sound together, and a performance lists them from the lowest bird up.
+  heard.sort_by(cue => (cue.time, if cue.sound is :twang(place, _, _) { Int(place) } else { -1 }))
+  (lake.night, heard)
+}
 
 test "there's no performance until sunrise" {
   var night = Night()
@@ -29,4 +56,43 @@ test "an hour's break in the middle is left out" {
   // One cycle of the hour is kept, since what came before it was less than a bar's rest.
   cues = cues_of(night) else panic("the sun has risen")
   expect cues.last()?.time == 56_400 + 9600
+}
+
+// Live, the next 250 ms of cues have been sent by the time of a pluck. So in that time a bird's
+// drips haven't yet started or stopped, and the honks haven't yet softened for a larger crowd.
+fn apart_from_lookahead(cues: [Cue], night: Night) -> List<Cue> {
+  cues.filter_map(cue => match cue.sound {
+    :drip(place) if is_just_after(cue, night.birds[place].plucks[6..]) => none
+    :honk(place, _) if night.birds.any(bird => is_just_after(cue, bird.plucks[7..])) => Cue {
+      ..cue,
+      sound: :honk(place, 0),
+    }
+    else => cue
+  })
+}
+
+fn is_just_after(cue: Cue, plucks: [Pluck]) -> Bool {
+  plucks.any(pluck => 0 < cue.time - pluck.time <= 250)
+}
+
+test "with no long rests, a performance is what was heard as it was played" (moves: List<Move>) {
+  set_time_limit(120s)
+  (night, heard) = play_live(moves, 12_600)
+  cues = cues_of(night) else panic("the sun has risen")
+  expect apart_from_lookahead(cues, night) == apart_from_lookahead(heard, night)
+}
+
+test "cutting long rests changes no bird's rhythm, or its place in the cycle" (moves: List<Move>) {
+  set_time_limit(120s)
+  (played, _) = play_live(moves, 30_000)
+  var shortened = Night()
+  for (place, pluck) in without_long_rests(plucks_in_order(played)) {
+    shortened.pluck(place, pluck)
+  }
+
+  for place in 0..12 {
+    before = played.birds[place].mutter() else panic("every bird is free")
+    after = shortened.birds[place].mutter() else panic("every bird is free")
+    expect after.rhythm == before.rhythm and after.first_step % 64 == before.first_step % 64
+  }
 }
