@@ -1,0 +1,89 @@
+// Opens the built page in Chromium, for the scripts that check what a page test can't reach.
+import { spawn } from "node:child_process"
+import { once } from "node:events"
+import { mkdtemp, readFile, rm } from "node:fs/promises"
+import { createServer } from "node:http"
+import { tmpdir } from "node:os"
+import { join } from "node:path"
+import { setTimeout as sleep } from "node:timers/promises"
+
+// `isReachable` says whether an address can be loaded just now.
+async function serveSite(isReachable) {
+  const server = createServer(async (request, response) => {
+    const path = request.url === "/" ? "index.html" : request.url
+    if (!isReachable(path)) return response.writeHead(503).end()
+    response.setHeader("content-type", path.endsWith(".js") ? "text/javascript" : "text/html")
+    response.end(await readFile(join(process.env.SITE, path)).catch(() => ""))
+  })
+  await once(server.listen(0, "127.0.0.1").unref(), "listening")
+  return `http://127.0.0.1:${server.address().port}/`
+}
+
+// Returns a function that sends a DevTools command down the browser's pipe, and awaits its result.
+function commander(browser) {
+  const waiting = []
+  let unread = ""
+  browser.stdio[4].on("data", chunk => {
+    const messages = (unread + chunk).split("\0")
+    unread = messages.pop()
+    for (const { id, result } of messages.map(text => JSON.parse(text))) waiting[id - 1]?.(result)
+  })
+  return (method, params, sessionId) => new Promise(resolve => {
+    const id = waiting.push(resolve)
+    browser.stdio[3].write(JSON.stringify({ id, method, params, sessionId }) + "\0")
+  })
+}
+
+// `prepare` is a function to run in the page before it loads.
+async function openPage(send, { prepare = () => {}, isReachable = () => true } = {}) {
+  const { targetId } = await send("Target.createTarget", { url: "about:blank" })
+  const { sessionId } = await send("Target.attachToTarget", { targetId, flatten: true })
+  const command = (method, params) => send(method, params, sessionId)
+  const page = {
+    async evaluate(expression) {
+      const params = { expression, awaitPromise: true, returnByValue: true }
+      return (await command("Runtime.evaluate", params))?.result.value
+    },
+    async waitFor(expression, seconds = 30) {
+      for (let tries = 0; tries < 10 * seconds; tries++) {
+        if (await page.evaluate(expression) === true) return
+        await sleep(100)
+      }
+      throw new Error(`This never came true: ${expression}`)
+    },
+    async press(code, key, modifiers = 0) {
+      for (const type of ["keyDown", "keyUp"]) {
+        await command("Input.dispatchKeyEvent", { type, code, key, modifiers })
+      }
+    },
+  }
+
+  await command("Page.enable")
+  await command("Page.addScriptToEvaluateOnNewDocument", { source: `(${prepare})()` })
+  await command("Page.navigate", { url: await serveSite(isReachable) })
+  await page.waitFor("document.querySelectorAll('.bird').length === 12")
+  return page
+}
+
+// Runs `steps` on the page, in a browser of its own.
+export async function withPage({ limitSeconds = 120, ...options }, steps) {
+  const profile = await mkdtemp(join(tmpdir(), "flamingos-"))
+  const flags = ["--headless", "--remote-debugging-pipe", `--user-data-dir=${profile}`]
+  flags.push("--autoplay-policy=document-user-activation-required")
+
+  // Chromium won't start as root without this.
+  if (process.getuid() === 0) flags.push("--no-sandbox")
+
+  const browser = spawn(process.env.CHROME_PATH || "chromium", flags, {
+    stdio: ["ignore", "ignore", "ignore", "pipe", "pipe"],
+    timeout: 1000 * limitSeconds,
+  })
+  const closed = once(browser, "close")
+  try {
+    await steps(await openPage(commander(browser), options))
+  } finally {
+    browser.kill()
+    await closed
+    await rm(profile, { recursive: true, force: true, maxRetries: 10 })
+  }
+}
