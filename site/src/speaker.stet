@@ -49,8 +49,9 @@ task run_synth {
   @status = :unavailable
 }
 
+// This returns only if the browser won't run the synth.
 fn deliver_requests() {
-  context = AudioContext(latency_hint: :interactive, sample_rate: sample_rate)
+  context = AudioContext(latency_hint: :interactive, sample_rate: sample_rate) catch _ { return }
   @audio = context
   var (node, kept) = await sound.keep(context, () => Synth(), Synth.fill, channels: 2) else return
   node.connect(context.destination)
