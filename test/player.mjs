@@ -1,0 +1,38 @@
+// Plays a whole night in the built page, on a clock that can be wound forward.
+
+// This runs in the page before it loads.
+export function takeOverClockAndDownloads() {
+  let now = 0
+  performance.now = () => now
+
+  // The lake takes at most a second from each frame.
+  window.pass = async ms => {
+    for (let left = ms; left > 0; left -= 1000) {
+      now += Math.min(left, 1000)
+      await new Promise(requestAnimationFrame)
+    }
+  }
+
+  window.savedSizes = []
+  URL.createObjectURL = file => {
+    savedSizes.push(file.size)
+    return "blob:nowhere"
+  }
+}
+
+export async function playUntilMorning(page, restMs) {
+  const letters = [..."QWERTYUIOP"].map(letter => `Key${letter}`)
+  for (const code of [...letters, "BracketLeft", "BracketRight"]) {
+    for (let pluck = 0; pluck < 8; pluck++) {
+      await page.evaluate(`pass(${restMs})`)
+      await page.press(code, "Unidentified")
+    }
+  }
+
+  await page.evaluate("pass(22_000)")
+  await page.waitFor(`document.querySelector(".morning") !== null`)
+}
+
+export function save(page) {
+  return page.evaluate(`document.querySelector(".morning button:not(.primary)").click()`)
+}
