@@ -2,12 +2,18 @@
 import ./controls { Controls }
 import ./flock { Flock }
 import ./keyboard
+import ./rules/lake { Lake }
 import ./scene { Scene }
+import ./session
 import ./speaker { BrowserSpeaker, Speaker }
 import ./stars { Stars }
 import ./story { Story }
 
 with Speaker = BrowserSpeaker {}
+
+// Only playing thaws a bird, so no timer, frame or choice may let one go.
+claim never uses Lake.release except [session.release]
+claim never uses session.release except [keyboard.let_go, Flock]
 
 view Page() {
   <main class="dark" on.keydown={keyboard.press(event)} on.keyup={keyboard.let_go(event)}>

@@ -41,6 +41,35 @@ test "a bird honks back the rhythm that was last tapped on its key, every two ba
   expect honks() == [0, 450, 900, 1200, 4800, 5250, 5700, 6000].map(ms => (first + ms, 6))
 }
 
+test "a bird with one pluck left drips, and each drip is sent early with the lake's time" {
+  tab = open_lake()
+  tab.resize(640, 400)
+  pluck(tab, "t", 7)
+  tab.set_frame_rate(10)
+  wait(3600ms)
+
+  var leads = List<Int>()
+  for call in Speaker.send.calls {
+    :schedule(cues, now) = call.args.request else continue
+    expect cues.all(cue => cue.sound == :drip(4))
+    leads.append(cues.map(cue => cue.time - now))
+  }
+
+  expect leads.size == 3 and leads.all(ms => 90 < ms <= 250)
+}
+
+test "the night waits while its tab is hidden, so that nobody misses the ending" {
+  set_time_limit(120s)
+  tab = open_lake()
+  tab.resize(640, 400)
+  free_all(tab)
+  tab.hide()
+  wait(5m)
+  tab.show()
+  wait(1s)
+  expect caption(tab) == "The last ankle is free. Stay for the ending."
+}
+
 test "a whole night ends in sunrise and silence, can be saved, and gives way to another" {
   set_time_limit(240s)
   tab = open_lake()
