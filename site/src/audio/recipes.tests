@@ -61,6 +61,20 @@ test "each honk that can be chosen has a sound of its own" {
   expect strongest_overtone(heard(sound, 120, voicing: Voicing { honk }), 220.0) == strongest
 }
 
+test "a honk is over before the next step, but the chord is held for two seconds" {
+  short = heard(:honk(3, 100), 300)
+  expect loudness(between(short, 150, 300)) < 0.001 * loudness(between(short, 0, 75))
+
+  long = heard(:long_honk(3), 2200)
+  expect loudness(between(long, 2000, 2200)) > 0.95 * loudness(between(long, 100, 300))
+}
+
+test "an accented honk and a hard twang are louder than soft ones" {
+  (loud, soft) =
+    each((Sound.honk(3, 100), Sound.honk(3, 50)), (Sound.twang(3, 5, 100), Sound.twang(3, 5, 0)))
+  expect loudness(heard(loud, 100)) > 1.5 * loudness(heard(soft, 100))
+}
+
 test "a drip, the softest honk and the softest stamp are all well above the drizzle" {
   expect loudness(heard(each(Sound.drip(3), Sound.honk(3, 25), Sound.stamp(3, 27)), 100)) > 0.02
 }

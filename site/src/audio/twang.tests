@@ -33,3 +33,11 @@ test "a harder pluck is brighter" {
   expect brightness(first_second(:ruler, 220.0, 4))
     > 1.15 * brightness(first_second(:ruler, 220.0, 4, force: 0.0))
 }
+
+test "a twang buzzes, three octaves below this note" {
+  voice = each(TwangVoice.ruler, TwangVoice.neon, TwangVoice.jaw_harp)
+  samples = first_second(voice, 220.0, 7)
+
+  // A buzz shows as a tone that's its own frequency away from the note.
+  expect amplitude_at(samples, 220.0 + 27.5) > 0.04 * amplitude_at(samples, 220.0)
+}

@@ -43,6 +43,7 @@ test "the piece ends with a roll call, a chord and the first leaver's last word"
 test "the sun's chord comes only after sunrise, and last with the birds' own" {
   glows = cues_between(whole_night(), 0, 500).filter(cue => cue.sound == :glow(0))
   expect glows.map(cue => cue.time / 150) == [238, 256, 288, 320, 352]
+  expect sunlight(whole_night(), 238) == [:glow(0), :glow(3), :glow(7), :glow(10)]
 }
 
 test "however careless the playing, each rhythm is heard whole before the end" (gaps: List<u8>) {
