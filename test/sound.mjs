@@ -1,13 +1,23 @@
 #!/usr/bin/env node
 // Page tests can't hear, so this plays the built page in Chromium and listens to what comes out.
+import assert from "node:assert/strict"
+import { setTimeout as sleep } from "node:timers/promises"
 import { withPage } from "./chromium.mjs"
 
-// This runs in the page, and taps whatever is connected to the speakers.
+// This runs in the page. It counts what's sent to the audio thread, and taps the speakers.
 function eavesdrop() {
+  window.messagesSent = 0
+  const postMessage = MessagePort.prototype.postMessage
+  MessagePort.prototype.postMessage = function (...message) {
+    messagesSent++
+    return postMessage.apply(this, message)
+  }
+
   const connect = AudioNode.prototype.connect
   AudioNode.prototype.connect = function (target) {
     const ear = new AnalyserNode(this.context, { fftSize: 32768, smoothingTimeConstant: 0 })
     if (target === this.context.destination) connect.call(this, ear)
+    window.audio = this.context
     window.loudestHertz = () => {
       const levels = new Float32Array(ear.frequencyBinCount)
       ear.getFloatFrequencyData(levels)
@@ -28,4 +38,14 @@ await withPage({ prepare: eavesdrop }, async page => {
   // Only the bank's bass goes below the lowest bird, so this shows that the accompaniment is heard.
   for (let pluck = 2; pluck <= 8; pluck++) await page.press("KeyO", "O")
   await page.waitFor("[73.42, 82.41, 110, 123.47].some(bass => Math.abs(loudestHertz() - bass) < 1)")
+
+  // While the sound is taken away, as for a phone call, no honks pile up. A key brings it back.
+  await page.evaluate("audio.suspend()")
+  await sleep(500)
+  const sent = await page.evaluate("messagesSent")
+  await sleep(1500)
+  assert.ok(sent > 0)
+  assert.equal(await page.evaluate("messagesSent"), sent)
+  await page.press("KeyR", "R")
+  await page.waitFor("audio.state === 'running'")
 })

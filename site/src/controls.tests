@@ -24,7 +24,8 @@ test "choices reach the synth and the labels, thaw nothing, and hold in a new ta
     wait(1s)
   }
 
-  expect twangs().size == 9
+  // Trying a voice gives no false rattle or pop.
+  expect twangs().size == 9 and twangs().all(twang => twang.1 > 1)
   expect synth_settings().0 == Voicing { scale: :frost, twang: :jaw_harp, honk: :taxi }
   expect tab.texts(css("[aria-pressed=true]")) == ["Frost", "Jaw harp", "Taxi", "When I call it"]
   expect tab.texts(css(".bird .note")).join(" ") == "D E F A B♭ D E F A B♭ D E"

@@ -15,6 +15,18 @@ test "a key plays nothing while it's held, and one note as it's let go" {
   expect twangs() == [(2, 7, 100)] and tab.count(css(".held")) == 0
 }
 
+test "a key is timed by its own events, though no frame comes between them" {
+  tab = open_lake()
+  for _ in 0..4 {
+    wait(130ms)
+    tab.key_down("e")
+    wait(350ms)
+    tab.key_up("e")
+  }
+
+  expect twangs().map(twang => twang.2) == [75, 75, 75, 75]
+}
+
 test "each bird is played by the key that's written under it" {
   tab = open_lake()
   expect tab.texts(css(".bird .note")).join(" ") == "D E F♯ A B D E F♯ A B D E"
