@@ -3,6 +3,8 @@ import ./controls { Controls }
 import ./flock { Flock }
 import ./keyboard
 import ./rules/lake { Lake }
+import ./rules/night { Night }
+import ./rules/performance
 import ./scene { Scene }
 import ./session
 import ./speaker { BrowserSpeaker, Speaker }
@@ -12,6 +14,7 @@ import ./story { Story }
 with Speaker = BrowserSpeaker {}
 
 // Only playing thaws a bird, so no timer, frame or choice may let one go.
+claim never uses Night.pluck except [Lake.release, performance.cues_of]
 claim never uses Lake.release except [session.release]
 claim never uses session.release except [keyboard.let_go, Flock]
 

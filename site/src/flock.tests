@@ -15,7 +15,7 @@ test "a key plays nothing while it's held, and one note as it's let go" {
   expect twangs() == [(2, 7, 100)] and tab.count(css(".held")) == 0
 }
 
-test "a key is timed by its own events, though no frame comes between them" {
+test "a key that's held for 350 ms plays at three quarters strength, whenever it's pressed" {
   tab = open_lake()
   for _ in 0..4 {
     wait(130ms)

@@ -49,6 +49,9 @@ pub fn grab(place: Place, hand: Hand) {
 pub fn pull(hand: Hand, distance: F64) { @lake.pull(hand, distance) }
 
 pub fn release(hand: Hand) {
+  // The lake catches up with the clock first, or the pluck would be timed by the last frame.
+  claim before Lake.release(_, _) { tick() returned _ }
+
   // The twang goes to the speaker within this call, which can't wait.
   claim after Lake.release(_, _) returned some(twang) {
     any Speaker.send(request) returned _ { request is :play(sound) and sound == twang }
