@@ -128,6 +128,13 @@ fn sounds_at(night: Night, step: Int) -> List<Sound> {
 
   var sounds = footwork(night, step) + sunlight(night, step)
   for place in 0..flock_size {
+    invariant has_no_repeats(sounds)
+
+    // Each call names its own bird, which is why it can't repeat an earlier one.
+    invariant every sound in sounds {
+      if sound is :honk(bird, _) | :long_honk(bird) | :drip(bird) { bird < place }
+    }
+
     if call_of(night, place, step) is some(sound) { sounds.push(sound) }
   }
 
@@ -190,7 +197,7 @@ fn closing_call(ending: Ending, departures: [Place], place: Place, step: Int) ->
 }
 
 fn footwork(night: Night, step: Int) -> List<Sound> {
-  claim every sound in result { sound is :stamp(_, _) | :shuffle(_) }
+  claim result.size <= 1 and every sound in result { sound is :stamp(_, _) | :shuffle(_) }
 
   // From the first bird's arrival to the ending, the feet stamp on each beat and never between.
   spec is_ending = Ending.of(night) is some(ending) and step > ending.roll_call
@@ -218,6 +225,7 @@ fn footwork(night: Night, step: Int) -> List<Sound> {
 // The sun's chord swells a beat after sunrise, and again every two bars until the end.
 fn sunlight(night: Night, step: Int) -> List<Sound> {
   claim every sound in result { sound is :glow(_) and night.sunrise() is not none }
+  claim has_no_repeats(result)
 
   sunrise = night.sunrise() else return []
   first = step_at(sunrise) + beat

@@ -1,5 +1,5 @@
 // What a player can count on, as short stories that are proved for every lake. The page never runs
-// them. They give their numbers outright, so that changing a constant can't change a promise too.
+// them. They spell out the plucks and the tempo, so that a changed constant can't change a promise.
 import ./bank { Ending }
 import ./cue { Cue }
 import ./hold { Hand }
@@ -22,11 +22,11 @@ pub fn one_pluck_left_is_heard(take lake: Lake, place: Place, nightfall: Nightfa
   require lake.dusk is none
   claim result
 
+  // This is the step that the drip is on.
   spec first = (lake.now + lookahead_ms).floor_div(150) + 1
   spec step = first + (-first - 3 * place).floor_mod(8)
   is_loose = lake.night.birds[place].plucks.size == 7
   cues = lake.advance(1200, nightfall)
-  prove if is_loose { bank.call_of(lake.night, place, step) == :drip(place) }
   prove if is_loose { cues.has(Cue { time: 150 * step, sound: :drip(place) }) }
   cues.any(cue => cue.sound == :drip(place)) == is_loose
 }
