@@ -14,7 +14,8 @@ or localhost, and it says so if it has neither.
 ## Playing
 
 - **Keys.** The birds are on the top row of letters, from Q to ]. A longer hold gives a harder
-  twang. Space or Enter plays the bird that has the focus.
+  twang. Space or Enter plays the bird that has the focus. On another layout they're in the same
+  places, and each label is corrected when its key is pressed.
 - **A pointer, or fingers.** Pull a bird either way, and let go.
 - **A rattle, and then a steady drip,** means that a bird has one pluck left.
 - **The stars** are the bank's rhythms, with a row for each bird and four bars across the sky.
@@ -24,22 +25,37 @@ or localhost, and it says so if it has neither.
 
 ## The rules
 
-The proofs are about the code in site/src/rules. Everything from a key to those rules, and from them
-to the speakers and the screen, is only tested.
-
 | Rule | What's proved | What's only tested |
 |-|-|-|
-| Only playing thaws a bird. | Letting go takes exactly one pluck from the bird that was held, and none from any other. Holding, pulling, slipping and waiting take none. | A canceled touch or a lost focus counts as a slip. Trying a voice thaws nothing. |
-| A note sounds the instant it's released. | At night, an empty hand can take any frozen bird that nobody holds. Letting go returns that bird's twang there and then. | The page sends it at once, and the synth starts it on its next sample. |
-| Notes stay in tune however wet they get. | In every scale, the twelve notes rise from the first bird to the last. | Twangs measure within two cents, at every stage of the thaw, in each voice, on low, middle and high notes. Honks do too. |
-| You can hear when one pluck is left. | A bird is due to drip twice a bar if it has one pluck left, and otherwise never. | The seventh pluck has a rattle that the sixth and eighth don't, and only the eighth pops. |
-| A bird mutters what you last played on it. | Its rhythm has a honk for each pluck of its last phrase, with each gap rounded to the nearest sixteenth note, and to at least one. Until the ending, it's due to honk its own note just when that rhythm says. It begins within a bar of reaching the bank, and repeats every two or four bars. It keeps its place in the bar to the nearest eighth note, so a phrase begun on the second sixteenth comes back on the third. | The honks that are due get sent, and the stars and beaks match them. |
-| The bank keeps a common pulse. | Every sound of the accompaniment is timed on one grid of sixteenth notes. | Uneven frames lose and repeat nothing. The synth hits the exact sample, or drops a sound that's late. |
-| Sunrise comes when the last ankle is free. | There's a sunrise just when all twelve are free, at the moment that the last one was. | The painted sun follows that. |
-| Even careless playing ends as a piece. | The ending starts on a bar line, and after every bird has been through its rhythm once. | It has a roll call, a chord and one last honk, and then the bank is silent. |
+| Only playing thaws a bird. | Letting go takes exactly one pluck from the bird that was held, and none from any other. Holding, pulling, slipping and waiting take none. Nothing in the page can let go but a key's release and the birds' own buttons. | Which gestures count as letting go. A canceled touch or a lost focus is a slip. |
+| A note sounds the instant it's released. | At night, an empty hand can take any frozen bird that nobody holds. Letting go gives that bird's twang, and the page sends it in the same call. The synth sets it to begin on its next sample. | It reaches the audio thread. There it's audible within 3 ms, and it buzzes and rings on. |
+| Notes stay in tune however wet they get. | In every scale, the twelve notes rise from the first bird to the last. A twang or a honk is made at its bird's pitch in the synth's scale. A twang's oscillator keeps that pitch, whatever the thaw. | Those pitches are concert pitch. Twangs measure within two cents, at every stage of the thaw, in each voice, on low, middle and high notes. Honks, the bass, the drips and the chimes do too, and the sun's chord. |
+| You can hear when one pluck is left. | Except at dusk, the lake hands out a bird's drip in every half bar if it has one pluck left, and otherwise never. | The page sends the drips, and they're audible. The seventh pluck has a rattle that the sixth and eighth don't, and only the eighth pops. |
+| A bird mutters what you last played on it. | A pluck is recorded at the time of its release. The rhythm has a honk for each pluck of the last phrase, with each gap rounded to the nearest sixteenth note, and to at least one. It begins within a bar of reaching the bank, and repeats every two or four bars. It keeps its place in the bar to the nearest eighth note, so a phrase begun on the second sixteenth comes back on the third. Until the ending or dusk, the lake hands out the bird's honks just when that rhythm says. | The page sends the honks, each is over before the next, and the stars and beaks match them. |
+| The bank keeps a common pulse. | Every sound of the accompaniment is on one grid of sixteenth notes, and the feet stamp each beat from the first arrival to the ending. However uneven the frames, all that's due is handed out just once. If a frame takes at most 160 ms, its sounds are over 90 ms early, and the synth sets any that early for its exact sample. | The synth plays a sound on the sample that it set, and drops one that's late. Nothing piles up while the browser has the sound paused. |
+| Sunrise comes when the last ankle is free. | There's a sunrise just when all twelve are free, at the moment of the release that freed the last. | The painted sun and its chord follow that. |
+| Even careless playing ends as a piece. | The ending starts on the first bar line that's 15 seconds or more after sunrise, and after every bird has been through its rhythm once. Each bird honks in the order that they left, all twelve sound the chord, and the first to leave has the last word. Then the bank is silent. | The chord is held. A hidden tab doesn't miss the ending. |
+| You choose the scale, the voices and how night returns. | The synth keeps the scale and voices that it was last given, and a twang or a honk is made in the voice that it's asked for. Dusk comes uncalled just if that was chosen, two bars after the last word. It ends with every bird refrozen. | The choices get from the buttons to the lake, and through the synth to its sounds. They outlast a reload, and each voice has its own sound. |
+| A saved piece is what you played. | Cutting long rests loses no pluck, moves plucks only by multiples of four bars, and leaves any rest under 12.6 seconds alone. | It matches what was heard live, in generated nights, and cutting changes no rhythm. The file has the chosen scale and voices. If the recorder doesn't load, the page says so, and trying again works. |
 
-The sound has been measured, but nobody has yet judged it by ear. test/sound.mjs plays the built page
-in Chromium, and checks the pitch that comes out.
+### Where the proofs stop
+
+- They go from a hand on the lake to the sounds that the synth has lined up, and say nothing of a
+  call that panics. The browser's events and clock, the trip to the audio thread, the samples and
+  the picture are only tested. The claims in app.stet and session.stet also trust Stet's
+  experimental model of a page.
+- A sample is exact by the synth's own clock, which jumps if it's over 90 ms from the page's. A frame
+  of over 160 ms may lose some of the accompaniment.
+- The accompaniment is sent 250 ms ahead, so a drip can still fall that long after the last pluck.
+
+The sound has been measured, but nobody has yet judged it by ear. The scripts in test/ play the built
+page in Chromium. They check the pitches that come out, other keyboard layouts, the notice that
+there's no sound, and the recorder's failure. One more takes a minute, so it's run by hand. It saves
+the longest possible piece, which is 20 minutes and 235 MB.
+
+    stet prove --thorough
+    stet test --thorough --scripts
+    stet build && SITE=site/tmp/site slow/longest-piece.mjs
 
 ## What the brief left open
 
@@ -56,7 +72,8 @@ in Chromium, and checks the pitch that comes out.
 
 In site/src, rules/ has the instrument as plain values, audio/ has the synthesizer, and picture/ has
 the layout and the painting. None of those has a var or a view. The files beside them are the page,
-starting from app.stet.
+starting from app.stet. Each claim is on the code that it's about, apart from three in
+rules/promises.stet that join the others up from the player's side.
 
 The page uses Stet's look, icons, popover and toasts. It leaves out widgets/shortcuts, which runs a
 command as a key goes down, where a bird needs the key's release and its position on the keyboard.
