@@ -109,3 +109,9 @@ test "a key that's held over an empty hole splashes once, however often it repea
   tab.key_up("q")
   expect Speaker.send.calls.count(call => call.args.request is :play(:splash(0))) == 1
 }
+
+test "Ctrl+Space, which changes the keyboard's language, doesn't pluck the bird with the focus" {
+  tab = open_lake()
+  tab.press_in(bird(1), "ctrl+space")
+  expect twangs() == [] and tab.count(css(".frozen")) == 96
+}
