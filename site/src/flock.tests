@@ -115,3 +115,16 @@ test "Ctrl+Space, which changes the keyboard's language, doesn't pluck the bird 
   tab.press_in(bird(1), "ctrl+space")
   expect twangs() == [] and tab.count(css(".frozen")) == 96
 }
+
+test "any key that plays a bird does so with Shift, and never as part of a shortcut" {
+  set_time_limit(120s)
+  (modifier, plays) = each(("shift", 1), ("ctrl", 0), ("alt", 0), ("meta", 0), ("ctrl+shift", 0))
+  tab = open_lake()
+  tab.resize(640, 400)
+  for i, key in "space enter q w e r t y u i o p [ ]".words().list() {
+    tab.press_in(bird(i % 12), "{modifier}+{key}")
+    expect twangs().size == plays * (i + 1) and tab.count(css(".held")) == 0
+  }
+
+  expect tab.count(css(".frozen")) == 96 - 14 * plays
+}
