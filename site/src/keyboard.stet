@@ -15,7 +15,7 @@ pub var labels: List<Text> = ["Q", "W", "E", "R", "T", "Y", "U", "I", "O", "P", 
 pub fn press(event: KeyEvent) {
   // A Mac doesn't report a key that's let go while Command is down.
   if event.meta { session.slip_all() }
-  if event.meta or event.ctrl or event.alt { return }
+  if is_shortcut(event) { return }
 
   place = codes.find(event.code) else return
   if event.key.char_count() == 1 and not event.shift {
@@ -27,8 +27,13 @@ pub fn press(event: KeyEvent) {
 
 // Space and Enter play the bird that has the focus.
 pub fn press_on(place: Place, event: KeyEvent) {
-  if event.key is " " | "Enter" { hold(place, event) }
+  if event.key is not " " | "Enter" { return }
+
+  // Left to itself, the browser would click the bird's button even for a shortcut.
+  if is_shortcut(event) { event.prevent_default() } else { hold(place, event) }
 }
+
+fn is_shortcut(event: KeyEvent) -> Bool { event.meta or event.ctrl or event.alt }
 
 fn hold(place: Place, event: KeyEvent) {
   event.prevent_default()
