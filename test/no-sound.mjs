@@ -24,5 +24,8 @@ for (const [name, fault] of Object.entries(faults)) {
     // The birds can still be played.
     await page.press("KeyQ", "q")
     await page.waitFor(`document.querySelectorAll(".frozen").length === 95 && ${isNoticeShown}`)
+
+    for (let pluck = 2; pluck <= 8; pluck++) await page.press("KeyQ", "q")
+    await page.waitFor(`document.querySelectorAll(".free").length === 1 && ${isNoticeShown}`)
   })
 }
