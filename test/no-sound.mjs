@@ -1,6 +1,8 @@
 #!/usr/bin/env node
 // Takes the sound away from the built page in four ways, and looks for the notice.
+import assert from "node:assert/strict"
 import { withPage } from "./chromium.mjs"
+import { playUntilMorning, takeOverClockAndDownloads } from "./player.mjs"
 
 const faults = {
   "no Web Audio": { prepare: () => delete window.AudioContext },
@@ -15,6 +17,22 @@ const faults = {
 
 const isNoticeShown = `[...document.querySelectorAll("[role=alert]")]
   .some(alert => alert.checkVisibility() && alert.textContent.includes("won't make the sound"))`
+
+// The notice is in every frame, from one night to the next.
+const { isReachable } = faults["the synth doesn't load"]
+await withPage({ isReachable, prepare: takeOverClockAndDownloads }, async page => {
+  await page.waitFor(isNoticeShown)
+  await page.evaluate(`window.framesWithout = 0
+    requestAnimationFrame(function look() {
+      if (!${isNoticeShown}) framesWithout++
+      requestAnimationFrame(look)
+    })`)
+
+  await playUntilMorning(page, 0)
+  await page.evaluate(`document.querySelector(".morning .primary").click(); pass(6000)`)
+  await page.waitFor(`document.querySelectorAll(".frozen").length === 96`)
+  assert.equal(await page.evaluate("framesWithout"), 0)
+})
 
 for (const [name, fault] of Object.entries(faults)) {
   console.log(name)
