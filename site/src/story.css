@@ -1,4 +1,5 @@
 .invitation,
+.no-sound,
 .morning,
 .caption {
   position: absolute;
@@ -23,6 +24,19 @@ p {
   top: max(16%, 3.5rem);
   animation: appear 1.2s;
   pointer-events: none;
+}
+
+.no-sound {
+  top: max(26%, 5.5rem);
+  width: fit-content;
+  padding: 0.2em 0.8em;
+  border-radius: 0.6rem;
+  background: #1d1a4ad9;
+}
+
+/* The bank is higher on an upright phone. */
+@media (max-aspect-ratio: 9 / 10) {
+  .no-sound { top: 21%; }
 }
 
 .caption {

@@ -16,6 +16,11 @@ pub view Story() {
   live caption = caption_of(session.lake)
 
   if session.night.free_count() == 0 { <Invitation/> }
+  if speaker.status == :unavailable {
+    <p class="no-sound" role="alert">
+      "This browser won't make the sound here. It needs Web Audio, and an https address."
+    </p>
+  }
   if @is_morning { <Morning/> }
   <p class="caption" role="status">{@caption}</p>
   <toasts.ToastList/>
@@ -24,11 +29,7 @@ pub view Story() {
 view Invitation() {
   <div class="invitation">
     <h2>"Bend a flamingo back, then let go."</h2>
-    if speaker.status == :unavailable {
-      <p role="alert">
-        "This browser won't make the sound here. It needs Web Audio, and an https address."
-      </p>
-    } else {
+    if speaker.status != :unavailable {
       <p class="for-keys">"Hold its key, or pull it with the pointer. Sound on."</p>
       <p class="for-touch">"Pull it with a finger. Sound on."</p>
     }
