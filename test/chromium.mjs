@@ -51,6 +51,10 @@ async function openPage(send, { prepare = () => {}, isReachable = () => true } =
       }
       throw new Error(`This never came true: ${expression}`)
     },
+    // Sends a "keyDown" or a "keyUp" for each code, without waiting in between.
+    together(type, codes) {
+      return Promise.all(codes.map(code => command("Input.dispatchKeyEvent", { type, code })))
+    },
     async press(code, key, modifiers = 0) {
       for (const type of ["keyDown", "keyUp"]) {
         await command("Input.dispatchKeyEvent", { type, code, key, modifiers })
