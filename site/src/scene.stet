@@ -11,6 +11,7 @@ import ./rules/lake { Lake }
 import ./rules/scale { flock_size }
 import ./screen
 import ./session
+import ./speaker
 
 // The land is repainted only when one of these changes. A browser may wipe a hidden tab's canvas.
 live land = (screen.stage, daylight_of(session.lake), tab.visible)
@@ -28,6 +29,7 @@ pub view Scene() {
 fn paint_land(canvas: HTMLCanvasElement) {
   pen = canvas.get_context("2d") else return
   loop {
+    await until not speaker.is_catching_up
     painted = @land
     fit(pen, screen.stage)
     scenery.draw_land(pen, screen.stage, daylight_of(session.lake))
@@ -38,6 +40,7 @@ fn paint_land(canvas: HTMLCanvasElement) {
 fn paint_birds(canvas: HTMLCanvasElement) {
   pen = canvas.get_context("2d") else return
   loop {
+    await until not speaker.is_catching_up
     fit(pen, screen.stage)
     pen.clear_rect(0, 0, screen.stage.width, screen.stage.height)
     draw_flock(pen, screen.stage, session.lake)

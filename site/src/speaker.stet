@@ -22,6 +22,24 @@ pub var status = Status.starting
 var audio: AudioContext? = none
 var outbox: List<Request> = []
 
+// A request can't go until the last one's answer is read, and painting would hold that answer up.
+// So the picture waits while this is true.
+pub live is_catching_up = @has_backlog and not @is_stuck
+
+live has_backlog = @status == :ready and not @outbox.is_empty()
+var is_stuck = false
+
+// An audio thread that never answers mustn't stop the picture.
+task notice_when_stuck {
+  restart on @has_backlog
+
+  @is_stuck = false
+  if @has_backlog {
+    await sleep(500ms)
+    @is_stuck = true
+  }
+}
+
 fn post(request: Request) {
   if @status == :unavailable { return }
 
