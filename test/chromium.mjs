@@ -7,11 +7,11 @@ import { tmpdir } from "node:os"
 import { join } from "node:path"
 import { setTimeout as sleep } from "node:timers/promises"
 
-// `isReachable` says whether an address can be loaded just now.
+// `isReachable` says whether an address can be loaded just now, and may take its time.
 async function serveSite(isReachable) {
   const server = createServer(async (request, response) => {
     const path = request.url === "/" ? "index.html" : request.url
-    if (!isReachable(path)) return response.writeHead(503).end()
+    if (!await isReachable(path)) return response.writeHead(503).end()
     response.setHeader("content-type", path.endsWith(".js") ? "text/javascript" : "text/html")
     response.end(await readFile(join(process.env.SITE, path)).catch(() => ""))
   })

@@ -49,3 +49,21 @@ await withPage({ prepare: eavesdrop }, async page => {
   await page.press("KeyR", "R")
   await page.waitFor("audio.state === 'running'")
 })
+
+// What's played while the synth is still loading doesn't all come at once when it has loaded.
+const loading = Promise.withResolvers()
+const isReachable = path => !path.includes("audio") || loading.promise
+await withPage({ prepare: eavesdrop, isReachable }, async page => {
+  await page.press("KeyQ", "q")
+
+  await sleep(1500)
+  loading.resolve(true)
+  await page.waitFor("window.audio?.state === 'running'")
+  for (let i = 0; i < 15; i++) {
+    assert.equal(await page.evaluate("loudestHertz()"), 0)
+    await sleep(100)
+  }
+
+  await page.press("KeyR", "r")
+  await page.waitFor("Math.abs(loudestHertz() - 220) < 1.5")
+})
