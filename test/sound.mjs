@@ -50,20 +50,38 @@ await withPage({ prepare: eavesdrop }, async page => {
   await page.waitFor("audio.state === 'running'")
 })
 
-// What's played while the synth is still loading doesn't all come at once when it has loaded.
-const loading = Promise.withResolvers()
-const isReachable = path => !path.includes("audio") || loading.promise
-await withPage({ prepare: eavesdrop, isReachable }, async page => {
-  await page.press("KeyQ", "q")
+// Nothing that's due while the synth is still loading is heard late, once it has loaded.
+const click = label => `[...document.querySelectorAll("button")]
+  .find(button => button.textContent === "${label}").click()`
+const earlySounds = {
+  "a note": page => page.press("KeyQ", "q"),
+  "a voice that's tried": async page => {
+    for (const label of ["Tune", "Taxi", "Tune"]) await page.evaluate(click(label))
+  },
+  "a bird's whole thaw, and the chimes that are sent ahead as it refreezes": async page => {
+    for (let pluck = 1; pluck <= 9; pluck++) await page.press("KeyQ", "q")
+    for (const label of ["Tune", "Refreeze and start over"]) await page.evaluate(click(label))
+    await page.waitFor(`document.querySelectorAll(".frozen").length === 96`)
+  },
+}
 
-  await sleep(1500)
-  loading.resolve(true)
-  await page.waitFor("window.audio?.state === 'running'")
-  for (let i = 0; i < 15; i++) {
-    assert.equal(await page.evaluate("loudestHertz()"), 0)
-    await sleep(100)
-  }
+for (const [name, playEarly] of Object.entries(earlySounds)) {
+  console.log(name)
+  const loading = Promise.withResolvers()
+  const isReachable = path => !path.includes("audio") || loading.promise
+  await withPage({ prepare: eavesdrop, isReachable }, async page => {
+    // This isn't a bird's key, but it's a gesture, which allows sound.
+    await page.press("KeyZ", "z")
+    await playEarly(page)
+    await sleep(1000)
+    loading.resolve(true)
+    await page.waitFor("window.audio?.state === 'running'")
+    for (let i = 0; i < 10; i++) {
+      await sleep(100)
+      assert.equal(await page.evaluate("loudestHertz()"), 0)
+    }
 
-  await page.press("KeyR", "r")
-  await page.waitFor("Math.abs(loudestHertz() - 220) < 1.5")
-})
+    await page.press("KeyR", "r")
+    await page.waitFor("Math.abs(loudestHertz() - 220) < 1.5")
+  })
+}
