@@ -41,11 +41,15 @@ task notice_when_stuck {
 }
 
 fn post(request: Request) {
-  if @status == :unavailable { return }
+  // Sounds that can't be played would pile up, and then all come at once. A note is sent even while
+  // the browser has sound paused, since it wakes it.
+  can_send = match request {
+    :play(_) => @status == :ready
+    :schedule(_, _) => @status == :ready and @audio?.state == :running
+    :set_voicing(_) | :set_levels(_, _) => @status != :unavailable
+  }
 
-  // While the browser has sound paused, honks would pile up and then all come at once.
-  if request is :schedule(_, _) and @audio?.state != :running { return }
-  @outbox.push(request)
+  if can_send { @outbox.push(request) }
   if request is :play(_) { wake() }
 }
 
