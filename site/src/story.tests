@@ -70,6 +70,29 @@ test "the night waits while its tab is hidden, so that nobody misses the ending"
   expect caption(tab) == "The last ankle is free. Stay for the ending."
 }
 
+// How early each of the accompaniment's sounds has been sent. The synth drops one that's late.
+fn leads_ms() -> List<Int> {
+  var leads = List<Int>()
+  for call in Speaker.send.calls {
+    if call.args.request is :schedule(cues, now) { leads.append(cues.map(cue => cue.time - now)) }
+  }
+
+  leads
+}
+
+test "a tab that's hidden as the last ankle comes free still gets the sun's chord" {
+  set_time_limit(120s)
+  tab = open_lake()
+  tab.resize(640, 400)
+  tab.set_frame_rate(10)
+  free_all(tab)
+  tab.hide()
+  wait(5m)
+  tab.show()
+  wait(1s)
+  expect leads_ms().size == 4 and leads_ms().filter(ms => ms <= 90) == []
+}
+
 test "a whole night ends in sunrise and silence, can be saved, and gives way to another" {
   set_time_limit(240s)
   tab = open_lake()
