@@ -93,6 +93,25 @@ test "a tab that's hidden as the last ankle comes free still gets the sun's chor
   expect leads_ms().size == 4 and leads_ms().filter(ms => ms <= 90) == []
 }
 
+test "whenever a tab is hidden, and for however long, all of the music is sent in time" {
+  set_time_limit(120s)
+  tab = open_lake()
+  tab.resize(640, 400)
+  tab.set_frame_rate(10)
+  free_all(tab)
+
+  // It's hidden after each half second, from sunrise until after the last word.
+  for i in 0..46 {
+    wait(500ms)
+    tab.hide()
+    wait([100ms, 400ms, 2s, 5m][i % 4])
+    tab.show()
+  }
+
+  expect caption(tab) == "Good morning." and leads_ms().size > 300
+  expect leads_ms().count(ms => ms <= 90) == 0
+}
+
 test "a whole night ends in sunrise and silence, can be saved, and gives way to another" {
   set_time_limit(240s)
   tab = open_lake()
