@@ -1,4 +1,5 @@
 // The lake that's being played. This connects its rules to the clock and the speaker.
+import tab
 import ./preferences
 import ./rules/cue { Cue, Sound }
 import ./rules/hold { Hand }
@@ -15,7 +16,7 @@ var last_tick = clock_ms()
 
 fn clock_ms() -> Int { Clock.monotonic_micros() / 1000 }
 
-// A hidden tab gets no frames. The lake stands still meanwhile, so that nobody misses the sunrise.
+// A longer gap between frames than this is the computer sleeping, or the page being held up.
 const longest_tick_ms = 1000
 
 fn tick() {
@@ -35,6 +36,13 @@ task keep_time {
     _ = await Window.next_frame()
     tick()
   }
+}
+
+// A hidden tab gets no frames. The lake stands still meanwhile, so that nobody misses the sunrise.
+task skip_hidden_time {
+  restart on tab.visible
+
+  @last_tick = clock_ms()
 }
 
 fn play(sound: Sound?) {
