@@ -109,3 +109,13 @@ test "the drizzle is faint, and no volume is silence" {
   synth.obey(:play(:twang(0, 7, 100)))
   expect loudness(between(synth.listen(600), 500, 600)) < 0.00001
 }
+
+test "a bird that's freed straight after its warning doesn't go on dripping" {
+  var synth = Synth()
+  synth.obey(:play(:twang(3, 1, 50)))
+  _ = synth.listen(100)
+  synth.obey(:schedule([Cue { time: 300, sound: :drip(3) }], 100))
+  synth.obey(:play(:twang(3, 0, 50)))
+  to_come = synth.playing.filter(playing => playing.wait > 0).map(playing => playing.sound)
+  expect not to_come.has(:drip(3)) and not to_come.has(:twang(3, 1, 50))
+}
