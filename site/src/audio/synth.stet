@@ -51,10 +51,24 @@ spec fn Synth.keeps_time(self, cues: [Cue], now: Int) -> Bool {
   }
 }
 
+// Whether some of a bird's warning that it has one pluck left has yet to begin.
+spec fn Synth.will_warn_of(self, place: Place) -> Bool {
+  any playing in @playing {
+    playing.wait > 0 and playing.sound is :drip(bird) | :twang(bird, 1, _) and bird == place
+  }
+}
+
 pub fn Synth.obey(edit self, request: Request) {
   claim if request is :play(sound) { @begins(sound, @clock) }
   claim if request is :schedule(cues, now) { @keeps_time(cues, now) }
   claim @voicing == if request is :set_voicing(chosen) { chosen } else { old @voicing }
+
+  // A bird's last pluck calls off its own warnings, and no other bird's.
+  claim if request is :play(:twang(freed, 0, _)) {
+    every place in 0..flock_size {
+      @will_warn_of(place) == (place != freed and (old self).will_warn_of(place))
+    }
+  }
 
   match request {
     :play(sound) => @start(sound, 0)
