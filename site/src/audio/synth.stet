@@ -44,10 +44,11 @@ spec fn Synth.begins(self, sound: Sound, sample: Int) -> Bool {
   any playing in @playing { playing.sound == sound and @clock + playing.wait == sample }
 }
 
-// Each cue that came 90 ms early is set for its exact sample.
+// Each cue that came 90 ms early is set for its exact sample, unless another of them calls it off.
 spec fn Synth.keeps_time(self, cues: [Cue], now: Int) -> Bool {
   every cue in cues {
-    if cue.time >= now + 90 { @begins(cue.sound, 48 * cue.time) }
+    is_wanted = every other in cues { not calls_off(other.sound, cue.sound) }
+    if is_wanted and cue.time >= now + 90 { @begins(cue.sound, 48 * cue.time) }
   }
 }
 
@@ -103,12 +104,21 @@ spec fn Synth.has_all_of(self, earlier: Synth) -> Bool {
 }
 
 fn Synth.start(edit self, sound: Sound, wait: Int) {
-  claim @begins(sound, @clock + wait) and @has_all_of(old self)
+  claim @begins(sound, @clock + wait)
+  claim every earlier in old @playing {
+    calls_off(sound, earlier.sound) or @begins(earlier.sound, @clock + earlier.wait)
+  }
 
+  @playing.retain(earlier => earlier.wait <= wait or not calls_off(sound, earlier.sound))
   if sound is :twang(place, _, _) { @damp(place) }
   for part in take parts_of(sound, @voicing) {
     @playing.push(Playing { sound, wait: wait + samples_in(part.delay), pan: pan_of(sound), part })
   }
+}
+
+// Once a bird is free, it's too late to warn that it has one pluck left.
+fn calls_off(sound: Sound, earlier: Sound) -> Bool {
+  sound is :twang(freed, 0, _) and earlier is :drip(bird) | :twang(bird, 1, _) and bird == freed
 }
 
 // A bird has one note to give, so a new twang takes over from its last.
