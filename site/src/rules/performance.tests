@@ -58,6 +58,17 @@ test "an hour's break in the middle is left out" {
   expect cues.last()?.time == 56_400 + 9600
 }
 
+test "a piece that's begun after a while has the same birds in the lead as were heard" {
+  var night = Night()
+  for place in 0..12 { free_bird(edit night, place, 15_000 + 3000 * place) }
+
+  // This is the bar after the one that the sun rose in.
+  cues = cues_of(night) else panic("the sun has risen")
+  moved = 15_000 - cues[0].time
+  saved = cues.filter(cue => 336 <= step_at(cue.time + moved) < 352)
+  expect saved.map(cue => cue.sound) == bank.cues_between(night, 336, 352).map(cue => cue.sound)
+}
+
 // Live, the next 250 ms of cues have been sent by the time of a pluck. So in that time a bird's
 // drips haven't yet started or stopped, and the honks haven't yet softened for a larger crowd.
 fn apart_from_lookahead(cues: [Cue], night: Night) -> List<Cue> {
