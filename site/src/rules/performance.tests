@@ -5,9 +5,9 @@ data Move { place: Place, rest_ms: u16 }
 
 // Plays a whole night on a lake, and returns it with all that was heard. The moves repeat, their
 // rests are kept under `limit_ms`, and a move whose bird has left plays the lowest that hasn't.
-fn play_live(moves: [Move], limit_ms: Int) -> (Night, List<Cue>) {
+fn play_live(moves: [Move], limit_ms: Int, wait_ms: Size = 0) -> (Night, List<Cue>) {
   var lake = Lake()
-  var heard = List<Cue>()
+  var heard = lake.advance(wait_ms, :when_called)
   for i in 0..96 {
     move = if moves.is_empty() { Move { place: 0, rest_ms: 0 } } else { moves[i % moves.size] }
     lowest = lake.night.birds.find_where(bird => not bird.is_free()) else panic("a pluck is left")
@@ -86,9 +86,12 @@ fn is_just_after(cue: Cue, plucks: [Pluck]) -> Bool {
   plucks.any(pluck => 0 < cue.time - pluck.time <= 250)
 }
 
-test "with no long rests, a performance is what was heard as it was played" (moves: List<Move>) {
+test "with no long rests, a performance is what was heard, whenever it began" (
+  moves: List<Move>,
+  wait_seconds: u8,
+) {
   set_time_limit(120s)
-  (night, heard) = play_live(moves, 12_600)
+  (night, heard) = play_live(moves, 12_600, wait_ms: 1000 * Int(wait_seconds))
   cues = cues_of(night) else panic("the sun has risen")
   expect apart_from_lookahead(cues, night) == apart_from_lookahead(heard, night)
 }
