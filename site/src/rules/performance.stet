@@ -8,10 +8,12 @@ import ./scale { Place }
 
 // Everything from the first twang to the last word, in order. It's none until sunrise.
 pub fn cues_of(played: Night) -> List<Cue>? {
+  plucks = without_long_rests(plucks_in_order(played))
+  (_, first) = try plucks.first()
   var night = Night()
   var cues = List<Cue>()
-  var next_step = 0
-  for (place, pluck) in without_long_rests(plucks_in_order(played)) {
+  var next_step = step_at(first.time)
+  for (place, pluck) in plucks {
     cues.append(bank.cues_between(night, next_step, step_at(pluck.time) + 1))
     next_step = step_at(pluck.time) + 1
     night.pluck(place, pluck)
@@ -34,11 +36,12 @@ fn plucks_in_order(night: Night) -> List<(Place, Pluck)> {
 
 // A rest loses whole cycles and keeps over a bar, so no rhythm changes or moves against the others.
 fn without_long_rests(plucks: [(Place, Pluck)]) -> List<(Place, Pluck)> {
-  claim result.size == plucks.size
+  claim result.size == plucks.size and result.first() == plucks.first()
   claim every i in 0..plucks.size { keeps_pluck(plucks, result, i) }
 
+  (_, first) = plucks.first() else return []
   var shortened = List<(Place, Pluck)>()
-  var previous = 0
+  var previous = first.time
   var cut = 0
   for (place, pluck) in plucks {
     spare = max(0, pluck.time - previous - time_of(bar + beat))
@@ -63,6 +66,7 @@ spec fn keeps_pluck(played: [(Place, Pluck)], kept: [(Place, Pluck)], i: Int) ->
     }
 }
 
+// The wait before the first pluck isn't part of the piece.
 spec fn rest_before(plucks: [(Place, Pluck)], i: Int) -> Int {
-  plucks[i].1.time - if i == 0 { 0 } else { plucks[i - 1].1.time }
+  if i == 0 { 0 } else { plucks[i].1.time - plucks[i - 1].1.time }
 }
