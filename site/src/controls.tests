@@ -70,4 +70,5 @@ test "night can return by itself" {
   expect tab.is_visible("That was your piece.")
   wait(14s)
   expect tab.count(css(".frozen")) == 96 and not tab.is_visible("That was your piece.")
+  expect tab.is_visible("Save the last piece")
 }
