@@ -72,3 +72,31 @@ test "night can return by itself" {
   expect tab.count(css(".frozen")) == 96 and not tab.is_visible("That was your piece.")
   expect tab.is_visible("Save the last piece")
 }
+
+test "however night returns, the last piece that reached sunrise can still be saved" {
+  set_time_limit(240s)
+  (morning, buttons) = each(
+    (0s, "Tune, Refreeze and start over, Tune"),
+    (20s, "Bring back the night, Tune"),
+    (30s, "Tune, By itself"),
+  )
+
+  tab = open_lake()
+  tab.resize(640, 400)
+  tab.click("Tune")
+  expect not tab.is_visible("Save the last piece")
+  tab.click("Tune")
+  free_all(tab)
+  wait(morning)
+  for button in buttons.split_text(", ") { tab.click(button) }
+  wait(6s)
+
+  // A night that's only begun doesn't take its place.
+  pluck(tab, "q", 8)
+  expect tab.count(css(".frozen")) == 88
+  tab.click("Save the last piece")
+  wait(1s)
+
+  // The ending's last word is at 22.8 seconds, and the silence round the piece adds 3.3.
+  expect tab.downloads().map(file => file.body.size / 192_000) == [26]
+}
