@@ -17,4 +17,10 @@ await withPage({ prepare: takeOverClockAndDownloads, isReachable: () => isOnline
   isOnline = true
   await save(page)
   await page.waitFor("savedSizes.length === 1 && savedSizes[0] > 20 * 192_000")
+
+  // The next night's piece, which has 19 seconds of rests, takes its place.
+  await page.evaluate(`document.querySelector(".morning .primary").click(); pass(6000)`)
+  await playUntilMorning(page, 200)
+  await save(page)
+  await page.waitFor("savedSizes[1] > savedSizes[0] + 16 * 192_000")
 })

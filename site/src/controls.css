@@ -19,15 +19,16 @@ small {
 }
 
 .choice,
-.start-over {
+.command {
   border: 1px solid #ffffff30;
   background: none;
   color: var(--ink);
 }
 
-:is(.choice, .start-over):enabled:hover { border-color: var(--neon); }
+:is(.choice, .command):enabled:hover { border-color: var(--neon); }
 
-.start-over { width: 100%; }
+.command { width: 100%; }
+.command + .command { margin-top: 0.75rem; }
 
 .choice {
   flex: auto;

@@ -6,6 +6,7 @@ import ./audio/honk { HonkVoice }
 import ./audio/twang { TwangVoice }
 import ./mixer
 import ./preferences { Preferences }
+import ./recorder
 import ./rules/cue { Sound }
 import ./rules/lake { Nightfall }
 import ./rules/scale { Scale }
@@ -72,7 +73,12 @@ view Choices() {
     }
     <small>{@chosen.nightfall.description}</small>
   </fieldset>
-  <button class="start-over" disabled={@is_frozen} on.click={start_over()}>
+  if recorder.has_piece {
+    <button class="command" aria-busy={recorder.save.running} on.click={recorder.save()}>
+      <Icon name={icons.download}/>"Save the last piece"
+    </button>
+  }
+  <button class="command" disabled={@is_frozen} on.click={start_over()}>
     <Icon name={icons.snowflake}/>"Refreeze and start over"
   </button>
 }

@@ -1,11 +1,8 @@
 // The words on the page: how to begin, what's going on, and what to do in the morning.
 import icons { Icon }
-import worker
 import widgets/toasts
-import ./audio/recording
-import ./mixer
+import ./recorder
 import ./rules/lake { Lake }
-import ./rules/performance
 import ./rules/scale { flock_size }
 import ./session
 import ./speaker
@@ -44,25 +41,12 @@ view Morning() {
       <button class="primary" on.click={session.call_night()}>
         <Icon name={icons.moon}/>"Bring back the night"
       </button>
-      <button aria-busy={save_piece.running} on.click={save_piece()}>
+      <button aria-busy={recorder.save.running} on.click={recorder.save()}>
         <Icon name={icons.download}/>
-        if save_piece.running { "Recording…" } else { "Save it as a WAV" }
+        if recorder.save.running { "Recording…" } else { "Save it as a WAV" }
       </button>
     </div>
   </section>
-}
-
-// This goes on to the end even if night returns meanwhile.
-action save_piece() {
-  skip if running
-
-  cues = performance.cues_of(session.night) else return
-  voicing = mixer.voicing
-  if await worker.run(() => recording.wav_of(cues, voicing)) is some(wav) {
-    Files.download(Files.from_bytes("flamingos-until-sunrise.wav", "audio/wav", wav))
-  } else {
-    toasts.show("The recorder didn't load. Check your connection, and try again.", kind: :error)
-  }
 }
 
 fn caption_of(lake: Lake) -> Text {
