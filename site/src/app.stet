@@ -18,6 +18,10 @@ claim never uses Night.pluck except [Lake.release, performance.cues_of]
 claim never uses Lake.release except [session.release]
 claim never uses session.release except [keyboard.let_go, Flock]
 
+// Nor may any of those undo the playing. Night is called by two buttons, or by the lake's own rule.
+claim never uses Lake.call_night except [session.call_night, Lake.advance]
+claim never uses session.call_night except [Controls, Story]
+
 view Page() {
   <main class="dark" on.keydown={keyboard.press(event)} on.keyup={keyboard.let_go(event)}>
     <Scene/>

@@ -28,6 +28,12 @@ pub type Lake {
   claim @holds.size == flock_size
   // Only a bird that's in the ice can be held.
   claim every place in 0..flock_size { @holds[place] is none or not @night.birds[place].is_free() }
+  // A hand holds one bird.
+  claim every place in 0..flock_size {
+    every other in 0..place {
+      @holds[place] is none or @holds[place]?.hand != @holds[other]?.hand
+    }
+  }
   // Nothing is held while the birds walk back.
   claim @dusk is none or every hold in @holds { hold is none }
   // No pluck is in the future, so each new one is the latest.
@@ -48,7 +54,6 @@ pub fn Lake.held_by(self, hand: Hand) -> Place? {
   @holds.find_where(hold => hold?.hand == hand)
 }
 
-// A hand holds one bird, and a bird stays with the first hand that took it.
 pub fn Lake.grab(edit self, place: Place, hand: Hand) -> Sound? {
   claim identical(self, Lake { ..old self, holds: @holds })
 
@@ -56,6 +61,11 @@ pub fn Lake.grab(edit self, place: Place, hand: Hand) -> Sound? {
   spec is_available = old @holds[place] is none and not (old @night).birds[place].is_free()
   claim if old @dusk is none and is_available and (old self).held_by(hand) is none {
     @held_by(hand) == place
+  }
+
+  // A bird stays with the first hand that took it, and no other bird is taken.
+  claim every other in 0..flock_size {
+    (other == place and is_available) or identical(@holds[other], old @holds[other])
   }
 
   if @dusk is not none or @holds[place] is not none or @held_by(hand) is not none { return none }
@@ -66,6 +76,7 @@ pub fn Lake.grab(edit self, place: Place, hand: Hand) -> Sound? {
 
 pub fn Lake.pull(edit self, hand: Hand, pull: F64) {
   claim identical(self, Lake { ..old self, holds: @holds })
+  claim every place in 0..flock_size { @holds[place]?.hand == (old @holds)[place]?.hand }
 
   place = @held_by(hand) else return
   if edit @holds[place] is some(hold) { hold.pull = pull }
@@ -114,12 +125,16 @@ pub fn Lake.release(edit self, hand: Hand) -> Sound? {
 // A gesture that's interrupted wasn't played, so the bird straightens without a note.
 pub fn Lake.slip(edit self, hand: Hand) {
   claim identical(self, Lake { ..old self, holds: @holds })
+  claim every place, hold in old @holds {
+    if hold?.hand == hand { @holds[place] is none } else { identical(@holds[place], hold) }
+  }
 
   if @held_by(hand) is some(place) { @holds[place] = none }
 }
 
 pub fn Lake.slip_all(edit self) {
   claim identical(self, Lake { ..old self, holds: @holds })
+  claim every hold in @holds { hold is none }
 
   @holds = no_holds()
 }
@@ -157,6 +172,9 @@ pub fn Lake.advance(edit self, elapsed_ms: Size, nightfall: Nightfall) -> List<C
   }
 
   claim if old @dusk is none { identical(@night, old @night) }
+
+  // However long a bird is held, waiting doesn't take it from the hand.
+  claim if @dusk is none { identical(@holds, old @holds) }
 
   // Dusk comes uncalled just if that was chosen, and it's two bars since the last word.
   claim if old @dusk is none {

@@ -77,7 +77,7 @@ pub fn Rhythm.last_played(plucks: [Int]) -> Rhythm {
 
 // How often the rhythm repeats, which is every two bars if it fits in them and otherwise four.
 pub fn Rhythm.period(self) -> Int {
-  claim result == 2 * bar or result == cycle
+  claim result == if (every offset in @offsets { offset <= 28 }) { 32 } else { 64 }
   claim every offset in @offsets { offset + beat <= result }
 
   if @offsets.all(offset => offset + beat <= 2 * bar) { 2 * bar } else { cycle }
