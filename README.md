@@ -21,22 +21,44 @@ or localhost, and it says so if it has neither.
 - **The stars** are the bank's rhythms, with a row for each bird and four bars across the sky.
 - **Tune** has four scales, three twangs, three honks and two ways for night to return, and lets you
   start over. Your choices are remembered, but a reload begins a new night.
-- **In the morning** you can save the piece as a WAV file, or bring back the night.
+- **In the morning** you can save the piece as a WAV file, or bring back the night. Tune can still
+  save it after that, until the next sunrise or a reload.
+
+## Questions for the owner
+
+The brief doesn't settle these, and each can hurt a player, so answer them before a release.
+
+1. **Should a night outlast a reload?** Reloading or leaving loses the night and any unsaved piece,
+   and "Refreeze and start over" loses an unfinished night. None of them asks first. The page could
+   keep the plucks in the browser, or ask.
+2. **Should playing along with the bank come back on its beat?** Each gap is rounded by itself, so
+   that even playing stays even at other tempos. But with eight plucks each up to 50 ms off the
+   beat, a third of phrases come back with honks off it. Rounding each pluck to the pulse would
+   mend that, and make other tempos limp. It could also keep a phrase that's begun on the second
+   sixteenth from moving to the third.
+3. **Should a recording follow changes of scale and voice?** It has those that are chosen when it's
+   saved, throughout. So a piece can be tried in another scale, but a change in mid-piece is lost.
+4. **Is the drip loud enough over a full bank?** With eleven birds honking, a middle bird's drip
+   measured from 0.5 to 1.3 times their overtones at its pitch. It could grow with the crowd.
+5. **Should a bird thaw when it can't be heard?** It does while the page is muted, has no sound, or
+   is still loading the synth. The birds could refuse to be played then.
+6. **Is a file of 235 MB acceptable?** That's the longest possible piece, at 20 minutes. Saving it
+   takes about 500 MB of memory, which a phone may not have. Shorter rests would shrink it.
 
 ## The rules
 
 | Rule | What's proved | What's only tested |
 |-|-|-|
-| Only playing thaws a bird. | Letting go takes exactly one pluck from the bird that was held, and none from any other. Holding, pulling, slipping and waiting take none. Nothing in the page can let go but a key's release and the birds' own buttons. | Which gestures count as letting go. A canceled touch or a lost focus is a slip. |
-| A note sounds the instant it's released. | At night, an empty hand can take any frozen bird that nobody holds. Letting go gives that bird's twang, and the page sends it in the same call. The synth sets it to begin on its next sample. | It reaches the audio thread. There it's audible within 3 ms, and it buzzes and rings on. |
+| Only playing thaws a bird. | Letting go takes exactly one pluck from the bird that was held, and none from any other. Holding, pulling, slipping and waiting take none. A hand keeps its bird until it lets go or slips, or dusk comes. No code can let go but the keyboard's handler and the birds' own view. | Which gestures count as letting go. A canceled touch or a lost focus is a slip, and a key that's pressed with Ctrl, Alt or Command plays nothing. |
+| A note sounds the instant it's released. | At night, an empty hand can take any frozen bird that nobody holds. Letting go gives that bird's twang, and the page hands it to the speaker in the same call. The synth sets it to begin on its next sample. | It reaches the audio thread before anything more is painted. One that's played while the synth loads is dropped, and not heard late. In the synth it's audible within 3 ms, and it buzzes and rings on. |
 | Notes stay in tune however wet they get. | In every scale, the twelve notes rise from the first bird to the last. A twang or a honk is made at its bird's pitch in the synth's scale. A twang's oscillator keeps that pitch, whatever the thaw. | Those pitches are concert pitch. Twangs measure within two cents, at every stage of the thaw, in each voice, on low, middle and high notes. Honks, the bass, the drips and the chimes do too, and the sun's chord. |
-| You can hear when one pluck is left. | Except at dusk, the lake hands out a bird's drip in every half bar if it has one pluck left, and otherwise never. | The page sends the drips, and they're audible. The seventh pluck has a rattle that the sixth and eighth don't, and only the eighth pops. |
-| A bird mutters what you last played on it. | A pluck is recorded at the time of its release. The rhythm has a honk for each pluck of the last phrase, with each gap rounded to the nearest sixteenth note, and to at least one. It begins within a bar of reaching the bank, and repeats every two or four bars. It keeps its place in the bar to the nearest eighth note, so a phrase begun on the second sixteenth comes back on the third. Until the ending or dusk, the lake hands out the bird's honks just when that rhythm says. | The page sends the honks, each is over before the next, and the stars and beaks match them. |
-| The bank keeps a common pulse. | Every sound of the accompaniment is on one grid of sixteenth notes, and the feet stamp each beat from the first arrival to the ending. However uneven the frames, all that's due is handed out just once. If a frame takes at most 160 ms, its sounds are over 90 ms early, and the synth sets any that early for its exact sample. | The synth plays a sound on the sample that it set, and drops one that's late. Nothing piles up while the browser has the sound paused. |
+| You can hear when one pluck is left. | Except at dusk, the lake hands out a bird's drip in every half bar if it has one pluck left, and otherwise never. A bird's last pluck calls off those of its drips that the synth hasn't begun. | The page sends the drips, and they're audible over the drizzle. The seventh pluck has a rattle that the sixth and eighth don't, and only the eighth pops. |
+| A bird mutters what you last played on it. | A pluck is recorded at the time of its release. The rhythm has a honk for each pluck of the last phrase, with each gap rounded to the nearest sixteenth note, and to at least one. It begins within a bar of reaching the bank, and repeats every two bars if it fits in seven beats, and otherwise every four. It keeps its place in the bar to the nearest eighth note, so a phrase begun on the second sixteenth comes back on the third. Until the ending or dusk, the lake hands out the bird's honks just when that rhythm says. | The page sends the honks, each is over before the next, and the stars and beaks match them. |
+| The bank keeps a common pulse. | Every sound of the accompaniment is on one grid of sixteenth notes, and the feet stamp each beat from the first arrival to the ending. However uneven the frames, all that's due is handed out just once. If a frame takes at most 160 ms, its sounds are over 90 ms early, and the synth sets any that early for its exact sample. | The synth plays a sound on the sample that it set, and drops one that's late. The accompaniment doesn't pile up while the browser has the sound paused. |
 | Sunrise comes when the last ankle is free. | There's a sunrise just when all twelve are free, at the moment of the release that freed the last. | The painted sun and its chord follow that. |
-| Even careless playing ends as a piece. | The ending starts on the first bar line that's 15 seconds or more after sunrise, and after every bird has been through its rhythm once. Each bird honks in the order that they left, all twelve sound the chord, and the first to leave has the last word. Then the bank is silent. | The chord is held. A hidden tab doesn't miss the ending. |
-| You choose the scale, the voices and how night returns. | The synth keeps the scale and voices that it was last given, and a twang or a honk is made in the voice that it's asked for. Dusk comes uncalled just if that was chosen, two bars after the last word. It ends with every bird refrozen. | The choices get from the buttons to the lake, and through the synth to its sounds. They outlast a reload, and each voice has its own sound. |
-| A saved piece is what you played. | Cutting long rests loses no pluck, moves plucks only by multiples of four bars, and leaves any rest under 12.6 seconds alone. | It matches what was heard live, in generated nights, and cutting changes no rhythm. The file has the chosen scale and voices. If the recorder doesn't load, the page says so, and trying again works. |
+| Even careless playing ends as a piece. | The ending starts on the first bar line that's 15 seconds or more after sunrise, and after every bird has been through its rhythm once. Each bird honks in the order that they left, all twelve sound the chord, and the first to leave has the last word. Then the bank is silent. | The chord is held. A hidden tab goes on from where it stopped. |
+| You choose the scale, the voices and how night returns. | The synth keeps the scale and voices that it was last given, and a twang or a honk is made in the voice that it's asked for. Dusk comes uncalled just if that was chosen, two bars after the last word. It ends with every bird refrozen. No code can call it but the views that have its two buttons. | The choices get from the buttons to the lake, and through the synth to its sounds. They outlast a reload, and each voice has its own sound. |
+| A saved piece is what you played. | Cutting long rests loses no pluck, moves plucks only by multiples of four bars, and leaves any rest under 12.6 seconds alone. | It matches what was heard live, in generated nights with no long rests, apart from drips and loudness in the 250 ms after a bird's last two plucks. Cutting changes no rhythm, though it can change which birds are loudest. A piece can be saved however night has returned. The file has the chosen scale and voices. If the recorder doesn't load, the page says so, and trying again works. |
 
 ### Where the proofs stop
 
@@ -46,12 +68,13 @@ or localhost, and it says so if it has neither.
   experimental model of a page.
 - A sample is exact by the synth's own clock, which jumps if it's over 90 ms from the page's. A frame
   of over 160 ms may lose some of the accompaniment.
-- The accompaniment is sent 250 ms ahead, so a drip can still fall that long after the last pluck.
+- The page only hears of a release between paintings, so on a slow screen a note can be a frame late.
+- The accompaniment is sent 250 ms ahead, so the bank goes on that long after night is called.
 
 The sound has been measured, but nobody has yet judged it by ear. The scripts in test/ play the built
-page in Chromium. They check the pitches that come out, other keyboard layouts, the notice that
-there's no sound, and the recorder's failure. One more takes a minute, so it's run by hand. It saves
-the longest possible piece, which is 20 minutes and 235 MB.
+page in Chromium. They check the pitches that come out, a slow load, a slow screen, other keyboard
+layouts, the notice that there's no sound, and the recorder. One more takes a minute, so it's run by
+hand. It saves the longest possible piece.
 
     stet prove --thorough
     stet test --thorough --scripts
@@ -64,9 +87,9 @@ the longest possible piece, which is 20 minutes and 235 MB.
   pluck that comes by itself joins the phrase before it, with whole bars cut from the rest between.
 - A bird that has left can't be played. Its key only splashes in the hole.
 - Night returns when you call it, or by itself if you choose that. The birds walk back and refreeze.
-- A hidden tab is silent, and its night waits.
-- A recording uses the scale and voices that are chosen when it's saved. It leaves out the drizzle
-  and the noises of handling, and shortens any rest of over about twelve seconds.
+- A hidden tab is silent, and its night waits. Sounds that had begun or been sent ahead are missed.
+- A recording leaves out the drizzle and the noises of handling, and shortens any rest of over about
+  twelve seconds.
 
 ## The code
 
