@@ -24,27 +24,6 @@ or localhost, and it says so if it has neither.
 - **In the morning** you can save the piece as a WAV file, or bring back the night. Tune can still
   save it after that, until the next sunrise or a reload.
 
-## Questions for the owner
-
-The brief doesn't settle these, and each can hurt a player, so answer them before a release.
-
-1. **Should a night outlast a reload?** Reloading or leaving loses the night and any unsaved piece,
-   and "Refreeze and start over" loses an unfinished night. None of them asks first. The page could
-   keep the plucks in the browser, or ask.
-2. **Should playing along with the bank come back on its beat?** Each gap is rounded by itself, so
-   that even playing stays even at other tempos. But with eight plucks each up to 50 ms off the
-   beat, a third of phrases come back with honks off it. Rounding each pluck to the pulse would
-   mend that, and make other tempos limp. It could also keep a phrase that's begun on the second
-   sixteenth from moving to the third.
-3. **Should a recording follow changes of scale and voice?** It has those that are chosen when it's
-   saved, throughout. So a piece can be tried in another scale, but a change in mid-piece is lost.
-4. **Is the drip loud enough over a full bank?** With eleven birds honking, a middle bird's drip
-   measured from 0.5 to 1.3 times their overtones at its pitch. It could grow with the crowd.
-5. **Should a bird thaw when it can't be heard?** It does while the page is muted, has no sound, or
-   is still loading the synth. The birds could refuse to be played then.
-6. **Is a file of 235 MB acceptable?** That's the longest possible piece, at 20 minutes. Saving it
-   takes about 500 MB of memory, which a phone may not have. Shorter rests would shrink it.
-
 ## The rules
 
 | Rule | What's proved | What's only tested |
@@ -67,7 +46,7 @@ The brief doesn't settle these, and each can hurt a player, so answer them befor
   the picture are only tested. The claims in app.stet and session.stet also trust Stet's
   experimental model of a page.
 - A sample is exact by the synth's own clock, which jumps if it's over 90 ms from the page's. A frame
-  of over 160 ms may lose some of the accompaniment.
+  of over 160 ms may lose some of the accompaniment, which is accepted.
 - The page only hears of a release between paintings, so on a slow screen a note can be a frame late.
 - The accompaniment is sent 250 ms ahead, so the bank goes on that long after night is called.
 
@@ -90,6 +69,12 @@ hand. It saves the longest possible piece.
 - A hidden tab is silent, and its night waits. Sounds that had begun or been sent ahead are missed.
 - A recording leaves out the drizzle and the noises of handling, and shortens any rest of over about
   twelve seconds.
+- The longest possible piece lasts 20 minutes, and its file is 235 MB. Saving it takes about 500 MB
+  of memory, which a phone may not have.
+- Reloading or leaving loses the night and any unsaved piece, and "Refreeze and start over" loses an
+  unfinished night. None of them asks first.
+- A bird thaws even when it can't be heard, as while the page is muted, has no sound, or is still
+  loading the synth.
 
 ## The code
 
