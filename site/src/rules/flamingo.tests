@@ -32,3 +32,25 @@ test "a phrase keeps its place in the bar only to the nearest eighth note" {
   mutter = bird.mutter() else panic("the bird is free")
   expect mutter.first_step % 16 + 1 == sixteenth
 }
+
+// The sixteenths after a bar line that a bird honks on, and how many there are until it repeats.
+fn honks_after(times: [Int]) -> (List<Int>, Int) {
+  mutter = plucked_at(times.map(time => 4800 + time)).mutter() else panic("the bird is free")
+  (mutter.rhythm.offsets.map(offset => mutter.first_step % 16 + offset), mutter.rhythm.period())
+}
+
+test "playing along with the bank comes back on its beat" {
+  plucks = [0, 560, each(1240, 1274), 1800, 2400, 3000, 3600, 4200]
+  expect honks_after(plucks) == ([0, 4, 8, 12, 16, 20, 24, 28], 32)
+}
+
+test "a phrase that's in time can begin on an odd sixteenth" {
+  plucks = [450, 600, 1200, 1800, 2400, 3000, 3600, 4200]
+  expect honks_after(plucks) == ([3, 4, 8, 12, 16, 20, 24, 28], 32)
+}
+
+test "a phrase that isn't in time has each gap rounded" {
+  plucks = [0, 560, 1275, 1800, 2400, 3000, 3600, 4200]
+  expect honks_after(plucks) == ([0, 4, 9, 13, 17, 21, 25, 29], 64)
+  expect honks_after(List.filled_by(8, i => 500 * i)) == ([0, 3, 6, 9, 12, 15, 18, 21], 32)
+}
