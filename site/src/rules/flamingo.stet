@@ -86,9 +86,44 @@ pub fn Flamingo.mutter(self) -> Mutter? {
     mutter.first_step % 2 == 0 and -150 < late_ms <= 150
   }
 
+  // A phrase that's played in time comes back on the notes of the bar that it was played on.
+  claim if result is some(mutter) and @was_in_time() {
+    first = @plucks.size - mutter.rhythm.offsets.size
+    every i, offset in mutter.rhythm.offsets {
+      (150 * (mutter.first_step + offset) - nearest(@plucks[first + i].time, 150)) % 2400 == 0
+    }
+  }
+
   arrival = ((try @freed_at()) + walk_ms).ceil_div(step_ms)
   rhythm = Rhythm.last_played(@plucks.map(pluck => pluck.time))
   played_at = @plucks[@plucks.size - rhythm.offsets.size].time
   played_step = 2 * (played_at + step_ms).floor_div(2 * step_ms)
   Mutter { rhythm, first_step: arrival + (played_step - arrival).floor_mod(bar) }
+}
+
+spec fn Flamingo.last_phrase(self) -> [Int] {
+  require @is_free()
+
+  times = @plucks.map(pluck => pluck.time)
+  times[times.size - Rhythm.last_played(times).offsets.size..]
+}
+
+// Each pluck is within 74 ms of a different eighth note, or within 37 ms of a different sixteenth.
+spec fn Flamingo.was_in_time(self) -> Bool {
+  @is_free() and (is_on_notes(@last_phrase(), 300, 74) or is_on_notes(@last_phrase(), 150, 37))
+}
+
+spec fn is_on_notes(phrase: [Int], note_ms: Int, limit_ms: Int) -> Bool {
+  require note_ms > 0
+
+  (every time in phrase { -limit_ms <= time - nearest(time, note_ms) <= limit_ms })
+    and every i in 1..phrase.size {
+      nearest(phrase[i - 1], note_ms) < nearest(phrase[i], note_ms)
+    }
+}
+
+spec fn nearest(time: Int, note_ms: Int) -> Int {
+  require note_ms > 0
+
+  (time + note_ms / 2).floor_div(note_ms) * note_ms
 }

@@ -54,3 +54,22 @@ test "a phrase that isn't in time has each gap rounded" {
   expect honks_after(plucks) == ([0, 4, 9, 13, 17, 21, 25, 29], 64)
   expect honks_after(List.filled_by(8, i => 500 * i)) == ([0, 3, 6, 9, 12, 15, 18, 21], 32)
 }
+
+data Slip { notes_on: u8, error: u8 }
+
+test "any phrase that's in time comes back on its own notes" (slips: [Slip; 8], is_quick: Bool) {
+  (note_steps, limit_ms) = if is_quick { (1, 37) } else { (2, 74) }
+  var steps = List<Int>(), plucks = List<Int>()
+  for slip in slips {
+    // It begins anywhere in the bar, and its gaps of up to half a bar keep it in one phrase.
+    step = match steps.last() {
+      none => note_steps * Int(slip.notes_on) % 16
+      some(last) => last + note_steps + note_steps * Int(slip.notes_on) % 8
+    }
+
+    steps.push(step)
+    plucks.push(150 * step + Int(slip.error) % (2 * limit_ms + 1) - limit_ms)
+  }
+
+  expect honks_after(plucks).0 == steps
+}
