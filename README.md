@@ -32,7 +32,7 @@ or localhost, and it says so if it has neither.
 | A note sounds the instant it's released. | At night, an empty hand can take any frozen bird that nobody holds. Letting go gives that bird's twang, and the page hands it to the speaker in the same call. The synth sets it to begin on its next sample. | It reaches the audio thread before anything more is painted. One that's played while the synth loads is dropped, and not heard late. In the synth it's audible within 3 ms, and it buzzes and rings on. |
 | Notes stay in tune however wet they get. | In every scale, the twelve notes rise from the first bird to the last. A twang or a honk is made at its bird's pitch in the synth's scale. A twang's oscillator keeps that pitch, whatever the thaw. | Those pitches are concert pitch. Twangs measure within two cents, at every stage of the thaw, in each voice, on low, middle and high notes. Honks, the bass, the drips and the chimes do too, and the sun's chord. |
 | You can hear when one pluck is left. | Except at dusk, the lake hands out a bird's drip in every half bar if it has one pluck left, and otherwise never. A bird's last pluck calls off those of its drips that the synth hasn't begun. | The page sends the drips, and they're audible over the drizzle. The seventh pluck has a rattle that the sixth and eighth don't, and only the eighth pops. |
-| A bird mutters what you last played on it. | A pluck is recorded at the time of its release. The rhythm has a honk for each pluck of the last phrase, with each gap rounded to the nearest sixteenth note, and to at least one. It begins within a bar of reaching the bank, and repeats every two bars if it fits in seven beats, and otherwise every four. It keeps its place in the bar to the nearest eighth note, so a phrase begun on the second sixteenth comes back on the third. Until the ending or dusk, the lake hands out the bird's honks just when that rhythm says. | The page sends the honks, each is over before the next, and the stars and beaks match them. |
+| A bird mutters what you last played on it. | A pluck is recorded at the time of its release. The rhythm has a honk for each pluck of the last phrase. If that was in time, each honk is on the sixteenth of the bar that it was played on. Otherwise each gap is rounded to the nearest sixteenth note, and to at least one, and the phrase keeps its place in the bar to the nearest eighth. It begins within a bar of reaching the bank, and repeats every two bars if it fits in seven beats, and otherwise every four. Until the ending or dusk, the lake hands out the bird's honks just when that rhythm says. | The page sends the honks, each is over before the next, and the stars and beaks match them. |
 | The bank keeps a common pulse. | Every sound of the accompaniment is on one grid of sixteenth notes, and the feet stamp each beat from the first arrival to the ending. However uneven the frames, all that's due is handed out just once. If a frame takes at most 160 ms, its sounds are over 90 ms early, and the synth sets any that early for its exact sample. | The synth plays a sound on the sample that it set, and drops one that's late. The accompaniment doesn't pile up while the browser has the sound paused. |
 | Sunrise comes when the last ankle is free. | There's a sunrise just when all twelve are free, at the moment of the release that freed the last. | The painted sun and its chord follow that. |
 | Even careless playing ends as a piece. | The ending starts on the first bar line that's 15 seconds or more after sunrise, and after every bird has been through its rhythm once. Each bird honks in the order that they left, all twelve sound the chord, and the first to leave has the last word. Then the bank is silent. | The chord is held. A hidden tab goes on from where it stopped. |
@@ -64,6 +64,9 @@ hand. It saves the longest possible piece.
 - The pulse is 100 beats a minute. The bank's feet stamp a bass line on it.
 - A bird's last phrase goes back to a rest of over a bar, or as far as fits in fifteen beats. A last
   pluck that comes by itself joins the phrase before it, with whole bars cut from the rest between.
+- That phrase is *in time* if each pluck is within 74 ms of a different eighth note of the pulse, or
+  each is within 37 ms of a different sixteenth. It then counts as played exactly on those notes,
+  and the rules on rests and length apply again to them. Even playing at other tempos stays even.
 - A bird that has left can't be played. Its key only splashes in the hole.
 - Night returns when you call it, or by itself if you choose that. The birds walk back and refreeze.
 - A hidden tab is silent, and its night waits. Sounds that had begun or been sent ahead are missed.

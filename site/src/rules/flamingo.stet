@@ -1,6 +1,6 @@
 // One bird. All that it knows is how it has been plucked, so nothing else can thaw it.
-import ./pulse { bar, cycle, step_ms, time_of }
-import ./rhythm { Rhythm }
+import ./pulse { bar, cycle, on_pulse, step_ms, time_of }
+import ./rhythm { Rhythm, is_in_time, notes_of, played_exactly }
 
 pub const plucks_to_thaw = 8
 
@@ -65,12 +65,17 @@ pub fn Mutter.steps_in_cycle(self) -> List<Int> {
   List.filled_by(cycle, step => step).filter(step => @rhythm.has_honk(step - @first_step))
 }
 
-// The phrase keeps the place in the bar where it was played, to the nearest eighth note, so birds
-// that were played in turn answer each other on the bank.
+// The phrase keeps the place in the bar where it was played, so birds that were played in turn
+// answer each other on the bank.
 pub fn Flamingo.mutter(self) -> Mutter? {
   claim (result is none) == not @is_free()
-  claim if result is some(mutter) {
+  claim if result is some(mutter) and not @was_in_time() {
     mutter.rhythm == Rhythm.last_played(@plucks.map(pluck => pluck.time))
+  }
+
+  // The rules on rests and length apply to the notes of a phrase that's in time.
+  claim if result is some(mutter) and @was_in_time() {
+    mutter.rhythm == Rhythm.last_played(notes_of(@last_phrase()))
   }
 
   // It begins within a bar of reaching the bank, and not before.
@@ -78,9 +83,9 @@ pub fn Flamingo.mutter(self) -> Mutter? {
     0 <= time_of(mutter.first_step) - (freed + walk_ms) < bar * step_ms
   }
 
-  // It begins on the eighth note of the bar that's nearest to where it was begun, or of two that
-  // are as near, the later.
-  claim if result is some(mutter) {
+  // One that isn't in time begins on the eighth note of the bar that's nearest to where it was
+  // begun, or of two that are as near, the later.
+  claim if result is some(mutter) and not @was_in_time() {
     begun = @plucks[@plucks.size - mutter.rhythm.offsets.size].time
     late_ms = (150 * mutter.first_step - begun + 1200).floor_mod(2400) - 1200
     mutter.first_step % 2 == 0 and -150 < late_ms <= 150
@@ -90,40 +95,28 @@ pub fn Flamingo.mutter(self) -> Mutter? {
   claim if result is some(mutter) and @was_in_time() {
     first = @plucks.size - mutter.rhythm.offsets.size
     every i, offset in mutter.rhythm.offsets {
-      (150 * (mutter.first_step + offset) - nearest(@plucks[first + i].time, 150)) % 2400 == 0
+      (150 * (mutter.first_step + offset) - on_pulse(@plucks[first + i].time)) % 2400 == 0
     }
   }
 
   arrival = ((try @freed_at()) + walk_ms).ceil_div(step_ms)
-  rhythm = Rhythm.last_played(@plucks.map(pluck => pluck.time))
-  played_at = @plucks[@plucks.size - rhythm.offsets.size].time
-  played_step = 2 * (played_at + step_ms).floor_div(2 * step_ms)
+  phrase = @last_phrase()
+  (rhythm, played_step) = if is_in_time(phrase) {
+    played_exactly(notes_of(phrase))
+  } else {
+    nearest_eighth = 2 * (phrase[0] + step_ms).floor_div(2 * step_ms)
+    (Rhythm.last_played(@plucks.map(pluck => pluck.time)), nearest_eighth)
+  }
+
   Mutter { rhythm, first_step: arrival + (played_step - arrival).floor_mod(bar) }
 }
 
-spec fn Flamingo.last_phrase(self) -> [Int] {
+// The times of the plucks in its last phrase.
+fn Flamingo.last_phrase(self) -> List<Int> {
   require @is_free()
 
   times = @plucks.map(pluck => pluck.time)
   times[times.size - Rhythm.last_played(times).offsets.size..]
 }
 
-// Each pluck is within 74 ms of a different eighth note, or within 37 ms of a different sixteenth.
-spec fn Flamingo.was_in_time(self) -> Bool {
-  @is_free() and (is_on_notes(@last_phrase(), 300, 74) or is_on_notes(@last_phrase(), 150, 37))
-}
-
-spec fn is_on_notes(phrase: [Int], note_ms: Int, limit_ms: Int) -> Bool {
-  require note_ms > 0
-
-  (every time in phrase { -limit_ms <= time - nearest(time, note_ms) <= limit_ms })
-    and every i in 1..phrase.size {
-      nearest(phrase[i - 1], note_ms) < nearest(phrase[i], note_ms)
-    }
-}
-
-spec fn nearest(time: Int, note_ms: Int) -> Int {
-  require note_ms > 0
-
-  (time + note_ms / 2).floor_div(note_ms) * note_ms
-}
+spec fn Flamingo.was_in_time(self) -> Bool { @is_free() and is_in_time(@last_phrase()) }

@@ -25,10 +25,10 @@ test "a free bird mutters its last phrase, from the same place in the bar" {
   expect steps.filter(step => mutter.has_honk(step)) == [100, 103, 106, 132, 135, 138]
 }
 
-test "a phrase keeps its place in the bar only to the nearest eighth note" {
+test "a phrase at another tempo keeps its place in the bar only to the nearest eighth note" {
   // The bar's second sixteenth is at 150 ms, and a phrase that's begun there moves to its third.
   (begun, sixteenth) = each((0, 1), (149, 1), (150, 3), (449, 3), (450, 5), (2249, 15), (2250, 1))
-  bird = plucked_at(List.filled_by(8, i => 4800 + begun + 300 * i))
+  bird = plucked_at(List.filled_by(8, i => 4800 + begun + 500 * i))
   mutter = bird.mutter() else panic("the bird is free")
   expect mutter.first_step % 16 + 1 == sixteenth
 }
@@ -53,6 +53,36 @@ test "a phrase that isn't in time has each gap rounded" {
   plucks = [0, 560, 1275, 1800, 2400, 3000, 3600, 4200]
   expect honks_after(plucks) == ([0, 4, 9, 13, 17, 21, 25, 29], 64)
   expect honks_after(List.filled_by(8, i => 500 * i)) == ([0, 3, 6, 9, 12, 15, 18, 21], 32)
+}
+
+test "sixteenths are in time up to 37 ms early or late, if no two plucks share one" {
+  (first, second, honks) = each(
+    (450, 637, [3, 4]),
+    (450, 638, [4, 5]),
+    (450, 563, [3, 4]),
+    (450, 562, [4, 5]),
+    (450, 470, [4, 5]),
+  )
+
+  expect honks_after([first, second, 1200, 1800, 2400, 3000, 3600, 4200]).0[..2] == honks
+}
+
+test "only the last phrase has to be in time" {
+  expect honks_after([80, 90, 333, 777, 4760, 5440, 5960, 6640]).0 == [0, 4, 8, 12]
+}
+
+test "the rules on rests and length apply to the notes that a phrase was played on" {
+  // The last rest is 33 sixteenths as it was played, and two whole bars between its notes.
+  expect honks_after([0, 300, 600, 900, 1200, 1500, 1760, 6640]).0 == [0, 2, 4, 6, 8, 10, 12, 28]
+
+  // These gaps round to 60 sixteenths, but the notes span 62, so the first doesn't fit.
+  expect honks_after([40, 1460, 2740, 3860, 5100, 6300, 7500, 9300]).0
+    == [10, 18, 26, 34, 42, 50, 62]
+}
+
+test "even playing stays even at any tempo" (begun: u16, gap: u16) {
+  (honks, _) = honks_after(List.filled_by(8, i => Int(begun) + Int(gap) % 2400 * i))
+  for i in 1..honks.size { expect honks[i] - honks[i - 1] == honks[1] - honks[0] }
 }
 
 data Slip { notes_on: u8, error: u8 }

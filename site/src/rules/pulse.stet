@@ -11,3 +11,10 @@ pub const cycle = 4 * bar
 pub fn step_at(time: Int) -> Int { time.floor_div(step_ms) }
 
 pub fn time_of(step: Int) -> Int { step * step_ms }
+
+// The time of the nearest step.
+pub fn on_pulse(time: Int) -> Int {
+  claim result % 150 == 0 and -75 < result - time <= 75
+
+  time_of(step_at(time + step_ms / 2))
+}
