@@ -1,6 +1,6 @@
 import test_tabs { BrowserTab, wait }
-import ./audio/ear { between, cents_off, left_of }
-import ./player { SilentSpeaker, free_all, open_lake }
+import ./audio/ear { amplitude_at, between, cents_off, left_of, strongest_overtone }
+import ./player { SilentSpeaker, free_all, open_lake, pluck }
 import ./speaker { Speaker }
 
 with test_tabs, Speaker = SilentSpeaker {}
@@ -34,4 +34,52 @@ test "a piece has the scales that it was played in, and later choices don't chan
   expect cents_off(between(left, 5400, 5900), 174.61).abs() <= 2
   is_same_file = later.body == morning.body
   expect is_same_file
+}
+
+type Occasion = from_another_tab | once_night_is_called | after_the_last_word
+
+test "whenever a choice is made, the file has it in just the sounds that were heard with it" {
+  set_time_limit(240s)
+  occasion =
+    each(Occasion.from_another_tab, Occasion.once_night_is_called, Occasion.after_the_last_word)
+  tab = open_lake()
+  tab.resize(640, 400)
+
+  // A choice comes between two plucks in one instant. The fifth bird is B in Lagoon and B♭ in
+  // Frost, and the third is F♯ in Lagoon, F in Frost and G in Midnight.
+  tab.press("t")
+  tune(tab, ["Frost"])
+  tab.press("e")
+  wait(1s)
+
+  // The third bird leaves first, so it has the last word, at 25.2 seconds.
+  pluck(tab, "e", 7)
+  wait(1s)
+  free_all(tab, but: "e")
+  match occasion {
+    :from_another_tab => {
+      tab.hide()
+      tab.store(:local, "preferences", `{"scale": "midnight", "honk": "bassoon"}`)
+      tab.show()
+    }
+    :once_night_is_called => tune(tab, ["Refreeze and start over", "Tune", "Midnight", "Bassoon"])
+    :after_the_last_word => {
+      wait(23_300ms)
+      tune(tab, ["Midnight", "Bassoon"])
+    }
+  }
+
+  tune(tab, ["Save the last piece"])
+  wait(1s)
+  [file] = tab.downloads() else panic("there should be one download")
+  left = left_of(file.body)
+  for hertz in [246.94, 174.61] { expect cents_off(between(left, 300, 1200), hertz).abs() <= 2 }
+
+  // Trying out Frost began with this D.
+  expect amplitude_at(between(left, 300, 1200), 293.66) < 0.005
+
+  last_word_ms = left.size / 48 - 3000
+  honk = between(left, last_word_ms, last_word_ms + 120)
+  (hertz, overtone) = if occasion == :from_another_tab { (196.0, 2) } else { (174.61, 4) }
+  expect cents_off(honk, hertz).abs() <= 2 and strongest_overtone(honk, hertz) == overtone
 }
