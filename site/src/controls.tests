@@ -1,6 +1,6 @@
 import test_tabs { css, wait }
-import ./audio/recipes { Voicing }
 import ./player { SilentSpeaker, free_all, open_lake, pluck, twangs }
+import ./rules/voicing { Voicing }
 import ./speaker { Speaker }
 
 with test_tabs, Speaker = SilentSpeaker {}

@@ -1,9 +1,9 @@
 // Keeps the synth's voices and levels in step with the page.
 import tab
-import ./audio/recipes { Voicing }
 import ./picture/daylight { drizzle_of }
 import ./preferences
 import ./rules/cue { Sound }
+import ./rules/voicing { Voicing }
 import ./session
 import ./speaker { Speaker }
 
@@ -23,7 +23,7 @@ pub fn toggle_mute() { @is_muted = not @is_muted }
 task send_voicing {
   restart on @voicing
 
-  Speaker.send(:set_voicing(@voicing))
+  session.set_voicing(@voicing)
 }
 
 task send_levels {

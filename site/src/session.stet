@@ -5,6 +5,7 @@ import ./rules/cue { Cue, Sound }
 import ./rules/hold { Hand }
 import ./rules/lake { Lake }
 import ./rules/scale { Place }
+import ./rules/voicing { Voicing }
 import ./speaker { Speaker }
 
 pub var lake = Lake()
@@ -67,6 +68,14 @@ pub fn release(hand: Hand) {
 
   tick()
   play(@lake.release(hand))
+}
+
+// The lake and the synth are told together, so that a saved piece has what was heard.
+pub fn set_voicing(voicing: Voicing) {
+  // A choice can come from another tab, while this one's night is waiting.
+  if tab.visible { tick() }
+  @lake.set_voicing(voicing)
+  Speaker.send(:set_voicing(voicing))
 }
 
 pub fn call_night() { schedule(@lake.call_night()) }

@@ -2,13 +2,11 @@
 import ../rules/bank { chord_ms }
 import ../rules/cue { Sound }
 import ../rules/flamingo { PlucksLeft, pop_ms }
-import ../rules/scale { Scale }
+import ../rules/voicing { Voicing }
 import ./honk { Honk, HonkVoice }
 import ./part { Blip, Hiss, Part, Source }
 import ./signal { Envelope, samples_in, sine }
 import ./twang { Twang, TwangVoice }
-
-pub data Voicing { scale: Scale = :lagoon, twang: TwangVoice = :ruler, honk: HonkVoice = :deadpan }
 
 pub fn parts_of(sound: Sound, voicing: Voicing) -> List<Part> {
   claim result.first() is some(part) and samples_in(part.delay) == 0

@@ -1,3 +1,4 @@
+import ../rules/scale { Scale }
 import ./ear { amplitude_at, between, cents_off, loudness, strongest_overtone }
 import ./signal { samples_in }
 

@@ -1,6 +1,6 @@
 // Renders cues to a WAV file, with the same synth that plays them live.
 import ../rules/cue { Cue }
-import ./recipes { Voicing }
+import ../rules/voicing { Voicing }
 import ./signal { sample_rate }
 import ./synth { Synth, samples_per_ms }
 

@@ -1,9 +1,10 @@
 // Mixes the sounds into stereo. It runs on the browser's audio thread, and uses no ports.
 import ../rules/cue { Cue, Sound }
 import ../rules/scale { Place, flock_size }
+import ../rules/voicing { Voicing }
 import ./echo { Echo }
 import ./part { Hiss, Part }
-import ./recipes { Voicing, parts_of }
+import ./recipes { parts_of }
 import ./signal { sample_rate, samples_in }
 
 pub const samples_per_ms = sample_rate / 1000

@@ -1,6 +1,7 @@
 // One bird. All that it knows is how it has been plucked, so nothing else can thaw it.
 import ./pulse { bar, cycle, on_pulse, step_ms, time_of }
 import ./rhythm { Rhythm, is_in_time, notes_of, played_exactly }
+import ./voicing { Voicing }
 
 pub const plucks_to_thaw = 8
 
@@ -13,7 +14,12 @@ pub type PlucksLeft = Int where 0 <= it <= plucks_to_thaw
 // How far a bird was bent, as a percentage of the most that it can be.
 pub type Strength = Int where 0 <= it <= 100
 
-pub data Pluck { time: Int, strength: Strength, is_forward: Bool = false }
+pub data Pluck {
+  time: Int,
+  strength: Strength,
+  is_forward: Bool = false,
+  voicing: Voicing = Voicing {},
+}
 
 pub type Ice = glassy | rubbery | sloshy | last_pluck | gone
 

@@ -6,6 +6,7 @@ import ./hold { Hand, Hold }
 import ./night { Night }
 import ./pulse { bar, step_at, step_ms, time_of }
 import ./scale { Place, flock_size }
+import ./voicing { Voicing }
 
 // How long the birds take to walk back and freeze.
 pub const dusk_ms = 4500
@@ -24,6 +25,7 @@ pub type Lake {
   pub readonly now: Int = 0,
   // When the birds began walking back, for as long as they're doing so.
   pub readonly dusk: Int? = none,
+  pub readonly voicing: Voicing = Voicing {},
 }
   claim @holds.size == flock_size
   // Only a bird that's in the ice can be held.
@@ -39,6 +41,10 @@ pub type Lake {
   // No pluck is in the future, so each new one is the latest.
   claim every bird in @night.birds {
     every pluck in bird.plucks { pluck.time <= @now }
+  }
+  // The night has the chosen voicing for all of the accompaniment that's still to be handed out.
+  claim @dusk is not none or every time: Int {
+    time <= @now + lookahead_ms or @night.voicing_at(time) == @voicing
   }
 
 fn no_holds() -> List<Hold?> { List.filled(flock_size, none) }
@@ -105,10 +111,12 @@ pub fn Lake.release(edit self, hand: Hand) -> Sound? {
     plucks.last() is some(pluck)
       and pluck.time == @now
       and pluck.strength == strength
+      and pluck.voicing == @voicing
       and plucks == (old @night).birds[place].plucks + [pluck]
   }
 
-  claim @now == old @now and @dusk == old @dusk
+  claim @now == old @now and @dusk == old @dusk and @voicing == old @voicing
+  claim every time: Int { @night.voicing_at(time) == (old @night).voicing_at(time) }
   claim every place in 0..flock_size {
     held == place
       or (identical(@night.birds[place], old @night.birds[place])
@@ -118,7 +126,8 @@ pub fn Lake.release(edit self, hand: Hand) -> Sound? {
   place = try @held_by(hand)
   hold = try @holds[place].take()
   strength = hold.strength(@now)
-  @night.pluck(place, Pluck { time: @now, strength, is_forward: hold.bend(@now) > 0.0 })
+  is_forward = hold.bend(@now) > 0.0
+  @night.pluck(place, Pluck { time: @now, strength, is_forward, voicing: @voicing })
   :twang(place, @night.birds[place].plucks_left(), strength)
 }
 
@@ -139,9 +148,25 @@ pub fn Lake.slip_all(edit self) {
   @holds = no_holds()
 }
 
+pub fn Lake.set_voicing(edit self, voicing: Voicing) {
+  claim identical(self, Lake { ..old self, night: @night, voicing })
+
+  // A choice alters no pluck, and none of the accompaniment that has been handed out.
+  claim identical(@night.birds, old @night.birds)
+  claim every time: Int {
+    time > @now + lookahead_ms or @night.voicing_at(time) == (old @night).voicing_at(time)
+  }
+
+  // Once night is called, a choice is only for the next one.
+  claim if @dusk is not none { identical(@night, old @night) }
+
+  @voicing = voicing
+  if @dusk is none { @night.change_voicing(voicing, @now + lookahead_ms) }
+}
+
 // Sends the birds back to the ice, and returns the sound of it closing round each in turn.
 pub fn Lake.call_night(edit self) -> List<Cue> {
-  claim identical(@night, old @night) and @now == old @now
+  claim identical(@night, old @night) and @now == old @now and @voicing == old @voicing
   claim @dusk == ((old @dusk) else @now)
 
   if @dusk is not none { return [] }
@@ -164,7 +189,7 @@ pub fn Lake.is_piece_over(self) -> Bool {
 
 // Lets time pass, and returns the accompaniment that's now nearly due.
 pub fn Lake.advance(edit self, elapsed_ms: Size, nightfall: Nightfall) -> List<Cue> {
-  claim @now == old @now + elapsed_ms
+  claim @now == old @now + elapsed_ms and @voicing == old @voicing
 
   // Waiting never thaws a bird, and never undoes any playing unless night has been called.
   claim every place in 0..flock_size {
@@ -200,6 +225,11 @@ pub fn Lake.advance(edit self, elapsed_ms: Size, nightfall: Nightfall) -> List<C
     }
   }
 
+  // The night remembers the voicing that each cue is handed out with.
+  claim if @dusk is none {
+    every cue in result { @night.voicing_at(cue.time) == @voicing }
+  }
+
   // At seven frames a second, a cue is still early by more than the 90 ms that the synth may drift.
   claim if elapsed_ms <= 160 {
     every cue in result { cue.time > @now + 90 }
@@ -224,6 +254,6 @@ fn Lake.has_basked(self) -> Bool {
 }
 
 fn Lake.freeze(edit self) {
-  @night = Night()
+  @night = Night(voicing: @voicing)
   @dusk = none
 }

@@ -108,3 +108,16 @@ test "night returns by itself only if that was chosen, and only after the last w
   _ = lake.advance(1, nightfall)
   expect (lake.dusk is not none) == (nightfall == :by_itself)
 }
+
+test "a choice at dusk is for the next night" {
+  frost = Voicing { scale: :frost }
+  var lake = Lake()
+  lake.tap(2, 1)
+  _ = lake.call_night()
+  lake.set_voicing(frost)
+  expect lake.night.voicing_at(6000) == Voicing {}
+
+  lake.wait(4500)
+  lake.tap(2, 1)
+  expect lake.night.voicing_at(6000) == frost and lake.night.birds[2].plucks[0].voicing == frost
+}

@@ -1,14 +1,23 @@
 // One night's flock, from all frozen to all free.
 import ./flamingo { Flamingo, Pluck, plucks_to_thaw }
 import ./scale { Place, flock_size }
+import ./voicing { Voicing }
 
-pub type Night { pub readonly birds: List<Flamingo> }
+// It applies to the accompaniment that sounds later than `after`.
+data Change { after: Int, voicing: Voicing }
+
+pub type Night {
+  pub readonly birds: List<Flamingo>,
+  first_voicing: Voicing,
+  changes: List<Change> = [],
+}
   claim @birds.size == flock_size
 
-pub fn Night.new() -> Night {
+pub fn Night.new(voicing: Voicing = Voicing {}) -> Night {
   claim every bird in result.birds { bird.plucks_left() == plucks_to_thaw }
+  claim every time: Int { result.voicing_at(time) == voicing }
 
-  Night { birds: List.filled(flock_size, Flamingo()) }
+  Night { birds: List.filled(flock_size, Flamingo()), first_voicing: voicing }
 }
 
 pub fn Night.pluck(edit self, place: Place, pluck: Pluck) {
@@ -19,6 +28,20 @@ pub fn Night.pluck(edit self, place: Place, pluck: Pluck) {
   }
 
   @birds[place].pluck(pluck)
+}
+
+// The scale and voices of the accompaniment that sounds at a time.
+pub fn Night.voicing_at(self, time: Int) -> Voicing {
+  @changes.last_where(change => change.after < time)?.voicing else @first_voicing
+}
+
+pub fn Night.change_voicing(edit self, voicing: Voicing, after: Int) {
+  claim identical(@birds, old @birds)
+  claim every time: Int {
+    @voicing_at(time) == if time > after { voicing } else { (old self).voicing_at(time) }
+  }
+
+  @changes.push(Change { after, voicing })
 }
 
 pub fn Night.is_untouched(self) -> Bool { @birds.all(bird => bird.plucks.is_empty()) }
