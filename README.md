@@ -37,7 +37,7 @@ or localhost, and it says so if it has neither.
 | Sunrise comes when the last ankle is free. | There's a sunrise just when all twelve are free, at the moment of the release that freed the last. | The painted sun and its chord follow that. |
 | Even careless playing ends as a piece. | The ending starts on the first bar line that's 15 seconds or more after sunrise, and after every bird has been through its rhythm once. Each bird honks in the order that they left, all twelve sound the chord, and the first to leave has the last word. Then the bank is silent. | The chord is held. A hidden tab goes on from where it stopped. |
 | You choose the scale, the voices and how night returns. | The synth keeps the scale and voices that it was last given, and a twang or a honk is made in the voice that it's asked for. Dusk comes uncalled just if that was chosen, two bars after the last word. It ends with every bird refrozen. No code can call it but the views that have its two buttons. | The choices get from the buttons to the lake, and through the synth to its sounds. They outlast a reload, and each voice has its own sound. |
-| A saved piece is what you played. | Cutting long rests loses no pluck, moves plucks only by multiples of four bars, and leaves any rest under 12.6 seconds alone. | It matches what was heard live, in generated nights with no long rests, apart from drips and loudness in the 250 ms after a bird's last two plucks. Cutting changes no rhythm, though it can change which birds are loudest. A piece can be saved however night has returned. The file has the chosen scale and voices. If the recorder doesn't load, the page says so, and trying again works. |
+| A saved piece is what you played. | Cutting long rests loses no pluck, moves plucks only by multiples of four bars, and leaves any rest under 12.6 seconds alone. The night keeps the scale and voices that the lake had at each pluck, and as it handed out each sound of the accompaniment. A later choice alters none of those, and once night is called it leaves the night as it is. | It matches what was heard live, with each sound's scale and voices, in generated nights with no long rests, apart from drips and loudness in the 250 ms after a bird's last two plucks. Cutting changes no rhythm, though it can change which birds are loudest. A piece can be saved however night has returned. Choices reach the lake and the synth together, even from another tab. The file has each sound as the night kept it, and is the same whenever it's saved after the last word. If the recorder doesn't load, the page says so, and trying again works. |
 
 ### Where the proofs stop
 
@@ -70,8 +70,11 @@ hand. It saves the longest possible piece.
 - A bird that has left can't be played. Its key only splashes in the hole.
 - Night returns when you call it, or by itself if you choose that. The birds walk back and refreeze.
 - A hidden tab is silent, and its night waits. Sounds that had begun or been sent ahead are missed.
-- A recording leaves out the drizzle and the noises of handling, and shortens any rest of over about
-  twelve seconds.
+- A recording leaves out the drizzle, the noises of handling and the notes that try out a choice. It
+  shortens any rest of over about twelve seconds.
+- Each sound in it has the scale and voices that it was heard with, so the bank changes 250 ms after
+  a choice. A choice in the part of a rest that's cut comes in with the next pluck. After the last
+  word, or once night is called, no choice alters the piece.
 - The longest possible piece lasts 20 minutes, and its file is 235 MB. Saving it takes about 500 MB
   of memory, which a phone may not have.
 - Reloading or leaving loses the night and any unsaved piece, and "Refreeze and start over" loses an

@@ -22,6 +22,11 @@ claim never uses session.release except [keyboard.let_go, Flock]
 claim never uses Lake.call_night except [session.call_night, Lake.advance]
 claim never uses session.call_night except [Controls, Story]
 
+// The synth is given no voicing that the lake, and so the saved piece, doesn't know of.
+claim before Speaker.send(request) {
+  if request is :set_voicing(chosen) { Lake.set_voicing(voicing: chosen) returned _ }
+}
+
 view Page() {
   <main class="dark" on.keydown={keyboard.press(event)} on.keyup={keyboard.let_go(event)}>
     <Scene/>

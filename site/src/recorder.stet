@@ -2,7 +2,6 @@
 import worker
 import widgets/toasts
 import ./audio/recording
-import ./mixer
 import ./rules/night { Night }
 import ./rules/performance
 import ./session
@@ -11,8 +10,10 @@ var piece: Night? = none
 
 pub live has_piece = @piece is not none
 
+// A choice that's made during the ending is still part of the piece.
 task keep_piece {
   run while session.night.sunrise() is not none
+  restart on session.night
 
   @piece = session.night
 }
@@ -21,9 +22,8 @@ pub action save() {
   skip if running
 
   night = @piece else return
-  cues = performance.cues_of(night) else panic("a piece is only kept after sunrise")
-  voicing = mixer.voicing
-  if await worker.run(() => recording.wav_of(cues, voicing)) is some(wav) {
+  cues = performance.as_heard(night) else panic("a piece is only kept after sunrise")
+  if await worker.run(() => recording.wav_of(cues)) is some(wav) {
     Files.download(Files.from_bytes("flamingos-until-sunrise.wav", "audio/wav", wav))
   } else {
     toasts.show("The recorder didn't load. Check your connection, and try again.", kind: :error)

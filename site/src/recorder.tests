@@ -1,5 +1,5 @@
 import test_tabs { BrowserTab, wait }
-import ./audio/ear { amplitude_at, between, cents_off, left_of, strongest_overtone }
+import ./audio/ear { amplitude_at, between, cents_off, left_of }
 import ./player { SilentSpeaker, free_all, open_lake, pluck }
 import ./speaker { Speaker }
 
@@ -59,13 +59,13 @@ test "whenever a choice is made, the file has it in just the sounds that were he
   match occasion {
     :from_another_tab => {
       tab.hide()
-      tab.store(:local, "preferences", `{"scale": "midnight", "honk": "bassoon"}`)
+      tab.store(:local, "preferences", `{"scale": "midnight", "honk": "taxi"}`)
       tab.show()
     }
-    :once_night_is_called => tune(tab, ["Refreeze and start over", "Tune", "Midnight", "Bassoon"])
+    :once_night_is_called => tune(tab, ["Refreeze and start over", "Tune", "Midnight", "Taxi"])
     :after_the_last_word => {
       wait(23_300ms)
-      tune(tab, ["Midnight", "Bassoon"])
+      tune(tab, ["Midnight", "Taxi"])
     }
   }
 
@@ -80,6 +80,8 @@ test "whenever a choice is made, the file has it in just the sounds that were he
 
   last_word_ms = left.size / 48 - 3000
   honk = between(left, last_word_ms, last_word_ms + 120)
-  (hertz, overtone) = if occasion == :from_another_tab { (196.0, 2) } else { (174.61, 4) }
-  expect cents_off(honk, hertz).abs() <= 2 and strongest_overtone(honk, hertz) == overtone
+  was_heard = occasion == :from_another_tab
+  hertz = if was_heard { 196.0 } else { 174.61 }
+  is_taxi = amplitude_at(honk, 8.0 * hertz) > amplitude_at(honk, 4.0 * hertz)
+  expect cents_off(honk, hertz).abs() <= 2 and is_taxi == was_heard
 }

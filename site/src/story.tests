@@ -70,6 +70,18 @@ test "the night waits while its tab is hidden, so that nobody misses the ending"
   expect caption(tab) == "The last ankle is free. Stay for the ending."
 }
 
+test "a choice that comes from another tab doesn't move a hidden tab's night on" {
+  tab = open_lake()
+  pluck(tab, "q", 7)
+  tab.hide()
+  for scale in ["frost", "motel", "midnight"] {
+    wait(2s)
+    tab.store(:local, "preferences", "\{\"scale\": \"{scale}\"}")
+  }
+
+  expect tab.texts(css("#bird-2 .note")) == ["G"] and leads_ms() == []
+}
+
 // How early each of the accompaniment's sounds has been sent. The synth drops one that's late.
 fn leads_ms() -> List<Int> {
   var leads = List<Int>()
@@ -145,10 +157,12 @@ test "a whole night ends in sunrise and silence, can be saved, and gives way to 
   expect 28 <= file.body.size / 192_000 <= 36
 }
 
-test "a piece is saved in the scale and the voices that are chosen by then" {
+test "a piece is saved in the scale and the voices that were chosen before it began" {
   set_time_limit(240s)
   tab = open_lake()
   tab.resize(640, 400)
+
+  for button in ["Tune", "Midnight", "Neon tube", "Bassoon", "Tune"] { tab.click(button) }
 
   // The third bird starts alone, and has the last word. It's F♯ in Lagoon, and G in Midnight.
   tab.press("e")
@@ -157,10 +171,7 @@ test "a piece is saved in the scale and the voices that are chosen by then" {
   wait(1s)
   free_all(tab, but: "e")
   wait(20s)
-  for button in ["Tune", "Midnight", "Neon tube", "Bassoon", "Tune", "Save it as a WAV"] {
-    tab.click(button)
-  }
-
+  tab.click("Save it as a WAV")
   wait(1s)
 
   [file] = tab.downloads() else panic("there should be one download")

@@ -11,20 +11,23 @@ const channels = 2
 const bytes_per_frame = 2 * channels
 
 // The cues have to be in order.
-pub fn wav_of(cues: [Cue], voicing: Voicing) -> List<u8> {
+pub fn wav_of(cues: [(Cue, Voicing)]) -> List<u8> {
   require cues.size > 0
 
-  start = cues[0].time - lead_in_ms
-  blocks = (cues[cues.size - 1].time + tail_ms - start) / block_ms
+  start = cues[0].0.time - lead_in_ms
+  blocks = (cues[cues.size - 1].0.time + tail_ms - start) / block_ms
   var wav = header(blocks * block_ms * samples_per_ms * bytes_per_frame)
   var synth = Synth()
-  synth.obey(:set_voicing(voicing))
 
   var block = List.filled(channels * block_ms * samples_per_ms, F32(0.0))
   var sent = 0
   for now in 0..blocks * block_ms by block_ms {
-    due = cues.partition_point(cue => cue.time - start < now + block_ms)
-    synth.obey(:schedule(cues[sent..due].map(cue => Cue { ..cue, time: cue.time - start }), now))
+    due = cues.partition_point(((cue, _)) => cue.time - start < now + block_ms)
+    for (cue, voicing) in cues[sent..due] {
+      synth.obey(:set_voicing(voicing))
+      synth.obey(:schedule([Cue { ..cue, time: cue.time - start }], now))
+    }
+
     sent = due
     synth.fill(edit block)
     for sample in block {

@@ -1,10 +1,27 @@
 // A finished night as a list of cues, which is worked out by playing its plucks again.
 import ./bank { Ending }
 import ./cue { Cue }
-import ./flamingo { Pluck }
+import ./flamingo { Pluck, plucks_to_thaw }
 import ./night { Night }
 import ./pulse { bar, beat, cycle, step_at, time_of }
 import ./scale { Place }
+import ./voicing { Voicing }
+
+// The night's cues, each with the scale and voices that it was heard with. A shortened rest keeps
+// its beginning, so a choice that was made later in it comes in with the next pluck.
+pub fn as_heard(played: Night) -> List<(Cue, Voicing)>? {
+  plucks = plucks_in_order(played)
+  kept = without_long_rests(plucks)
+  (try cues_of(played)).map(cue => {
+    if cue.sound is :twang(place, plucks_left, _) {
+      return (cue, played.birds[place].plucks[plucks_to_thaw - 1 - plucks_left].voicing)
+    }
+
+    latest = kept.partition_point(((_, pluck)) => pluck.time <= cue.time) - 1
+    cut = plucks[latest].1.time - kept[latest].1.time
+    (cue, played.voicing_at(cue.time + cut))
+  })
+}
 
 // Everything from the first twang to the last word, in order. It's none until sunrise.
 pub fn cues_of(played: Night) -> List<Cue>? {

@@ -1,13 +1,23 @@
+import ./cue { Sound }
 import ./helpers { free_bird, whole_night }
 import ./lake { Lake }
 
-data Move { place: Place, rest_ms: u16 }
+data Move { place: Place, rest_ms: u16, choice: Choice? = none }
+
+// It's made this many quarters of the way through a move's rest.
+data Choice { voicing: Voicing, quarters: Int } where 0 <= quarters <= 4
+
+// A synth gives each sound the voicing that it has when the sound is sent.
+fn listen(edit lake: Lake, ms: Size) -> List<(Cue, Voicing)> {
+  cues = lake.advance(ms, :when_called)
+  cues.map(cue => (cue, lake.voicing))
+}
 
 // Plays a whole night on a lake, and returns it with all that was heard. The moves repeat, their
 // rests are kept under `limit_ms`, and a move whose bird has left plays the lowest that hasn't.
-fn play_live(moves: [Move], limit_ms: Int, wait_ms: Size = 0) -> (Night, List<Cue>) {
+fn play_live(moves: [Move], limit_ms: Int, wait_ms: Size = 0) -> (Night, List<(Cue, Voicing)>) {
   var lake = Lake()
-  var heard = lake.advance(wait_ms, :when_called)
+  var heard = listen(edit lake, wait_ms)
   for i in 0..96 {
     move = if moves.is_empty() { Move { place: 0, rest_ms: 0 } } else { moves[i % moves.size] }
     lowest = lake.night.birds.find_where(bird => not bird.is_free()) else panic("a pluck is left")
@@ -15,15 +25,25 @@ fn play_live(moves: [Move], limit_ms: Int, wait_ms: Size = 0) -> (Night, List<Cu
       if lake.night.birds[move.place].is_free() { lowest } else { move.place },
       :pointer(1),
     )
-    heard.append(lake.advance(Int(move.rest_ms) % limit_ms, :when_called))
+
+    rest_ms = Int(move.rest_ms) % limit_ms
+    release_at = lake.now + rest_ms
+    if move.choice is some(choice) {
+      heard.append(listen(edit lake, rest_ms * choice.quarters / 4))
+      lake.set_voicing(choice.voicing)
+    }
+
+    heard.append(listen(edit lake, release_at - lake.now))
     twang = lake.release(:pointer(1)) else panic("a bird is held")
-    heard.push(Cue { time: lake.now, sound: twang })
+    heard.push((Cue { time: lake.now, sound: twang }, lake.voicing))
   }
 
-  heard.append(lake.advance(60_000, :when_called))
+  heard.append(listen(edit lake, 60_000))
 
   // Twangs at one instant sound together, and a performance lists them from the lowest bird up.
-  heard.sort_by(cue => (cue.time, if cue.sound is :twang(place, _, _) { Int(place) } else { -1 }))
+  heard.sort_by(
+    ((cue, _)) => (cue.time, if cue.sound is :twang(place, _, _) { Int(place) } else { -1 })
+  )
   (lake.night, heard)
 }
 
@@ -71,14 +91,12 @@ test "a piece that's begun after a while has the same birds in the lead as were 
 
 // Live, the next 250 ms of cues have been sent by the time of a pluck. So in that time a bird's
 // drips haven't yet started or stopped, and the honks haven't yet softened for a larger crowd.
-fn apart_from_lookahead(cues: [Cue], night: Night) -> List<Cue> {
-  cues.filter_map(cue => match cue.sound {
+fn apart_from_lookahead(cues: [(Cue, Voicing)], night: Night) -> List<(Cue, Voicing)> {
+  cues.filter_map(((cue, voicing)) => match cue.sound {
     :drip(place) if is_just_after(cue, night.birds[place].plucks[6..]) => none
-    :honk(place, _) if night.birds.any(bird => is_just_after(cue, bird.plucks[7..])) => Cue {
-      ..cue,
-      sound: :honk(place, 0),
-    }
-    else => cue
+    :honk(place, _) if night.birds.any(bird => is_just_after(cue, bird.plucks[7..])) =>
+      (Cue { ..cue, sound: :honk(place, 0) }, voicing)
+    else => (cue, voicing)
   })
 }
 
@@ -92,7 +110,7 @@ test "with no long rests, a performance is what was heard, whenever it began" (
 ) {
   set_time_limit(120s)
   (night, heard) = play_live(moves, 12_600, wait_ms: 1000 * Int(wait_seconds))
-  cues = cues_of(night) else panic("the sun has risen")
+  cues = as_heard(night) else panic("the sun has risen")
   expect apart_from_lookahead(cues, night) == apart_from_lookahead(heard, night)
 }
 
@@ -108,5 +126,42 @@ test "cutting long rests changes no bird's rhythm, or its place in the cycle" (m
     before = played.birds[place].mutter() else panic("every bird is free")
     after = shortened.birds[place].mutter() else panic("every bird is free")
     expect after.rhythm == before.rhythm and after.first_step % 64 == before.first_step % 64
+  }
+}
+
+fn twangs_in(cues: [(Cue, Voicing)]) -> List<(Sound, Voicing)> {
+  cues
+    .map(((cue, voicing)) => (cue.sound, voicing))
+    .filter(((sound, _)) => sound is :twang(_, _, _))
+}
+
+test "with long rests cut, the twangs and the ending still have the voicing that was heard" (
+  moves: List<Move>,
+) {
+  set_time_limit(120s)
+  (night, heard) = play_live(moves, 30_000)
+  cues = as_heard(night) else panic("the sun has risen")
+  expect twangs_in(cues) == twangs_in(heard)
+  expect cues[cues.size - 1].1 == heard[heard.size - 1].1
+}
+
+test "a choice in a shortened rest comes in where it was heard, or else with the next pluck" {
+  // The rest of a minute is cut to 12 seconds.
+  (chosen_at, first_in_frost) = each((5749, 6000), (5750, 6600), (30_000, 12_000))
+  var lake = Lake()
+  for i in 0..96 {
+    if i == 8 {
+      _ = listen(edit lake, chosen_at)
+      lake.set_voicing(Voicing { scale: :frost })
+      _ = listen(edit lake, 60_000 - chosen_at)
+    }
+
+    _ = lake.grab(i / 8, :pointer(1))
+    _ = lake.release(:pointer(1))
+  }
+
+  cues = as_heard(lake.night) else panic("the sun has risen")
+  for (cue, voicing) in cues {
+    expect (voicing.scale == :frost) == (cue.time >= first_in_frost)
   }
 }
