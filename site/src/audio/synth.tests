@@ -1,4 +1,8 @@
+import ../rules/bank
+import ../rules/flamingo { Pluck }
+import ../rules/helpers { free_bird }
 import ../rules/lake { Lake }
+import ../rules/night { Night }
 import ./ear { amplitude_at, between, loudness }
 
 // The next samples of one channel, made in blocks of 2 ms.
@@ -118,4 +122,39 @@ test "a bird that's freed straight after its warning doesn't go on dripping" {
   synth.obey(:play(:twang(3, 0, 50)))
   to_come = synth.playing.filter(playing => playing.wait > 0).map(playing => playing.sound)
   expect not to_come.has(:drip(3)) and not to_come.has(:twang(3, 1, 50))
+}
+
+fn first_100_ms(cues: [Cue], voicing: Voicing, channel: Int) -> List<F64> {
+  var synth = Synth()
+  synth.obey(:set_voicing(voicing))
+  for cue in cues { synth.obey(:play(cue.sound)) }
+  synth.listen(100, channel: channel)
+}
+
+// How many times as strong as the honks a drip is, in its best octave. The honkers are new to the
+// bank, so they're at their loudest, and they all begin on the drip's step.
+fn drip_over(honkers: [Place], place: Place, voicing: Voicing, channel: Int) -> F64 {
+  step = (-3 * place).floor_mod(8)
+  var night = Night()
+  for _ in 0..7 { night.pluck(place, Pluck { time: 0, strength: 50 }) }
+  for honker in honkers { free_bird(edit night, honker, 150 * step) }
+  cues = bank.cues_between(night, 48 + step, 49 + step)
+  honk_cues = cues.filter(cue => cue.sound is :honk(_, _))
+  expect honk_cues.size == honkers.size
+
+  honks = first_100_ms(honk_cues, voicing, channel)
+  drip = first_100_ms(cues.filter(cue => cue.sound is :drip(_)), voicing, channel)
+  octaves = List.filled_by(8, i => voicing.scale.hertz(place) * F64(i).exp2())
+  own = octaves.filter(
+    hertz => hertz < 10_000.0 and amplitude_at(drip, hertz) > 0.3 * loudness(drip)
+  )
+  own.map(hertz => amplitude_at(drip, hertz) / amplitude_at(honks, hertz)).max() else 0.0
+}
+
+fn all_but(place: Place) -> List<Place> {
+  List.filled_by(11, i => Place(if i < place { i } else { i + 1 }))
+}
+
+test "the first bird's drip is heard over the other eleven" {
+  expect drip_over(all_but(0), 0, Voicing {}, each(0, 1)) >= 2.0
 }
