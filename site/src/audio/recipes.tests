@@ -80,6 +80,16 @@ test "a drip, the softest honk and the softest stamp are all well above the driz
   expect loudness(heard(each(Sound.drip(3), Sound.honk(3, 25), Sound.stamp(3, 27)), 100)) > 0.02
 }
 
+test "a drip is softer than the lightest twang" {
+  set_time_limit(120s)
+  place = each(0..12)
+  voicing = Voicing { scale: Scale.all[each(0..4)], twang: TwangVoice.all[each(0..3)] }
+  drip = loudness(heard(:drip(place), 100, voicing: voicing))
+  for left in 0..8 {
+    expect 2.0 * drip < loudness(heard(:twang(place, left, 0), 100, voicing: voicing))
+  }
+}
+
 test "the lightest twang starts within three milliseconds, and still rings after two seconds" {
   samples = heard(:twang(5, each(0..8), 0), 2100)
   expect loudness(between(samples, 0, 3)) > 0.04

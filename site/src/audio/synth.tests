@@ -3,7 +3,9 @@ import ../rules/flamingo { Pluck }
 import ../rules/helpers { free_bird }
 import ../rules/lake { Lake }
 import ../rules/night { Night }
+import ../rules/scale { Scale }
 import ./ear { amplitude_at, between, loudness }
+import ./honk { HonkVoice }
 
 // The next samples of one channel, made in blocks of 2 ms.
 fn Synth.listen(edit self, ms: Int, channel: Int = 0) -> List<F64> {
@@ -157,4 +159,18 @@ fn all_but(place: Place) -> List<Place> {
 
 test "the first bird's drip is heard over the other eleven" {
   expect drip_over(all_but(0), 0, Voicing {}, each(0, 1)) >= 2.0
+}
+
+test "every drip is heard over a full bank, in every scale and voice, and in each ear" {
+  set_time_limit(120s)
+  place = each(0..12)
+  voicing = Voicing { scale: Scale.all[each(0..4)], honk: HonkVoice.all[each(0..3)] }
+  expect drip_over(all_but(place), place, voicing, each(0, 1)) >= 2.0
+}
+
+// Fewer birds each honk louder, and cancel less of each other's overtones.
+test "a drip is heard over any smaller bank" (place: Place, voicing: Voicing, is_free: [Bool; 12]) {
+  set_time_limit(120s)
+  honkers = all_but(place).filter(other => is_free[other])
+  for channel in 0..2 { expect drip_over(honkers, place, voicing, channel) >= 2.0 }
 }
