@@ -26,7 +26,7 @@ pub fn parts_of(sound: Sound, voicing: Voicing) -> List<Part> {
     :creak(place) => creak(scale.hertz(place))
     :twang(place, left, strength) => pluck(voicing.twang, scale.hertz(place), left, share(strength))
     :splash(_) => splash(0.5)
-    :drip(place) => [drip(scale.hertz(place), 0.075)]
+    :drip(place) => [drip(scale.hertz(place), 0.075), glint(scale.hertz(place))]
     :honk(place, loudness) => [honk(voicing.honk, scale.hertz(place), 75, 0.38 * share(loudness))]
     :long_honk(place) => [honk(voicing.honk, scale.hertz(place), chord_ms, chord_volume(place))]
     :stamp(place, loudness) => stamp(scale.hertz(place) / 2.0, share(loudness))
@@ -81,6 +81,15 @@ fn shard(index: F64) -> Part {
 
 fn drip(hertz: F64, volume: F64) -> Part {
   Part(:blip(Blip(4.0 * hertz, from: 0.45, slide: 0.009)), Envelope(0.003, 0.3), volume)
+}
+
+// The honks cover a drip's own pitch, so it also rings in its last octave below this one. Their
+// overtones are faint there, and most ears can still hear it.
+const highest_glint_hertz = 9500.0
+
+fn glint(hertz: F64) -> Part {
+  octaves = (highest_glint_hertz / hertz).log2().floor()
+  Part(:blip(Blip(hertz * octaves.exp2())), Envelope(0.003, 0.1, hold: 0.06), 0.055)
 }
 
 // It comes just after the last twang, as the foot clears the ice.

@@ -80,6 +80,16 @@ test "a drip, the softest honk and the softest stamp are all well above the driz
   expect loudness(heard(each(Sound.drip(3), Sound.honk(3, 25), Sound.stamp(3, 27)), 100)) > 0.02
 }
 
+test "a drip's glint is whole octaves above its bird" {
+  place = each(0..12)
+  scale = Scale.all[each(0..4)]
+  var hertz = scale.hertz(place)
+  while hertz < 5000.0 { hertz *= 2.0 }
+
+  samples = heard(:drip(place), 100, voicing: Voicing { scale })
+  expect cents_off(samples, hertz) == 0 and amplitude_at(samples, hertz) > 0.3 * loudness(samples)
+}
+
 test "a drip is softer than the lightest twang" {
   set_time_limit(120s)
   place = each(0..12)
