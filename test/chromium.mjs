@@ -7,6 +7,8 @@ import { tmpdir } from "node:os"
 import { join } from "node:path"
 import { setTimeout as sleep } from "node:timers/promises"
 
+const buttonBits = { left: 1, right: 2, middle: 4 }
+
 // `isReachable` says whether an address can be loaded just now, and may take its time.
 async function serveSite(isReachable) {
   const server = createServer(async (request, response) => {
@@ -39,6 +41,9 @@ async function openPage(send, { prepare = () => {}, isReachable = () => true } =
   const { targetId } = await send("Target.createTarget", { url: "about:blank" })
   const { sessionId } = await send("Target.attachToTarget", { targetId, flatten: true })
   const command = (method, params) => send(method, params, sessionId)
+  const mouse = { x: 0, y: 0, buttons: 0 }
+  const sendMouse = (type, button) =>
+    command("Input.dispatchMouseEvent", { type, button, clickCount: 1, ...mouse })
   const page = {
     async evaluate(expression) {
       const params = { expression, awaitPromise: true, returnByValue: true }
@@ -59,6 +64,17 @@ async function openPage(send, { prepare = () => {}, isReachable = () => true } =
       for (const type of ["keyDown", "keyUp"]) {
         await command("Input.dispatchKeyEvent", { type, code, key, modifiers })
       }
+    },
+    moveMouse({ x, y }) {
+      Object.assign(mouse, { x, y })
+      const held = Object.keys(buttonBits).find(button => mouse.buttons & buttonBits[button])
+      return sendMouse("mouseMoved", held ?? "none")
+    },
+    // Presses a mouse button, or lets it go if it's down.
+    toggleButton(button) {
+      mouse.buttons ^= buttonBits[button]
+      const isDown = mouse.buttons & buttonBits[button]
+      return sendMouse(isDown ? "mousePressed" : "mouseReleased", button)
     },
   }
 
