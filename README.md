@@ -16,7 +16,8 @@ or localhost, and it says so if it has neither.
 - **Keys.** The birds are on the top row of letters, from Q to ]. A longer hold gives a harder
   twang. Space or Enter plays the bird that has the focus. On another layout they're in the same
   places, and each label is corrected when its key is pressed.
-- **A pointer, or fingers.** Pull a bird either way, and let go.
+- **A pointer, or fingers.** Pull a bird either way, and let go. Only a mouse's main button plays,
+  whatever others are down.
 - **A rattle, and then a steady drip,** means that a bird has one pluck left.
 - **The stars** are the bank's rhythms, with a row for each bird and four bars across the sky.
 - **Tune** has four scales, three twangs, three honks and two ways for night to return, and lets you
@@ -52,8 +53,8 @@ or localhost, and it says so if it has neither.
 
 The sound has been measured, but nobody has yet judged it by ear. The scripts in test/ play the built
 page in Chromium. They check the pitches that come out, a slow load, a slow screen, other keyboard
-layouts, the notice that there's no sound, and the recorder. One more takes a minute, so it's run by
-hand. It saves the longest possible piece.
+layouts, the mouse's buttons, the notice that there's no sound, and the recorder. One more takes a
+minute, so it's run by hand. It saves the longest possible piece.
 
     stet prove --thorough
     stet test --thorough --scripts

@@ -1,5 +1,6 @@
 // The buttons that lie over the painted birds, for pointers, the focus and screen readers.
 import ./keyboard
+import ./mouse
 import ./picture/stage { Point }
 import ./preferences
 import ./rules/flamingo { Flamingo, Ice, ice_with, plucks_to_thaw }
@@ -32,7 +33,20 @@ view Bird(place: Place) {
     session.pull(:pointer(event.id), pull_of((position_of(event) - @grabbed_at) / @reach.width))
   }
 
+  // A browser sends pointerdown for just the first button, and pointerup for just the last. While
+  // another is down, the main button's press and release come as moves.
+  fn move(event: PointerEvent) {
+    drag(event)
+    if not mouse.is_other_down(event) { return }
+    if event.button == 0 {
+      if mouse.is_main_down(event) { grab(event) } else { let_go(event) }
+    }
+
+    mouse.set_capture(event, session.lake.held_by(:pointer(event.id)) == place)
+  }
+
   fn let_go(event: PointerEvent) {
+    if event.button != 0 { return session.slip(:pointer(event.id)) }
     session.release(:pointer(event.id))
     @let_go_at = session.lake.now
   }
@@ -57,7 +71,7 @@ view Bird(place: Place) {
     style.width="{@reach.width}px"
     style.height="{@reach.height}px"
     on.pointerdown={grab(event)}
-    on.pointermove={drag(event)}
+    on.pointermove={move(event)}
     on.pointerup={let_go(event)}
     on.pointercancel={session.slip(:pointer(event.id))}
     on.contextmenu={event.prevent_default()}
