@@ -24,6 +24,12 @@ function eavesdrop() {
       const peak = Math.max(...levels)
       return peak > -60 ? (levels.indexOf(peak) * this.context.sampleRate) / ear.fftSize : 0
     }
+    window.isHeard = hertz => {
+      const levels = new Float32Array(ear.frequencyBinCount)
+      ear.getFloatFrequencyData(levels)
+      const level = levels[Math.round((hertz * ear.fftSize) / this.context.sampleRate)]
+      return level > Math.max(-60, Math.max(...levels) - 7)
+    }
     return connect.call(this, target)
   }
 }
@@ -85,3 +91,58 @@ for (const [name, playEarly] of Object.entries(earlySounds)) {
     await page.waitFor("Math.abs(loudestHertz() - 220) < 1.5")
   })
 }
+
+// All that's done in one instant reaches the synth together, and all of it has to be heard.
+const keys = (type, letters) => [...letters].map(letter => `document.querySelector("main")
+  .dispatchEvent(new KeyboardEvent("${type}", { code: "Key${letter}", bubbles: true }))`).join(";")
+const lagoon = [146.8, 164.8, 185, 220, 246.9, 293.7, 329.6, 370, 440, 493.9]
+const chords = { WRT: [164.8, 220, 246.9], EQ: [146.8, 185], QWERTYUIOP: lagoon }
+
+for (const [letters, notes] of Object.entries(chords)) {
+  console.log(letters)
+  await withPage({ prepare: eavesdrop }, async page => {
+    await page.waitFor("window.loudestHertz?.() === 0")
+    await page.press("KeyZ", "z")
+
+    // The neon tube has no octave in it, so a low bird can't pass for a high one.
+    if (notes === lagoon) {
+      for (const label of ["Tune", "Neon tube", "Tune"]) await page.evaluate(click(label))
+      await page.waitFor("loudestHertz() > 0")
+      await page.waitFor("loudestHertz() === 0")
+    }
+
+    await page.evaluate(keys("keydown", letters))
+    await page.waitFor("audio.state === 'running'")
+    await page.evaluate(keys("keyup", letters))
+    await page.waitFor(`[${lagoon}].filter(isHeard).join() === "${notes}"`)
+  })
+}
+
+// While the audio thread is slow to answer, notes and settings queue up, and none may be lost.
+await withPage({ prepare: eavesdrop }, async page => {
+  await page.waitFor("window.loudestHertz?.() === 0")
+  await page.press("KeyZ", "z")
+  await page.evaluate(`document.querySelector("[aria-label=Mute]").click()`)
+  await page.evaluate(keys("keydown", "ER"))
+  await page.waitFor("audio.state === 'running'")
+  await sleep(500)
+
+  await page.evaluate(`const send = MessagePort.prototype.postMessage
+    MessagePort.prototype.postMessage = function (...message) {
+      MessagePort.prototype.postMessage = send
+      window.sendLate = () => send.apply(this, message)
+    }`)
+  await page.evaluate(keys("keydown", "T"))
+  await page.waitFor("'sendLate' in window")
+  await page.evaluate(keys("keyup", "ER"))
+  await page.evaluate(`document.querySelector("[aria-label=Unmute]").click()`)
+  for (const label of ["Tune", "Frost"]) await page.evaluate(click(label))
+
+  // The notes that try out Frost join the queue too, or they'd drown the others as those fade.
+  await sleep(2000)
+  await page.evaluate(keys("keyup", "T"))
+  await page.evaluate("sendLate()")
+
+  // The F♯ is Lagoon's, and the B♭ is Frost's.
+  await page.waitFor("[185, 220, 233.1].every(isHeard)")
+})

@@ -83,6 +83,10 @@ fn deliver_requests() {
     await until not @outbox.is_empty()
     requests = replace(edit @outbox, [])
     await kept.run((edit it) => {
+      // The synth obeys each request, and just once.
+      claim every request in requests { Synth.obey(request: request) called }
+      claim Synth.obey.calls.size == requests.size
+
       for request in requests { it.obey(request) }
     })
   }
