@@ -29,7 +29,7 @@ or localhost, and it says so if it has neither.
 
 | Rule | What's proved | What's only tested |
 |-|-|-|
-| Only playing thaws a bird. | Letting go takes exactly one pluck from the bird that was held, and none from any other. Holding, pulling, slipping and waiting take none. A hand keeps its bird until it lets go or slips, or dusk comes. No code can let go but the keyboard's handler and the birds' own view. | Which gestures count as letting go. A canceled touch or a lost focus is a slip, and a key that's pressed with Ctrl, Alt or Command plays nothing. |
+| Only playing thaws a bird. | Letting go takes exactly one pluck from the bird that was held, and none from any other. Holding, pulling, slipping and waiting take none. A hand keeps its bird until it lets go or slips, or dusk comes. No code can let go but the handlers for a key's release, a pointer's release and a click, and pressing or dragging never reaches those. | Which of the browser's events count as letting go. No pull does, however far or long. A canceled touch or a lost focus is a slip, and a key that's pressed with Ctrl, Alt or Command plays nothing. |
 | A note sounds the instant it's released. | At night, an empty hand can take any frozen bird that nobody holds. Letting go gives that bird's twang, and the page hands it to the speaker in the same call. The synth obeys every request that reaches the audio thread, and sets a twang to begin on its next sample. | It reaches the audio thread before anything more is painted. Every note of a chord is heard, and requests that queue up keep their order. One that's played while the synth loads is dropped, and not heard late. In the synth it's audible within 3 ms, and it buzzes and rings on. |
 | Notes stay in tune however wet they get. | In every scale, the twelve notes rise from the first bird to the last. A twang or a honk is made at its bird's pitch in the synth's scale. A twang's oscillator keeps that pitch, whatever the thaw. | Those pitches are concert pitch. Twangs measure within two cents, at every stage of the thaw, in each voice, on low, middle and high notes. Honks, the bass, the drips and the chimes do too, and the sun's chord. |
 | You can hear when one pluck is left. | Except at dusk, the lake hands out a bird's drip in every half bar if it has one pluck left, and otherwise never. A bird's last pluck calls off those of its drips that the synth hasn't begun. | The page sends the drips, and they're audible over the drizzle. Over its first 100 ms, a drip is at least twice as strong as all the honks on its step, in a high octave of its note. That's for every bird, scale and honk over a full bank, and for generated smaller ones. It's softer than the lightest twang. The seventh pluck has a rattle that the sixth and eighth don't, and only the eighth pops. |

@@ -16,7 +16,7 @@ with Speaker = BrowserSpeaker {}
 // Only playing thaws a bird, so no timer, frame or choice may let one go.
 claim never uses Night.pluck except [Lake.release, performance.cues_of]
 claim never uses Lake.release except [session.release]
-claim never uses session.release except [keyboard.let_go, Flock]
+claim never uses session.release except [keyboard.let_go, flock.Bird]
 
 // Nor may any of those undo the playing. Night is called by two buttons, or by the lake's own rule.
 claim never uses Lake.call_night except [session.call_night, Lake.advance]

@@ -15,6 +15,9 @@ pub view Flock() {
 }
 
 view Bird(place: Place) {
+  // A pointer plays only by letting go of its main button, or by a click.
+  claim never uses session.release except [let_go, click]
+
   var grabbed_at = Point {}
   var let_go_at: Int? = none
   live bird = session.night.birds[place]
@@ -23,12 +26,16 @@ view Bird(place: Place) {
   live is_held = session.lake.holds[place] is not none
 
   fn grab(event: PointerEvent) {
+    claim never uses session.release
+
     if event.button != 0 or @is_held { return }
     @grabbed_at = position_of(event)
     session.grab(place, :pointer(event.id))
   }
 
   fn drag(event: PointerEvent) {
+    claim never uses session.release
+
     if session.lake.held_by(:pointer(event.id)) != place { return }
     session.pull(:pointer(event.id), pull_of((position_of(event) - @grabbed_at) / @reach.width))
   }

@@ -60,6 +60,43 @@ test "a pull is harder than a press, and keeps its bird as it crosses the others
   expect twangs() == [(5, 7, 30), (5, 6, 100), (5, 5, 100)]
 }
 
+test "a bird that's pulled 600 pixels to the right plays only as it's let go" {
+  tab = open_lake()
+  tab.point_at(bird(0), 50.0, 50.0)
+  tab.pointer_down()
+  tab.point_at(bird(0), 650.0, 50.0)
+  expect twangs() == [] and tab.count(css("#bird-0 .frozen")) == 8
+
+  tab.pointer_up()
+  expect twangs() == [(0, 7, 100)] and tab.count(css("#bird-0 .frozen")) == 7
+}
+
+test "wherever it's pulled in a minute, a bird stays in the hand until it's let go" {
+  set_time_limit(240s)
+  (by_mouse, by_finger) = each((0, 11), (11, 0))
+  tab = open_lake()
+  tab.set_frame_rate(1)
+  tab.resize(1920, 1200)
+  tab.key_down("y")
+  tab.point_at(bird(by_mouse), 50.0, 50.0)
+  tab.pointer_down()
+  tab.finger_down(bird(by_finger), 50.0, 50.0)
+  for x in [1.0, 400.0, 960.0, 1500.0, 1919.0] {
+    for y in [1.0, 700.0, 1199.0] {
+      tab.point_at(css("main"), x, y)
+      tab.finger_move(css("main"), x, y)
+      tab.key_repeat("y")
+      wait(4s)
+      expect twangs() == [] and tab.count(css(".held")) == 3
+    }
+  }
+
+  tab.pointer_up()
+  tab.finger_up()
+  tab.key_up("y")
+  expect twangs().map(twang => (twang.0, twang.1)) == [(by_mouse, 7), (by_finger, 7), (5, 7)]
+}
+
 test "keys and fingers make a chord, and two hands on one bird pluck it once" {
   tab = open_lake()
   tab.key_down("q")

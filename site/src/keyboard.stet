@@ -13,6 +13,8 @@ const codes: List<Text> = [
 pub var labels: List<Text> = ["Q", "W", "E", "R", "T", "Y", "U", "I", "O", "P", "[", "]"]
 
 pub fn press(event: KeyEvent) {
+  claim never uses session.release
+
   // A Mac doesn't report a key that's let go while Command is down.
   if event.meta { session.slip_all() }
   if is_shortcut(event) { return }
@@ -27,6 +29,8 @@ pub fn press(event: KeyEvent) {
 
 // Space and Enter play the bird that has the focus.
 pub fn press_on(place: Place, event: KeyEvent) {
+  claim never uses session.release
+
   if event.key is not " " | "Enter" { return }
 
   // Left to itself, the browser would click the bird's button even for a shortcut.
