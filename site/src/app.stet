@@ -20,7 +20,7 @@ claim never uses session.release except [keyboard.let_go, flock.Bird]
 
 // Nor may any of those undo the playing. Night is called by two buttons, or by the lake's own rule.
 claim never uses Lake.call_night except [session.call_night, Lake.advance]
-claim never uses session.call_night except [Controls, Story]
+claim never uses session.call_night except [controls.StartOverButton, story.NightButton]
 
 // The synth is given no voicing that the lake, and so the saved piece, doesn't know of.
 claim before Speaker.send(request) {

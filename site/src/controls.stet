@@ -33,7 +33,6 @@ pub view Controls() {
 
 view Choices() {
   live chosen = preferences.chosen
-  live is_frozen = session.lake.dusk is not none or session.night.is_untouched()
 
   <fieldset>
     <legend>"Scale"</legend>
@@ -78,6 +77,12 @@ view Choices() {
       <Icon name={icons.download}/>"Save the last piece"
     </button>
   }
+  <StartOverButton/>
+}
+
+view StartOverButton() {
+  live is_frozen = session.lake.dusk is not none or session.night.is_untouched()
+
   <button class="command" disabled={@is_frozen} on.click={start_over()}>
     <Icon name={icons.snowflake}/>"Refreeze and start over"
   </button>

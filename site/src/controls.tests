@@ -1,4 +1,4 @@
-import test_tabs { css, wait }
+import test_tabs { BrowserTab, css, wait }
 import ./player { SilentSpeaker, free_all, open_lake, pluck, twangs }
 import ./rules/voicing { Voicing }
 import ./speaker { Speaker }
@@ -99,4 +99,33 @@ test "however night returns, the last piece that reached sunrise can still be sa
 
   // The ending's last word is at 22.8 seconds, and the silence round the piece adds 3.3.
   expect tab.downloads().map(file => file.body.size / 192_000) == [26]
+}
+
+// Presses each of Tune's buttons but those named, and waits for longer than dusk would take.
+fn press_all_but(tab: BrowserTab, labels: [Str]) {
+  for label in ["Mute", "Unmute", "Tune"] { tab.click(label) }
+  for label in tab.texts(css(".choices button")) {
+    if not labels.has(label) { tab.click(label) }
+  }
+
+  tab.click("Tune")
+  wait(5s)
+}
+
+test "saving the last piece doesn't bring the night back, and nor does any other button" {
+  set_time_limit(240s)
+  tab = open_lake()
+  tab.resize(640, 400)
+  free_all(tab)
+  wait(30s)
+  tab.click("Save it as a WAV")
+  wait(1s)
+  press_all_but(tab, ["Refreeze and start over", "By itself"])
+  expect tab.is_visible("That was your piece.")
+
+  tab.click("Bring back the night")
+  wait(5s)
+  tab.press("q")
+  press_all_but(tab, ["Refreeze and start over"])
+  expect tab.downloads().size == 3 and tab.count(css("#bird-0 .frozen")) == 7
 }

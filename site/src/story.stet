@@ -38,15 +38,19 @@ view Morning() {
     <h2>"That was your piece."</h2>
     <p>"The flamingos have no comment."</p>
     <div class="row">
-      <button class="primary" on.click={session.call_night()}>
-        <Icon name={icons.moon}/>"Bring back the night"
-      </button>
+      <NightButton/>
       <button aria-busy={recorder.save.running} on.click={recorder.save()}>
         <Icon name={icons.download}/>
         if recorder.save.running { "Recording…" } else { "Save it as a WAV" }
       </button>
     </div>
   </section>
+}
+
+view NightButton() {
+  <button class="primary" on.click={session.call_night()}>
+    <Icon name={icons.moon}/>"Bring back the night"
+  </button>
 }
 
 fn caption_of(lake: Lake) -> Text {
