@@ -29,23 +29,23 @@ or localhost, and it says so if it has neither.
 
 | Rule | What's proved | What's only tested |
 |-|-|-|
-| Only playing thaws a bird. | Letting go takes exactly one pluck from the bird that was held, and none from any other. Holding, pulling, slipping and waiting take none. A hand keeps its bird until it lets go or slips, or dusk comes. No code can let go but the handlers for a key's release, a pointer's release and a click, and pressing or dragging never reaches those. | Which of the browser's events count as letting go. No pull does, however far or long. A canceled touch or a lost focus is a slip, and a key that's pressed with Ctrl, Alt or Command plays nothing. |
-| A note sounds the instant it's released. | At night, an empty hand can take any frozen bird that nobody holds. Letting go gives that bird's twang, and the page hands it to the speaker in the same call. The synth obeys every request that reaches the audio thread, and sets a twang to begin on its next sample. | It reaches the audio thread before anything more is painted. Every note of a chord is heard, and requests that queue up keep their order. One that's played while the synth loads is dropped, and not heard late. In the synth it's audible within 3 ms, and it buzzes and rings on. |
+| Only playing thaws a bird. | Letting go takes exactly one pluck from the bird that was held, and none from any other. Holding, pulling, slipping and waiting take none. A hand keeps its bird until it lets go or slips, or dusk comes. No code can let go but three functions, for a key's release, a pointer's release and a click. | Which gestures reach those three. A pull across the window doesn't, and nor does a minute's hold or another mouse button. A canceled touch or a lost focus is a slip, and a key that's pressed with Ctrl, Alt or Command plays nothing. |
+| A note sounds the instant it's released. | At night, an empty hand can take any frozen bird that nobody holds. Letting go gives that bird's twang, and the page hands it to the speaker in the same call. The synth obeys every request that reaches the audio thread, and sets a twang to begin on its next sample. | It reaches the audio thread before anything more is painted. Every note of a chord is heard, and notes and settings that queue up keep their order. A note that's played while the synth loads is dropped, and not heard late. In the synth it's audible within 3 ms, and it buzzes and rings on. |
 | Notes stay in tune however wet they get. | In every scale, the twelve notes rise from the first bird to the last. A twang or a honk is made at its bird's pitch in the synth's scale. A twang's oscillator keeps that pitch, whatever the thaw. | Those pitches are concert pitch. Twangs measure within two cents, at every stage of the thaw, in each voice, on low, middle and high notes. Honks, the bass, the drips and the chimes do too, and the sun's chord. |
 | You can hear when one pluck is left. | Except at dusk, the lake hands out a bird's drip in every half bar if it has one pluck left, and otherwise never. A bird's last pluck calls off those of its drips that the synth hasn't begun. | The page sends the drips, and they're audible over the drizzle. Over its first 100 ms, a drip is at least twice as strong as all the honks on its step, in a high octave of its note. That's for every bird, scale and honk over a full bank, and for generated smaller ones. It's softer than the lightest twang. The seventh pluck has a rattle that the sixth and eighth don't, and only the eighth pops. |
-| A bird mutters what you last played on it. | A pluck is recorded at the time of its release. The rhythm has a honk for each pluck of the last phrase. If that was in time, each honk is on the sixteenth of the bar that it was played on. Otherwise each gap is rounded to the nearest sixteenth note, and to at least one, and the phrase keeps its place in the bar to the nearest eighth. It begins within a bar of reaching the bank, and repeats every two bars if it fits in seven beats, and otherwise every four. Until the ending or dusk, the lake hands out the bird's honks just when that rhythm says. | The page sends the honks, each is over before the next, and the stars and beaks match them. |
+| A bird mutters what you last played on it. | A pluck is recorded at the time of its release. The rhythm has a honk for each pluck of the last phrase that fits. If the phrase was in time, each honk is on the sixteenth of the bar that it was played on. Otherwise each gap is rounded to the nearest sixteenth note, and to at least one, and the phrase keeps its place in the bar to the nearest eighth. It begins within a bar of reaching the bank, and repeats every two bars if it fits in seven beats, and otherwise every four. Until the ending or dusk, the lake hands out the bird's honks just when that rhythm says. | The page sends the honks, each is over before the next, and the stars and beaks match them. |
 | The bank keeps a common pulse. | Every sound of the accompaniment is on one grid of sixteenth notes, and the feet stamp each beat from the first arrival to the ending. However uneven the frames, all that's due is handed out just once. If a frame takes at most 160 ms, its sounds are over 90 ms early, and the synth sets any that early for its exact sample. | The synth plays a sound on the sample that it set, and drops one that's late. The accompaniment doesn't pile up while the browser has the sound paused. |
 | Sunrise comes when the last ankle is free. | There's a sunrise just when all twelve are free, at the moment of the release that freed the last. | The painted sun and its chord follow that. |
 | Even careless playing ends as a piece. | The ending starts on the first bar line that's 15 seconds or more after sunrise, and after every bird has been through its rhythm once. Each bird honks in the order that they left, all twelve sound the chord, and the first to leave has the last word. Then the bank is silent. | The chord is held. A hidden tab goes on from where it stopped. |
 | You choose the scale, the voices and how night returns. | The synth keeps the scale and voices that it was last given, and a twang or a honk is made in the voice that it's asked for. Dusk comes uncalled just if that was chosen, two bars after the last word. It ends with every bird refrozen. No code can call it but its two buttons. | No other button ends a night, or a morning unless it chooses "By itself". The choices get from the buttons to the lake, and through the synth to its sounds. They outlast a reload, and each voice has its own sound. |
-| A saved piece is what you played. | Cutting long rests loses no pluck, moves plucks only by multiples of four bars, and leaves any rest under 12.6 seconds alone. The night keeps the scale and voices that the lake had at each pluck, and as it handed out each sound of the accompaniment. A later choice alters none of those, and once night is called it leaves the night as it is. | It matches what was heard live, with each sound's scale and voices, in generated nights with no long rests, apart from drips and loudness in the 250 ms after a bird's last two plucks. Cutting changes no rhythm, though it can change which birds are loudest. A piece can be saved however night has returned. Choices reach the lake and the synth together, even from another tab. The file has each sound as the night kept it, and is the same whenever it's saved after the last word. If the recorder doesn't load, the page says so, and trying again works. |
+| A saved piece is what you played. | Cutting long rests loses no pluck, moves plucks only by multiples of four bars, and leaves any rest under 12.6 seconds alone. The night keeps the scale and voices that the lake had at each pluck, and as it handed out each sound of the accompaniment. A later choice alters none of those, and once night is called it leaves the night as it is. | It matches what was heard live, with each sound's scale and voices, in generated nights with no long rests, apart from drips and loudness in the 250 ms after a bird's last two plucks. Cutting changes no rhythm, though it can change which birds are loudest. A piece can be saved however night has returned. Choices reach the lake and the synth together, even from another tab. The file has each sound's scale and voices as the night kept them, and is the same whenever it's saved after the last word. If the recorder doesn't load, the page says so, and trying again works. |
 
 ### Where the proofs stop
 
 - They go from a hand on the lake to the sounds that the synth has lined up, and say nothing of a
   call that panics. The browser's events and clock, the trip to the audio thread, the samples and
-  the picture are only tested. The claims in app.stet and session.stet also trust Stet's
-  experimental model of a page.
+  the picture are only tested. The claims in the page's own files also trust Stet's experimental
+  model of a page.
 - A sample is exact by the synth's own clock, which jumps if it's over 90 ms from the page's. A frame
   of over 160 ms may lose some of the accompaniment, which is accepted.
 - The page only hears of a release between paintings, so on a slow screen a note can be a frame late.

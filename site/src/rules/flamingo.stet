@@ -120,6 +120,9 @@ pub fn Flamingo.mutter(self) -> Mutter? {
 // The times of the plucks in its last phrase.
 fn Flamingo.last_phrase(self) -> List<Int> {
   require @is_free()
+  spec played = @plucks.map(pluck => pluck.time)
+  claim result.size == Rhythm.last_played(played).offsets.size
+  claim every i, time in result { time == played[played.size - result.size + i] }
 
   times = @plucks.map(pluck => pluck.time)
   times[times.size - Rhythm.last_played(times).offsets.size..]
