@@ -43,6 +43,12 @@ pub fn a_rhythm_is_heard(take lake: Lake, place: Place, step: Int, frame_ms: Siz
     cues.has(Cue { time: 150 * step, sound })
   }
 
+  prove every cue in cues {
+    if cue.time == 150 * step and cue.sound is :honk(bird, _) and bird == place {
+      bank.call_of(lake.night, place, step) == cue.sound
+    }
+  }
+
   is_heard =
     cues.any(cue => cue.time == 150 * step and cue.sound is :honk(bird, _) and bird == place)
   is_heard == (lake.night.birds[place].mutter() is some(mutter) and mutter.has_honk(step))
