@@ -34,7 +34,7 @@ function countMenus() {
   addEventListener("contextmenu", event => { if (!event.defaultPrevented) menus++ })
 }
 
-// The main button always goes down on a bird. The rest happens there, on another bird or in the sky.
+// The main button always goes down on a bird. The rest happens there, on another or in the sky.
 await withPage({ prepare: countMenus }, async page => {
   const spots = [await middleOf(page, 0), await middleOf(page, 11), { x: 300, y: 100 }]
   const expected = { held: 0, plucks: 0 }

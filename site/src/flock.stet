@@ -53,6 +53,7 @@ view Bird(place: Place) {
   }
 
   fn let_go(event: PointerEvent) {
+    // Another button plays nothing, even if the main one's release was never reported.
     if event.button != 0 { return session.slip(:pointer(event.id)) }
     session.release(:pointer(event.id))
     @let_go_at = session.lake.now
