@@ -19,11 +19,31 @@ or localhost, and it says so if it has neither.
 - **A pointer, or fingers.** Pull a bird either way, and let go. Only a mouse's main button plays,
   whatever others are down.
 - **A rattle, and then a steady drip,** means that a bird has one pluck left.
-- **The stars** are the bank's rhythms, with a row for each bird and four bars across the sky.
-- **Tune** has four scales, three twangs, three honks and two ways for night to return, and lets you
-  start over. Your choices are remembered, but a reload begins a new night.
+- **The stars** are the bank's rhythms, with four bars across the sky, and a row for each bird that
+  has its note's name.
+- **Tune** has the tempo, a tick, four scales, three twangs, three honks and two ways for night to
+  return, and lets you start over. Your choices are remembered, but a reload begins a new night.
 - **In the morning** you can save the piece as a WAV file, or bring back the night. Tune can still
   save it after that, until the next sunrise or a reload.
+
+## The tempo
+
+- **It's any whole number from 60 to 160,** and 100 at first. From the fourth press of Tap on, each
+  chooses the tempo of the last four, held within that range. A gap of over two seconds starts the
+  count again.
+- **A choice takes effect on the first beat that's over 250 ms later,** and replaces any that was
+  waiting for that beat. The bar carries on from there. A pluck keeps the place on the pulse that it
+  had, so a phrase that spans a change is measured in sixteenths, and no rhythm changes.
+- **What's on the pulse is measured in beats.** The walk to the bank takes five, and dusk seven and
+  a half. Honks, the closing chord and the sun keep pace too. Twangs, their ice noises and every
+  pitch are the same at any tempo. A time may be a millisecond out, but errors don't add up.
+- **Tick** is off at first. While it's on, the ice ticks on every beat, higher on a bar line, from
+  the start of a night until the feet's first stamp. After a reload it's heard from the first touch
+  of a bird. It has no note, and a saved piece leaves it out.
+- **A saved piece has the tempo as it was heard.** A rest of 21 beats or more loses four bars at a
+  time, until it's under 21.
+- **Two limits hold at any tempo.** A rest that rounds to over a bar ends a phrase, even if every
+  pluck is in time. And "in time" makes no allowance for a speaker's delay.
 
 ## The rules
 
@@ -36,9 +56,9 @@ or localhost, and it says so if it has neither.
 | A bird mutters what you last played on it. | A pluck is recorded at the time of its release. The rhythm has a honk for each pluck of the last phrase that fits. If the phrase was in time, each honk is on the sixteenth of the bar that it was played on. Otherwise each gap is rounded to the nearest sixteenth note, and to at least one, and the phrase keeps its place in the bar to the nearest eighth. It begins within a bar of reaching the bank, and repeats every two bars if it fits in seven beats, and otherwise every four. Until the ending or dusk, the lake hands out the bird's honks just when that rhythm says. | The page sends the honks, each is over before the next, and the stars and beaks match them. |
 | The bank keeps a common pulse. | Every sound of the accompaniment is on one grid of sixteenth notes, and the feet stamp each beat from the first arrival to the ending. However uneven the frames, all that's due is handed out just once. If a frame takes at most 160 ms, its sounds are over 90 ms early, and the synth sets any that early for its exact sample. | The synth plays a sound on the sample that it set, and drops one that's late. The accompaniment doesn't pile up while the browser has the sound paused. |
 | Sunrise comes when the last ankle is free. | There's a sunrise just when all twelve are free, at the moment of the release that freed the last. | The painted sun and its chord follow that. |
-| Even careless playing ends as a piece. | The ending starts on the first bar line that's 15 seconds or more after sunrise, and after every bird has been through its rhythm once. Each bird honks in the order that they left, all twelve sound the chord, and the first to leave has the last word. Then the bank is silent. | The chord is held. A hidden tab goes on from where it stopped. |
+| Even careless playing ends as a piece. | The ending starts on the first bar line that's 25 beats or more after sunrise, and after every bird has been through its rhythm once. Each bird honks in the order that they left, all twelve sound the chord, and the first to leave has the last word. Then the bank is silent. | The chord is held. A hidden tab goes on from where it stopped. |
 | You choose the scale, the voices and how night returns. | The synth keeps the scale and voices that it was last given, and a twang or a honk is made in the voice that it's asked for. Dusk comes uncalled just if that was chosen, two bars after the last word. It ends with every bird refrozen. No code can call it but its two buttons. | No other button ends a night, or a morning unless it chooses "By itself". The choices get from the buttons to the lake, and through the synth to its sounds. They outlast a reload, and each voice has its own sound. |
-| A saved piece is what you played. | Cutting long rests loses no pluck, moves plucks only by multiples of four bars, and leaves any rest under 12.6 seconds alone. The night keeps the scale and voices that the lake had at each pluck, and as it handed out each sound of the accompaniment. A later choice alters none of those, and once night is called it leaves the night as it is. | It matches what was heard live, with each sound's scale and voices, in generated nights with no long rests, apart from drips and loudness in the 250 ms after a bird's last two plucks. Cutting changes no rhythm, though it can change which birds are loudest. A piece can be saved however night has returned. Choices reach the lake and the synth together, even from another tab. The file has each sound's scale and voices as the night kept them, and is the same whenever it's saved after the last word. If the recorder doesn't load, the page says so, and trying again works. |
+| A saved piece is what you played. | Cutting long rests loses no pluck, moves plucks only by multiples of four bars, and leaves any rest under 21 beats alone. The night keeps the scale and voices that the lake had at each pluck, and as it handed out each sound of the accompaniment. A later choice alters none of those, and once night is called it leaves the night as it is. | It matches what was heard live, with each sound's scale and voices, in generated nights with no long rests, apart from drips and loudness in the 250 ms after a bird's last two plucks. Cutting changes no rhythm, though it can change which birds are loudest. A piece can be saved however night has returned. Choices reach the lake and the synth together, even from another tab. The file has each sound's scale and voices as the night kept them, and is the same whenever it's saved after the last word. If the recorder doesn't load, the page says so, and trying again works. |
 
 ### Where the proofs stop
 
@@ -62,20 +82,19 @@ minute, so it's run by hand. It saves the longest possible piece.
 
 ## What the brief left open
 
-- The pulse is 100 beats a minute. The bank's feet stamp a bass line on it.
+- The bank's feet stamp a bass line on the pulse.
 - A bird's last phrase goes back to a rest of over a bar, or as far as fits in fifteen beats. A last
   pluck that comes by itself joins the phrase before it, with whole bars cut from the rest between.
-- That phrase is *in time* if each pluck is within 74 ms of a different eighth note of the pulse, or
-  each is within 37 ms of a different sixteenth. It then counts as played exactly on those notes,
+- That phrase is *in time* if each pluck is under a quarter of a note from a different eighth, or
+  each is that near a different sixteenth. It then counts as played exactly on those notes,
   and the rules on rests and length apply again to them. Even playing at other tempos stays even.
 - A bird that has left can't be played. Its key only splashes in the hole.
 - Night returns when you call it, or by itself if you choose that. The birds walk back and refreeze.
 - A hidden tab is silent, and its night waits. Sounds that had begun or been sent ahead are missed.
-- A recording leaves out the drizzle, the noises of handling and the notes that try out a choice. It
-  shortens any rest of over about twelve seconds.
+- A recording leaves out the drizzle, the noises of handling and the notes that try out a choice.
 - Each sound in it has the scale and voices that it was heard with, so the bank changes 250 ms after
-  a choice. A choice in the part of a rest that's cut comes in with the next pluck. After the last
-  word, or once night is called, no choice alters the piece.
+  a choice. A scale, a voice or a tempo from the part of a rest that's cut comes in with the next
+  pluck. After the last word, or once night is called, no choice alters the piece.
 - The longest possible piece lasts 20 minutes, and its file is 235 MB. Saving it takes about 500 MB
   of memory, which a phone may not have.
 - Reloading or leaving loses the night and any unsaved piece, and "Refreeze and start over" loses an
