@@ -2,14 +2,14 @@
 // a star for each of its honks in four bars.
 import ./rules/bank { Ending }
 import ./rules/flamingo { Mutter }
-import ./rules/pulse { cycle, step_at }
+import ./rules/pulse { cycle }
 import ./rules/scale { Place, flock_size }
 import ./screen
 import ./session
 
 // The step that's sounding, for as long as the bank is muttering.
 live current_step: Int? = {
-  step = step_at(session.lake.now)
+  step = session.lake.step()
   is_ending = Ending.of(session.night) is some(ending) and step >= ending.roll_call
   if is_ending or @is_dusk { none } else { step }
 }

@@ -1,6 +1,5 @@
 import ../rules/bank
-import ../rules/flamingo { Pluck }
-import ../rules/helpers { free_bird }
+import ../rules/helpers { free_bird, pluck_at }
 import ../rules/lake { Lake }
 import ../rules/night { Night }
 import ../rules/scale { Scale }
@@ -138,7 +137,7 @@ fn first_100_ms(cues: [Cue], voicing: Voicing, channel: Int) -> List<F64> {
 fn drip_over(honkers: [Place], place: Place, voicing: Voicing, channel: Int) -> F64 {
   step = (-3 * place).floor_mod(8)
   var night = Night()
-  for _ in 0..7 { night.pluck(place, Pluck { time: 0, strength: 50 }) }
+  for _ in 0..7 { night.pluck(place, pluck_at(0)) }
   for honker in honkers { free_bird(edit night, honker, 150 * step) }
   cues = bank.cues_between(night, 48 + step, 49 + step)
   honk_cues = cues.filter(cue => cue.sound is :honk(_, _))

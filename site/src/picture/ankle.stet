@@ -3,8 +3,8 @@ import browser
 import math { tau }
 import ../rules/flamingo { Flamingo, plucks_to_thaw, pop_ms }
 import ../rules/bank
-import ../rules/lake { Lake, freezing_time }
-import ../rules/pulse { step_at, time_of }
+import ../rules/lake { Lake, freezing_step }
+import ../rules/pulse { length_of, position_of }
 import ../rules/scale { Place }
 import ./motion { progress }
 import ./paint { Color, disc, glow, scatter, stroke }
@@ -24,30 +24,32 @@ pub fn draw_ice(pen: CanvasRenderingContext2D, lake: Lake, place: Place, spot: S
   draw_cracks(pen, spot, place, thaw)
   draw_hole(pen, spot, place, thaw)
   if bird.plucks.last() is some(pluck) {
-    draw_ring(pen, spot, progress(lake.now, pluck.time, pluck.time + 1400), 0.55, frost)
+    time = lake.pulse.time_at(pluck.position)
+    draw_ring(pen, spot, progress(lake.now, time, time + 1400), 0.55, frost)
   }
 
-  if last_drip(lake, place) is some(time) {
-    draw_ring(pen, spot, progress(lake.now, time, time + 1000), 0.24, amber)
+  if last_drip(lake, place) is some(drip) {
+    draw_ring(pen, spot, progress(lake.position(), drip, drip + length_of(1000)), 0.24, amber)
   }
 
   if bird.freed_at() is some(freed) {
-    draw_spray(pen, spot, progress(lake.now, freed + pop_ms, freed + pop_ms + 650))
+    popped = lake.pulse.time_at(freed) + pop_ms
+    draw_spray(pen, spot, progress(lake.now, popped, popped + 650))
   }
 }
 
 // It's 0 for solid ice, and 1 for open water.
 fn thaw_of(lake: Lake, place: Place) -> F64 {
   played = F64(lake.night.birds[place].plucks.size) / F64(plucks_to_thaw)
-  frozen = freezing_time(lake.dusk else return played, place)
-  played * (1.0 - progress(lake.now, frozen - 200, frozen))
+  frozen = position_of(freezing_step(lake.dusk else return played, place))
+  played * (1.0 - progress(lake.position(), frozen - length_of(200), frozen))
 }
 
 fn last_drip(lake: Lake, place: Place) -> Int? {
   if lake.night.birds[place].plucks_left() != 1 or lake.dusk is not none { return none }
   for ago in 0..8 {
-    step = step_at(lake.now) - ago
-    if bank.call_of(lake.night, place, step) == :drip(place) { return time_of(step) }
+    step = lake.step() - ago
+    if bank.call_of(lake.night, place, step) == :drip(place) { return position_of(step) }
   }
 
   none

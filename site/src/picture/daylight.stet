@@ -1,10 +1,11 @@
 // The light and the weather, which follow the playing and not the clock.
 import math
-import ../rules/lake { Lake, dusk_ms }
+import ../rules/lake { Lake, dusk_length }
+import ../rules/pulse { length_of }
 import ../rules/scale { flock_size }
 import ./motion { progress }
 
-const sunrise_ms = 14_000
+const sunrise_length = length_of(14_000)
 
 // This is as light as it gets while any bird is still in the ice. The sun is out of sight until
 // then.
@@ -12,8 +13,8 @@ pub const first_light = 0.3
 
 // From 0 at the dead of night to 1 in the morning.
 pub fn daylight_of(lake: Lake) -> F64 {
-  risen = if lake.night.sunrise() is some(time) {
-    progress(lake.now, time, time + sunrise_ms)
+  risen = if lake.night.sunrise() is some(sunrise) {
+    progress(lake.position(), sunrise, sunrise + sunrise_length)
   } else {
     0.0
   }
@@ -26,11 +27,12 @@ pub fn daylight_of(lake: Lake) -> F64 {
 pub fn drizzle_of(lake: Lake) -> F64 { 1.0 - share_gone(lake).powi(2) * (1.0 - duskiness(lake)) }
 
 fn share_gone(lake: Lake) -> F64 {
-  times = lake.night.birds.filter_map(bird => bird.freed_at())
-  math.sum_of(times, time => progress(lake.now, time, time + 2000)) / F64(flock_size)
+  departures = lake.night.birds.filter_map(bird => bird.freed_at())
+  gone = math.sum_of(departures, freed => progress(lake.position(), freed, freed + length_of(2000)))
+  gone / F64(flock_size)
 }
 
 fn duskiness(lake: Lake) -> F64 {
   dusk = lake.dusk else return 0.0
-  progress(lake.now, dusk, dusk + dusk_ms)
+  progress(lake.position(), dusk, dusk + dusk_length)
 }

@@ -1,14 +1,14 @@
 // Works out each bird's pose from the lake, as it's bent, rings, walks off, honks and comes back.
 import math { pi, tau }
 import ../rules/bank { Ending, chord_ms }
-import ../rules/flamingo { Flamingo, plucks_to_thaw, pop_ms, walk_ms }
-import ../rules/lake { Lake, freezing_time }
-import ../rules/pulse { beat, step_at, step_ms, time_of }
+import ../rules/flamingo { plucks_to_thaw, pop_ms, walk_length }
+import ../rules/lake { Lake, freezing_step }
+import ../rules/pulse { beat, length_of, position_of }
 import ../rules/scale { Place, flock_size }
 import ./pose { Pose }
 import ./stage { Stage }
 
-// How far `now` is from `start` to `end`, from 0 to 1.
+// How far `now` is from `start` to `end`, from 0 to 1. They're all times, or all positions.
 pub fn progress(now: Int, start: Int, end: Int) -> F64 {
   (F64(now - start) / F64(end - start)).clamp(0.0, 1.0)
 }
@@ -16,9 +16,11 @@ pub fn progress(now: Int, start: Int, end: Int) -> F64 {
 // It's 0 for a bird in the ice, and 1 for a bird on the bank.
 pub fn distance_walked(lake: Lake, place: Place) -> F64 {
   freed = lake.night.birds[place].freed_at() else return 0.0
-  outward = progress(lake.dusk else lake.now, freed + pop_ms, freed + walk_ms)
+  popped = lake.pulse.position_at(lake.pulse.time_at(freed) + pop_ms)
+  outward = progress(lake.dusk else lake.position(), popped, freed + walk_length)
   dusk = lake.dusk else return outward
-  outward * (1.0 - progress(lake.now, dusk + 100 * place, freezing_time(dusk, place)))
+  frozen = position_of(freezing_step(dusk, place))
+  outward * (1.0 - progress(lake.position(), dusk + length_of(100 * place), frozen))
 }
 
 pub fn pose_of(lake: Lake, place: Place, stage: Stage) -> Pose {
@@ -33,7 +35,7 @@ pub fn pose_of(lake: Lake, place: Place, stage: Stage) -> Pose {
     return Pose { ..upright, bend, flare: 0.4 * bend.abs() }
   }
 
-  pose = ringing(lake.night.birds[place], lake.now, upright)
+  pose = ringing(lake, place, upright)
   if walked == 0.0 { return pose }
 
   journey = stage.bank_spot(place) - pose.spot
@@ -52,9 +54,10 @@ pub fn pose_of(lake: Lake, place: Place, stage: Stage) -> Pose {
 }
 
 // Hard ice makes a bird quiver in a blur. As the ice softens it swings slowly, and its neck flops.
-fn ringing(bird: Flamingo, now: Int, upright: Pose) -> Pose {
+fn ringing(lake: Lake, place: Place, upright: Pose) -> Pose {
+  bird = lake.night.birds[place]
   pluck = bird.plucks.last() else return upright
-  seconds = F64(now - pluck.time) / 1000.0
+  seconds = F64(lake.now - lake.pulse.time_at(pluck.position)) / 1000.0
   softness = F64(bird.plucks.size - 1) / F64(plucks_to_thaw - 1)
   angle = tau * (7.0 - 4.8 * softness) * seconds
   reach = (0.2 + 0.008 * F64(pluck.strength)) * (if pluck.is_forward { 1.0 } else { -1.0 })
@@ -72,7 +75,7 @@ fn ringing(bird: Flamingo, now: Int, upright: Pose) -> Pose {
 fn on_bank(lake: Lake, place: Place, upright: Pose) -> Pose {
   facing = if place < flock_size / 2 { 1.0 } else { -1.0 }
   voice = voice_of(lake, place)
-  through_beat = F64(lake.now % time_of(beat)) / F64(time_of(beat))
+  through_beat = F64(lake.position() % position_of(beat)) / F64(position_of(beat))
   raised_foot = if lake.is_piece_over() { 1.0 } else { 0.5 * (pi * through_beat.powi(2)).sin() }
   Pose { ..upright, facing, raised_foot, whip: -0.3 * facing * voice, beak: voice, flare: voice }
 }
@@ -80,11 +83,12 @@ fn on_bank(lake: Lake, place: Place, upright: Pose) -> Pose {
 // How much of a honk is coming out of a bird, from 0 to 1.
 fn voice_of(lake: Lake, place: Place) -> F64 {
   if lake.dusk is not none { return 0.0 }
-  if Ending.of(lake.night) is some(ending) and 0 <= lake.now - time_of(ending.chord()) < chord_ms {
+  if Ending.of(lake.night) is some(ending)
+      and 0 <= lake.position() - position_of(ending.chord()) < length_of(chord_ms) {
     return 1.0
   }
 
-  step = step_at(lake.now)
+  step = lake.step()
   if bank.call_of(lake.night, place, step) is none { return 0.0 }
-  1.0 - progress(lake.now, time_of(step), time_of(step + 1)).powi(2)
+  1.0 - progress(lake.position(), position_of(step), position_of(step + 1)).powi(2)
 }

@@ -1,8 +1,8 @@
 // The accompaniment, which is everything that sounds on the pulse, and how it ends.
 import ./cue { Cue, Loudness, Sound }
-import ./flamingo { walk_ms }
+import ./flamingo { walk_length }
 import ./night { Night }
-import ./pulse { bar, beat, cycle, step_at, step_ms, time_of }
+import ./pulse { bar, beat, cycle, position_of, step_of, step_size }
 import ./scale { Place, flock_size }
 
 // The bass moves under the birds a bar at a time, through the notes at these places.
@@ -12,7 +12,7 @@ const dawn_chord: List<Place> = [0, 3, 7, 10]
 // From this many birds on, the bank also shuffles between the beats.
 const shuffling_crowd = 5
 
-// How long the closing chord is held.
+// How long the closing chord is held, at the usual tempo.
 pub const chord_ms = 2200
 
 // After sunrise the bank plays on until the last bird has had its say. Then each bird honks once,
@@ -21,18 +21,19 @@ pub data Ending { roll_call: Int }
 
 pub fn Ending.after(sunrise: Int) -> Ending {
   // The last bird may wait a bar to begin, and its phrase may fill a cycle.
-  claim result.roll_call * step_ms >= sunrise + walk_ms + (bar + cycle) * step_ms
+  claim result.roll_call * step_size >= sunrise + walk_length + (bar + cycle) * step_size
   claim result.roll_call.floor_mod(bar) == 0
 
-  Ending { roll_call: (sunrise + walk_ms).ceil_div(bar * step_ms) * bar + bar + cycle }
+  Ending { roll_call: (sunrise + walk_length).ceil_div(bar * step_size) * bar + bar + cycle }
 }
 
 pub fn Ending.of(night: Night) -> Ending? {
   claim (result is none) == (night.sunrise() is none)
 
-  // It's on the first bar line that's at least fifteen seconds after sunrise.
+  // It's on the first bar line that's at least 25 beats after sunrise.
   claim if result is some(ending) and night.sunrise() is some(sunrise) {
-    ending.roll_call.floor_mod(16) == 0 and 15_000 <= 150 * ending.roll_call - sunrise < 17_400
+    ending.roll_call.floor_mod(16) == 0
+      and 100 * step_size <= ending.roll_call * step_size - sunrise < 116 * step_size
   }
 
   Ending.after(try night.sunrise())
@@ -89,19 +90,21 @@ pub spec fn is_due(night: Night, step: Int, sound: Sound) -> Bool {
 pub fn cues_between(night: Night, from: Int, to: Int) -> List<Cue> {
   // Nothing in the accompaniment is ever off the pulse.
   claim every cue in result {
-    cue.time % step_ms == 0 and from * step_ms <= cue.time < to * step_ms
+    step = night.pulse.step_at(cue.time)
+    cue.time == night.pulse.time_of(step) and from <= step < to
   }
 
   // Nothing that's due is left out, and nothing else is put in.
   claim has_all_due(result, night, from, to)
-  claim every cue in result { is_due(night, step_at(cue.time), cue.sound) }
+  claim every cue in result { is_due(night, night.pulse.step_at(cue.time), cue.sound) }
   claim has_no_repeats(result)
 
   var cues = List<Cue>()
   for step in from..to {
     invariant has_all_due(cues, night, from, step)
 
-    cues.append(sounds_at(night, step).map(sound => Cue { time: time_of(step), sound }))
+    time = night.pulse.time_of(step)
+    cues.append(sounds_at(night, step).map(sound => Cue { time, sound }))
   }
 
   cues
@@ -109,8 +112,10 @@ pub fn cues_between(night: Night, from: Int, to: Int) -> List<Cue> {
 
 spec fn has_all_due(cues: [Cue], night: Night, from: Int, to: Int) -> Bool {
   every cue: Cue {
-    step = step_at(cue.time)
-    if cue.time % step_ms == 0 and from <= step < to and is_due(night, step, cue.sound) {
+    step = night.pulse.step_at(cue.time)
+    if cue.time == night.pulse.time_of(step)
+        and from <= step < to
+        and is_due(night, step, cue.sound) {
       cues.has(cue)
     }
   }
@@ -202,7 +207,7 @@ fn footwork(night: Night, step: Int) -> List<Sound> {
   // From the first bird's arrival to the ending, the feet stamp on each beat and never between.
   spec is_ending = Ending.of(night) is some(ending) and step > ending.roll_call
   spec is_anyone_there = any bird in night.birds {
-    bird.freed_at() is some(freed) and freed + walk_ms <= step * step_ms
+    bird.freed_at() is some(freed) and freed + 20 * step_size <= step * step_size
   }
 
   claim is_ending
@@ -212,8 +217,9 @@ fn footwork(night: Night, step: Int) -> List<Sound> {
     return if step == ending.chord() { [:stamp(0, 100)] } else { [] }
   }
 
-  crowd =
-    night.birds.count(bird => bird.freed_at() is some(freed) and freed + walk_ms <= time_of(step))
+  crowd = night.birds.count(
+    bird => bird.freed_at() is some(freed) and freed + walk_length <= position_of(step)
+  )
   if crowd == 0 { return [] }
 
   bass = bass_line[step.floor_mod(cycle) / bar]
@@ -228,7 +234,7 @@ fn sunlight(night: Night, step: Int) -> List<Sound> {
   claim has_no_repeats(result)
 
   sunrise = night.sunrise() else return []
-  first = step_at(sunrise) + beat
+  first = step_of(sunrise) + beat
   last = Ending.after(sunrise).chord()
   is_due = step == first or (first + bar <= step <= last and (last - step) % (2 * bar) == 0)
   if is_due { dawn_chord.map(place => Sound.glow(place)) } else { [] }

@@ -1,21 +1,22 @@
 // One bird. All that it knows is how it has been plucked, so nothing else can thaw it.
-import ./pulse { bar, cycle, on_pulse, step_ms, time_of }
+import ./pulse { bar, beat, cycle, on_pulse, step_size }
 import ./rhythm { Rhythm, is_in_time, notes_of, played_exactly }
 import ./voicing { Voicing }
 
 pub const plucks_to_thaw = 8
 
-// After its last pluck, a bird's foot pops out and it reaches the bank at these times.
+// After its last pluck, a bird's foot pops out at this time, and it's this long reaching the bank.
 pub const pop_ms = 320
-pub const walk_ms = 3000
+pub const walk_length = 5 * beat * step_size
 
 pub type PlucksLeft = Int where 0 <= it <= plucks_to_thaw
 
 // How far a bird was bent, as a percentage of the most that it can be.
 pub type Strength = Int where 0 <= it <= 100
 
+// It keeps its position on the pulse, whatever becomes of the tempo.
 pub data Pluck {
-  time: Int,
+  position: Int,
   strength: Strength,
   is_forward: Bool = false,
   voicing: Voicing = Voicing {},
@@ -40,10 +41,11 @@ pub fn Flamingo.plucks_left(self) -> PlucksLeft { plucks_to_thaw - @plucks.size 
 
 pub fn Flamingo.is_free(self) -> Bool { @plucks_left() == 0 }
 
+// The position of its last pluck, once it's free.
 pub fn Flamingo.freed_at(self) -> Int? {
-  claim result == if @plucks.size == 8 { @plucks.last()?.time } else { none }
+  claim result == if @plucks.size == 8 { @plucks.last()?.position } else { none }
 
-  if @is_free() { @plucks[plucks_to_thaw - 1].time } else { none }
+  if @is_free() { @plucks[plucks_to_thaw - 1].position } else { none }
 }
 
 pub fn Flamingo.pluck(edit self, pluck: Pluck) {
@@ -76,7 +78,7 @@ pub fn Mutter.steps_in_cycle(self) -> List<Int> {
 pub fn Flamingo.mutter(self) -> Mutter? {
   claim (result is none) == not @is_free()
   claim if result is some(mutter) and not @was_in_time() {
-    mutter.rhythm == Rhythm.last_played(@plucks.map(pluck => pluck.time))
+    mutter.rhythm == Rhythm.last_played(@plucks.map(pluck => pluck.position))
   }
 
   // The rules on rests and length apply to the notes of a phrase that's in time.
@@ -86,46 +88,46 @@ pub fn Flamingo.mutter(self) -> Mutter? {
 
   // It begins within a bar of reaching the bank, and not before.
   claim if result is some(mutter) and @freed_at() is some(freed) {
-    0 <= time_of(mutter.first_step) - (freed + walk_ms) < bar * step_ms
+    0 <= mutter.first_step * step_size - (freed + 20 * step_size) < bar * step_size
   }
 
   // One that isn't in time begins on the eighth note of the bar that's nearest to where it was
   // begun, or of two that are as near, the later.
   claim if result is some(mutter) and not @was_in_time() {
-    begun = @plucks[@plucks.size - mutter.rhythm.offsets.size].time
-    late_ms = (150 * mutter.first_step - begun + 1200).floor_mod(2400) - 1200
-    mutter.first_step % 2 == 0 and -150 < late_ms <= 150
+    begun = @plucks[@plucks.size - mutter.rhythm.offsets.size].position
+    late = ((mutter.first_step + 8) * step_size - begun).floor_mod(16 * step_size) - 8 * step_size
+    mutter.first_step % 2 == 0 and -step_size < late <= step_size
   }
 
   // A phrase that's played in time comes back on the notes of the bar that it was played on.
   claim if result is some(mutter) and @was_in_time() {
     first = @plucks.size - mutter.rhythm.offsets.size
     every i, offset in mutter.rhythm.offsets {
-      (150 * (mutter.first_step + offset) - on_pulse(@plucks[first + i].time)) % 2400 == 0
+      (mutter.first_step + offset - on_pulse(@plucks[first + i].position) / step_size) % 16 == 0
     }
   }
 
-  arrival = ((try @freed_at()) + walk_ms).ceil_div(step_ms)
+  arrival = ((try @freed_at()) + walk_length).ceil_div(step_size)
   phrase = @last_phrase()
   (rhythm, played_step) = if is_in_time(phrase) {
     played_exactly(notes_of(phrase))
   } else {
-    nearest_eighth = 2 * (phrase[0] + step_ms).floor_div(2 * step_ms)
-    (Rhythm.last_played(@plucks.map(pluck => pluck.time)), nearest_eighth)
+    nearest_eighth = 2 * (phrase[0] + step_size).floor_div(2 * step_size)
+    (Rhythm.last_played(@plucks.map(pluck => pluck.position)), nearest_eighth)
   }
 
   Mutter { rhythm, first_step: arrival + (played_step - arrival).floor_mod(bar) }
 }
 
-// The times of the plucks in its last phrase.
+// The positions of the plucks in its last phrase.
 fn Flamingo.last_phrase(self) -> List<Int> {
   require @is_free()
-  spec played = @plucks.map(pluck => pluck.time)
+  spec played = @plucks.map(pluck => pluck.position)
   claim result.size == Rhythm.last_played(played).offsets.size
-  claim every i, time in result { time == played[played.size - result.size + i] }
+  claim every i, position in result { position == played[played.size - result.size + i] }
 
-  times = @plucks.map(pluck => pluck.time)
-  times[times.size - Rhythm.last_played(times).offsets.size..]
+  positions = @plucks.map(pluck => pluck.position)
+  positions[positions.size - Rhythm.last_played(positions).offsets.size..]
 }
 
 spec fn Flamingo.was_in_time(self) -> Bool { @is_free() and is_in_time(@last_phrase()) }

@@ -1,6 +1,9 @@
+import ./helpers { pluck_at }
+import ./pulse { length_of }
+
 fn plucked_at(times: [Int]) -> Flamingo {
   var bird = Flamingo()
-  for time in times { bird.pluck(Pluck { time, strength: 50 }) }
+  for time in times { bird.pluck(pluck_at(time)) }
   bird
 }
 
@@ -10,11 +13,11 @@ test "the ice goes from glassy to rubbery to sloshy, and the eighth pluck frees 
   while not bird.is_free() {
     expect bird.mutter() is none
     seen.push(ice_with(bird.plucks_left()))
-    bird.pluck(Pluck { time: 100 * seen.size, strength: 0 })
+    bird.pluck(pluck_at(100 * seen.size, strength: 0))
   }
 
   expect seen == [:glassy, :glassy, :rubbery, :rubbery, :rubbery, :sloshy, :sloshy, :last_pluck]
-  expect bird.freed_at() == 800
+  expect bird.freed_at() == length_of(800)
 }
 
 test "a free bird mutters its last phrase, from the same place in the bar" {

@@ -1,11 +1,17 @@
 import ./flamingo { Pluck }
 import ./night { Night }
+import ./pulse { length_of }
 import ./scale { Place }
+
+// A pluck at this time, at the usual tempo.
+pub fn pluck_at(ms: Int, strength: Int = 50) -> Pluck {
+  Pluck { position: length_of(ms), strength }
+}
 
 // Plucks a bird every `gap` milliseconds until it's free.
 pub fn free_bird(edit night: Night, place: Place, from: Int, gap: Int = 300) {
   for i in 0..night.birds[place].plucks_left() {
-    night.pluck(place, Pluck { time: from + i * gap, strength: 60 })
+    night.pluck(place, pluck_at(from + i * gap, strength: 60))
   }
 }
 

@@ -4,12 +4,12 @@ import ./cue { Cue, Sound }
 import ./flamingo { Pluck }
 import ./hold { Hand, Hold }
 import ./night { Night }
-import ./pulse { bar, step_at, step_ms, time_of }
+import ./pulse { Pulse, bar, step_of, step_size }
 import ./scale { Place, flock_size }
 import ./voicing { Voicing }
 
-// How long the birds take to walk back and freeze.
-pub const dusk_ms = 4500
+// How long the birds take to walk back and freeze, which is seven and a half beats.
+pub const dusk_length = 30 * step_size
 
 // The accompaniment is handed out this far ahead, so that a slow frame can't make it late.
 pub const lookahead_ms = 250
@@ -23,7 +23,8 @@ pub type Lake {
   pub readonly night: Night,
   pub readonly holds: List<Hold?>,
   pub readonly now: Int = 0,
-  // When the birds began walking back, for as long as they're doing so.
+  pub readonly pulse: Pulse = Pulse(),
+  // The position at which the birds began walking back, for as long as they're doing so.
   pub readonly dusk: Int? = none,
   pub readonly voicing: Voicing = Voicing {},
 }
@@ -40,7 +41,7 @@ pub type Lake {
   claim @dusk is none or every hold in @holds { hold is none }
   // No pluck is in the future, so each new one is the latest.
   claim every bird in @night.birds {
-    every pluck in bird.plucks { pluck.time <= @now }
+    every pluck in bird.plucks { pluck.position <= @pulse.position_at(@now) }
   }
   // The night has the chosen voicing for all of the accompaniment that's still to be handed out.
   claim @dusk is not none or every time: Int {
@@ -50,6 +51,11 @@ pub type Lake {
 fn no_holds() -> List<Hold?> { List.filled(flock_size, none) }
 
 pub fn Lake.new() -> Lake { Lake { night: Night(), holds: no_holds() } }
+
+// Where the pulse has got to.
+pub fn Lake.position(self) -> Int { @pulse.position_at(@now) }
+
+pub fn Lake.step(self) -> Int { step_of(@position()) }
 
 pub fn Lake.held_by(self, hand: Hand) -> Place? {
   claim match result {
@@ -109,7 +115,7 @@ pub fn Lake.release(edit self, hand: Hand) -> Sound? {
   claim if result is some(:twang(place, _, strength)) {
     plucks = @night.birds[place].plucks
     plucks.last() is some(pluck)
-      and pluck.time == @now
+      and pluck.position == @position()
       and pluck.strength == strength
       and pluck.voicing == @voicing
       and plucks == (old @night).birds[place].plucks + [pluck]
@@ -127,7 +133,7 @@ pub fn Lake.release(edit self, hand: Hand) -> Sound? {
   hold = try @holds[place].take()
   strength = hold.strength(@now)
   is_forward = hold.bend(@now) > 0.0
-  @night.pluck(place, Pluck { time: @now, strength, is_forward, voicing: @voicing })
+  @night.pluck(place, Pluck { position: @position(), strength, is_forward, voicing: @voicing })
   :twang(place, @night.birds[place].plucks_left(), strength)
 }
 
@@ -167,24 +173,24 @@ pub fn Lake.set_voicing(edit self, voicing: Voicing) {
 // Sends the birds back to the ice, and returns the sound of it closing round each in turn.
 pub fn Lake.call_night(edit self) -> List<Cue> {
   claim identical(@night, old @night) and @now == old @now and @voicing == old @voicing
-  claim @dusk == ((old @dusk) else @now)
+  claim @dusk == ((old @dusk) else @position())
 
   if @dusk is not none { return [] }
   @slip_all()
-  @dusk = @now
+  @dusk = @position()
   List.filled_by(flock_size, place => Cue {
-    time: freezing_time(@now, place),
+    time: @pulse.time_of(freezing_step(@position(), place)),
     sound: :freeze(place),
   })
 }
 
 // The birds freeze one to a step, from the lowest up, as dusk ends.
-pub fn freezing_time(dusk: Int, place: Place) -> Int {
-  time_of(step_at(dusk + dusk_ms) - (flock_size - 1 - place))
+pub fn freezing_step(dusk: Int, place: Place) -> Int {
+  step_of(dusk + dusk_length) - (flock_size - 1 - place)
 }
 
 pub fn Lake.is_piece_over(self) -> Bool {
-  Ending.of(@night) is some(ending) and step_at(@now) >= ending.chord()
+  Ending.of(@night) is some(ending) and @step() >= ending.chord()
 }
 
 // Lets time pass, and returns the accompaniment that's now nearly due.
@@ -203,16 +209,20 @@ pub fn Lake.advance(edit self, elapsed_ms: Size, nightfall: Nightfall) -> List<C
 
   // Dusk comes uncalled just if that was chosen, and it's two bars since the last word.
   claim if old @dusk is none {
-    is_over = Ending.of(@night) is some(ending) and @now >= 150 * (ending.last_word() + 32)
-    @dusk == if nightfall == :by_itself and is_over { some(@now) } else { none }
+    is_over = Ending.of(@night) is some(ending) and @step() >= ending.last_word() + 32
+    @dusk == if nightfall == :by_itself and is_over { some(@position()) } else { none }
   }
 
   // Dusk always ends, and then every bird is as frozen as it was at first.
   claim if old @dusk is some(began) {
-    if @now < began + dusk_ms { @dusk == began } else { @dusk is none and @night.is_untouched() }
+    if @position() < began + 30 * step_size {
+      @dusk == began
+    } else {
+      @dusk is none and @night.is_untouched()
+    }
   }
 
-  claim every cue in result { cue.time % step_ms == 0 }
+  claim every cue in result { cue.time == @pulse.time_of(@pulse.step_at(cue.time)) }
   claim bank.has_no_repeats(result)
 
   // Each call takes up where the last one stopped, and has just what's due.
@@ -220,8 +230,8 @@ pub fn Lake.advance(edit self, elapsed_ms: Size, nightfall: Nightfall) -> List<C
     every cue: Cue {
       result.has(cue)
         == (old @now < cue.time - lookahead_ms <= @now
-          and cue.time % step_ms == 0
-          and bank.is_due(@night, step_at(cue.time), cue.sound))
+          and cue.time == @pulse.time_of(@pulse.step_at(cue.time))
+          and bank.is_due(@night, @pulse.step_at(cue.time), cue.sound))
     }
   }
 
@@ -238,7 +248,7 @@ pub fn Lake.advance(edit self, elapsed_ms: Size, nightfall: Nightfall) -> List<C
   from = @next_step()
   @now += elapsed_ms
   if @dusk is some(began) {
-    if @now >= began + dusk_ms { @freeze() }
+    if @position() >= began + dusk_length { @freeze() }
     return []
   }
 
@@ -247,13 +257,13 @@ pub fn Lake.advance(edit self, elapsed_ms: Size, nightfall: Nightfall) -> List<C
 }
 
 // The first step whose accompaniment hasn't been handed out.
-fn Lake.next_step(self) -> Int { step_at(@now + lookahead_ms) + 1 }
+fn Lake.next_step(self) -> Int { @pulse.step_at(@now + lookahead_ms) + 1 }
 
 fn Lake.has_basked(self) -> Bool {
-  Ending.of(@night) is some(ending) and step_at(@now) >= ending.last_word() + 2 * bar
+  Ending.of(@night) is some(ending) and @step() >= ending.last_word() + 2 * bar
 }
 
 fn Lake.freeze(edit self) {
-  @night = Night(voicing: @voicing)
+  @night = Night(voicing: @voicing, pulse: @pulse)
   @dusk = none
 }

@@ -26,7 +26,7 @@ test "a pluck is timed by its release, and not by its grab or by the pulse" {
   _ = lake.grab(4, q)
   lake.wait(337)
   _ = lake.release(q)
-  expect lake.night.birds[4].plucks.map(pluck => pluck.time) == [1337]
+  expect lake.night.birds[4].plucks.map(pluck => lake.pulse.time_at(pluck.position)) == [1337]
 }
 
 test "a pointer plays harder the further it pulls, either way" {

@@ -1,5 +1,6 @@
 // One night's flock, from all frozen to all free.
 import ./flamingo { Flamingo, Pluck, plucks_to_thaw }
+import ./pulse { Pulse }
 import ./scale { Place, flock_size }
 import ./voicing { Voicing }
 
@@ -8,16 +9,17 @@ data Change { after: Int, voicing: Voicing }
 
 pub type Night {
   pub readonly birds: List<Flamingo>,
+  pub readonly pulse: Pulse,
   first_voicing: Voicing,
   changes: List<Change> = [],
 }
   claim @birds.size == flock_size
 
-pub fn Night.new(voicing: Voicing = Voicing {}) -> Night {
+pub fn Night.new(voicing: Voicing = Voicing {}, take pulse: Pulse = Pulse()) -> Night {
   claim every bird in result.birds { bird.plucks_left() == plucks_to_thaw }
   claim every time: Int { result.voicing_at(time) == voicing }
 
-  Night { birds: List.filled(flock_size, Flamingo()), first_voicing: voicing }
+  Night { birds: List.filled(flock_size, Flamingo()), pulse, first_voicing: voicing }
 }
 
 pub fn Night.pluck(edit self, place: Place, pluck: Pluck) {
@@ -77,12 +79,12 @@ pub fn Night.departures(self) -> List<Place> {
   places
 }
 
-// Sunrise comes when the last ankle is free.
+// Sunrise comes when the last ankle is free. This is its position on the pulse.
 pub fn Night.sunrise(self) -> Int? {
   claim (result is not none) == every bird in @birds { bird.is_free() }
-  claim if result is some(time) {
-    (any bird in @birds { bird.freed_at() == time })
-      and every bird in @birds { bird.freed_at() is some(freed) and freed <= time }
+  claim if result is some(position) {
+    (any bird in @birds { bird.freed_at() == position })
+      and every bird in @birds { bird.freed_at() is some(freed) and freed <= position }
   }
 
   var latest = try @birds[0].freed_at()

@@ -1,13 +1,14 @@
-import ./helpers { free_bird, whole_night }
+import ./helpers { free_bird, pluck_at, whole_night }
+import ./pulse { length_of }
 
 test "the sun waits for the last pluck of the last bird" {
   var night = Night()
   for place in 1..12 { free_bird(edit night, place, 0) }
-  for _ in 0..7 { night.pluck(0, Pluck { time: 5000, strength: 100 }) }
+  for _ in 0..7 { night.pluck(0, pluck_at(5000, strength: 100)) }
   expect night.free_count() == 11 and night.sunrise() is none
 
-  night.pluck(0, Pluck { time: 9000, strength: 1 })
-  expect night.sunrise() == 9000
+  night.pluck(0, pluck_at(9000, strength: 1))
+  expect night.sunrise() == length_of(9000)
 }
 
 test "departures are in the order of leaving, and a tie goes to the lower bird" {

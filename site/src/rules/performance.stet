@@ -3,7 +3,7 @@ import ./bank { Ending }
 import ./cue { Cue }
 import ./flamingo { Pluck, plucks_to_thaw }
 import ./night { Night }
-import ./pulse { bar, beat, cycle, step_at, time_of }
+import ./pulse { bar, beat, cycle, position_of, step_of, step_size }
 import ./scale { Place }
 import ./voicing { Voicing }
 
@@ -17,9 +17,10 @@ pub fn as_heard(played: Night) -> List<(Cue, Voicing)>? {
       return (cue, played.birds[place].plucks[plucks_to_thaw - 1 - plucks_left].voicing)
     }
 
-    latest = kept.partition_point(((_, pluck)) => pluck.time <= cue.time) - 1
-    cut = plucks[latest].1.time - kept[latest].1.time
-    (cue, played.voicing_at(cue.time + cut))
+    position = played.pulse.position_at(cue.time)
+    latest = kept.partition_point(((_, pluck)) => pluck.position <= position) - 1
+    cut = plucks[latest].1.position - kept[latest].1.position
+    (cue, played.voicing_at(played.pulse.time_at(position + cut)))
   })
 }
 
@@ -29,13 +30,16 @@ pub fn cues_of(played: Night) -> List<Cue>? {
   (_, first) = try plucks.first()
   var night = Night()
   var cues = List<Cue>()
-  var next_step = step_at(first.time)
+  var next_step = step_of(first.position)
   for (place, pluck) in plucks {
-    cues.append(bank.cues_between(night, next_step, step_at(pluck.time) + 1))
-    next_step = step_at(pluck.time) + 1
+    cues.append(bank.cues_between(night, next_step, step_of(pluck.position) + 1))
+    next_step = step_of(pluck.position) + 1
     night.pluck(place, pluck)
     plucks_left = night.birds[place].plucks_left()
-    cues.push(Cue { time: pluck.time, sound: :twang(place, plucks_left, pluck.strength) })
+    cues.push(Cue {
+      time: night.pulse.time_at(pluck.position),
+      sound: :twang(place, plucks_left, pluck.strength),
+    })
   }
 
   ending = try Ending.of(night)
@@ -48,7 +52,7 @@ fn plucks_in_order(night: Night) -> List<(Place, Pluck)> {
     for pluck in bird.plucks { plucks.push((place, pluck)) }
   }
 
-  plucks.sorted_by(((_, pluck)) => pluck.time)
+  plucks.sorted_by(((_, pluck)) => pluck.position)
 }
 
 // A rest loses whole cycles and keeps over a bar, so no rhythm changes or moves against the others.
@@ -58,32 +62,32 @@ fn without_long_rests(plucks: [(Place, Pluck)]) -> List<(Place, Pluck)> {
 
   (_, first) = plucks.first() else return []
   var shortened = List<(Place, Pluck)>()
-  var previous = first.time
+  var previous = first.position
   var cut = 0
   for (place, pluck) in plucks {
-    spare = max(0, pluck.time - previous - time_of(bar + beat))
-    cut += spare - spare % time_of(cycle)
-    previous = pluck.time
-    shortened.push((place, Pluck { ..pluck, time: pluck.time - cut }))
+    spare = max(0, pluck.position - previous - position_of(bar + beat))
+    cut += spare - spare % position_of(cycle)
+    previous = pluck.position
+    shortened.push((place, Pluck { ..pluck, position: pluck.position - cut }))
   }
 
   shortened
 }
 
-// Only its time changes, by whole cycles. A rest is shortened just if it's 12.6 seconds or more.
+// Only its position changes, by whole cycles. A rest is shortened just if it's 21 beats or more.
 spec fn keeps_pluck(played: [(Place, Pluck)], kept: [(Place, Pluck)], i: Int) -> Bool {
   (place, pluck) = played[i]
   rest = rest_before(played, i)
-  kept[i] == (place, Pluck { ..pluck, time: kept[i].1.time })
-    and (pluck.time - kept[i].1.time) % 9600 == 0
-    and if rest < 12_600 {
+  kept[i] == (place, Pluck { ..pluck, position: kept[i].1.position })
+    and (pluck.position - kept[i].1.position) % (64 * step_size) == 0
+    and if rest < 84 * step_size {
       rest_before(kept, i) == rest
     } else {
-      3000 <= rest_before(kept, i) < 12_600
+      20 * step_size <= rest_before(kept, i) < 84 * step_size
     }
 }
 
 // The wait before the first pluck isn't part of the piece.
 spec fn rest_before(plucks: [(Place, Pluck)], i: Int) -> Int {
-  if i == 0 { 0 } else { plucks[i].1.time - plucks[i - 1].1.time }
+  if i == 0 { 0 } else { plucks[i].1.position - plucks[i - 1].1.position }
 }

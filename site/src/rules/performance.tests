@@ -1,6 +1,7 @@
 import ./cue { Sound }
 import ./helpers { free_bird, whole_night }
 import ./lake { Lake }
+import ./scale { Scale }
 
 data Move { place: Place, rest_ms: u16, choice: Choice? = none }
 
@@ -85,7 +86,7 @@ test "a piece that's begun after a while has the same birds in the lead as were 
   // This is the bar after the one that the sun rose in.
   cues = cues_of(night) else panic("the sun has risen")
   moved = 15_000 - cues[0].time
-  saved = cues.filter(cue => 336 <= step_at(cue.time + moved) < 352)
+  saved = cues.filter(cue => 336 <= night.pulse.step_at(cue.time + moved) < 352)
   expect saved.map(cue => cue.sound) == bank.cues_between(night, 336, 352).map(cue => cue.sound)
 }
 
@@ -93,15 +94,15 @@ test "a piece that's begun after a while has the same birds in the lead as were 
 // drips haven't yet started or stopped, and the honks haven't yet softened for a larger crowd.
 fn apart_from_lookahead(cues: [(Cue, Voicing)], night: Night) -> List<(Cue, Voicing)> {
   cues.filter_map(((cue, voicing)) => match cue.sound {
-    :drip(place) if is_just_after(cue, night.birds[place].plucks[6..]) => none
-    :honk(place, _) if night.birds.any(bird => is_just_after(cue, bird.plucks[7..])) =>
+    :drip(place) if is_just_after(night, cue, night.birds[place].plucks[6..]) => none
+    :honk(place, _) if night.birds.any(bird => is_just_after(night, cue, bird.plucks[7..])) =>
       (Cue { ..cue, sound: :honk(place, 0) }, voicing)
     else => (cue, voicing)
   })
 }
 
-fn is_just_after(cue: Cue, plucks: [Pluck]) -> Bool {
-  plucks.any(pluck => 0 < cue.time - pluck.time <= 250)
+fn is_just_after(night: Night, cue: Cue, plucks: [Pluck]) -> Bool {
+  plucks.any(pluck => 0 < cue.time - night.pulse.time_at(pluck.position) <= 250)
 }
 
 test "with no long rests, a performance is what was heard, whenever it began" (
@@ -164,4 +165,48 @@ test "a choice in a shortened rest comes in where it was heard, or else with the
   for (cue, voicing) in cues {
     expect (voicing.scale == :frost) == (cue.time >= first_in_frost)
   }
+}
+
+fn digest(cues: [(Cue, Voicing)]) -> Int {
+  var sum = 0
+  for (cue, voicing) in cues {
+    code = match cue.sound {
+      :twang(place, left, _) => 1000 + 10 * place + left
+      :honk(place, loudness) => 2000 + 101 * place + loudness
+      :stamp(place, loudness) => 4000 + 101 * place + loudness
+      :shuffle(loudness) => 6000 + loudness
+      :drip(place) => 7000 + place
+      :long_honk(place) => 8000 + place
+      :glow(place) => 9000 + place
+      else => continue
+    }
+
+    sum = (31 * sum + 10_000 * cue.time + 4 * code + Int(voicing.scale)) % 1_000_000_007
+  }
+
+  sum
+}
+
+fn careless_moves(limit_ms: Int) -> List<Move> {
+  List.filled_by(96, i => Move {
+    place: i / 5 * 7 % 12,
+    rest_ms: u16(i * i * 7919 % limit_ms),
+    choice: if i % 9 == 4 {
+      Choice { voicing: Voicing { scale: Scale.all[i % 4] }, quarters: i % 5 }
+    } else {
+      none
+    },
+  })
+}
+
+// The digests were taken before there was a choice of tempo.
+test "at 100, a careless night is heard and saved as it always was" {
+  (limit_ms, live, saved) = each(
+    (400, 82_041_099, 838_830_128),
+    (1500, 649_079_091, 867_493_473),
+    (30_000, 507_794_593, 727_660_210),
+  )
+
+  (night, heard) = play_live(careless_moves(limit_ms), 30_000, wait_ms: 777)
+  expect digest(heard) == live and as_heard(night).map(cues => digest(cues)) == saved
 }

@@ -1,5 +1,5 @@
 // What a player can count on, as short stories that are proved for every lake. The page never runs
-// them. They spell out the plucks and the tempo, so that a changed constant can't change a promise.
+// them. They spell out the plucks and the steps, so that a changed constant can't change a promise.
 import ./bank { Ending }
 import ./cue { Cue }
 import ./hold { Hand }
@@ -14,7 +14,7 @@ pub fn the_last_release_is_sunrise(take lake: Lake, hand: Hand, place: Place) ->
   was_night = lake.night.sunrise() is none
   _ = lake.release(hand)
   is_last = lake.night.birds.all(bird => bird.plucks.size == 8)
-  was_night and lake.night.sunrise() == if is_last { lake.now } else { none }
+  was_night and lake.night.sunrise() == if is_last { lake.position() } else { none }
 }
 
 // In any half a bar, a bird drips if it has one pluck left, and otherwise it doesn't.
@@ -22,34 +22,40 @@ pub fn one_pluck_left_is_heard(take lake: Lake, place: Place, nightfall: Nightfa
   require lake.dusk is none
   claim result
 
+  first = lake.pulse.step_at(lake.now + lookahead_ms) + 1
+  half_bar_ms = lake.pulse.time_of(first + 7) - (lake.now + lookahead_ms)
+
   // This is the step that the drip is on.
-  spec first = (lake.now + lookahead_ms).floor_div(150) + 1
   spec step = first + (-first - 3 * place).floor_mod(8)
   is_loose = lake.night.birds[place].plucks.size == 7
-  cues = lake.advance(1200, nightfall)
-  prove if is_loose { cues.has(Cue { time: 150 * step, sound: :drip(place) }) }
+  cues = lake.advance(half_bar_ms, nightfall)
+  prove if is_loose {
+    cues.has(Cue { time: lake.pulse.time_of(step), sound: :drip(place) })
+  }
+
   cues.any(cue => cue.sound == :drip(place)) == is_loose
 }
 
 // Until the ending, a frame hands out a bird's honk on just those steps that its rhythm has.
 pub fn a_rhythm_is_heard(take lake: Lake, place: Place, step: Int, frame_ms: Size) -> Bool {
   require lake.dusk is none
-  require 0 < 150 * step - (lake.now + lookahead_ms) <= frame_ms
+  require 0 < lake.pulse.time_of(step) - (lake.now + lookahead_ms) <= frame_ms
   require if Ending.of(lake.night) is some(ending) { step < ending.roll_call } else { true }
   claim result
 
   cues = lake.advance(frame_ms, :when_called)
   prove if bank.call_of(lake.night, place, step) is some(sound) {
-    cues.has(Cue { time: 150 * step, sound })
+    cues.has(Cue { time: lake.pulse.time_of(step), sound })
   }
 
   prove every cue in cues {
-    if cue.time == 150 * step and cue.sound is :honk(bird, _) and bird == place {
+    if cue.time == lake.pulse.time_of(step) and cue.sound is :honk(bird, _) and bird == place {
       bank.call_of(lake.night, place, step) == cue.sound
     }
   }
 
-  is_heard =
-    cues.any(cue => cue.time == 150 * step and cue.sound is :honk(bird, _) and bird == place)
+  is_heard = cues.any(
+    cue => cue.time == lake.pulse.time_of(step) and cue.sound is :honk(bird, _) and bird == place
+  )
   is_heard == (lake.night.birds[place].mutter() is some(mutter) and mutter.has_honk(step))
 }

@@ -7,23 +7,11 @@ pub const fastest_tempo = 160
 pub type Tempo = Int where slowest_tempo <= it <= fastest_tempo
 pub const usual_tempo: Tempo = 100
 
-pub const step_ms = 150
 pub const beat = 4
 pub const bar = 4 * beat
 
 // Whatever the bank is muttering comes round again after this many steps.
 pub const cycle = 4 * bar
-
-pub fn step_at(time: Int) -> Int { time.floor_div(step_ms) }
-
-pub fn time_of(step: Int) -> Int { step * step_ms }
-
-// The time of the nearest step.
-pub fn on_pulse(time: Int) -> Int {
-  claim result % 150 == 0 and -75 < result - time <= 75
-
-  time_of(step_at(time + step_ms / 2))
-}
 
 pub const ns_per_ms = 1_000_000
 
@@ -33,6 +21,16 @@ pub const step_size = 60_000 * ns_per_ms / beat
 pub fn step_of(position: Int) -> Int { position.floor_div(step_size) }
 
 pub fn position_of(step: Int) -> Int { step * step_size }
+
+// The position of the nearest step.
+pub fn on_pulse(position: Int) -> Int {
+  claim result % step_size == 0 and -step_size < 2 * (result - position) <= step_size
+
+  position_of(step_of(position + step_size / 2))
+}
+
+// How far the pulse moves in this many milliseconds at the usual tempo.
+pub fn length_of(usual_ms: Int) -> Int { usual_ms * ns_per_ms * usual_tempo }
 
 // A stretch of one tempo. Its times are counted from its start and not from step to step, and that
 // start is kept to the nanosecond, so rounding to milliseconds never adds up.

@@ -1,16 +1,11 @@
-// Turns the times at which a bird was plucked into a rhythm that sits on the common pulse.
-import ./pulse { bar, beat, cycle, on_pulse, step_at, step_ms }
+// Turns the positions at which a bird was plucked into a rhythm that sits on the common pulse.
+import ./pulse { bar, beat, cycle, on_pulse, step_of, step_size }
 
 // A longer rest than this, in steps, ends one phrase and begins another.
 const longest_rest = bar
 
 // A phrase leaves a beat to breathe in before it comes round again.
 const longest_phrase = cycle - beat
-
-// How far a pluck may be from its note and still be in time. Each is under a quarter of the note,
-// so even playing at another tempo can't slip from one note to the next and still pass.
-const eighth_slack_ms = 74
-const sixteenth_slack_ms = 37
 
 // `offsets` has the step of each honk, counted from the first.
 pub type Rhythm { pub readonly offsets: List<Int> }
@@ -20,13 +15,13 @@ pub type Rhythm { pub readonly offsets: List<Int> }
 // Gaps are rounded one by one, so even playing stays even at any speed. Two plucks never merge.
 fn steps_between(earlier: Int, later: Int) -> Int {
   claim result >= 1
-  claim if later - earlier >= step_ms / 2 {
-    -step_ms / 2 <= result * step_ms - (later - earlier) <= step_ms / 2
+  claim if later - earlier >= step_size / 2 {
+    -step_size / 2 <= result * step_size - (later - earlier) <= step_size / 2
   } else {
     result == 1
   }
 
-  max(1, (later - earlier + step_ms / 2) / step_ms)
+  max(1, (later - earlier + step_size / 2) / step_size)
 }
 
 // A bird with one pluck left is often spared for a while, and one note alone isn't a rhythm. So a
@@ -45,7 +40,7 @@ fn gap_before(plucks: [Int], index: Int) -> Int {
   if index == plucks.size - 1 { (steps - 1) % bar + 1 } else { steps }
 }
 
-// The last phrase in `plucks`, which are times in order.
+// The last phrase in `plucks`, which are positions in order.
 pub fn Rhythm.last_played(plucks: [Int]) -> Rhythm {
   require plucks.size > 0
 
@@ -82,52 +77,53 @@ pub fn Rhythm.last_played(plucks: [Int]) -> Rhythm {
 
 // Whether a phrase was played along with the pulse.
 pub fn is_in_time(phrase: [Int]) -> Bool {
-  // Each pluck is within 74 ms of a different eighth note, or 37 ms of a different sixteenth.
-  claim result == (is_on_notes(phrase, 300, 74) or is_on_notes(phrase, 150, 37))
+  // Each pluck is under a quarter of a note from a different eighth, or a different sixteenth.
+  claim result == (is_on_notes(phrase, 2 * step_size) or is_on_notes(phrase, step_size))
 
   for i in 1..phrase.size {
     if on_pulse(phrase[i]) <= on_pulse(phrase[i - 1]) { return false }
   }
 
-  keeps_to(phrase, 2 * step_ms, eighth_slack_ms) or keeps_to(phrase, step_ms, sixteenth_slack_ms)
+  keeps_to(phrase, 2 * step_size) or keeps_to(phrase, step_size)
 }
 
-fn keeps_to(phrase: [Int], note_ms: Int, slack_ms: Int) -> Bool {
-  phrase.all(time => (time + slack_ms).floor_mod(note_ms) <= 2 * slack_ms)
+// The slack is under a quarter of the note, so even playing at another tempo can't slip from one
+// note to the next and still pass.
+fn keeps_to(phrase: [Int], note: Int) -> Bool {
+  slack = note / 4 - 1
+  phrase.all(position => (position + slack).floor_mod(note) <= 2 * slack)
 }
 
-spec fn is_on_notes(phrase: [Int], note_ms: Int, limit_ms: Int) -> Bool {
-  require note_ms > 0
+spec fn is_on_notes(phrase: [Int], note: Int) -> Bool {
+  require note > 0
 
-  (every time in phrase { -limit_ms <= time - nearest(time, note_ms) <= limit_ms })
-    and every i in 1..phrase.size {
-      nearest(phrase[i - 1], note_ms) < nearest(phrase[i], note_ms)
-    }
+  (every position in phrase { -note < 4 * (position - nearest(position, note)) < note })
+    and every i in 1..phrase.size { nearest(phrase[i - 1], note) < nearest(phrase[i], note) }
 }
 
-spec fn nearest(time: Int, note_ms: Int) -> Int {
-  require note_ms > 0
+spec fn nearest(position: Int, note: Int) -> Int {
+  require note > 0
 
-  (time + note_ms / 2).floor_div(note_ms) * note_ms
+  (position + note / 2).floor_div(note) * note
 }
 
 pub fn notes_of(phrase: [Int]) -> List<Int> { phrase.map(on_pulse) }
 
-// The rhythm of `notes`, which are times on the pulse, and the step that it begins on.
+// The rhythm of `notes`, which are the positions of steps, and the step that it begins on.
 pub fn played_exactly(notes: [Int]) -> (Rhythm, Int) {
   require notes.size > 0
-  proved require every note in notes { note % step_ms == 0 }
+  proved require every note in notes { note % step_size == 0 }
   proved require every i in 1..notes.size { notes[i - 1] < notes[i] }
   claim result.0 == Rhythm.last_played(notes)
 
   // Each honk has its note's place in the bar.
   spec first = notes.size - result.0.offsets.size
   claim every i, offset in result.0.offsets {
-    (result.1 + offset - notes[first + i] / step_ms) % bar == 0
+    (result.1 + offset - notes[first + i] / step_size) % bar == 0
   }
 
   rhythm = Rhythm.last_played(notes)
-  (rhythm, step_at(notes[notes.size - rhythm.offsets.size]))
+  (rhythm, step_of(notes[notes.size - rhythm.offsets.size]))
 }
 
 // How often the rhythm repeats, which is every two bars if it fits in them and otherwise four.

@@ -1,4 +1,9 @@
-fn offsets_of(plucks: [Int]) -> List<Int> { Rhythm.last_played(plucks).offsets }
+import ./pulse { length_of }
+
+// The rhythm of plucks at these times, at the usual tempo.
+fn rhythm_of(times: [Int]) -> Rhythm { Rhythm.last_played(times.map(length_of)) }
+
+fn offsets_of(times: [Int]) -> List<Int> { rhythm_of(times).offsets }
 
 test "a rhythm that's played a little sloppily comes back exact" {
   // This is "shave and a haircut, two bits".
@@ -28,8 +33,8 @@ test "a phrase that's too long keeps its end" {
 }
 
 test "a short phrase comes round in two bars, and a long one in four" {
-  short = Rhythm.last_played([0, 2100, 4200])
-  long = Rhythm.last_played([0, 2100, 4350])
+  short = rhythm_of([0, 2100, 4200])
+  long = rhythm_of([0, 2100, 4350])
   expect (short.period(), long.period()) == (32, 64)
   expect short.has_honk(32 + 14) and not long.has_honk(32 + 14) and long.has_honk(64 + 14)
 }
