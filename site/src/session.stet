@@ -78,7 +78,7 @@ pub fn set_voicing(voicing: Voicing) {
   Speaker.send(:set_voicing(voicing))
 }
 
-pub fn call_night() { schedule(@lake.call_night()) }
+pub fn call_night() { @lake.call_night() }
 
 pub fn slip(hand: Hand) { @lake.slip(hand) }
 

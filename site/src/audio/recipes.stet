@@ -32,7 +32,7 @@ pub fn parts_of(sound: Sound, voicing: Voicing) -> List<Part> {
     :stamp(place, loudness) => stamp(scale.hertz(place) / 2.0, share(loudness))
     :shuffle(loudness) => [Part(:hiss(Hiss(6500.0)), Envelope(0.008, 0.1), 0.09 * share(loudness))]
     :glow(place) => [Part(:blip(Blip(scale.hertz(place))), Envelope(1.6, 6.0, hold: 1.6), 0.045)]
-    :freeze(place) => chime(2.0 * scale.hertz(place))
+    :freeze(place, last_scale) => chime(2.0 * last_scale.hertz(place))
   }
 }
 

@@ -39,8 +39,8 @@ test "the bass, the drips, the sun's chord and the chimes are in tune with their
     (Sound.stamp(place, 100), 1.0),
     (Sound.drip(place), 4.0),
     (Sound.glow(place), 1.0),
-    (Sound.freeze(place), 2.0),
-    (Sound.freeze(place), 8.0),
+    (Sound.freeze(place, scale), 2.0),
+    (Sound.freeze(place, scale), 8.0),
   )
 
   // This is after a stamp or a drip has slid to its note, and before a chime's overtone has died.

@@ -145,7 +145,7 @@ fn pan_of(sound: Sound) -> F64 {
       | :honk(place, _)
       | :long_honk(place)
       | :glow(place)
-      | :freeze(place) => 0.2 + 0.6 * F64(place) / F64(flock_size - 1)
+      | :freeze(place, _) => 0.2 + 0.6 * F64(place) / F64(flock_size - 1)
   }
 }
 

@@ -17,7 +17,7 @@ test "no amount of waiting brings the day, but the last bird does, and dusk take
   _ = lake.advance(14_000, :when_called)
   expect (daylight_of(lake), drizzle_of(lake)) == (1.0, 0.0)
 
-  _ = lake.call_night()
+  lake.call_night()
   _ = lake.advance(4499, :when_called)
   expect daylight_of(lake) < 0.001 and drizzle_of(lake) > 0.999
 }

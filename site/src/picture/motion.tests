@@ -48,7 +48,9 @@ test "a bird that's called back turns where it is, and is home when the ice clos
   var lake = after_one_leaves()
   pass(edit lake, each(100, 1500, 9000))
   turned_at = pose_of(lake, 2, laptop).spot
-  closing = lake.call_night()[2]
+  lake.call_night()
+  var ahead = copy lake
+  closing = ahead.advance(4500, :when_called)[2]
   expect pose_of(lake, 2, laptop).spot == turned_at
 
   pass(edit lake, closing.time - lake.now)

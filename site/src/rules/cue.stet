@@ -1,7 +1,7 @@
 // What the rules ask to be heard. A sound names a bird and never a pitch, so no rule can detune
 // one.
 import ./flamingo { PlucksLeft, Strength }
-import ./scale { Place }
+import ./scale { Place, Scale }
 
 // A percentage of a sound's full volume.
 pub type Loudness = Int where 0 <= it <= 100
@@ -22,7 +22,7 @@ pub type Sound =
   | shuffle(Loudness)
   // One note of the chord that the sun rises to.
   | glow(Place)
-  // The ice closes round a bird again.
-  | freeze(Place)
+  // The ice closes round a bird again, in the scale that the night ended in.
+  | freeze(place: Place, scale: Scale)
 
 pub data Cue { time: Int, sound: Sound }

@@ -170,23 +170,32 @@ pub fn Lake.set_voicing(edit self, voicing: Voicing) {
   if @dusk is none { @night.change_voicing(voicing, @now + lookahead_ms) }
 }
 
-// Sends the birds back to the ice, and returns the sound of it closing round each in turn.
-pub fn Lake.call_night(edit self) -> List<Cue> {
+// Sends the birds back to the ice.
+pub fn Lake.call_night(edit self) {
   claim identical(@night, old @night) and @now == old @now and @voicing == old @voicing
   claim @dusk == ((old @dusk) else @position())
 
-  if @dusk is not none { return [] }
+  if @dusk is not none { return }
   @slip_all()
   @dusk = @position()
-  List.filled_by(flock_size, place => Cue {
-    time: @pulse.time_of(freezing_step(@position(), place)),
-    sound: :freeze(place),
-  })
 }
 
 // The birds freeze one to a step, from the lowest up, as dusk ends.
 pub fn freezing_step(dusk: Int, place: Place) -> Int {
   step_of(dusk + dusk_length) - (flock_size - 1 - place)
+}
+
+// The sound of the ice closing round each bird that freezes from step `from` up to step `to`.
+fn chimes_between(night: Night, pulse: Pulse, dusk: Int, from: Int, to: Int) -> List<Cue> {
+  var cues = List<Cue>()
+  for place in 0..flock_size {
+    step = freezing_step(dusk, place)
+    if not (from <= step < to) { continue }
+    time = pulse.time_of(step)
+    cues.push(Cue { time, sound: :freeze(place, night.voicing_at(time).scale) })
+  }
+
+  cues
 }
 
 pub fn Lake.is_piece_over(self) -> Bool {
@@ -248,11 +257,16 @@ pub fn Lake.advance(edit self, elapsed_ms: Size, nightfall: Nightfall) -> List<C
   from = @next_step()
   @now += elapsed_ms
   if @dusk is some(began) {
+    chimes = chimes_between(@night, @pulse, began, from, @next_step())
     if @position() >= began + dusk_length { @freeze() }
+    return chimes
+  }
+
+  if nightfall == :by_itself and @has_basked() {
+    @call_night()
     return []
   }
 
-  if nightfall == :by_itself and @has_basked() { return @call_night() }
   bank.cues_between(@night, from, @next_step())
 }
 

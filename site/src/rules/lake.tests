@@ -85,11 +85,13 @@ test "calling the night twice brings it once, and nothing can be played until it
   var lake = Lake()
   lake.tap(2, 8)
   _ = lake.grab(0, mouse)
-  expect lake.call_night().map(cue => cue.sound) == List.filled_by(12, place => Sound.freeze(place))
+  lake.call_night()
   expect lake.release(mouse) is none
 
-  expect lake.advance(4499, :when_called) == []
-  expect lake.call_night() == []
+  // It was called at 2.4 s.
+  expect lake.advance(4499, :when_called)
+    == List.filled_by(12, place => Cue { time: 5250 + 150 * place, sound: :freeze(place, :lagoon) })
+  lake.call_night()
   expect lake.grab(0, q) is none
   lake.wait(1)
   expect lake.night == Night() and lake.dusk is none
@@ -113,11 +115,11 @@ test "a choice at dusk is for the next night" {
   frost = Voicing { scale: :frost }
   var lake = Lake()
   lake.tap(2, 1)
-  _ = lake.call_night()
+  lake.call_night()
   lake.set_voicing(frost)
   expect lake.night.voicing_at(6000) == Voicing {}
 
-  lake.wait(4500)
+  expect lake.advance(4500, :when_called).last()?.sound == :freeze(11, :lagoon)
   lake.tap(2, 1)
   expect lake.night.voicing_at(6000) == frost and lake.night.birds[2].plucks[0].voicing == frost
 }
