@@ -1,3 +1,6 @@
+import ../rules/pulse { Tempo }
+import ./daylight { daylight_of }
+
 const laptop = Stage { width: 1280.0, height: 800.0 }
 
 fn pass(edit lake: Lake, ms: Size) { _ = lake.advance(ms, :when_called) }
@@ -55,4 +58,52 @@ test "a bird that's called back turns where it is, and is home when the ice clos
 
   pass(edit lake, closing.time - lake.now)
   expect pose_of(lake, 2, laptop).spot == laptop.ice_spot(2)
+}
+
+test "at any tempo, the walk takes five beats, and the pop isn't hurried" {
+  (tempo, walk_ms) = each((60, 5000), (160, 1875))
+  var lake = Lake(tempo: tempo)
+  free(edit lake, 2)
+  pass(edit lake, 320)
+  expect distance_walked(lake, 2) == 0.0
+  pass(edit lake, walk_ms - 321)
+  expect 0.999 < distance_walked(lake, 2) < 1.0
+  pass(edit lake, 1)
+  expect distance_walked(lake, 2) == 1.0
+}
+
+fn free(edit lake: Lake, place: Place) {
+  for _ in 0..8 {
+    _ = lake.grab(place, :pointer(1))
+    _ = lake.release(:pointer(1))
+  }
+}
+
+test "the picture never jumps as the tempo changes" (first: Tempo, others: List<Tempo>) {
+  tempos = [first] + others
+  var lake = Lake()
+  for place in 0..11 { free(edit lake, place) }
+  _ = lake.grab(11, :key("]"))
+
+  // The changes come while a bird is held, as it rings and walks, at sunrise and at dusk.
+  for frame in 0..400 {
+    if frame == 20 { _ = lake.release(:key("]")) }
+    if frame == 30 { free(edit lake, 11) }
+    if frame == 190 { lake.call_night() }
+    before = copy lake
+    if frame % 7 == 0 {
+      lake.set_tempo(tempos[frame / 7 % tempos.size])
+      expect pose_of(lake, 11, laptop) == pose_of(before, 11, laptop)
+    }
+
+    // The fastest walk is from dusk's start to the first bird's freezing, 1.7 s later.
+    pass(edit lake, 40)
+    for place in [0, 11] {
+      expect (distance_walked(lake, place) - distance_walked(before, place)).abs() < 0.03
+    }
+
+    expect (daylight_of(lake) - daylight_of(before)).abs() < 0.02
+  }
+
+  expect lake.night.is_untouched()
 }

@@ -4,7 +4,7 @@ import ./cue { Cue, Sound }
 import ./flamingo { Pluck }
 import ./hold { Hand, Hold }
 import ./night { Night }
-import ./pulse { Pulse, bar, step_of, step_size }
+import ./pulse { Pulse, Tempo, bar, step_of, step_size, usual_tempo }
 import ./scale { Place, flock_size }
 import ./voicing { Voicing }
 
@@ -23,12 +23,14 @@ pub type Lake {
   pub readonly night: Night,
   pub readonly holds: List<Hold?>,
   pub readonly now: Int = 0,
-  pub readonly pulse: Pulse = Pulse(),
+  // It runs on from night to night. The night has its own, which stays as it was once dusk comes.
+  pub readonly pulse: Pulse,
   // The position at which the birds began walking back, for as long as they're doing so.
   pub readonly dusk: Int? = none,
   pub readonly voicing: Voicing = Voicing {},
 }
-  claim @holds.size == flock_size
+  claim @holds.size == flock_size and @now >= 0
+  claim @dusk is not none or identical(@night.pulse, @pulse)
   // Only a bird that's in the ice can be held.
   claim every place in 0..flock_size { @holds[place] is none or not @night.birds[place].is_free() }
   // A hand holds one bird.
@@ -50,7 +52,10 @@ pub type Lake {
 
 fn no_holds() -> List<Hold?> { List.filled(flock_size, none) }
 
-pub fn Lake.new() -> Lake { Lake { night: Night(), holds: no_holds() } }
+pub fn Lake.new(tempo: Tempo = usual_tempo) -> Lake {
+  pulse = Pulse(tempo: tempo)
+  Lake { night: Night(pulse: pulse), holds: no_holds(), pulse }
+}
 
 // Where the pulse has got to.
 pub fn Lake.position(self) -> Int { @pulse.position_at(@now) }
@@ -168,6 +173,11 @@ pub fn Lake.set_voicing(edit self, voicing: Voicing) {
 
   @voicing = voicing
   if @dusk is none { @night.change_voicing(voicing, @now + lookahead_ms) }
+}
+
+pub fn Lake.set_tempo(edit self, tempo: Tempo) {
+  @pulse.change_tempo(tempo, @now + lookahead_ms)
+  if @dusk is none { @night.change_tempo(tempo, @now + lookahead_ms) }
 }
 
 // Sends the birds back to the ice.

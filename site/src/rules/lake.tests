@@ -123,3 +123,146 @@ test "a choice at dusk is for the next night" {
   lake.tap(2, 1)
   expect lake.night.voicing_at(6000) == frost and lake.night.birds[2].plucks[0].voicing == frost
 }
+
+// Lets time pass until a moment, and returns all that's handed out.
+fn Lake.run_to(edit self, time: Int) -> List<Cue> { @advance(time - @now, :when_called) }
+
+fn Lake.pluck_at(edit self, place: Place, times: [Int]) {
+  for time in times {
+    _ = @run_to(time)
+    _ = @grab(place, q)
+    _ = @release(q)
+  }
+}
+
+fn honk_times(cues: [Cue]) -> List<Int> {
+  cues.filter(cue => cue.sound is :honk(_, _)).map(cue => cue.time)
+}
+
+test "long-short-short comes back as it was played, at the tempo that it was played in" {
+  (tempo, step_ms, first_ms, steps) = each(
+    (120, 125, 6000, [0, 4, 6, 8, 12, 14, 16, 20]),
+    (100, 150, 7200, [0, 3, 5, 7, 10, 12, 14, 17]),
+  )
+
+  var lake = Lake(tempo: tempo)
+  lake.pluck_at(3, [0, 500, 750, 1000, 1500, 1750, 2000, 2500])
+  twice = steps.map(step => step) + steps.map(step => step + 32)
+  expect honk_times(lake.run_to(first_ms + 60 * step_ms))
+    == twice.map(step => first_ms + step_ms * step)
+}
+
+test "at 60, a pluck is in time if it's under 125 ms from its eighth note" {
+  (third_ms, steps) = each(
+    (2120, [0, 4, 8, 12, 16, 20, 24, 28]),
+    (2124, [0, 4, 8, 12, 16, 20, 24, 28]),
+    // The gap after this one is three and a half steps, which rounds up.
+    (2125, [0, 4, 9, 13, 17, 21, 25, 29]),
+    (2130, [0, 4, 9, 12, 16, 20, 24, 28]),
+  )
+
+  var lake = Lake(tempo: 60)
+  lake.pluck_at(3, [0, 900, third_ms, 3000, 4000, 5000, 6000, 7000])
+  expect honk_times(lake.run_to(19_000)) == steps.map(step => 12_000 + 250 * step)
+}
+
+test "a tempo comes in on the first beat that's over 250 ms later" {
+  (chosen_at, beats) = each(
+    (2000, [2400, 2800, 3200]),
+    (2149, [2400, 2800, 3200]),
+    (2150, [2400, 3000, 3400]),
+    (2200, [2400, 3000, 3400]),
+  )
+
+  var lake = Lake()
+  lake.wait(chosen_at)
+  lake.set_tempo(150)
+  expect [16, 20, 24].map(step => lake.pulse.time_of(step)) == beats
+}
+
+test "a phrase that spans a change of tempo is measured in sixteenths" {
+  var lake = Lake()
+  lake.pluck_at(3, [0, 600, 1200, 1800])
+  _ = lake.run_to(2000)
+  lake.set_tempo(150)
+  lake.pluck_at(3, [2400, 2800, 3200, 3600])
+  expect honk_times(lake.run_to(8400)) == List.filled_by(8, i => 5600 + 400 * i)
+}
+
+test "at 140, a thousand stamps take 428,571 ms" {
+  var lake = Lake(tempo: 140)
+  lake.pluck_at(3, [0; 8])
+  stamps = lake.run_to(435_000).filter(cue => cue.sound is :stamp(_, _))
+  for i in 0..7 {
+    expect (stamps[i + 1000].time - stamps[i].time - 428_571).abs() <= 1
+  }
+}
+
+test "the ending and dusk are the same in beats at any tempo" {
+  (tempo, roll_call, chord, last_word, dusk, night) = each(
+    (60, 28_000, 32_000, 38_000, 46_000, 53_500),
+    (160, 10_500, 12_000, 14_250, 17_250, 20_063),
+  )
+
+  var lake = Lake(tempo: tempo)
+  for place in 0..12 { lake.pluck_at(place, [0; 8]) }
+  cues = lake.advance(dusk - 1, :by_itself)
+  honks = honk_times(cues)
+  expect honks[honks.size - 13] == roll_call and honks.last() == last_word
+  expect cues.first_where(cue => cue.sound is :long_honk(_))?.time == chord
+
+  expect lake.dusk is none
+  _ = lake.advance(1, :by_itself)
+  expect lake.run_to(night - 1).size == 12 and lake.dusk is not none
+  lake.wait(1)
+  expect lake.dusk is none and lake.night.is_untouched()
+}
+
+test "a tempo that's chosen at dusk moves the chimes, and is for the next night" {
+  var lake = Lake()
+  lake.pluck_at(2, [0])
+  lake.call_night()
+  called = copy lake.night
+  lake.set_tempo(150)
+  expect lake.night == called
+
+  expect lake.run_to(3200).map(cue => cue.time) == List.filled_by(12, place => 2100 + 100 * place)
+  expect lake.dusk is none and lake.night.pulse.time_of(36) == 3800
+}
+
+data Frame { ms: u8, tempo: Tempo? }
+
+// Frees every bird at once, and returns the accompaniment up to the last word, and then dusk's.
+fn heard_through(frames: [Frame]) -> List<Cue> {
+  var lake = Lake()
+  for place in 0..12 { lake.pluck_at(place, [0; 8]) }
+  var cues = List<Cue>()
+  var count = 0
+  while not lake.night.is_untouched() {
+    frame = frames[count % frames.size]
+    if frame.tempo is some(tempo) { lake.set_tempo(tempo) }
+    cues.append(lake.advance(50 + Int(frame.ms), :by_itself))
+    count += 1
+  }
+
+  cues
+}
+
+test "no change of tempo drops, repeats or reorders a sound" (first: Frame, others: List<Frame>) {
+  set_time_limit(120s)
+  steady = heard_through([Frame { ms: 250, tempo: none }])
+  changed = heard_through([first] + others)
+  expect changed.map(cue => cue.sound) == steady.map(cue => cue.sound)
+  for i in 1..changed.size {
+    expect (changed[i].time - changed[i - 1].time).sign()
+      == (steady[i].time - steady[i - 1].time).sign()
+  }
+}
+
+test "birds on the bank keep their rhythms at a new pace" {
+  var lake = Lake(tempo: 120)
+  lake.pluck_at(3, [0, 500, 750, 1000, 1500, 1750, 2000, 2500])
+  _ = lake.run_to(6600)
+  lake.set_tempo(60)
+  expect honk_times(lake.run_to(13_000)) == [7000, 8000, 8500, 9000, 10_000, 13_000]
+}

@@ -1,6 +1,6 @@
 // One night's flock, from all frozen to all free.
 import ./flamingo { Flamingo, Pluck, plucks_to_thaw }
-import ./pulse { Pulse }
+import ./pulse { Pulse, Tempo }
 import ./scale { Place, flock_size }
 import ./voicing { Voicing }
 
@@ -45,6 +45,8 @@ pub fn Night.change_voicing(edit self, voicing: Voicing, after: Int) {
 
   @changes.push(Change { after, voicing })
 }
+
+pub fn Night.change_tempo(edit self, tempo: Tempo, after: Int) { @pulse.change_tempo(tempo, after) }
 
 pub fn Night.is_untouched(self) -> Bool { @birds.all(bird => bird.plucks.is_empty()) }
 
