@@ -14,7 +14,7 @@ import ./story { Story }
 with Speaker = BrowserSpeaker {}
 
 // Only playing thaws a bird, so no timer, frame or choice may let one go.
-claim never uses Night.pluck except [Lake.release, performance.cues_of]
+claim never uses Night.pluck except [Lake.release, performance.replay]
 claim never uses Lake.release except [session.release]
 claim never uses session.release except [keyboard.let_go, flock.Bird]
 

@@ -127,7 +127,7 @@ pub spec fn has_no_repeats<T: Equal>(items: [T]) -> Bool {
   }
 }
 
-fn sounds_at(night: Night, step: Int) -> List<Sound> {
+pub fn sounds_at(night: Night, step: Int) -> List<Sound> {
   claim every sound: Sound { result.has(sound) == is_due(night, step, sound) }
   claim has_no_repeats(result)
 

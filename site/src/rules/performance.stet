@@ -1,49 +1,76 @@
 // A finished night as a list of cues, which is worked out by playing its plucks again.
 import ./bank { Ending }
-import ./cue { Cue }
+import ./cue { Cue, Sound }
 import ./flamingo { Pluck, plucks_to_thaw }
 import ./night { Night }
-import ./pulse { bar, beat, cycle, position_of, step_of, step_size }
+import ./pulse { Pulse, bar, beat, cycle, ns_per_ms, position_of, step_of, step_size }
 import ./scale { Place }
 import ./voicing { Voicing }
 
-// The night's cues, each with the scale and voices that it was heard with. A shortened rest keeps
-// its beginning, so a choice that was made later in it comes in with the next pluck.
+// Everything from the first twang to the last word, in order, each with the tempo, scale and voices
+// that it was heard with. It's none until sunrise. A shortened rest keeps its beginning, so a
+// choice that was made later in it comes in with the next pluck.
 pub fn as_heard(played: Night) -> List<(Cue, Voicing)>? {
   plucks = plucks_in_order(played)
   kept = without_long_rests(plucks)
-  (try cues_of(played)).map(cue => {
-    if cue.sound is :twang(place, plucks_left, _) {
+  cuts = cuts_between(plucks, kept, played.pulse)
+  (try replay(kept)).map(((position, sound)) => {
+    cut = cut_before(cuts, position)
+    time = (played.pulse.ns_at(position + cut.length) - cut.ns).ceil_div(ns_per_ms)
+    cue = Cue { time, sound }
+    if sound is :twang(place, plucks_left, _) {
       return (cue, played.birds[place].plucks[plucks_to_thaw - 1 - plucks_left].voicing)
     }
 
-    position = played.pulse.position_at(cue.time)
-    latest = kept.partition_point(((_, pluck)) => pluck.position <= position) - 1
-    cut = plucks[latest].1.position - kept[latest].1.position
-    (cue, played.voicing_at(played.pulse.time_at(position + cut)))
+    (cue, played.voicing_at(played.pulse.time_at(position + cut.length)))
   })
 }
 
-// Everything from the first twang to the last word, in order. It's none until sunrise.
-pub fn cues_of(played: Night) -> List<Cue>? {
-  plucks = without_long_rests(plucks_in_order(played))
+// All that has been cut before a pluck, on the pulse and in time. `position` is where that leaves
+// the pluck.
+data Cut { position: Int, length: Int, ns: Int }
+
+fn cuts_between(played: [(Place, Pluck)], kept: [(Place, Pluck)], pulse: Pulse) -> List<Cut> {
+  var cuts = List<Cut>()
+  var length = 0, ns = 0
+  for i, (_, pluck) in played {
+    position = kept[i].1.position
+    ns += pulse.ns_at(pluck.position) - pulse.ns_at(position + length)
+    length = pluck.position - position
+    cuts.push(Cut { position, length, ns })
+  }
+
+  cuts
+}
+
+fn cut_before(cuts: [Cut], position: Int) -> Cut {
+  cuts[cuts.partition_point(cut => cut.position <= position) - 1]
+}
+
+// The sounds that these plucks lead to, each with its position.
+fn replay(plucks: [(Place, Pluck)]) -> List<(Int, Sound)>? {
   (_, first) = try plucks.first()
   var night = Night()
-  var cues = List<Cue>()
+  var sounds = List<(Int, Sound)>()
   var next_step = step_of(first.position)
   for (place, pluck) in plucks {
-    cues.append(bank.cues_between(night, next_step, step_of(pluck.position) + 1))
+    sounds.append(accompaniment(night, next_step, step_of(pluck.position) + 1))
     next_step = step_of(pluck.position) + 1
     night.pluck(place, pluck)
-    plucks_left = night.birds[place].plucks_left()
-    cues.push(Cue {
-      time: night.pulse.time_at(pluck.position),
-      sound: :twang(place, plucks_left, pluck.strength),
-    })
+    sounds.push((pluck.position, :twang(place, night.birds[place].plucks_left(), pluck.strength)))
   }
 
   ending = try Ending.of(night)
-  cues + bank.cues_between(night, next_step, ending.last_word() + 1)
+  sounds + accompaniment(night, next_step, ending.last_word() + 1)
+}
+
+fn accompaniment(night: Night, from: Int, to: Int) -> List<(Int, Sound)> {
+  var sounds = List<(Int, Sound)>()
+  for step in from..to {
+    sounds.append(bank.sounds_at(night, step).map(sound => (position_of(step), sound)))
+  }
+
+  sounds
 }
 
 fn plucks_in_order(night: Night) -> List<(Place, Pluck)> {

@@ -1,12 +1,15 @@
 import ./cue { Sound }
 import ./helpers { free_bird, whole_night }
 import ./lake { Lake }
+import ./pulse { Tempo }
 import ./scale { Scale }
 
 data Move { place: Place, rest_ms: u16, choice: Choice? = none }
 
 // It's made this many quarters of the way through a move's rest.
-data Choice { voicing: Voicing, quarters: Int } where 0 <= quarters <= 4
+data Choice { voicing: Voicing, quarters: Int, tempo: Tempo = 100 } where 0 <= quarters <= 4
+
+fn cues_of(night: Night) -> List<Cue>? { (try as_heard(night)).map(((cue, _)) => cue) }
 
 // A synth gives each sound the voicing that it has when the sound is sent.
 fn listen(edit lake: Lake, ms: Size) -> List<(Cue, Voicing)> {
@@ -14,9 +17,14 @@ fn listen(edit lake: Lake, ms: Size) -> List<(Cue, Voicing)> {
   cues.map(cue => (cue, lake.voicing))
 }
 
+// Listens until a time, but stops just short of a position.
+fn listen_within(edit lake: Lake, time: Int, limit: Int) -> List<(Cue, Voicing)> {
+  listen(edit lake, min(time, lake.pulse.time_at(limit) - 1) - lake.now)
+}
+
 // Plays a whole night on a lake, and returns it with all that was heard. The moves repeat, their
-// rests are kept under `limit_ms`, and a move whose bird has left plays the lowest that hasn't.
-fn play_live(moves: [Move], limit_ms: Int, wait_ms: Size = 0) -> (Night, List<(Cue, Voicing)>) {
+// rests are kept under `limit_beats`, and a move whose bird has left plays the lowest that hasn't.
+fn play_live(moves: [Move], limit_beats: Int, wait_ms: Size = 0) -> (Night, List<(Cue, Voicing)>) {
   var lake = Lake()
   var heard = listen(edit lake, wait_ms)
   for i in 0..96 {
@@ -27,14 +35,16 @@ fn play_live(moves: [Move], limit_ms: Int, wait_ms: Size = 0) -> (Night, List<(C
       :pointer(1),
     )
 
-    rest_ms = Int(move.rest_ms) % limit_ms
+    rest_ms = Int(move.rest_ms) % (600 * limit_beats)
     release_at = lake.now + rest_ms
+    limit = lake.position() + position_of(4 * limit_beats)
     if move.choice is some(choice) {
-      heard.append(listen(edit lake, rest_ms * choice.quarters / 4))
+      heard.append(listen_within(edit lake, lake.now + rest_ms * choice.quarters / 4, limit))
       lake.set_voicing(choice.voicing)
+      lake.set_tempo(choice.tempo)
     }
 
-    heard.append(listen(edit lake, release_at - lake.now))
+    heard.append(listen_within(edit lake, release_at, limit))
     twang = lake.release(:pointer(1)) else panic("a bird is held")
     heard.push((Cue { time: lake.now, sound: twang }, lake.voicing))
   }
@@ -110,14 +120,14 @@ test "with no long rests, a performance is what was heard, whenever it began" (
   wait_seconds: u8,
 ) {
   set_time_limit(120s)
-  (night, heard) = play_live(moves, 12_600, wait_ms: 1000 * Int(wait_seconds))
+  (night, heard) = play_live(moves, 21, wait_ms: 1000 * Int(wait_seconds))
   cues = as_heard(night) else panic("the sun has risen")
   expect apart_from_lookahead(cues, night) == apart_from_lookahead(heard, night)
 }
 
 test "cutting long rests changes no bird's rhythm, or its place in the cycle" (moves: List<Move>) {
   set_time_limit(120s)
-  (played, _) = play_live(moves, 30_000)
+  (played, _) = play_live(moves, 50)
   var shortened = Night()
   for (place, pluck) in without_long_rests(plucks_in_order(played)) {
     shortened.pluck(place, pluck)
@@ -140,7 +150,7 @@ test "with long rests cut, the twangs and the ending still have the voicing that
   moves: List<Move>,
 ) {
   set_time_limit(120s)
-  (night, heard) = play_live(moves, 30_000)
+  (night, heard) = play_live(moves, 50)
   cues = as_heard(night) else panic("the sun has risen")
   expect twangs_in(cues) == twangs_in(heard)
   expect cues[cues.size - 1].1 == heard[heard.size - 1].1
@@ -207,6 +217,101 @@ test "at 100, a careless night is heard and saved as it always was" {
     (30_000, 507_794_593, 727_660_210),
   )
 
-  (night, heard) = play_live(careless_moves(limit_ms), 30_000, wait_ms: 777)
+  (night, heard) = play_live(careless_moves(limit_ms), 50, wait_ms: 777)
   expect digest(heard) == live and as_heard(night).map(cues => digest(cues)) == saved
+}
+
+// Plays all the plucks after the first `skipped` in one instant.
+fn finish(edit lake: Lake, skipped: Int) -> List<Cue> {
+  for i in skipped..96 { pluck_once(edit lake, i / 8) }
+  cues_of(lake.night) else panic("the sun has risen")
+}
+
+fn pluck_once(edit lake: Lake, place: Place) {
+  _ = lake.grab(place, :pointer(1))
+  _ = lake.release(:pointer(1))
+}
+
+test "a phrase that spans a change of tempo is saved as it came back" {
+  var lake = Lake()
+  for time in [0, 600, 1200, 1800, 2000, 2400, 2800, 3200, 3600] {
+    _ = listen(edit lake, time - lake.now)
+    if time == 2000 { lake.set_tempo(150) } else { pluck_once(edit lake, 0) }
+  }
+
+  honks = finish(edit lake, 8).filter(cue => cue.sound is :honk(0, _))
+  expect honks[..8].map(cue => cue.time) == List.filled_by(8, i => 5600 + 400 * i)
+}
+
+test "a rest of 21 beats or more loses four bars at a time" {
+  (tempo, rest_ms, saved_ms) = each(
+    (60, 20_000, 20_000),
+    (60, 20_999, 20_999),
+    (60, 21_000, 5000),
+    (60, 22_000, 6000),
+    (160, 7874, 7874),
+    (160, 7875, 1875),
+    (160, 20_000, 2000),
+  )
+
+  var lake = Lake(tempo: tempo)
+  pluck_once(edit lake, 0)
+  _ = listen(edit lake, rest_ms)
+  expect finish(edit lake, 1)[1].time == saved_ms
+}
+
+test "a tempo in a shortened rest comes in where it was heard, or else with the next pluck" {
+  // The rest is 24 and a half beats, and its first eight and a half are kept.
+  (chosen_at, stamps) = each(
+    (3000, [3000, 3600, 4000, 4400, 4800, 5200, 5600]),
+    (6000, [3000, 3600, 4200, 4800, 5300, 5700, 6100]),
+  )
+
+  var lake = Lake()
+  for _ in 0..8 { pluck_once(edit lake, 0) }
+  _ = listen(edit lake, chosen_at)
+  lake.set_tempo(150)
+  _ = listen(edit lake, lake.pulse.time_of(98) - lake.now)
+  cues = finish(edit lake, 8).filter(cue => cue.sound is :stamp(_, _))
+  expect cues[..7].map(cue => cue.time) == stamps
+}
+
+test "the rounding of one cut doesn't add to the next" {
+  var lake = Lake(tempo: 140)
+  for i in 0..96 {
+    _ = listen(edit lake, 12_000 * i - lake.now)
+    pluck_once(edit lake, i / 8)
+  }
+
+  // Each rest is 28 beats, and 12 are kept.
+  twangs = finish(edit lake, 96).filter(cue => cue.sound is :twang(_, _, _))
+  for i, twang in twangs { expect (140 * twang.time - 12 * 60_000 * i).abs() <= 140 }
+}
+
+test "after the last word, or once night is called, no tempo alters the piece" (
+  moves: List<Move>,
+  tempo: Tempo,
+  is_called: Bool,
+) {
+  set_time_limit(120s)
+  var lake = Lake()
+  for i in 0..96 {
+    if moves.get(i) is some(move) {
+      _ = listen(edit lake, Int(move.rest_ms) % 9000)
+      if move.choice is some(choice) { lake.set_tempo(choice.tempo) }
+    }
+
+    pluck_once(edit lake, i / 8)
+  }
+
+  piece = as_heard(lake.night)
+  ending = Ending.of(lake.night) else panic("the sun has risen")
+  if is_called {
+    lake.call_night()
+  } else {
+    _ = listen(edit lake, lake.pulse.time_of(ending.last_word()) - lake.now)
+  }
+
+  lake.set_tempo(tempo)
+  expect piece is not none and as_heard(lake.night) == piece
 }
