@@ -2,13 +2,14 @@
 import ../rules/bank { chord_ms }
 import ../rules/cue { Sound }
 import ../rules/flamingo { PlucksLeft, pop_ms }
+import ../rules/pulse { Tempo, usual_tempo }
 import ../rules/voicing { Voicing }
 import ./honk { Honk, HonkVoice }
 import ./part { Blip, Hiss, Part, Source }
 import ./signal { Envelope, samples_in, sine }
 import ./twang { Twang, TwangVoice }
 
-pub fn parts_of(sound: Sound, voicing: Voicing) -> List<Part> {
+pub fn parts_of(sound: Sound, voicing: Voicing, tempo: Tempo) -> List<Part> {
   claim result.first() is some(part) and samples_in(part.delay) == 0
 
   // A twang or a honk has the chosen voice and its bird's note in the chosen scale.
@@ -22,16 +23,21 @@ pub fn parts_of(sound: Sound, voicing: Voicing) -> List<Part> {
   }
 
   scale = voicing.scale
+  stretch = stretch_at(tempo)
   match sound {
     :creak(place) => creak(scale.hertz(place))
     :twang(place, left, strength) => pluck(voicing.twang, scale.hertz(place), left, share(strength))
     :splash(_) => splash(0.5)
     :drip(place) => [drip(scale.hertz(place), 0.075), glint(scale.hertz(place))]
-    :honk(place, loudness) => [honk(voicing.honk, scale.hertz(place), 75, 0.38 * share(loudness))]
-    :long_honk(place) => [honk(voicing.honk, scale.hertz(place), chord_ms, chord_volume(place))]
+    :honk(place, loudness) => [
+      honk(voicing.honk, scale.hertz(place), 75, stretch, 0.38 * share(loudness)),
+    ]
+    :long_honk(place) => [
+      honk(voicing.honk, scale.hertz(place), chord_ms, stretch, chord_volume(place)),
+    ]
     :stamp(place, loudness) => stamp(scale.hertz(place) / 2.0, share(loudness))
     :shuffle(loudness) => [Part(:hiss(Hiss(6500.0)), Envelope(0.008, 0.1), 0.09 * share(loudness))]
-    :glow(place) => [Part(:blip(Blip(scale.hertz(place))), Envelope(1.6, 6.0, hold: 1.6), 0.045)]
+    :glow(place) => [glow(scale.hertz(place), stretch)]
     :freeze(place, last_scale) => chime(2.0 * last_scale.hertz(place))
   }
 }
@@ -41,6 +47,9 @@ spec fn leads_with(parts: [Part], source: Source) -> Bool {
 }
 
 fn share(percent: Int) -> F64 { F64(percent) / 100.0 }
+
+// How many times as long as usual a beat is.
+fn stretch_at(tempo: Tempo) -> F64 { F64(usual_tempo) / F64(tempo) }
 
 fn pluck(voice: TwangVoice, hertz: F64, plucks_left: PlucksLeft, force: F64) -> List<Part> {
   note = Part(
@@ -113,13 +122,19 @@ fn bubble(index: F64, volume: F64) -> Part {
   Part(:blip(rising), Envelope(0.004, 0.13), volume, delay: 0.11 * index + 0.03 * scatter)
 }
 
-fn honk(voice: HonkVoice, hertz: F64, ms: Int, volume: F64) -> Part {
-  Part(:honk(Honk(voice, hertz)), Envelope(0.012, 0.07, hold: F64(ms) / 1000.0), volume)
+fn honk(voice: HonkVoice, hertz: F64, ms: Int, stretch: F64, volume: F64) -> Part {
+  envelope = Envelope(0.012 * stretch, 0.07 * stretch, hold: stretch * F64(ms) / 1000.0)
+  Part(:honk(Honk(voice, hertz)), envelope, volume)
 }
 
 // The roots and fifths carry the last chord, so that twelve notes at once still sound like home.
 fn chord_volume(place: Int) -> F64 {
   if place % 5 is 0 | 3 { 0.17 } else { 0.07 }
+}
+
+// It swells with the pulse. It fades in its own time, so that it's gone by the end of a recording.
+fn glow(hertz: F64, stretch: F64) -> Part {
+  Part(:blip(Blip(hertz)), Envelope(1.6 * stretch, 6.0, hold: 1.6 * stretch), 0.045)
 }
 
 // The overtone is for small speakers, which can't play the note itself.

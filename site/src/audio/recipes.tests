@@ -2,9 +2,9 @@ import ../rules/scale { Scale }
 import ./ear { amplitude_at, between, cents_off, loudness, strongest_overtone }
 import ./signal { samples_in }
 
-fn heard(sound: Sound, ms: Int, voicing: Voicing = Voicing {}) -> List<F64> {
+fn heard(sound: Sound, ms: Int, voicing: Voicing = Voicing {}, tempo: Tempo = 100) -> List<F64> {
   var samples = List.filled(48 * ms, 0.0)
-  var parts = parts_of(sound, voicing)
+  var parts = parts_of(sound, voicing, tempo)
   for edit part in parts {
     for i in samples_in(part.delay)..samples.size { samples[i] += part.next() }
   }
@@ -19,14 +19,17 @@ test "each bird's twang is in tune with all its cracks and splashes" {
   expect cents_off(samples, scale.hertz(place)).abs() <= 2
 }
 
-test "a bird honks at its own pitch, in every voice" {
+test "a bird honks at its own pitch, in every voice and at any tempo" {
+  set_time_limit(120s)
   place = each(0..12)
   voicing = Voicing {
     scale: :frost,
     honk: each(HonkVoice.deadpan, HonkVoice.taxi, HonkVoice.bassoon),
   }
 
-  samples = heard(each(Sound.honk(place, 100), Sound.long_honk(place)), 120, voicing: voicing)
+  sound = each(Sound.honk(place, 100), Sound.long_honk(place))
+  tempo = each(60, 100, 160)
+  samples = heard(sound, 12_000 / tempo, voicing: voicing, tempo: tempo)
   expect cents_off(samples, Scale.frost.hertz(place)).abs() <= 2
   expect amplitude_at(samples, Scale.frost.hertz(place)) > 0.3 * loudness(samples)
 }
@@ -68,6 +71,28 @@ test "a honk is over before the next step, but the chord is held for two seconds
 
   long = heard(:long_honk(3), 2200)
   expect loudness(between(long, 2000, 2200)) > 0.95 * loudness(between(long, 100, 300))
+}
+
+test "at every tempo and in every voice, a honk is over before the next step" {
+  tempo = each(60..=160)
+  voicing = Voicing { honk: HonkVoice.all[each(0..3)] }
+  step_ms = 15_000 / tempo
+  samples = heard(:honk(3, 100), 2 * step_ms, voicing: voicing, tempo: tempo)
+  expect loudness(between(samples, step_ms, 2 * step_ms))
+    < 0.001 * loudness(between(samples, 0, step_ms / 2))
+}
+
+test "the sun's chord swells for as many beats at any tempo" {
+  (tempo, peak_ms) = each((60, 2667), (100, 1600), (160, 1000))
+  samples = heard(:glow(3), peak_ms + 100, tempo: tempo)
+  half = loudness(between(samples, peak_ms / 2 - 50, peak_ms / 2 + 50))
+  expect (half / loudness(between(samples, peak_ms, peak_ms + 100))).is_near(0.5, 0.01)
+}
+
+test "a twang and its ice noises are the same at any tempo" {
+  twang = Sound.twang(3, each(0..8), 60)
+  is_same = heard(twang, 700, tempo: each(60, 160)) == heard(twang, 700)
+  expect is_same
 }
 
 test "an accented honk and a hard twang are louder than soft ones" {

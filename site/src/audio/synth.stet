@@ -1,5 +1,6 @@
 // Mixes the sounds into stereo. It runs on the browser's audio thread, and uses no ports.
 import ../rules/cue { Cue, Sound }
+import ../rules/pulse { Tempo, usual_tempo }
 import ../rules/scale { Place, flock_size }
 import ../rules/voicing { Voicing }
 import ./echo { Echo }
@@ -73,7 +74,7 @@ pub fn Synth.obey(edit self, request: Request) {
   }
 
   match request {
-    :play(sound) => @start(sound, 0)
+    :play(sound) => @start(sound, usual_tempo, 0)
     :schedule(cues, now) => @schedule(cues, now)
     :set_voicing(voicing) => @voicing = voicing
     :set_levels(volume, drizzle) => {
@@ -94,7 +95,7 @@ fn Synth.schedule(edit self, cues: [Cue], now: Int) {
   if (@clock - now * samples_per_ms).abs() > drift_limit { @clock = now * samples_per_ms }
   for cue in cues {
     wait = cue.time * samples_per_ms - @clock
-    if wait >= 0 { @start(cue.sound, wait) }
+    if wait >= 0 { @start(cue.sound, cue.tempo, wait) }
   }
 }
 
@@ -104,7 +105,7 @@ spec fn Synth.has_all_of(self, earlier: Synth) -> Bool {
   }
 }
 
-fn Synth.start(edit self, sound: Sound, wait: Int) {
+fn Synth.start(edit self, sound: Sound, tempo: Tempo, wait: Int) {
   claim @begins(sound, @clock + wait)
   claim every earlier in old @playing {
     calls_off(sound, earlier.sound) or @begins(earlier.sound, @clock + earlier.wait)
@@ -112,7 +113,7 @@ fn Synth.start(edit self, sound: Sound, wait: Int) {
 
   @playing.retain(earlier => earlier.wait <= wait or not calls_off(sound, earlier.sound))
   if sound is :twang(place, _, _) { @damp(place) }
-  for part in take parts_of(sound, @voicing) {
+  for part in take parts_of(sound, @voicing, tempo) {
     @playing.push(Playing { sound, wait: wait + samples_in(part.delay), pan: pan_of(sound), part })
   }
 }

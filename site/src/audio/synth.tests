@@ -2,6 +2,7 @@ import ../rules/bank
 import ../rules/helpers { free_bird, pluck_at }
 import ../rules/lake { Lake }
 import ../rules/night { Night }
+import ../rules/pulse { Pulse }
 import ../rules/scale { Scale }
 import ./ear { amplitude_at, between, loudness }
 import ./honk { HonkVoice }
@@ -128,15 +129,15 @@ test "a bird that's freed straight after its warning doesn't go on dripping" {
 fn first_100_ms(cues: [Cue], voicing: Voicing, channel: Int) -> List<F64> {
   var synth = Synth()
   synth.obey(:set_voicing(voicing))
-  for cue in cues { synth.obey(:play(cue.sound)) }
+  synth.obey(:schedule(cues.map(cue => Cue { ..cue, time: 0 }), 0))
   synth.listen(100, channel: channel)
 }
 
 // How many times as strong as the honks a drip is, in its best octave. The honkers are new to the
 // bank, so they're at their loudest, and they all begin on the drip's step.
-fn drip_over(honkers: [Place], place: Place, voicing: Voicing, channel: Int) -> F64 {
+fn drip_over(honkers: [Place], place: Place, voicing: Voicing, tempo: Tempo, channel: Int) -> F64 {
   step = (-3 * place).floor_mod(8)
-  var night = Night()
+  var night = Night(pulse: Pulse(tempo: tempo))
   for _ in 0..7 { night.pluck(place, pluck_at(0)) }
   for honker in honkers { free_bird(edit night, honker, 150 * step) }
   cues = bank.cues_between(night, 48 + step, 49 + step)
@@ -157,19 +158,43 @@ fn all_but(place: Place) -> List<Place> {
 }
 
 test "the first bird's drip is heard over the other eleven" {
-  expect drip_over(all_but(0), 0, Voicing {}, each(0, 1)) >= 2.0
+  expect drip_over(all_but(0), 0, Voicing {}, 100, each(0, 1)) >= 2.0
 }
 
-test "every drip is heard over a full bank, in every scale and voice, and in each ear" {
+test "every drip is heard over a full bank, in every scale and voice, slow or fast, in each ear" {
   set_time_limit(120s)
   place = each(0..12)
   voicing = Voicing { scale: Scale.all[each(0..4)], honk: HonkVoice.all[each(0..3)] }
-  expect drip_over(all_but(place), place, voicing, each(0, 1)) >= 2.0
+  expect drip_over(all_but(place), place, voicing, each(60, 100, 160), each(0, 1)) >= 2.0
 }
 
 // Fewer birds each honk louder, and cancel less of each other's overtones.
-test "a drip is heard over any smaller bank" (place: Place, voicing: Voicing, is_free: [Bool; 12]) {
+test "a drip is heard over any smaller bank" (
+  place: Place,
+  voicing: Voicing,
+  tempo: Tempo,
+  is_free: [Bool; 12],
+) {
   set_time_limit(120s)
   honkers = all_but(place).filter(other => is_free[other])
-  for channel in 0..2 { expect drip_over(honkers, place, voicing, channel) >= 2.0 }
+  for channel in 0..2 {
+    expect drip_over(honkers, place, voicing, tempo, channel) >= 2.0
+  }
+}
+
+test "at 160, eight plucks on successive sixteenths come back as eight separate honks" {
+  var night = Night(pulse: Pulse(tempo: 160))
+  free_bird(edit night, 3, 0, gap: 150)
+  var synth = Synth()
+  synth.obey(:set_voicing(Voicing { honk: HonkVoice.all[each(0..3)] }))
+  honks = bank.cues_between(night, 32, 48).filter(cue => cue.sound is :honk(_, _))
+  synth.obey(:schedule(honks, 3000))
+  samples = synth.listen(800)
+
+  // All that's left between them is the echo.
+  expect honks.size == 8
+  for start in honks.map(honk => honk.time - 3000) {
+    expect loudness(between(samples, start + 83, start + 93))
+      < 0.25 * loudness(between(samples, start + 10, start + 50))
+  }
 }

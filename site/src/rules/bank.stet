@@ -91,7 +91,7 @@ pub fn cues_between(night: Night, from: Int, to: Int) -> List<Cue> {
   // Nothing in the accompaniment is ever off the pulse.
   claim every cue in result {
     step = night.pulse.step_at(cue.time)
-    cue.time == night.pulse.time_of(step) and from <= step < to
+    cue == Cue.on(night.pulse, step, cue.sound) and from <= step < to
   }
 
   // Nothing that's due is left out, and nothing else is put in.
@@ -103,8 +103,7 @@ pub fn cues_between(night: Night, from: Int, to: Int) -> List<Cue> {
   for step in from..to {
     invariant has_all_due(cues, night, from, step)
 
-    time = night.pulse.time_of(step)
-    cues.append(sounds_at(night, step).map(sound => Cue { time, sound }))
+    cues.append(sounds_at(night, step).map(sound => Cue.on(night.pulse, step, sound)))
   }
 
   cues
@@ -113,7 +112,7 @@ pub fn cues_between(night: Night, from: Int, to: Int) -> List<Cue> {
 spec fn has_all_due(cues: [Cue], night: Night, from: Int, to: Int) -> Bool {
   every cue: Cue {
     step = night.pulse.step_at(cue.time)
-    if cue.time == night.pulse.time_of(step)
+    if cue == Cue.on(night.pulse, step, cue.sound)
         and from <= step < to
         and is_due(night, step, cue.sound) {
       cues.has(cue)

@@ -1,6 +1,7 @@
 // What the rules ask to be heard. A sound names a bird and never a pitch, so no rule can detune
 // one.
 import ./flamingo { PlucksLeft, Strength }
+import ./pulse { Pulse, Tempo, position_of, usual_tempo }
 import ./scale { Place, Scale }
 
 // A percentage of a sound's full volume.
@@ -25,4 +26,9 @@ pub type Sound =
   // The ice closes round a bird again, in the scale that the night ended in.
   | freeze(place: Place, scale: Scale)
 
-pub data Cue { time: Int, sound: Sound }
+// A honk or a swell is fitted to the tempo that it begins in.
+pub data Cue { time: Int, sound: Sound, tempo: Tempo = usual_tempo }
+
+pub fn Cue.on(pulse: Pulse, step: Int, sound: Sound) -> Cue {
+  Cue { time: pulse.time_of(step), sound, tempo: pulse.tempo_at(position_of(step)) }
+}

@@ -201,8 +201,7 @@ fn chimes_between(night: Night, pulse: Pulse, dusk: Int, from: Int, to: Int) -> 
   for place in 0..flock_size {
     step = freezing_step(dusk, place)
     if not (from <= step < to) { continue }
-    time = pulse.time_of(step)
-    cues.push(Cue { time, sound: :freeze(place, night.voicing_at(time).scale) })
+    cues.push(Cue.on(pulse, step, :freeze(place, night.voicing_at(pulse.time_of(step)).scale)))
   }
 
   cues
@@ -241,7 +240,7 @@ pub fn Lake.advance(edit self, elapsed_ms: Size, nightfall: Nightfall) -> List<C
     }
   }
 
-  claim every cue in result { cue.time == @pulse.time_of(@pulse.step_at(cue.time)) }
+  claim every cue in result { cue == Cue.on(@pulse, @pulse.step_at(cue.time), cue.sound) }
   claim bank.has_no_repeats(result)
 
   // Each call takes up where the last one stopped, and has just what's due.
@@ -249,7 +248,7 @@ pub fn Lake.advance(edit self, elapsed_ms: Size, nightfall: Nightfall) -> List<C
     every cue: Cue {
       result.has(cue)
         == (old @now < cue.time - lookahead_ms <= @now
-          and cue.time == @pulse.time_of(@pulse.step_at(cue.time))
+          and cue == Cue.on(@pulse, @pulse.step_at(cue.time), cue.sound)
           and bank.is_due(@night, @pulse.step_at(cue.time), cue.sound))
     }
   }

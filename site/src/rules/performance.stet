@@ -17,12 +17,19 @@ pub fn as_heard(played: Night) -> List<(Cue, Voicing)>? {
   (try replay(kept)).map(((position, sound)) => {
     cut = cut_before(cuts, position)
     time = (played.pulse.ns_at(position + cut.length) - cut.ns).ceil_div(ns_per_ms)
-    cue = Cue { time, sound }
     if sound is :twang(place, plucks_left, _) {
-      return (cue, played.birds[place].plucks[plucks_to_thaw - 1 - plucks_left].voicing)
+      pluck = played.birds[place].plucks[plucks_to_thaw - 1 - plucks_left]
+      return (Cue { time, sound }, pluck.voicing)
     }
 
-    (cue, played.voicing_at(played.pulse.time_at(position + cut.length)))
+    // A cut can bring a faster tempo in partway through a step, and a honk still has to fit.
+    end = position + step_size - 1
+    tempo = max(
+      played.pulse.tempo_at(position + cut.length),
+      played.pulse.tempo_at(end + cut_before(cuts, end).length),
+    )
+
+    (Cue { time, sound, tempo }, played.voicing_at(played.pulse.time_at(position + cut.length)))
   })
 }
 

@@ -276,6 +276,19 @@ test "a tempo in a shortened rest comes in where it was heard, or else with the 
   expect cues[..7].map(cue => cue.time) == stamps
 }
 
+test "a honk that a faster tempo catches up with at a cut is still over before the next" {
+  var lake = Lake(tempo: 60)
+  for _ in 0..8 { pluck_once(edit lake, 0) }
+
+  // The bird honks on steps 32 to 39, and the cut leaves the next pluck just after step 34.
+  _ = listen(edit lake, 20_000)
+  lake.set_tempo(160)
+  _ = listen(edit lake, lake.pulse.time_of(98) + 1 - lake.now)
+  honks = finish(edit lake, 8).filter(cue => cue.sound is :honk(0, _))
+  expect honks[..5].map(cue => (cue.time, cue.tempo))
+    == [(8000, 60), (8250, 60), (8500, 160), (8597, 160), (8690, 160)]
+}
+
 test "the rounding of one cut doesn't add to the next" {
   var lake = Lake(tempo: 140)
   for i in 0..96 {

@@ -29,9 +29,7 @@ pub fn one_pluck_left_is_heard(take lake: Lake, place: Place, nightfall: Nightfa
   spec step = first + (-first - 3 * place).floor_mod(8)
   is_loose = lake.night.birds[place].plucks.size == 7
   cues = lake.advance(half_bar_ms, nightfall)
-  prove if is_loose {
-    cues.has(Cue { time: lake.pulse.time_of(step), sound: :drip(place) })
-  }
+  prove if is_loose { cues.has(Cue.on(lake.pulse, step, :drip(place))) }
 
   cues.any(cue => cue.sound == :drip(place)) == is_loose
 }
@@ -45,7 +43,7 @@ pub fn a_rhythm_is_heard(take lake: Lake, place: Place, step: Int, frame_ms: Siz
 
   cues = lake.advance(frame_ms, :when_called)
   prove if bank.call_of(lake.night, place, step) is some(sound) {
-    cues.has(Cue { time: lake.pulse.time_of(step), sound })
+    cues.has(Cue.on(lake.pulse, step, sound))
   }
 
   prove every cue in cues {
