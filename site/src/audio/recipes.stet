@@ -10,7 +10,7 @@ import ./signal { Envelope, samples_in, sine }
 import ./twang { Twang, TwangVoice }
 
 pub fn parts_of(sound: Sound, voicing: Voicing, tempo: Tempo) -> List<Part> {
-  claim result.first() is some(part) and samples_in(part.delay) == 0
+  claim sound is :sustain(_) or result.first() is some(part) and samples_in(part.delay) == 0
 
   // A twang or a honk has the chosen voice and its bird's note in the chosen scale.
   claim if sound is :twang(place, plucks_left, strength) {
@@ -35,6 +35,7 @@ pub fn parts_of(sound: Sound, voicing: Voicing, tempo: Tempo) -> List<Part> {
     :long_honk(place) => [
       honk(voicing.honk, scale.hertz(place), chord_ms, stretch, chord_volume(place)),
     ]
+    :sustain(_) => []
     :stamp(place, loudness) => stamp(scale.hertz(place) / 2.0, share(loudness))
     :shuffle(loudness) => [Part(:hiss(Hiss(6500.0)), Envelope(0.008, 0.1), 0.09 * share(loudness))]
     :glow(place) => [glow(scale.hertz(place), stretch)]
@@ -122,9 +123,16 @@ fn bubble(index: F64, volume: F64) -> Part {
   Part(:blip(rising), Envelope(0.004, 0.13), volume, delay: 0.11 * index + 0.03 * scatter)
 }
 
+const honk_rise = 0.012
+
 fn honk(voice: HonkVoice, hertz: F64, ms: Int, stretch: F64, volume: F64) -> Part {
-  envelope = Envelope(0.012 * stretch, 0.07 * stretch, hold: stretch * F64(ms) / 1000.0)
+  envelope = Envelope(honk_rise * stretch, 0.07 * stretch, hold: stretch * F64(ms) / 1000.0)
   Part(:honk(Honk(voice, hertz)), envelope, volume)
+}
+
+// How many more seconds the chord is held for, once this many beats of it have gone.
+pub fn rest_of_chord(beats: Int, tempo: Tempo) -> F64 {
+  (honk_rise + F64(chord_ms) / 1000.0) * stretch_at(tempo) - 60.0 * F64(beats) / F64(tempo)
 }
 
 // The roots and fifths carry the last chord, so that twelve notes at once still sound like home.

@@ -91,6 +91,11 @@ pub fn Envelope.next(edit self) -> F64 {
   @level
 }
 
+// If it hasn't begun to die away, it will after this many more samples.
+pub fn Envelope.hold_for(edit self, samples: Int) {
+  if @age <= @peak_end { @peak_end = @age + samples }
+}
+
 // Fades out quickly, though not so quickly that it clicks.
 pub fn Envelope.damp(edit self) { @decay = 0.995 }
 

@@ -5,7 +5,7 @@ import ../rules/scale { Place, flock_size }
 import ../rules/voicing { Voicing }
 import ./echo { Echo }
 import ./part { Hiss, Part }
-import ./recipes { parts_of }
+import ./recipes { parts_of, rest_of_chord }
 import ./signal { sample_rate, samples_in }
 
 pub const samples_per_ms = sample_rate / 1000
@@ -42,8 +42,10 @@ pub type Synth {
 
 pub fn Synth.new() -> Synth { Synth { echo: Echo(), rain: Hiss(3800.0, resonance: 0.5) } }
 
+// A sustain has no sound of its own to begin.
 spec fn Synth.begins(self, sound: Sound, sample: Int) -> Bool {
-  any playing in @playing { playing.sound == sound and @clock + playing.wait == sample }
+  sound is :sustain(_)
+    or any playing in @playing { playing.sound == sound and @clock + playing.wait == sample }
 }
 
 // Each cue that came 90 ms early is set for its exact sample, unless another of them calls it off.
@@ -113,6 +115,7 @@ fn Synth.start(edit self, sound: Sound, tempo: Tempo, wait: Int) {
 
   @playing.retain(earlier => earlier.wait <= wait or not calls_off(sound, earlier.sound))
   if sound is :twang(place, _, _) { @damp(place) }
+  if sound is :sustain(beats) { @hold_chord(wait + samples_in(rest_of_chord(beats, tempo))) }
   for part in take parts_of(sound, @voicing, tempo) {
     @playing.push(Playing { sound, wait: wait + samples_in(part.delay), pan: pan_of(sound), part })
   }
@@ -136,9 +139,18 @@ fn Synth.damp(edit self, place: Place) {
   }
 }
 
+// The chord outlasts a beat, so it has to follow a change of tempo.
+fn Synth.hold_chord(edit self, samples: Int) {
+  claim @has_all_of(old self)
+
+  for edit playing in @playing {
+    if playing.sound is :long_honk(_) { playing.part.envelope.hold_for(samples - playing.wait) }
+  }
+}
+
 fn pan_of(sound: Sound) -> F64 {
   match sound {
-    :stamp(_, _) | :shuffle(_) => 0.5
+    :stamp(_, _) | :shuffle(_) | :sustain(_) => 0.5
     :creak(place)
       | :twang(place, _, _)
       | :splash(place)

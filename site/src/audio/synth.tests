@@ -1,5 +1,5 @@
 import ../rules/bank
-import ../rules/helpers { free_bird, pluck_at }
+import ../rules/helpers { free_bird, pluck_at, whole_night }
 import ../rules/lake { Lake }
 import ../rules/night { Night }
 import ../rules/pulse { Pulse }
@@ -197,4 +197,24 @@ test "at 160, eight plucks on successive sixteenths come back as eight separate 
     expect loudness(between(samples, start + 83, start + 93))
       < 0.25 * loudness(between(samples, start + 10, start + 50))
   }
+}
+
+test "through any changes, the chord is held for its beats, and is over before the last word" (
+  tempos: [Tempo; 4],
+) {
+  set_time_limit(120s)
+
+  // The chord is on step 352, and its tempo changes on each beat.
+  var night = whole_night()
+  for i, tempo in tempos { night.change_tempo(tempo, night.pulse.time_of(351 + 4 * i)) }
+  start = night.pulse.time_of(352)
+  cues = bank.cues_between(night, 352, 376)
+  var synth = Synth()
+  synth.obey(:schedule(cues.filter(cue => cue.sound is :long_honk(11) | :sustain(_)), start))
+
+  // It's three and two thirds beats long.
+  end = night.pulse.time_of(364) + 40_000 / tempos[3] - start
+  samples = synth.listen(end + 160)
+  expect loudness(between(samples, end - 40, end)) > 0.7 * loudness(between(samples, 30, 70))
+  expect synth.playing.is_empty() and start + end + 160 < night.pulse.time_of(376)
 }

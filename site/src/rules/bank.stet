@@ -201,7 +201,8 @@ fn closing_call(ending: Ending, departures: [Place], place: Place, step: Int) ->
 }
 
 fn footwork(night: Night, step: Int) -> List<Sound> {
-  claim result.size <= 1 and every sound in result { sound is :stamp(_, _) | :shuffle(_) }
+  claim result.size <= 1
+    and every sound in result { sound is :stamp(_, _) | :shuffle(_) | :sustain(_) }
 
   // From the first bird's arrival to the ending, the feet stamp on each beat and never between.
   spec is_ending = Ending.of(night) is some(ending) and step > ending.roll_call
@@ -213,7 +214,12 @@ fn footwork(night: Night, step: Int) -> List<Sound> {
     or result.any(sound => sound is :stamp(_, _)) == (is_anyone_there and step % 4 == 0)
 
   if Ending.of(night) is some(ending) and step > ending.roll_call {
-    return if step == ending.chord() { [:stamp(0, 100)] } else { [] }
+    // The feet stamp once more, and then count the chord out in silence.
+    return match step - ending.chord() {
+      0 => [:stamp(0, 100)]
+      4 | 8 | 12 => [:sustain((step - ending.chord()) / beat)]
+      else => []
+    }
   }
 
   crowd = night.birds.count(

@@ -36,7 +36,9 @@ test "the piece ends with a roll call, a chord and the first leaver's last word"
   expect Ending.of(night) == Ending { roll_call: 336 }
   expect honks(night, 336, 352) == List.filled_by(12, i => (336 + i, 11 - i))
   expect sounds_at(night, 352).count(sound => sound is :long_honk(_)) == 12
-  expect cues_between(night, 353, 1000) == [Cue { time: 376 * 150, sound: :honk(11, 70) }]
+  expect cues_between(night, 353, 1000).map(cue => (cue.time, cue.sound)) == [
+    (53_400, :sustain(1)), (54_000, :sustain(2)), (54_600, :sustain(3)), (56_400, :honk(11, 70)),
+  ]
 }
 
 test "the sun's chord comes only after sunrise, and last with the birds' own" {

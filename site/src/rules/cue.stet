@@ -18,6 +18,8 @@ pub type Sound =
   | drip(Place)
   | honk(place: Place, loudness: Loudness)
   | long_honk(Place)
+  // The long honks have been held for this many beats, and the rest goes at this beat's tempo.
+  | sustain(beats: Int)
   // The bank's feet keep the beat, an octave below this bird's note.
   | stamp(place: Place, loudness: Loudness)
   | shuffle(Loudness)
