@@ -1,6 +1,6 @@
 // These tests use the real speaker, so they also run the synth on the audio thread.
 import test_tabs { css, open_tab }
-import ./player { open_lake }
+import ./player { open_lake, tempo_shown }
 
 with test_tabs
 
@@ -21,6 +21,26 @@ test "choices outlast a reload, and ones that can't be read are forgotten" {
   tab.store(:local, "preferences", `{"scale": "bagpipe"}`)
   tab.reload()
   expect tab.texts(css(".bird .note")).join(" ") == "D E F♯ A B D E F♯ A B D E"
+}
+
+test "choices from before there was a tempo still load, and a tempo outlasts a reload" {
+  tab = open_lake()
+  tab.store(
+    :local,
+    "preferences",
+    `{"scale":"frost","twang":"ruler","honk":"taxi","nightfall":"when_called"}`,
+  )
+
+  tab.reload()
+  tab.click("Tune")
+  expect tab.texts(css("[aria-pressed=true]")) == ["Frost", "Ruler", "Taxi", "When I call it"]
+  expect tempo_shown(tab) == "100 beats a minute"
+
+  tab.type("Beats a minute", "120")
+  tab.reload()
+  tab.click("Tune")
+  expect tempo_shown(tab) == "120 beats a minute" and tab.value("Beats a minute") == "120"
+  expect tab.texts(css("[aria-pressed=true]")) == ["Frost", "Ruler", "Taxi", "When I call it"]
 }
 
 test "random clicks and keys never break the page" {

@@ -13,6 +13,21 @@ legend {
   font: italic 1.1rem var(--font-heading);
 }
 
+legend span {
+  margin-inline-start: 0.25rem;
+  color: var(--soft-ink);
+  font: 0.9rem var(--font-sans);
+  font-variant-numeric: tabular-nums;
+}
+
+.tempo { align-items: center; }
+
+.tempo input {
+  flex: 1;
+  min-width: 0;
+  height: 2.5rem;
+}
+
 small {
   width: 100%;
   color: var(--soft-ink);

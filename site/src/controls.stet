@@ -9,6 +9,7 @@ import ./preferences { Preferences }
 import ./recorder
 import ./rules/cue { Sound }
 import ./rules/lake { Nightfall }
+import ./rules/pulse { Tempo, fastest_tempo, slowest_tempo }
 import ./rules/scale { Scale }
 import ./session
 
@@ -34,6 +35,7 @@ pub view Controls() {
 view Choices() {
   live chosen = preferences.chosen
 
+  <TempoChoices/>
   <fieldset>
     <legend>"Scale"</legend>
     for scale in Scale.all {
@@ -80,6 +82,22 @@ view Choices() {
   <StartOverButton/>
 }
 
+view TempoChoices() {
+  live chosen = preferences.chosen
+
+  <fieldset class="tempo">
+    <legend>"Tempo " <span>"{@chosen.tempo} beats a minute"</span></legend>
+    <input
+      type="range"
+      aria-label="Beats a minute"
+      min={slowest_tempo}
+      max={fastest_tempo}
+      value={@chosen.tempo}
+      on.input={choose_tempo(value)}
+    />
+  </fieldset>
+}
+
 view StartOverButton() {
   live is_frozen = session.lake.dusk is not none or session.night.is_untouched()
 
@@ -90,6 +108,10 @@ view StartOverButton() {
 
 view Choice(label: Str, is_chosen: Bool, on.click) {
   <button class="choice" aria-pressed={is_chosen} on.click={on.click()}>{label}</button>
+}
+
+fn choose_tempo(tempo: Tempo) {
+  preferences.choose(Preferences { ..preferences.chosen, tempo })
 }
 
 fn choose_scale(scale: Scale) {

@@ -1,5 +1,5 @@
 import test_tabs { BrowserTab, css, wait }
-import ./player { SilentSpeaker, free_all, open_lake, pluck, twangs }
+import ./player { SilentSpeaker, free_all, honks, open_lake, pluck, pluck_at, tempo_shown, twangs }
 import ./rules/voicing { Voicing }
 import ./speaker { Speaker }
 
@@ -128,4 +128,23 @@ test "saving the last piece doesn't bring the night back, and nor does any other
   tab.press("q")
   press_all_but(tab, ["Refreeze and start over"])
   expect tab.downloads().size == 3 and tab.count(css("#bird-0 .frozen")) == 7
+}
+
+test "a tempo reaches the bank on a beat, from Tune or from another tab" {
+  is_from_tune = each(true, false)
+  tab = open_lake()
+  tab.resize(640, 400)
+  tab.click("Tune")
+  pluck_at(tab, "q", [0, 600, 1200, 1800])
+  wait(200ms)
+  if is_from_tune {
+    tab.type("Beats a minute", "150")
+  } else {
+    tab.store(:local, "preferences", `{"tempo": 150}`)
+  }
+
+  pluck_at(tab, "q", [400, 800, 1200, 1600])
+  wait(6s)
+  expect honks()[..8] == List.filled_by(8, i => (5600 + 400 * i, 0))
+  expect tempo_shown(tab) == "150 beats a minute"
 }

@@ -1,6 +1,7 @@
 // Ways for a page test to play the birds, and to hear what the page asks for.
-import test_tabs { BrowserTab, css, open_tab, wait }
+import test_tabs { BrowserTab, css, open_blank_tab, open_tab, wait }
 import ./audio/synth { Request }
+import ./rules/cue { Cue }
 import ./speaker { Speaker }
 
 pub data SilentSpeaker {}
@@ -17,6 +18,16 @@ pub fn open_lake() -> BrowserTab {
 }
 
 pub fn bird(place: Int) -> Text { css("#bird-{place}") }
+
+pub fn open_lake_with(choices: Str) -> BrowserTab {
+  tab = open_blank_tab()
+  tab.store(:local, "preferences", choices)
+  tab.visit("/")
+  tab.set_frame_rate(2)
+  tab
+}
+
+pub fn tempo_shown(tab: BrowserTab) -> Text { tab.texts(css(".tempo legend span")).join("") }
 
 pub fn pluck(tab: BrowserTab, key: Str, times: Int) {
   for _ in 0..times { tab.press(key) }
@@ -40,15 +51,32 @@ pub fn twangs() -> List<(Int, Int, Int)> {
   found
 }
 
-// Each honk so far, as its time and its place.
-pub fn honks() -> List<(Int, Int)> {
-  var found = List<(Int, Int)>()
+// All of the accompaniment so far.
+pub fn scheduled() -> List<Cue> {
+  var found = List<Cue>()
   for call in Speaker.send.calls {
-    :schedule(cues, _) = call.args.request else continue
-    for cue in cues {
-      if cue.sound is :honk(place, _) { found.push((cue.time, place)) }
-    }
+    if call.args.request is :schedule(cues, _) { found.extend(cues) }
   }
 
   found
+}
+
+// Each honk so far, as its time and its place.
+pub fn honks() -> List<(Int, Int)> {
+  var found = List<(Int, Int)>()
+  for cue in scheduled() {
+    if cue.sound is :honk(place, _) { found.push((cue.time, place)) }
+  }
+
+  found
+}
+
+// Plucks a bird at each of these times, counted from now.
+pub fn pluck_at(tab: BrowserTab, key: Str, times: [Int]) {
+  var now = 0
+  for time in times {
+    wait(Duration.from_ms(time - now))
+    tab.press(key)
+    now = time
+  }
 }

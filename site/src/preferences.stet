@@ -4,6 +4,7 @@ import storage
 import ./audio/honk { HonkVoice }
 import ./audio/twang { TwangVoice }
 import ./rules/lake { Nightfall }
+import ./rules/pulse { Tempo }
 import ./rules/scale { Scale }
 
 pub data Preferences {
@@ -11,6 +12,7 @@ pub data Preferences {
   twang: TwangVoice = :ruler,
   honk: HonkVoice = :deadpan,
   nightfall: Nightfall = :when_called,
+  tempo: Tempo = 100,
 }
 
 pub Preferences is Json

@@ -1,6 +1,6 @@
 import test_tabs { BrowserTab, wait }
 import ./audio/ear { amplitude_at, between, cents_off, left_of }
-import ./player { SilentSpeaker, free_all, open_lake, pluck }
+import ./player { SilentSpeaker, free_all, open_lake, open_lake_with, pluck, pluck_at }
 import ./speaker { Speaker }
 
 with test_tabs, Speaker = SilentSpeaker {}
@@ -84,4 +84,25 @@ test "whenever a choice is made, the file has it in just the sounds that were he
   hertz = if was_heard { 196.0 } else { 174.61 }
   is_taxi = amplitude_at(honk, 8.0 * hertz) > amplitude_at(honk, 4.0 * hertz)
   expect cents_off(honk, hertz).abs() <= 2 and is_taxi == was_heard
+}
+
+test "a piece has the tempo that it was played in, and a later one doesn't change its file" {
+  set_time_limit(240s)
+  tab = open_lake_with(`{"tempo": 60}`)
+  tab.resize(640, 400)
+  pluck_at(tab, "q", [0, 20_000, 42_000])
+  free_all(tab)
+  wait(41s)
+  tab.click("Save it as a WAV")
+  tab.click("Tune")
+  tab.type("Beats a minute", "160")
+  wait(2s)
+  tab.click("Save the last piece")
+  wait(1s)
+
+  // The rests are saved as 20 and 6 seconds, so the sun rises at 26 and the last word is at 62.
+  [first, later] = tab.downloads() else panic("there should be two downloads")
+  expect first.body.size == 44 + 192 * (62_000 + 3300)
+  is_same_file = later.body == first.body
+  expect is_same_file
 }

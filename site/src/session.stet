@@ -8,24 +8,24 @@ import ./rules/scale { Place }
 import ./rules/voicing { Voicing }
 import ./speaker { Speaker }
 
-pub var lake = Lake()
+pub var lake = Lake(tempo: preferences.chosen.tempo)
 
 // The lake changes with every frame, and its night only with a pluck.
 pub live night = @lake.night
 
-var last_tick = clock_ms()
+var caught_up_at = clock_ms()
 
 fn clock_ms() -> Int { Clock.monotonic_micros() / 1000 }
 
 // A longer gap between frames than this is the computer sleeping, or the page being held up.
-const longest_tick_ms = 1000
+const longest_gap_ms = 1000
 
-fn tick() {
+fn catch_up() {
   now = clock_ms()
   schedule(
-    @lake.advance((now - @last_tick).clamp(0, longest_tick_ms), preferences.chosen.nightfall)
+    @lake.advance((now - @caught_up_at).clamp(0, longest_gap_ms), preferences.chosen.nightfall)
   )
-  @last_tick = now
+  @caught_up_at = now
 }
 
 fn schedule(cues: [Cue]) {
@@ -35,7 +35,7 @@ fn schedule(cues: [Cue]) {
 task keep_time {
   loop {
     _ = await Window.next_frame()
-    tick()
+    catch_up()
   }
 }
 
@@ -43,7 +43,7 @@ task keep_time {
 task skip_hidden_time {
   restart on tab.visible
 
-  @last_tick = clock_ms()
+  @caught_up_at = clock_ms()
 }
 
 fn play(sound: Sound?) {
@@ -51,7 +51,7 @@ fn play(sound: Sound?) {
 }
 
 pub fn grab(place: Place, hand: Hand) {
-  tick()
+  catch_up()
   play(@lake.grab(place, hand))
 }
 
@@ -59,23 +59,36 @@ pub fn pull(hand: Hand, distance: F64) { @lake.pull(hand, distance) }
 
 pub fn release(hand: Hand) {
   // The lake catches up with the clock first, or the pluck would be timed by the last frame.
-  claim before Lake.release(_, _) { tick() returned _ }
+  claim before Lake.release(_, _) { catch_up() returned _ }
 
   // The twang goes to the speaker within this call, which can't wait.
   claim after Lake.release(_, _) returned some(twang) {
     any Speaker.send(request) returned _ { request is :play(sound) and sound == twang }
   }
 
-  tick()
+  catch_up()
   play(@lake.release(hand))
+}
+
+// A choice can come from another tab, while this one's night is waiting.
+fn catch_up_for_choice() {
+  if tab.visible { catch_up() }
 }
 
 // The lake and the synth are told together, so that a saved piece has what was heard.
 pub fn set_voicing(voicing: Voicing) {
-  // A choice can come from another tab, while this one's night is waiting.
-  if tab.visible { tick() }
+  catch_up_for_choice()
   @lake.set_voicing(voicing)
   Speaker.send(:set_voicing(voicing))
+}
+
+live tempo = preferences.chosen.tempo
+
+task follow_tempo {
+  restart on @tempo
+
+  catch_up_for_choice()
+  @lake.set_tempo(@tempo)
 }
 
 pub fn call_night() { @lake.call_night() }

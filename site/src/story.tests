@@ -74,9 +74,9 @@ test "a choice that comes from another tab doesn't move a hidden tab's night on"
   tab = open_lake()
   pluck(tab, "q", 7)
   tab.hide()
-  for scale in ["frost", "motel", "midnight"] {
+  for (scale, tempo) in [("frost", 160), ("motel", 60), ("midnight", 140)] {
     wait(2s)
-    tab.store(:local, "preferences", "\{\"scale\": \"{scale}\"}")
+    tab.store(:local, "preferences", "\{\"scale\": \"{scale}\", \"tempo\": {tempo}}")
   }
 
   expect tab.texts(css("#bird-2 .note")) == ["G"] and leads_ms() == []
