@@ -55,3 +55,10 @@ small {
   background: var(--neon);
   color: #1a0620;
 }
+
+/* Quick taps mustn't zoom the page. */
+.tempo button {
+  flex: none;
+  width: 3.5rem;
+  touch-action: manipulation;
+}

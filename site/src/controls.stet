@@ -11,7 +11,10 @@ import ./rules/cue { Sound }
 import ./rules/lake { Nightfall }
 import ./rules/pulse { Tempo, fastest_tempo, slowest_tempo }
 import ./rules/scale { Scale }
+import ./rules/taps { Taps }
 import ./session
+
+var taps = Taps()
 
 pub view Controls() {
   <button
@@ -95,6 +98,14 @@ view TempoChoices() {
       value={@chosen.tempo}
       on.input={choose_tempo(value)}
     />
+    // A held Enter would click over and over.
+    <button
+      class="command"
+      on.click={tap()}
+      on.keydown.enter={if event.repeat { event.prevent_default() }}
+    >
+      "Tap"
+    </button>
   </fieldset>
 }
 
@@ -112,6 +123,10 @@ view Choice(label: Str, is_chosen: Bool, on.click) {
 
 fn choose_tempo(tempo: Tempo) {
   preferences.choose(Preferences { ..preferences.chosen, tempo })
+}
+
+fn tap() {
+  if @taps.tap(session.clock_ms()) is some(tempo) { choose_tempo(tempo) }
 }
 
 fn choose_scale(scale: Scale) {

@@ -148,3 +148,34 @@ test "a tempo reaches the bank on a beat, from Tune or from another tab" {
   expect honks()[..8] == List.filled_by(8, i => (5600 + 400 * i, 0))
   expect tempo_shown(tab) == "150 beats a minute"
 }
+
+test "tapping chooses the tempo, and plays no bird" {
+  tab = open_lake()
+  tab.resize(640, 400)
+  tab.click("Tune")
+  var shown = List<Text>()
+  for i, gap in [0, 480, 530, 490, 400, 2100, 300, 300, 300, 2001, 1500, 1500, 1500] {
+    wait(Duration.from_ms(gap))
+    match i % 4 {
+      0 => tab.click("Tap")
+      1 => tab.tap("Tap")
+      2 => tab.press_in("Tap", "space")
+      else => tab.press_in("Tap", "enter")
+    }
+
+    shown.push(tempo_shown(tab).cut(' ').0)
+  }
+
+  expect shown.join(" ") == "100 100 100 120 127 127 127 127 160 160 160 160 60"
+  expect twangs() == [] and tab.count(css(".frozen")) == 96
+}
+
+test "holding Enter on Tap is one tap" {
+  tab = open_lake()
+  tab.click("Tune")
+  tab.focus("Tap")
+  tab.key_down("enter")
+  for _ in 0..4 { tab.key_repeat("enter") }
+  tab.key_up("enter")
+  expect tempo_shown(tab) == "100 beats a minute"
+}

@@ -15,7 +15,7 @@ pub live night = @lake.night
 
 var caught_up_at = clock_ms()
 
-fn clock_ms() -> Int { Clock.monotonic_micros() / 1000 }
+pub fn clock_ms() -> Int { Clock.monotonic_micros() / 1000 }
 
 // A longer gap between frames than this is the computer sleeping, or the page being held up.
 const longest_gap_ms = 1000
