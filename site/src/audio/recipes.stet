@@ -36,6 +36,7 @@ pub fn parts_of(sound: Sound, voicing: Voicing, tempo: Tempo) -> List<Part> {
       honk(voicing.honk, scale.hertz(place), chord_ms, stretch, chord_volume(place)),
     ]
     :sustain(_) => []
+    :tick(is_bar_line) => [tick(if is_bar_line { 3400.0 } else { 1500.0 })]
     :stamp(place, loudness) => stamp(scale.hertz(place) / 2.0, share(loudness))
     :shuffle(loudness) => [Part(:hiss(Hiss(6500.0)), Envelope(0.008, 0.1), 0.09 * share(loudness))]
     :glow(place) => [glow(scale.hertz(place), stretch)]
@@ -143,6 +144,11 @@ fn chord_volume(place: Int) -> F64 {
 // It swells with the pulse. It fades in its own time, so that it's gone by the end of a recording.
 fn glow(hertz: F64, stretch: F64) -> Part {
   Part(:blip(Blip(hertz)), Envelope(1.6 * stretch, 6.0, hold: 1.6 * stretch), 0.045)
+}
+
+// Its band of noise is too wide to have a note. A higher band holds more, so it's turned down.
+fn tick(hertz: F64) -> Part {
+  Part(:hiss(Hiss(hertz, resonance: 0.8)), Envelope(0.0005, 0.06), 20.0 / hertz.sqrt())
 }
 
 // The overtone is for small speakers, which can't play the note itself.

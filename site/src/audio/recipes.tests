@@ -1,5 +1,5 @@
 import ../rules/scale { Scale }
-import ./ear { amplitude_at, between, cents_off, loudness, strongest_overtone }
+import ./ear { amplitude_at, between, brightness, cents_off, loudness, strongest_overtone }
 import ./signal { samples_in }
 
 fn heard(sound: Sound, ms: Int, voicing: Voicing = Voicing {}, tempo: Tempo = 100) -> List<F64> {
@@ -147,4 +147,25 @@ test "only the last pluck pops" {
   samples = heard(:twang(3, plucks_left, 60), 400)
   is_pop = loudness(between(samples, 320, 356)) > 1.8 * loudness(between(samples, 260, 296))
   expect is_pop == (plucks_left == 0)
+}
+
+test "a tick is short and soft, well above the drizzle, and higher on a bar line" {
+  (beat, bar_line) = (heard(:tick(false), 100), heard(:tick(true), 100))
+  expect brightness(bar_line) > 1.4 * brightness(beat)
+  for samples in [beat, bar_line] {
+    expect loudness(between(samples, 0, 20)) > 0.04
+    expect loudness(samples) < loudness(heard(:drip(3), 100))
+    expect loudness(between(samples, 50, 100)) < 0.01 * loudness(samples)
+  }
+}
+
+// How much of a sound's first 30 ms is in its strongest frequency.
+fn purity(sound: Sound) -> F64 {
+  samples = heard(sound, 30)
+  strongest = List.filled_by(500, i => amplitude_at(samples, 20.0 * F64(i))).max() else 0.0
+  strongest / loudness(samples)
+}
+
+test "a tick has no note, where a drip does" {
+  expect purity(:tick(each(false, true))) < 0.3 and purity(:drip(each(0, 5, 11))) > 0.8
 }

@@ -150,7 +150,7 @@ fn Synth.hold_chord(edit self, samples: Int) {
 
 fn pan_of(sound: Sound) -> F64 {
   match sound {
-    :stamp(_, _) | :shuffle(_) | :sustain(_) => 0.5
+    :stamp(_, _) | :shuffle(_) | :sustain(_) | :tick(_) => 0.5
     :creak(place)
       | :twang(place, _, _)
       | :splash(place)

@@ -222,15 +222,22 @@ fn footwork(night: Night, step: Int) -> List<Sound> {
     }
   }
 
-  crowd = night.birds.count(
-    bird => bird.freed_at() is some(freed) and freed + walk_length <= position_of(step)
-  )
+  crowd = crowd_at(night, step)
   if crowd == 0 { return [] }
 
   bass = bass_line[step.floor_mod(cycle) / bar]
   if step % bar == 0 { return [:stamp(bass, 52 + 4 * crowd)] }
   if step % beat == 0 { return [:stamp(bass, 24 + 3 * crowd)] }
   if step % 2 == 0 and crowd >= shuffling_crowd { [:shuffle(8 * crowd)] } else { [] }
+}
+
+// Whether the feet have begun to keep the beat by a step.
+pub fn have_feet_begun(night: Night, step: Int) -> Bool { crowd_at(night, step) > 0 }
+
+fn crowd_at(night: Night, step: Int) -> Int {
+  night.birds.count(
+    bird => bird.freed_at() is some(freed) and freed + walk_length <= position_of(step)
+  )
 }
 
 // The sun's chord swells a beat after sunrise, and again every two bars until the end.

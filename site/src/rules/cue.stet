@@ -20,6 +20,8 @@ pub type Sound =
   | long_honk(Place)
   // The long honks have been held for this many beats, and the rest goes at this beat's tempo.
   | sustain(beats: Int)
+  // The ice keeps the beat, with no note, until the feet take over.
+  | tick(is_bar_line: Bool)
   // The bank's feet keep the beat, an octave below this bird's note.
   | stamp(place: Place, loudness: Loudness)
   | shuffle(Loudness)

@@ -4,7 +4,7 @@ import ./cue { Cue, Sound }
 import ./flamingo { Pluck }
 import ./hold { Hand, Hold }
 import ./night { Night }
-import ./pulse { Pulse, Tempo, bar, step_of, step_size, usual_tempo }
+import ./pulse { Pulse, Tempo, bar, beat, position_of, step_of, step_size, usual_tempo }
 import ./scale { Place, flock_size }
 import ./voicing { Voicing }
 
@@ -28,6 +28,8 @@ pub type Lake {
   // The position at which the birds began walking back, for as long as they're doing so.
   pub readonly dusk: Int? = none,
   pub readonly voicing: Voicing = Voicing {},
+  // The first step that hasn't had its chance of a tick.
+  next_tick: Int = 0,
 }
   claim @holds.size == flock_size and @now >= 0
   claim @dusk is not none or identical(@night.pulse, @pulse)
@@ -277,6 +279,27 @@ pub fn Lake.advance(edit self, elapsed_ms: Size, nightfall: Nightfall) -> List<C
   }
 
   bank.cues_between(@night, from, @next_step())
+}
+
+// The ticks that are nearly due, for a player who wants them. They're handed out apart from the
+// accompaniment, so that they can begin with the very next beat.
+pub fn Lake.take_ticks(edit self) -> List<Cue> {
+  from = max(@next_tick, @step() + 1)
+  @next_tick = @next_step()
+  var cues = List<Cue>()
+  for step in from..@next_tick {
+    if @has_tick(step) { cues.push(Cue.on(@pulse, step, :tick(step % bar == 0))) }
+  }
+
+  cues
+}
+
+fn Lake.has_tick(self, step: Int) -> Bool {
+  step % beat == 0 and match @dusk {
+    none => not bank.have_feet_begun(@night, step)
+    // The next night's first ticks are nearly due before dusk is over.
+    some(began) => position_of(step) >= began + dusk_length
+  }
 }
 
 // The first step whose accompaniment hasn't been handed out.

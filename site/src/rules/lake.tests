@@ -266,3 +266,44 @@ test "birds on the bank keep their rhythms at a new pace" {
   lake.set_tempo(60)
   expect honk_times(lake.run_to(13_000)) == [7000, 8000, 8500, 9000, 10_000, 13_000]
 }
+
+// Runs on in frames of 20 ms with the tick on. Each tick is its time, and whether it's a high one.
+fn Lake.ticks_to(edit self, time: Int) -> List<(Int, Bool)> {
+  var ticks = List<(Int, Bool)>()
+  while @now < time {
+    @wait(min(20, time - @now))
+    for cue in @take_ticks() { ticks.push((cue.time, cue.sound == :tick(true))) }
+  }
+
+  ticks
+}
+
+test "the ice ticks on every beat until the first stamp, and higher on a bar line" {
+  var lake = Lake(tempo: 120)
+  var ticks = List<(Int, Bool)>()
+  for time in [0, 500, 750, 1000, 1500, 1750, 2000, 2500] {
+    ticks.append(lake.ticks_to(time))
+    lake.pluck_at(3, [time])
+  }
+
+  var twin = copy lake
+  ticks.append(lake.ticks_to(9000))
+  expect ticks == List.filled_by(9, i => (500 + 500 * i, i == 3 or i == 7))
+  expect twin.run_to(9000).first_where(cue => cue.sound is :stamp(_, _))?.time == 5000
+}
+
+test "ticks begin with the very next beat, and follow a change of tempo" {
+  var lake = Lake()
+  lake.wait(1190)
+  expect lake.take_ticks().map(cue => cue.time) == [1200] and lake.take_ticks() == []
+  lake.set_tempo(150)
+  expect lake.ticks_to(2600) == [(1800, false), (2200, true), (2600, false)]
+}
+
+test "there's no tick at dusk, and the next night has one on its first beat" {
+  var lake = Lake()
+  lake.pluck_at(3, [0; 8])
+  lake.wait(each(250, 300))
+  lake.call_night()
+  expect lake.ticks_to(5400) == [(4800, true), (5400, false)]
+}
