@@ -30,6 +30,12 @@ function eavesdrop() {
       const level = levels[Math.round((hertz * ear.fftSize) / this.context.sampleRate)]
       return level > Math.max(-60, Math.max(...levels) - 7)
     }
+    // The drizzle never comes near a tick's peak.
+    window.isTicking = () => {
+      const samples = new Float32Array(ear.fftSize)
+      ear.getFloatTimeDomainData(samples)
+      return Math.max(...samples) > 0.04
+    }
     return connect.call(this, target)
   }
 }
@@ -145,4 +151,24 @@ await withPage({ prepare: eavesdrop }, async page => {
 
   // The F♯ is Lagoon's, and the B♭ is Frost's.
   await page.waitFor("[185, 220, 233.1].every(isHeard)")
+})
+
+// Switching the tick on starts the sound by itself. After a reload, touching a bird does.
+await withPage({ prepare: eavesdrop }, async page => {
+  await page.waitFor("window.isTicking?.() === false")
+  await page.press("KeyZ", "z")
+  for (const label of ["Tune", "Tick"]) await page.evaluate(click(label))
+  await page.waitFor("isTicking()")
+
+  await page.evaluate("window.isTicking = null; location.reload()")
+  await page.waitFor("window.isTicking?.() !== undefined")
+  await page.evaluate("audio.suspend()")
+  await page.together("keyDown", ["KeyQ"])
+
+  // By now the bird's creak is over.
+  await sleep(2000)
+  await page.waitFor("isTicking()")
+  for (const label of ["Tune", "Tick"]) await page.evaluate(click(label))
+  await sleep(1500)
+  await page.waitFor("!isTicking()")
 })

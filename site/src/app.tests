@@ -23,7 +23,7 @@ test "choices outlast a reload, and ones that can't be read are forgotten" {
   expect tab.texts(css(".bird .note")).join(" ") == "D E F♯ A B D E F♯ A B D E"
 }
 
-test "choices from before there was a tempo still load, and a tempo outlasts a reload" {
+test "choices from before there was a tempo still load, and the tempo and tick are kept" {
   tab = open_lake()
   tab.store(
     :local,
@@ -37,10 +37,12 @@ test "choices from before there was a tempo still load, and a tempo outlasts a r
   expect tempo_shown(tab) == "100 beats a minute"
 
   tab.type("Beats a minute", "120")
+  tab.click("Tick")
   tab.reload()
   tab.click("Tune")
   expect tempo_shown(tab) == "120 beats a minute" and tab.value("Beats a minute") == "120"
-  expect tab.texts(css("[aria-pressed=true]")) == ["Frost", "Ruler", "Taxi", "When I call it"]
+  expect tab.texts(css("[aria-pressed=true]"))
+    == ["Tick", "Frost", "Ruler", "Taxi", "When I call it"]
 }
 
 test "random clicks and keys never break the page" {

@@ -13,6 +13,7 @@ import ./rules/pulse { Tempo, fastest_tempo, slowest_tempo }
 import ./rules/scale { Scale }
 import ./rules/taps { Taps }
 import ./session
+import ./speaker { Speaker }
 
 var taps = Taps()
 
@@ -106,6 +107,7 @@ view TempoChoices() {
     >
       "Tap"
     </button>
+    <Choice label="Tick" is_chosen={@chosen.is_ticking} on.click={toggle_tick()}/>
   </fieldset>
 }
 
@@ -127,6 +129,12 @@ fn choose_tempo(tempo: Tempo) {
 
 fn tap() {
   if @taps.tap(session.clock_ms()) is some(tempo) { choose_tempo(tempo) }
+}
+
+fn toggle_tick() {
+  chosen = preferences.chosen
+  preferences.choose(Preferences { ..chosen, is_ticking: not chosen.is_ticking })
+  if preferences.chosen.is_ticking { Speaker.wake() }
 }
 
 fn choose_scale(scale: Scale) {

@@ -1,5 +1,8 @@
 import test_tabs { BrowserTab, css, wait }
-import ./player { SilentSpeaker, free_all, honks, open_lake, pluck, pluck_at, tempo_shown, twangs }
+import ./player {
+  SilentSpeaker, free_all, honks, open_lake, open_lake_with, pluck, pluck_at, scheduled,
+  tempo_shown, twangs,
+}
 import ./rules/voicing { Voicing }
 import ./speaker { Speaker }
 
@@ -178,4 +181,32 @@ test "holding Enter on Tap is one tap" {
   for _ in 0..4 { tab.key_repeat("enter") }
   tab.key_up("enter")
   expect tempo_shown(tab) == "100 beats a minute"
+}
+
+test "the tick is heard just while it's on" {
+  tab = open_lake()
+  tab.resize(640, 400)
+  tab.set_frame_rate(10)
+  tab.click("Tune")
+  for gap in [1050ms, 1500ms, 1200ms] {
+    wait(gap)
+    tab.click("Tick")
+  }
+
+  wait(500ms)
+  expect scheduled().map(cue => cue.time) == [1200, 1800, 2400, 4200]
+}
+
+test "a stored tick keeps the stored tempo until the first stamp, and the bank is in time with it" {
+  tab = open_lake_with(`{"tempo": 120, "is_ticking": true}`)
+  tab.resize(640, 400)
+  tab.set_frame_rate(5)
+  pluck_at(tab, "q", [0, 500, 750, 1000, 1500, 1750, 2000, 2500])
+  wait(6200ms)
+
+  ticks = scheduled().filter(cue => cue.sound is :tick(_))
+  expect ticks.map(cue => cue.time) == List.filled_by(9, i => 500 + 500 * i)
+  expect ticks.filter(cue => cue.sound == :tick(true)).map(cue => cue.time) == [2000, 4000]
+  expect scheduled().first_where(cue => cue.sound is :stamp(_, _))?.time == 5000
+  expect honks() == [0, 4, 6, 8, 12, 14, 16, 20].map(step => (6000 + 125 * step, 0))
 }

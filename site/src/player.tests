@@ -8,6 +8,8 @@ pub data SilentSpeaker {}
 
 pub SilentSpeaker is Speaker {
   fn send(self, _request: Request) {}
+  fn wake(self) {}
+  fn is_awake(self) -> Bool { true }
 }
 
 // Painting is most of what a test costs, so this asks for few frames.

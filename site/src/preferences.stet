@@ -13,6 +13,7 @@ pub data Preferences {
   honk: HonkVoice = :deadpan,
   nightfall: Nightfall = :when_called,
   tempo: Tempo = 100,
+  is_ticking: Bool = false,
 }
 
 pub Preferences is Json

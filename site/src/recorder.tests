@@ -1,5 +1,5 @@
 import test_tabs { BrowserTab, wait }
-import ./audio/ear { amplitude_at, between, cents_off, left_of }
+import ./audio/ear { amplitude_at, between, cents_off, left_of, loudness }
 import ./player { SilentSpeaker, free_all, open_lake, open_lake_with, pluck, pluck_at }
 import ./speaker { Speaker }
 
@@ -86,9 +86,9 @@ test "whenever a choice is made, the file has it in just the sounds that were he
   expect cents_off(honk, hertz).abs() <= 2 and is_taxi == was_heard
 }
 
-test "a piece has the tempo that it was played in, and a later one doesn't change its file" {
+test "a piece has its tempo and no ticks, and a later tempo doesn't change its file" {
   set_time_limit(240s)
-  tab = open_lake_with(`{"tempo": 60}`)
+  tab = open_lake_with(`{"tempo": 60, "is_ticking": true}`)
   tab.resize(640, 400)
   pluck_at(tab, "q", [0, 20_000, 42_000])
   free_all(tab)
@@ -103,6 +103,9 @@ test "a piece has the tempo that it was played in, and a later one doesn't chang
   // The rests are saved as 20 and 6 seconds, so the sun rises at 26 and the last word is at 62.
   [first, later] = tab.downloads() else panic("there should be two downloads")
   expect first.body.size == 44 + 192 * (62_000 + 3300)
+
+  // The first twang has died away long before the second, while the ice was still ticking.
+  expect loudness(between(left_of(first.body[..44 + 192 * 20_000]), 10_000, 20_000)) == 0.0
   is_same_file = later.body == first.body
   expect is_same_file
 }

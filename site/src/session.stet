@@ -26,6 +26,9 @@ fn catch_up() {
     @lake.advance((now - @caught_up_at).clamp(0, longest_gap_ms), preferences.chosen.nightfall)
   )
   @caught_up_at = now
+
+  // A tick that's nearly due waits for the sound to start, rather than being lost.
+  if preferences.chosen.is_ticking and Speaker.is_awake() { schedule(@lake.take_ticks()) }
 }
 
 fn schedule(cues: [Cue]) {

@@ -7,12 +7,18 @@ import ./audio/synth { Request, Synth }
 
 pub port Speaker {
   send(request: Request)
+
+  // Asks the browser for sound, which it allows only from a gesture.
+  wake()
+  is_awake() -> Bool
 }
 
 pub data BrowserSpeaker {}
 
 pub BrowserSpeaker is Speaker {
   fn send(self, request: Request) { post(request) }
+  fn wake(self) { resume() }
+  fn is_awake(self) -> Bool { is_running() }
 }
 
 pub type Status = starting | ready | unavailable
@@ -45,16 +51,18 @@ fn post(request: Request) {
   // the browser has sound paused, since it wakes it.
   can_send = match request {
     :play(_) => @status == :ready
-    :schedule(_, _) => @status == :ready and @audio?.state == :running
+    :schedule(_, _) => is_running()
     :set_voicing(_) | :set_levels(_, _) => @status != :unavailable
   }
 
   if can_send { @outbox.push(request) }
-  if request is :play(_) { wake() }
+  if request is :play(_) { resume() }
 }
 
+fn is_running() -> Bool { @status == :ready and @audio?.state == :running }
+
 // A browser allows sound only from a gesture, and may take it away again, as for a phone call.
-action wake() {
+action resume() {
   overlap if running
 
   context = @audio else return
