@@ -36,7 +36,7 @@ main > header {
 
 h1 {
   margin: 0 auto 0 0;
-  font: italic 400 clamp(1.25rem, 3.8vmin, 2.2rem) / 1.2 var(--font-heading);
+  font: italic 400 clamp(min(1.25rem, 5.3vw), 3.8vmin, 2.2rem) / 1.2 var(--font-heading);
   letter-spacing: 0;
   text-shadow: 0 0 0.15em var(--neon), 0 0 0.7em var(--neon);
 }

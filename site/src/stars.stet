@@ -1,8 +1,9 @@
 // The bank's rhythms, written across the sky. Each bird has a row, at the height of its note, with
-// a star for each of its honks in four bars.
+// the note's name and a star for each of its honks in four bars.
+import ./preferences
 import ./rules/bank { Ending }
 import ./rules/flamingo { Mutter }
-import ./rules/pulse { cycle }
+import ./rules/pulse { bar, cycle }
 import ./rules/scale { Place, flock_size }
 import ./screen
 import ./session
@@ -16,32 +17,50 @@ live current_step: Int? = {
 
 live is_dusk = session.lake.dusk is not none
 
+live area = screen.stage.star_chart()
+
+// The room that a note's name needs, in pixels.
+const name_width = 20
+const name_height = 12.0
+
+// Where the rows are closer than that, the names are staggered in two or three columns.
+live name_columns = (name_height * F64(flock_size) / @area.height).ceil().to_int_clamped()
+
 pub view Stars() {
   if session.night.free_count() == 0 { return }
 
-  <svg
-    class="stars"
+  <div
+    class="star-chart"
     class.narrow-sky={screen.stage.has_two_rows()}
     class.setting={@is_dusk}
-    role="img"
-    aria-label="The rhythms on the bank, as rows of stars"
+    style.height="{@area.height}px"
+    style.padding-top="{@area.top}px"
+    style.padding-right="{@area.left}px"
+    style.padding-left="{@area.left + F64(name_width * @name_columns)}px"
   >
-    <radialGradient id="starlight">
-      <stop offset="0.25" stop-color="#fff8e8"/>
-      <stop offset="0.42" stop-color="#ff8cc8" stop-opacity="0.5"/>
-      <stop offset="1" stop-color="#ff5fb0" stop-opacity="0"/>
-    </radialGradient>
-    if @current_step is some(step) {
-      <line class="playhead" x1={across(step)} x2={across(step)} y1="0%" y2="100%"/>
-    }
-    for place, bird in session.night.birds key place {
-      if bird.mutter() is some(mutter) { <Row place={place} mutter={mutter}/> }
-    }
-  </svg>
+    <svg class="stars" role="img" aria-label="The rhythms on the bank, as rows of stars">
+      <radialGradient id="starlight">
+        <stop offset="0.25" stop-color="#fff8e8"/>
+        <stop offset="0.42" stop-color="#ff8cc8" stop-opacity="0.5"/>
+        <stop offset="1" stop-color="#ff5fb0" stop-opacity="0"/>
+      </radialGradient>
+      for step in 0..=cycle by bar {
+        x = "{100 * step / cycle}%"
+        <line class="bar-line" x1={x} x2={x} y1="0%" y2="100%"/>
+      }
+      if @current_step is some(step) {
+        <line class="playhead" x1={across(step)} x2={across(step)} y1="0%" y2="100%"/>
+      }
+      for place, bird in session.night.birds key place {
+        if bird.mutter() is some(mutter) { <Row place={place} mutter={mutter}/> }
+      }
+    </svg>
+  </div>
 }
 
 view Row(place: Place, mutter: Mutter) {
   live height = percent(flock_size - 1 - place, flock_size)
+  live start = -name_width * (place % @name_columns)
   live sounding: Int? = if @current_step is some(step) and mutter.has_honk(step) {
     step % cycle
   } else {
@@ -49,7 +68,8 @@ view Row(place: Place, mutter: Mutter) {
   }
 
   <g id="stars-{place}">
-    <line class="staff" x1="0%" x2="100%" y1={@height} y2={@height}/>
+    <text x={@start - 4} y={@height}>{preferences.chosen.scale.note_name(place)}</text>
+    <line class="staff" x1={@start} x2="100%" y1={@height} y2={@height}/>
     for step in mutter.steps_in_cycle() {
       <circle
         class.sounding={@sounding == step}

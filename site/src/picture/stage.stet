@@ -54,6 +54,18 @@ pub fn Stage.bank_spot(self, place: Place) -> Spot {
   }
 }
 
+// The part of the sky that the stars and their names have, between the title and the risen sun.
+pub fn Stage.star_chart(self) -> Area {
+  top = max(48.0, 0.074 * @height)
+  margin = (if @has_two_rows() { 0.04 } else { 0.07 }) * @width
+  Area {
+    left: margin,
+    top,
+    width: @width - 2.0 * margin,
+    height: max(48.0, @shore() - 0.205 * @height - top),
+  }
+}
+
 // The part of the window in which a pointer takes hold of this bird. It includes the label.
 pub fn Stage.reach(self, place: Place) -> Area {
   spot = @ice_spot(place)
