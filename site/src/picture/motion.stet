@@ -29,7 +29,7 @@ pub fn pose_of(lake: Lake, place: Place, stage: Stage) -> Pose {
     return on_bank(lake, place, Pose { spot: stage.bank_spot(place) })
   }
 
-  upright = Pose { spot: stage.ice_spot(place) }
+  upright = Pose { spot: stage.ice_spot(place), leeway: stage.leeway(place) }
   if lake.holds[place] is some(hold) {
     bend = hold.bend(lake.now)
     return Pose { ..upright, bend, flare: 0.4 * bend.abs() }
@@ -49,6 +49,7 @@ pub fn pose_of(lake: Lake, place: Place, stage: Stage) -> Pose {
     bend: pose.bend * calm,
     whip: pose.whip * calm + 0.07 * (8.0 * tau * walked).sin(),
     strides: 4.0 * (if lake.dusk is none { walked } else { -walked }),
+    leeway: pose.leeway,
     flare: pose.flare,
   }
 }

@@ -45,6 +45,14 @@ pub fn Stage.ice_spot(self, place: Place) -> Spot {
   }
 }
 
+// How far a bird's head can move either way, and still be clear of a neighbour's that does the
+// same.
+pub fn Stage.leeway(self, place: Place) -> F64 {
+  // A head is at its widest as it flops back.
+  head_width = 3.0 + 0.21 * @ice_spot(place).size
+  (@column_width() - head_width) / 2.0
+}
+
 pub fn Stage.bank_spot(self, place: Place) -> Spot {
   spacing = min(0.076 * @width, 0.8 * @column_width())
   Spot {
