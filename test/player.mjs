@@ -20,7 +20,7 @@ export function takeOverClockAndDownloads() {
   }
 }
 
-export async function playUntilMorning(page, restMs) {
+export async function playUntilMorning(page, restMs, endingMs = 22_000) {
   const letters = [..."QWERTYUIOP"].map(letter => `Key${letter}`)
   for (const code of [...letters, "BracketLeft", "BracketRight"]) {
     for (let pluck = 0; pluck < 8; pluck++) {
@@ -29,7 +29,7 @@ export async function playUntilMorning(page, restMs) {
     }
   }
 
-  await page.evaluate("pass(22_000)")
+  await page.evaluate(`pass(${endingMs})`)
   await page.waitFor(`document.querySelector(".morning") !== null`)
 }
 
