@@ -10,7 +10,7 @@ import ./signal { Envelope, samples_in, sine }
 import ./twang { Twang, TwangVoice }
 
 pub fn parts_of(sound: Sound, voicing: Voicing, tempo: Tempo) -> List<Part> {
-  claim sound is :sustain(_) or result.first() is some(part) and samples_in(part.delay) == 0
+  claim sound is :sustain(_) or begins_at_once(result)
 
   // A twang or a honk has the chosen voice and its bird's note in the chosen scale.
   claim if sound is :twang(place, plucks_left, strength) {
@@ -44,6 +44,10 @@ pub fn parts_of(sound: Sound, voicing: Voicing, tempo: Tempo) -> List<Part> {
   }
 }
 
+spec fn begins_at_once(parts: [Part]) -> Bool {
+  parts.first() is some(part) and samples_in(part.delay) == 0
+}
+
 spec fn leads_with(parts: [Part], source: Source) -> Bool {
   parts.first() is some(part) and identical(part.source, source)
 }
@@ -54,6 +58,8 @@ fn share(percent: Int) -> F64 { F64(percent) / 100.0 }
 fn stretch_at(tempo: Tempo) -> F64 { F64(usual_tempo) / F64(tempo) }
 
 fn pluck(voice: TwangVoice, hertz: F64, plucks_left: PlucksLeft, force: F64) -> List<Part> {
+  claim begins_at_once(result)
+
   note = Part(
     :twang(Twang(voice, hertz, plucks_left, force)),
     Envelope(0.002, voice.ring * (0.8 + 0.4 * force)),
@@ -75,6 +81,8 @@ fn crack(hertz: F64, volume: F64, delay: F64) -> Part {
 }
 
 fn creak(hertz: F64) -> List<Part> {
+  claim begins_at_once(result)
+
   List.filled_by(4, i => crack(900.0 + hertz + 160.0 * F64(i), 0.16, 0.022 * F64(i)))
 }
 
@@ -114,6 +122,8 @@ fn pop() -> List<Part> {
 }
 
 fn splash(size: F64) -> List<Part> {
+  claim begins_at_once(result)
+
   wash = Part(:hiss(Hiss(1300.0)), Envelope(0.06, 0.8), 0.2 * size)
   [wash] + List.filled_by(5, i => bubble(F64(i), 0.08 * size))
 }

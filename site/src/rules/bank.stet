@@ -90,13 +90,12 @@ pub spec fn is_due(night: Night, step: Int, sound: Sound) -> Bool {
 pub fn cues_between(night: Night, from: Int, to: Int) -> List<Cue> {
   // Nothing in the accompaniment is ever off the pulse.
   claim every cue in result {
-    step = night.pulse.step_at(cue.time)
-    cue == Cue.on(night.pulse, step, cue.sound) and from <= step < to
+    cue.is_on(night.pulse) and from <= night.pulse.exact_step(cue.time) < to
   }
 
   // Nothing that's due is left out, and nothing else is put in.
   claim has_all_due(result, night, from, to)
-  claim every cue in result { is_due(night, night.pulse.step_at(cue.time), cue.sound) }
+  claim every cue in result { is_due(night, night.pulse.exact_step(cue.time), cue.sound) }
   claim has_no_repeats(result)
 
   var cues = List<Cue>()
@@ -111,10 +110,8 @@ pub fn cues_between(night: Night, from: Int, to: Int) -> List<Cue> {
 
 spec fn has_all_due(cues: [Cue], night: Night, from: Int, to: Int) -> Bool {
   every cue: Cue {
-    step = night.pulse.step_at(cue.time)
-    if cue == Cue.on(night.pulse, step, cue.sound)
-        and from <= step < to
-        and is_due(night, step, cue.sound) {
+    step = night.pulse.exact_step(cue.time)
+    if cue.is_on(night.pulse) and from <= step < to and is_due(night, step, cue.sound) {
       cues.has(cue)
     }
   }
@@ -233,6 +230,16 @@ fn footwork(night: Night, step: Int) -> List<Sound> {
 
 // Whether the feet have begun to keep the beat by a step.
 pub fn have_feet_begun(night: Night, step: Int) -> Bool { crowd_at(night, step) > 0 }
+
+// The tick gives way to the feet on the very beat that they begin, and they keep it to the ending.
+pub proof fn the_feet_take_over(night: Night, step: Int) {
+  require step % beat == 0
+  claim if Ending.of(night) is some(ending) and step > ending.roll_call {
+    have_feet_begun(night, step)
+  } else {
+    have_feet_begun(night, step) == footwork(night, step).any(sound => sound is :stamp(_, _))
+  }
+}
 
 fn crowd_at(night: Night, step: Int) -> Int {
   night.birds.count(

@@ -34,5 +34,14 @@ pub type Sound =
 pub data Cue { time: Int, sound: Sound, tempo: Tempo = usual_tempo }
 
 pub fn Cue.on(pulse: Pulse, step: Int, sound: Sound) -> Cue {
+  claim result.sound == sound and result.is_on(pulse) and pulse.exact_step(result.time) == step
+  claim result.time == pulse.exact_time(step)
+
   Cue { time: pulse.time_of(step), sound, tempo: pulse.tempo_at(position_of(step)) }
+}
+
+// Whether it has the time and the tempo of one of the pulse's steps.
+pub spec fn Cue.is_on(self, pulse: Pulse) -> Bool {
+  step = pulse.exact_step(@time)
+  @time == pulse.exact_time(step) and @tempo == pulse.exact_tempo(step)
 }

@@ -4,7 +4,9 @@ import ./cue { Cue, Sound }
 import ./flamingo { Pluck }
 import ./hold { Hand, Hold }
 import ./night { Night }
-import ./pulse { Pulse, Tempo, bar, beat, position_of, step_of, step_size, usual_tempo }
+import ./pulse {
+  the_pulse_never_goes_back, Pulse, Tempo, bar, beat, position_of, step_of, step_size, usual_tempo,
+}
 import ./scale { Place, flock_size }
 import ./voicing { Voicing }
 
@@ -45,7 +47,7 @@ pub type Lake {
   claim @dusk is none or every hold in @holds { hold is none }
   // No pluck is in the future, so each new one is the latest.
   claim every bird in @night.birds {
-    every pluck in bird.plucks { pluck.position <= @pulse.position_at(@now) }
+    every pluck in bird.plucks { pluck.position <= @pulse.exact_position(@now) }
   }
   // The night has the chosen voicing for all of the accompaniment that's still to be handed out.
   claim @dusk is not none or every time: Int {
@@ -128,7 +130,7 @@ pub fn Lake.release(edit self, hand: Hand) -> Sound? {
       and plucks == (old @night).birds[place].plucks + [pluck]
   }
 
-  claim @now == old @now and @dusk == old @dusk and @voicing == old @voicing
+  claim identical(self, Lake { ..old self, night: @night, holds: @holds })
   claim every time: Int { @night.voicing_at(time) == (old @night).voicing_at(time) }
   claim every place in 0..flock_size {
     held == place
@@ -178,13 +180,20 @@ pub fn Lake.set_voicing(edit self, voicing: Voicing) {
 }
 
 pub fn Lake.set_tempo(edit self, tempo: Tempo) {
+  claim identical(self, Lake { ..old self, night: @night, pulse: @pulse })
+  claim @pulse.is_changed_from(old @pulse, tempo, @now + 250)
+
+  // It alters no pluck, and so no rhythm. Once night is called, it's only for dusk and the next.
+  claim identical(@night.birds, old @night.birds)
+  claim if @dusk is not none { identical(@night, old @night) }
+
   @pulse.change_tempo(tempo, @now + lookahead_ms)
   if @dusk is none { @night.change_tempo(tempo, @now + lookahead_ms) }
 }
 
 // Sends the birds back to the ice.
 pub fn Lake.call_night(edit self) {
-  claim identical(@night, old @night) and @now == old @now and @voicing == old @voicing
+  claim identical(self, Lake { ..old self, holds: @holds, dusk: @dusk })
   claim @dusk == ((old @dusk) else @position())
 
   if @dusk is not none { return }
@@ -199,8 +208,13 @@ pub fn freezing_step(dusk: Int, place: Place) -> Int {
 
 // The sound of the ice closing round each bird that freezes from step `from` up to step `to`.
 fn chimes_between(night: Night, pulse: Pulse, dusk: Int, from: Int, to: Int) -> List<Cue> {
+  claim every cue in result { cue.is_on(pulse) and from <= pulse.exact_step(cue.time) < to }
+  claim bank.has_no_repeats(result)
+
   var cues = List<Cue>()
   for place in 0..flock_size {
+    invariant every cue in cues { cue.sound is :freeze(bird, _) and bird < place }
+
     step = freezing_step(dusk, place)
     if not (from <= step < to) { continue }
     cues.push(Cue.on(pulse, step, :freeze(place, night.voicing_at(pulse.time_of(step)).scale)))
@@ -216,6 +230,7 @@ pub fn Lake.is_piece_over(self) -> Bool {
 // Lets time pass, and returns the accompaniment that's now nearly due.
 pub fn Lake.advance(edit self, elapsed_ms: Size, nightfall: Nightfall) -> List<Cue> {
   claim @now == old @now + elapsed_ms and @voicing == old @voicing
+  claim identical(@pulse, old @pulse) and @next_tick == old @next_tick
 
   // Waiting never thaws a bird, and never undoes any playing unless night has been called.
   claim every place in 0..flock_size {
@@ -242,7 +257,7 @@ pub fn Lake.advance(edit self, elapsed_ms: Size, nightfall: Nightfall) -> List<C
     }
   }
 
-  claim every cue in result { cue == Cue.on(@pulse, @pulse.step_at(cue.time), cue.sound) }
+  claim every cue in result { cue.is_on(@pulse) }
   claim bank.has_no_repeats(result)
 
   // Each call takes up where the last one stopped, and has just what's due.
@@ -250,8 +265,8 @@ pub fn Lake.advance(edit self, elapsed_ms: Size, nightfall: Nightfall) -> List<C
     every cue: Cue {
       result.has(cue)
         == (old @now < cue.time - lookahead_ms <= @now
-          and cue == Cue.on(@pulse, @pulse.step_at(cue.time), cue.sound)
-          and bank.is_due(@night, @pulse.step_at(cue.time), cue.sound))
+          and cue.is_on(@pulse)
+          and bank.is_due(@night, @pulse.exact_step(cue.time), cue.sound))
     }
   }
 
@@ -266,6 +281,7 @@ pub fn Lake.advance(edit self, elapsed_ms: Size, nightfall: Nightfall) -> List<C
   }
 
   from = @next_step()
+  proof the_pulse_never_goes_back(@pulse, @now, @now + elapsed_ms)
   @now += elapsed_ms
   if @dusk is some(began) {
     chimes = chimes_between(@night, @pulse, began, from, @next_step())
@@ -284,14 +300,39 @@ pub fn Lake.advance(edit self, elapsed_ms: Size, nightfall: Nightfall) -> List<C
 // The ticks that are nearly due, for a player who wants them. They're handed out apart from the
 // accompaniment, so that they can begin with the very next beat.
 pub fn Lake.take_ticks(edit self) -> List<Cue> {
+  claim identical(self, Lake { ..old self, next_tick: @next_tick })
+  claim @next_tick == @pulse.exact_step(@now + 250) + 1
+  claim bank.has_no_repeats(result)
+  claim every cue: Cue {
+    step = @pulse.exact_step(cue.time)
+    result.has(cue) == (@now < cue.time <= @now + 250 and step >= old @next_tick and @is_tick(cue))
+  }
+
   from = max(@next_tick, @step() + 1)
   @next_tick = @next_step()
   var cues = List<Cue>()
   for step in from..@next_tick {
+    invariant bank.has_no_repeats(cues)
+    invariant every cue in cues { from <= @pulse.exact_step(cue.time) < step and @is_tick(cue) }
+    invariant every cue: Cue {
+      if from <= @pulse.exact_step(cue.time) < step and @is_tick(cue) { cues.has(cue) }
+    }
+
     if @has_tick(step) { cues.push(Cue.on(@pulse, step, :tick(step % bar == 0))) }
   }
 
   cues
+}
+
+// A tick is on a beat, from the start of a night until the feet begin, and is higher on a bar line.
+spec fn Lake.is_tick(self, cue: Cue) -> Bool {
+  step = @pulse.exact_step(cue.time)
+  cue.is_on(@pulse) and step % 4 == 0 and cue.sound == :tick(step % 16 == 0) and match @dusk {
+    none => not any bird in @night.birds {
+      bird.freed_at() is some(freed) and freed + 20 * step_size <= step * step_size
+    }
+    some(began) => step * step_size >= began + 30 * step_size
+  }
 }
 
 fn Lake.has_tick(self, step: Int) -> Bool {

@@ -1,9 +1,10 @@
 // What a player can count on, as short stories that are proved for every lake. The page never runs
 // them. They spell out the plucks and the steps, so that a changed constant can't change a promise.
 import ./bank { Ending }
-import ./cue { Cue }
+import ./cue { Cue, Sound }
 import ./hold { Hand }
 import ./lake { Lake, Nightfall, lookahead_ms }
+import ./pulse { Tempo }
 import ./scale { Place }
 
 // Letting go brings the sun just if it frees the last bird, and then the sun comes at that moment.
@@ -25,11 +26,11 @@ pub fn one_pluck_left_is_heard(take lake: Lake, place: Place, nightfall: Nightfa
   first = lake.pulse.step_at(lake.now + lookahead_ms) + 1
   half_bar_ms = lake.pulse.time_of(first + 7) - (lake.now + lookahead_ms)
 
-  // This is the step that the drip is on.
-  spec step = first + (-first - 3 * place).floor_mod(8)
+  // This is the drip that's due.
+  drip = Cue.on(lake.pulse, first + (-first - 3 * place).floor_mod(8), :drip(place))
   is_loose = lake.night.birds[place].plucks.size == 7
   cues = lake.advance(half_bar_ms, nightfall)
-  prove if is_loose { cues.has(Cue.on(lake.pulse, step, :drip(place))) }
+  prove if is_loose { cues.has(drip) }
 
   cues.any(cue => cue.sound == :drip(place)) == is_loose
 }
@@ -56,4 +57,24 @@ pub fn a_rhythm_is_heard(take lake: Lake, place: Place, step: Int, frame_ms: Siz
     cue => cue.time == lake.pulse.time_of(step) and cue.sound is :honk(bird, _) and bird == place
   )
   is_heard == (lake.night.birds[place].mutter() is some(mutter) and mutter.has_honk(step))
+}
+
+// Choosing a tempo drops, repeats and moves nothing. The pulse is where it was, the same step is
+// the next to be handed out, and each step has the sounds that it had.
+pub fn a_tempo_changes_only_the_pace(
+  take lake: Lake,
+  tempo: Tempo,
+  step: Int,
+  sound: Sound,
+) -> Bool {
+  claim result
+
+  before = copy lake
+  lake.set_tempo(tempo)
+  sent_until = lake.now + lookahead_ms
+  was_due = bank.sounds_at(before.night, step).has(sound)
+  is_due = bank.sounds_at(lake.night, step).has(sound)
+  lake.position() == before.position()
+    and lake.pulse.step_at(sent_until) == before.pulse.step_at(sent_until)
+    and is_due == was_due
 }
