@@ -80,18 +80,6 @@ pub proof fn times_match_positions(pulse: Pulse, position: Int, time: Int) {
 pub proof fn a_position_gives_back_its_time(pulse: Pulse, time: Int) {
   about pulse.exact_position(time)
   claim pulse.exact_ns(pulse.exact_position(time)) == time * ns_per_ms
-
-  spec all = pulse.stretches
-  spec ns = time * ns_per_ms
-  spec j = index_by(all, ns)
-  spec position = position_in(all[j], ns)
-  prove pulse.exact_position(time) == position
-  if j + 1 < all.size { match_in(all[j], all[j + 1].step * step_size, ns) }
-  prove j == 0 or all[j].step * step_size <= position
-  prove index_at(all, position) == j
-  match_in(all[j], position, ns)
-  match_in(all[j], position, ns - 1)
-  prove ns_in(all[j], position) == ns
 }
 
 // However long a tempo lasts, its steps are within a millisecond of where they should be.
@@ -108,15 +96,9 @@ pub proof fn errors_never_add_up(pulse: Pulse, from: Int, to: Int) {
 
   spec all = pulse.stretches
   spec i = index_at(all, from * step_size)
-  prove tempo == all[i].tempo
-  if i + 1 < all.size {
-    prove index_at(all, all[i + 1].step * step_size) == i + 1
-    prove pulse.exact_tempo(all[i + 1].step) == all[i + 1].tempo
-    prove to <= all[i + 1].step
-  }
+  if i + 1 < all.size { prove pulse.exact_tempo(all[i + 1].step) == all[i + 1].tempo }
 
   prove pulse.exact_ns(from * step_size) == ns_in(all[i], from * step_size)
-  prove pulse.exact_ns(to * step_size) == ns_in(all[i], to * step_size)
   rounds_up(all[i], from)
   rounds_up(all[i], to)
 }
@@ -126,9 +108,6 @@ proof fn rounds_up(stretch: Stretch, step: Int) {
   claim position_in(stretch, (time - 1) * ns_per_ms)
     < step * step_size
     <= position_in(stretch, time * ns_per_ms)
-
-  match_in(stretch, step * step_size, time * ns_per_ms)
-  match_in(stretch, step * step_size, (time - 1) * ns_per_ms)
 }
 
 pub proof fn a_time_gives_back_its_step(pulse: Pulse, step: Int) {
@@ -136,17 +115,11 @@ pub proof fn a_time_gives_back_its_step(pulse: Pulse, step: Int) {
   claim pulse.exact_step(pulse.exact_time(step)) == step
 
   errors_never_add_up(pulse, step, step + 1)
-  prove pulse.exact_time(step) < pulse.exact_time(step + 1)
-  times_match_positions(pulse, step * step_size, pulse.exact_time(step))
-  times_match_positions(pulse, (step + 1) * step_size, pulse.exact_time(step))
 }
 
 pub proof fn the_pulse_never_goes_back(pulse: Pulse, earlier: Int, later: Int) {
   require earlier <= later
   claim pulse.exact_position(earlier) <= pulse.exact_position(later)
-
-  a_position_gives_back_its_time(pulse, earlier)
-  times_match_positions(pulse, pulse.exact_position(earlier), later)
 }
 
 // Two pulses agree up to a step if they have the same stretches before it, and `new` has at most
@@ -158,29 +131,10 @@ spec fn agree_until(before: [Stretch], new: [Stretch], step: Int) -> Bool {
     }
 }
 
-// The moment that a stretch begins is also the last of the one before.
-proof fn ends_as_the_next_begins(pulse: Pulse, position: Int) {
-  claim pulse.exact_ns(position)
-    == ns_in(pulse.stretches[index_at(pulse.stretches, position - 1)], position)
-
-  spec i = index_at(pulse.stretches, position)
-  spec j = index_at(pulse.stretches, position - 1)
-  prove pulse.exact_ns(position) == ns_in(pulse.stretches[i], position)
-  prove i == j or (i == j + 1 and pulse.stretches[i].step * step_size == position)
-}
-
 proof fn keeps_a_moment(before: Pulse, new: Pulse, step: Int, position: Int) {
   require step > 0 and agree_until(before.stretches, new.stretches, step)
   require position <= step * step_size
   claim new.exact_ns(position) == before.exact_ns(position)
-
-  ends_as_the_next_begins(before, position)
-  ends_as_the_next_begins(new, position)
-  spec i = index_at(before.stretches, position - 1)
-  spec j = index_at(new.stretches, position - 1)
-  prove i < new.stretches.size and new.stretches[i] == before.stretches[i]
-  prove j < before.stretches.size and new.stretches[j] == before.stretches[j]
-  prove i == j
 }
 
 proof fn keeps_a_position(before: Pulse, new: Pulse, step: Int, time: Int) {
@@ -189,12 +143,7 @@ proof fn keeps_a_position(before: Pulse, new: Pulse, step: Int, time: Int) {
   claim new.exact_position(time) == before.exact_position(time)
 
   spec position = before.exact_position(time)
-  keeps_a_moment(before, new, step, position)
   keeps_a_moment(before, new, step, position + 1)
-  times_match_positions(before, position, time)
-  times_match_positions(before, position + 1, time)
-  times_match_positions(new, position, time)
-  times_match_positions(new, position + 1, time)
 }
 
 proof fn keeps_the_past(before: Pulse, new: Pulse, first: Int, after: Int) {
@@ -209,7 +158,6 @@ proof fn keeps_the_past(before: Pulse, new: Pulse, first: Int, after: Int) {
   claim every time: Int {
     time > after or new.exact_position(time) == before.exact_position(time)
   } by {
-    the_pulse_never_goes_back(before, time, after)
     keeps_a_position(before, new, first, time)
   }
 }
