@@ -152,6 +152,28 @@ test "a tempo reaches the bank on a beat, from Tune or from another tab" {
   expect tempo_shown(tab) == "150 beats a minute"
 }
 
+test "the tempo's slider works by pointer, finger and keyboard, and leaves the birds their keys" {
+  slider = "Beats a minute"
+  tab = open_lake()
+  tab.click("Tune")
+  wait(1s)
+  width = tab.bounding_box(slider).width
+  tab.point_at(slider, 2.0, 20.0)
+  tab.pointer_down()
+  expect tempo_shown(tab) == "60 beats a minute"
+  tab.point_at(slider, width / 2.0, 20.0)
+  tab.pointer_up()
+  expect tempo_shown(tab) == "110 beats a minute"
+
+  tab.finger_down(slider, width / 2.0, 20.0)
+  for share in [0.7, 0.9, 1.0] { tab.finger_move(slider, share * width, 20.0) }
+  tab.finger_up()
+  expect tempo_shown(tab) == "160 beats a minute"
+
+  for key in ["right", "left", "left", "q"] { tab.press_in(slider, key) }
+  expect tempo_shown(tab) == "158 beats a minute" and twangs().size == 1
+}
+
 test "tapping chooses the tempo, and plays no bird" {
   tab = open_lake()
   tab.resize(640, 400)
