@@ -90,6 +90,9 @@ pub fn is_in_time(phrase: [Int]) -> Bool {
 // The slack is under a quarter of the note, so even playing at another tempo can't slip from one
 // note to the next and still pass.
 fn keeps_to(phrase: [Int], note: Int) -> Bool {
+  require note == step_size or note == 2 * step_size
+  claim result == every position in phrase { is_near_note(position, note) }
+
   slack = note / 4 - 1
   phrase.all(position => (position + slack).floor_mod(note) <= 2 * slack)
 }
@@ -97,8 +100,14 @@ fn keeps_to(phrase: [Int], note: Int) -> Bool {
 spec fn is_on_notes(phrase: [Int], note: Int) -> Bool {
   require note > 0
 
-  (every position in phrase { -note < 4 * (position - nearest(position, note)) < note })
+  (every position in phrase { is_near_note(position, note) })
     and every i in 1..phrase.size { nearest(phrase[i - 1], note) < nearest(phrase[i], note) }
+}
+
+spec fn is_near_note(position: Int, note: Int) -> Bool {
+  require note > 0
+
+  -note < 4 * (position - nearest(position, note)) < note
 }
 
 spec fn nearest(position: Int, note: Int) -> Int {
