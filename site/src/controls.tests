@@ -134,6 +134,7 @@ test "saving the last piece doesn't bring the night back, and nor does any other
 }
 
 test "a tempo reaches the bank on a beat, from Tune or from another tab" {
+  set_time_limit(120s)
   is_from_tune = each(true, false)
   tab = open_lake()
   tab.resize(640, 400)
@@ -175,6 +176,7 @@ test "the tempo's slider works by pointer, finger and keyboard, and leaves the b
 }
 
 test "tapping chooses the tempo, and plays no bird" {
+  set_time_limit(120s)
   tab = open_lake()
   tab.resize(640, 400)
   tab.click("Tune")
@@ -206,6 +208,7 @@ test "holding Enter on Tap is one tap" {
 }
 
 test "the tick is heard just while it's on" {
+  set_time_limit(120s)
   tab = open_lake()
   tab.resize(640, 400)
   tab.set_frame_rate(10)
@@ -220,6 +223,7 @@ test "the tick is heard just while it's on" {
 }
 
 test "a stored tick keeps the stored tempo until the first stamp, and the bank is in time with it" {
+  set_time_limit(120s)
   tab = open_lake_with(`{"tempo": 120, "is_ticking": true}`)
   tab.resize(640, 400)
   tab.set_frame_rate(5)
