@@ -1,9 +1,9 @@
 # Flamingos Until Sunrise
 
 Twelve neon flamingos stand frozen in a lake, and each is a note. Bend one back and let go, and it
-twangs like a ruler on a desk. On its eighth pluck it pops out, walks to the bank, and mutters the
-rhythm that you last played on it. When all twelve are free, the sun rises and the bank plays the
-piece to its end. The page synthesizes every sound itself.
+twangs like a ruler on a desk. After five, eight or twelve plucks it pops out, walks to the bank,
+and mutters the rhythm that you last played on it. When all twelve are free, the sun rises and the
+bank plays the piece to its end. The page synthesizes every sound itself.
 
     stet run --watch    # serves it at http://127.0.0.1:8080
     stet release        # writes the site to site/dist
@@ -21,8 +21,9 @@ or localhost, and it says so if it has neither.
 - **A rattle, and then a steady drip,** means that a bird has one pluck left.
 - **The stars** are the bank's rhythms, with four bars across the sky, and a row for each bird that
   has its note's name.
-- **Tune** has the tempo, a tick, four scales, three twangs, three honks and two ways for night to
-  return, and lets you start over. Your choices are remembered, but a reload begins a new night.
+- **Tune** has the tempo, a tick, the ice, four scales, three twangs, three honks and two ways for
+  night to return, and lets you start over. Your choices are remembered, but a reload begins a new
+  night.
 - **In the morning** you can save the piece as a WAV file, or bring back the night. Tune can still
   save it after that, until the next sunrise or a reload.
 
@@ -44,6 +45,23 @@ or localhost, and it says so if it has neither.
   time, until it's under 21.
 - **Two limits hold at any tempo.** A rest that rounds to over a bar ends a phrase, even if every
   pluck is in time. And "in time" makes no allowance for a speaker's delay.
+
+## The ice
+
+- **A bird takes five plucks on Thin, eight on Usual and twelve on Thick.** It's Usual at first.
+- **A choice takes effect at once,** and makes no sound. The plucks that you've played still count,
+  and birds that have left stay out, with their rhythms. From sunrise until dusk is over, a choice
+  is for the next night.
+- **A choice never frees a bird,** since only playing does. One that has already had all that the
+  new ice takes, or more, has one pluck left. If you go back to thicker ice, all its plucks count.
+- **The drip follows the choice.** A bird that it leaves with one pluck drips without having
+  rattled. One that it gives more plucks stops dripping, and rattles again when it's down to one.
+- **A bird goes from glassy to rubbery to sloshy** over the plucks that it takes. A twang has the
+  tone of the ice that it's played on, so thicker ice can make a bird glassy again.
+- **A bird has a mark for each pluck that the ice takes,** and those that it has left are lit. On
+  Thick they're in two rows of six.
+- **A saved piece has each twang on the ice that it was played on.** Its drips follow a choice
+  250 ms later, as they did live, or with the next pluck if that's sooner.
 
 ## The rules
 
