@@ -3,8 +3,9 @@ import ./keyboard
 import ./mouse
 import ./picture/stage { Point }
 import ./preferences
-import ./rules/flamingo { Flamingo, Ice, ice_with, plucks_to_thaw }
+import ./rules/flamingo { Flamingo, plucks_to_thaw }
 import ./rules/scale { Place, flock_size }
+import ./rules/thickness { ice_with }
 import ./screen
 import ./session
 

@@ -1,8 +1,9 @@
 // The parts that make up each sound.
 import ../rules/bank { chord_ms }
 import ../rules/cue { Sound }
-import ../rules/flamingo { PlucksLeft, pop_ms }
+import ../rules/flamingo { pop_ms }
 import ../rules/pulse { Tempo, usual_tempo }
+import ../rules/thickness { Firmness }
 import ../rules/voicing { Voicing }
 import ./honk { Honk, HonkVoice }
 import ./part { Blip, Hiss, Part, Source }
@@ -13,8 +14,8 @@ pub fn parts_of(sound: Sound, voicing: Voicing, tempo: Tempo) -> List<Part> {
   claim sound is :sustain(_) or begins_at_once(result)
 
   // A twang or a honk has the chosen voice and its bird's note in the chosen scale.
-  claim if sound is :twang(place, plucks_left, strength) {
-    note = Twang(voicing.twang, voicing.scale.hertz(place), plucks_left, F64(strength) / 100.0)
+  claim if sound is :twang(place, firmness, strength) {
+    note = Twang(voicing.twang, voicing.scale.hertz(place), firmness, F64(strength) / 100.0)
     leads_with(result, :twang(note))
   }
 
@@ -26,7 +27,8 @@ pub fn parts_of(sound: Sound, voicing: Voicing, tempo: Tempo) -> List<Part> {
   stretch = stretch_at(tempo)
   match sound {
     :creak(place) => creak(scale.hertz(place))
-    :twang(place, left, strength) => pluck(voicing.twang, scale.hertz(place), left, share(strength))
+    :twang(place, firmness, strength) =>
+      pluck(voicing.twang, scale.hertz(place), firmness, share(strength))
     :splash(_) => splash(0.5)
     :drip(place) => [drip(scale.hertz(place), 0.075), glint(scale.hertz(place))]
     :honk(place, loudness) => [
@@ -57,20 +59,20 @@ fn share(percent: Int) -> F64 { F64(percent) / 100.0 }
 // How many times as long as usual a beat is.
 fn stretch_at(tempo: Tempo) -> F64 { F64(usual_tempo) / F64(tempo) }
 
-fn pluck(voice: TwangVoice, hertz: F64, plucks_left: PlucksLeft, force: F64) -> List<Part> {
+fn pluck(voice: TwangVoice, hertz: F64, firmness: Firmness, force: F64) -> List<Part> {
   claim begins_at_once(result)
 
   note = Part(
-    :twang(Twang(voice, hertz, plucks_left, force)),
+    :twang(Twang(voice, hertz, firmness, force)),
     Envelope(0.002, voice.ring * (0.8 + 0.4 * force)),
     0.26 + 0.2 * force,
   )
 
-  ice: List<Part> = match plucks_left {
+  ice: List<Part> = match firmness {
     0 => pop() + splash(1.0)
     1 => warning(hertz) + splash(0.8)
     2 => splash(0.7)
-    else => [crack(700.0 * F64(plucks_left), 0.5, 0.0)]
+    else => [crack(700.0 * F64(firmness), 0.5, 0.0)]
   }
 
   [note] + ice

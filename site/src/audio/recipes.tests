@@ -120,8 +120,8 @@ test "a drip is softer than the lightest twang" {
   place = each(0..12)
   voicing = Voicing { scale: Scale.all[each(0..4)], twang: TwangVoice.all[each(0..3)] }
   drip = loudness(heard(:drip(place), 100, voicing: voicing))
-  for left in 0..8 {
-    expect 2.0 * drip < loudness(heard(:twang(place, left, 0), 100, voicing: voicing))
+  for firmness in 0..8 {
+    expect 2.0 * drip < loudness(heard(:twang(place, firmness, 0), 100, voicing: voicing))
   }
 }
 
@@ -143,10 +143,10 @@ test "only the pluck that leaves one to go rattles" {
 }
 
 test "only the last pluck pops" {
-  plucks_left = each(0..8)
-  samples = heard(:twang(3, plucks_left, 60), 400)
+  firmness = each(0..8)
+  samples = heard(:twang(3, firmness, 60), 400)
   is_pop = loudness(between(samples, 320, 356)) > 1.8 * loudness(between(samples, 260, 296))
-  expect is_pop == (plucks_left == 0)
+  expect is_pop == (firmness == 0)
 }
 
 test "a tick is short and soft, well above the drizzle, and higher on a bar line" {

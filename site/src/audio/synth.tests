@@ -96,8 +96,8 @@ test "the lowest bird is heard on the left" {
 
 test "every bird at once, over and over, never clips or piles up, and dies away" {
   var synth = Synth()
-  for plucks_left in reverse 0..8 {
-    for place in 0..12 { synth.obey(:play(:twang(place, plucks_left, 100))) }
+  for firmness in reverse 0..8 {
+    for place in 0..12 { synth.obey(:play(:twang(place, firmness, 100))) }
     expect synth.listen(100).all(sample => sample.abs() < 1.0)
     expect synth.playing.count(playing => playing.part.source is :twang(_)) == 12
   }

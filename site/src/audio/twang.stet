@@ -1,5 +1,5 @@
 // A plucked bird. Thawing changes the tone by filters and overtones, and leaves the pitch alone.
-import ../rules/flamingo { PlucksLeft }
+import ../rules/thickness { Firmness }
 import ./signal { Filter, Oscillator, seconds_in, sine }
 
 // A second sawtooth, `width` turns later, cancels `hollow` of the first. `buzz` is how hard the
@@ -13,7 +13,7 @@ pub table TwangVoice | label: Str | width: F64 | hollow: F64 | buzz: F64 | reson
 
 data Tone { glass: F64 = 0.0, rubber: F64 = 0.0, slosh: F64 = 0.0 }
 
-table tone_leaving(plucks_left: PlucksLeft) -> Tone {
+table tone_at(firmness: Firmness) -> Tone {
   7..=8 => Tone { glass: 1.0 }
   6     => Tone { glass: 0.7, rubber: 0.2 }
   5     => Tone { glass: 0.3, rubber: 0.6 }
@@ -42,12 +42,12 @@ pub type Twang {
   claim @note.has_pitch_of(Oscillator(@hertz))
 
 // `force` is from 0 to 1.
-pub fn Twang.new(voice: TwangVoice, hertz: F64, plucks_left: PlucksLeft, force: F64) -> Twang {
+pub fn Twang.new(voice: TwangVoice, hertz: F64, firmness: Firmness, force: F64) -> Twang {
   claim result.voice == voice and identical(result.hertz, hertz)
 
   Twang {
     voice,
-    tone: tone_leaving(plucks_left),
+    tone: tone_at(firmness),
     hertz,
     force,
     note: Oscillator(hertz),

@@ -1,12 +1,7 @@
 import ./ear { amplitude_at, between, brightness, cents_off, loudness }
 
-fn first_second(
-  voice: TwangVoice,
-  hertz: F64,
-  plucks_left: PlucksLeft,
-  force: F64 = 1.0,
-) -> List<F64> {
-  var twang = Twang(voice, hertz, plucks_left, force)
+fn first_second(voice: TwangVoice, hertz: F64, firmness: Firmness, force: F64 = 1.0) -> List<F64> {
+  var twang = Twang(voice, hertz, firmness, force)
   List.filled_by(48_000, _ => twang.next())
 }
 

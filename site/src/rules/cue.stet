@@ -1,8 +1,9 @@
 // What the rules ask to be heard. A sound names a bird and never a pitch, so no rule can detune
 // one.
-import ./flamingo { PlucksLeft, Strength }
+import ./flamingo { Strength }
 import ./pulse { Pulse, Tempo, position_of, usual_tempo }
 import ./scale { Place, Scale }
+import ./thickness { Firmness }
 
 // A percentage of a sound's full volume.
 pub type Loudness = Int where 0 <= it <= 100
@@ -10,8 +11,8 @@ pub type Loudness = Int where 0 <= it <= 100
 pub type Sound =
   // A bird is taken hold of.
   | creak(Place)
-  // A bird is let go, and now has `plucks_left` to go.
-  | twang(place: Place, plucks_left: PlucksLeft, strength: Strength)
+  // A bird is let go, and the ice now has this firmness.
+  | twang(place: Place, firmness: Firmness, strength: Strength)
   // A hand finds only the hole that a bird has left.
   | splash(Place)
   // A bird with one pluck left drips until it gets it.

@@ -1,6 +1,7 @@
 // One bird. All that it knows is how it has been plucked, so nothing else can thaw it.
 import ./pulse { bar, beat, cycle, on_pulse, step_size }
 import ./rhythm { Rhythm, is_in_time, notes_of, played_exactly }
+import ./thickness { PlucksLeft }
 import ./voicing { Voicing }
 
 pub const plucks_to_thaw = 8
@@ -8,8 +9,6 @@ pub const plucks_to_thaw = 8
 // After its last pluck, a bird's foot pops out at this time, and it's this long reaching the bank.
 pub const pop_ms = 320
 pub const walk_length = 5 * beat * step_size
-
-pub type PlucksLeft = Int where 0 <= it <= plucks_to_thaw
 
 // How far a bird was bent, as a percentage of the most that it can be.
 pub type Strength = Int where 0 <= it <= 100
@@ -20,16 +19,6 @@ pub data Pluck {
   strength: Strength,
   is_forward: Bool = false,
   voicing: Voicing = Voicing {},
-}
-
-pub type Ice = glassy | rubbery | sloshy | last_pluck | gone
-
-pub table ice_with(plucks_left: PlucksLeft) -> Ice {
-  0     => :gone
-  1     => :last_pluck
-  2..=3 => :sloshy
-  4..=6 => :rubbery
-  else  => :glassy
 }
 
 pub type Flamingo { pub readonly plucks: List<Pluck> }

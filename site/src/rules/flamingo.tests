@@ -1,5 +1,6 @@
 import ./helpers { pluck_at }
 import ./pulse { length_of }
+import ./thickness { Ice, ice_with }
 
 fn plucked_at(times: [Int]) -> Flamingo {
   var bird = Flamingo()
