@@ -3,7 +3,7 @@ import ./keyboard
 import ./mouse
 import ./picture/stage { Point }
 import ./preferences
-import ./rules/flamingo { Flamingo, plucks_to_thaw }
+import ./rules/night { Night }
 import ./rules/scale { Place, flock_size }
 import ./rules/thickness { ice_with }
 import ./screen
@@ -21,7 +21,7 @@ view Bird(place: Place) {
 
   var grabbed_at = Point {}
   var let_go_at: Int? = none
-  live bird = session.night.birds[place]
+  live plucks_left = session.night.plucks_left(place)
   live note = preferences.chosen.scale.note_name(place)
   live reach = screen.stage.reach(place)
   live is_held = session.lake.holds[place] is not none
@@ -71,9 +71,9 @@ view Bird(place: Place) {
     id="bird-{place}"
     class="plain bird"
     class.held={@is_held}
-    class.loose={@bird.plucks_left() == 1}
-    class.free={@bird.is_free()}
-    aria-label="Flamingo {place + 1}, {@note}, {describe(@bird)}"
+    class.loose={@plucks_left == 1}
+    class.free={@plucks_left == 0}
+    aria-label="Flamingo {place + 1}, {@note}, {describe(session.night, place)}"
     aria-keyshortcuts={keyboard.labels[place]}
     style.left="{@reach.left}px"
     style.top="{@reach.top}px"
@@ -89,7 +89,7 @@ view Bird(place: Place) {
   >
     <span class="name"><kbd>{keyboard.labels[place]}</kbd><span class="note">{@note}</span></span>
     <span class="ice">
-      for pip in 0..plucks_to_thaw { <i class.frozen={pip < @bird.plucks_left()}></i> }
+      for pip in 0..session.night.thickness.plucks { <i class.frozen={pip < @plucks_left}></i> }
     </span>
   </button>
 }
@@ -103,10 +103,10 @@ fn pull_of(drag: Point) -> F64 {
   drag.x + 0.7 * side * max(drag.y, 0.0)
 }
 
-fn describe(bird: Flamingo) -> Text {
-  match ice_with(bird.plucks_left()) {
+fn describe(night: Night, place: Place) -> Text {
+  match ice_with(night.firmness(place)) {
     :gone => "on the bank"
     :last_pluck => "one pluck left"
-    ice => "{ice.name}, {bird.plucks_left()} plucks left"
+    ice => "{ice.name}, {night.plucks_left(place)} plucks left"
   }
 }

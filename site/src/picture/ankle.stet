@@ -1,7 +1,7 @@
 // The ice round a bird's ankle, which cracks, shrinks and leaves a hole.
 import browser
 import math { tau }
-import ../rules/flamingo { Flamingo, plucks_to_thaw, pop_ms }
+import ../rules/flamingo { pop_ms }
 import ../rules/bank
 import ../rules/lake { Lake, freezing_step }
 import ../rules/pulse { length_of, position_of }
@@ -40,13 +40,13 @@ pub fn draw_ice(pen: CanvasRenderingContext2D, lake: Lake, place: Place, spot: S
 
 // It's 0 for solid ice, and 1 for open water.
 fn thaw_of(lake: Lake, place: Place) -> F64 {
-  played = F64(lake.night.birds[place].plucks.size) / F64(plucks_to_thaw)
+  played = 1.0 - F64(lake.night.plucks_left(place)) / F64(lake.night.thickness.plucks)
   frozen = position_of(freezing_step(lake.dusk else return played, place))
   played * (1.0 - progress(lake.position(), frozen - length_of(200), frozen))
 }
 
 fn last_drip(lake: Lake, place: Place) -> Int? {
-  if lake.night.birds[place].plucks_left() != 1 or lake.dusk is not none { return none }
+  if lake.night.plucks_left(place) != 1 or lake.dusk is not none { return none }
   for ago in 0..8 {
     step = lake.step() - ago
     if bank.call_of(lake.night, place, step) == :drip(place) { return position_of(step) }
@@ -92,7 +92,7 @@ fn draw_hole(pen: CanvasRenderingContext2D, spot: Spot, place: Place, thaw: F64)
 // The shards that grip the ankle. They're drawn after the bird, and each pluck takes one away.
 pub fn draw_grip(pen: CanvasRenderingContext2D, lake: Lake, place: Place, spot: Spot) {
   solid = 1.0 - thaw_of(lake, place)
-  for shard in 0..(solid * F64(plucks_to_thaw)).round().to_int_clamped() {
+  for shard in 0..(solid * F64(lake.night.thickness.plucks)).round().to_int_clamped() {
     turns = 0.1 + 0.382 * F64(shard)
     base = around(spot, turns, 0.032)
     tip = around(spot, turns, 0.05 + 0.025 * scatter(shard, place))

@@ -1,7 +1,7 @@
 // Works out each bird's pose from the lake, as it's bent, rings, walks off, honks and comes back.
 import math { pi, tau }
 import ../rules/bank { Ending, chord_ms }
-import ../rules/flamingo { plucks_to_thaw, pop_ms, walk_length }
+import ../rules/flamingo { pop_ms, walk_length }
 import ../rules/lake { Lake, freezing_step }
 import ../rules/pulse { beat, length_of, position_of }
 import ../rules/scale { Place, flock_size }
@@ -59,7 +59,7 @@ fn ringing(lake: Lake, place: Place, upright: Pose) -> Pose {
   bird = lake.night.birds[place]
   pluck = bird.plucks.last() else return upright
   seconds = F64(lake.now - lake.pulse.time_at(pluck.position)) / 1000.0
-  softness = F64(bird.plucks.size - 1) / F64(plucks_to_thaw - 1)
+  softness = F64(7 - bird.firmness(pluck.thickness)) / 7.0
   angle = tau * (7.0 - 4.8 * softness) * seconds
   reach = (0.2 + 0.008 * F64(pluck.strength)) * (if pluck.is_forward { 1.0 } else { -1.0 })
   swing = reach * (-seconds / (0.25 + 0.6 * softness)).exp()

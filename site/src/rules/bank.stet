@@ -161,15 +161,14 @@ pub fn call_of(night: Night, place: Place, step: Int) -> Sound? {
 
   // A drip always means one pluck left, and such a bird drips twice in every bar.
   claim (result == some(:drip(place)))
-    == (night.birds[place].plucks_left() == 1 and (step + 3 * place).floor_mod(8) == 0)
+    == (night.plucks_left(place) == 1 and (step + 3 * place).floor_mod(8) == 0)
 
   if Ending.of(night) is some(ending) and step >= ending.roll_call {
     return closing_call(ending, night.departures(), place, step)
   }
 
-  bird = night.birds[place]
-  if bird.plucks_left() == 1 and is_drip_due(place, step) { return :drip(place) }
-  mutter = try bird.mutter()
+  if night.plucks_left(place) == 1 and is_drip_due(place, step) { return :drip(place) }
+  mutter = try night.birds[place].mutter()
   if not mutter.has_honk(step) { return none }
   is_new = step < mutter.first_step + mutter.rhythm.period()
   :honk(place, honk_loudness(night.free_count(), step, is_new or has_floor(place, step)))

@@ -1,10 +1,8 @@
 // One bird. All that it knows is how it has been plucked, so nothing else can thaw it.
 import ./pulse { bar, beat, cycle, on_pulse, step_size }
 import ./rhythm { Rhythm, is_in_time, notes_of, played_exactly }
-import ./thickness { PlucksLeft }
+import ./thickness { Firmness, PlucksLeft, Thickness, most_plucks }
 import ./voicing { Voicing }
-
-pub const plucks_to_thaw = 8
 
 // After its last pluck, a bird's foot pops out at this time, and it's this long reaching the bank.
 pub const pop_ms = 320
@@ -19,27 +17,48 @@ pub data Pluck {
   strength: Strength,
   is_forward: Bool = false,
   voicing: Voicing = Voicing {},
+  thickness: Thickness = :usual,
 }
 
 pub type Flamingo { pub readonly plucks: List<Pluck> }
-  claim @plucks.size <= plucks_to_thaw
+  claim @plucks.size <= most_plucks
 
 pub fn Flamingo.new() -> Flamingo { Flamingo { plucks: [] } }
 
-pub fn Flamingo.plucks_left(self) -> PlucksLeft { plucks_to_thaw - @plucks.size }
+// It goes by the ice that its last pluck was played on, so no later choice frees or refreezes it.
+pub fn Flamingo.is_free(self) -> Bool {
+  @plucks.last() is some(last) and @plucks.size >= last.thickness.plucks
+}
 
-pub fn Flamingo.is_free(self) -> Bool { @plucks_left() == 0 }
+// Only playing frees a bird, so one that has had more than this ice takes still has a pluck left.
+pub fn Flamingo.plucks_left(self, thickness: Thickness) -> PlucksLeft {
+  spec takes = match thickness {
+    :thin => 5
+    :usual => 8
+    :thick => 12
+  }
+
+  claim (result == 0) == @is_free()
+  claim @is_free() or result == if @plucks.size < takes { takes - @plucks.size } else { 1 }
+
+  if @is_free() { 0 } else { max(1, thickness.plucks - @plucks.size) }
+}
+
+pub fn Flamingo.firmness(self, thickness: Thickness) -> Firmness {
+  thickness.firmness(@plucks_left(thickness))
+}
 
 // The position of its last pluck, once it's free.
 pub fn Flamingo.freed_at(self) -> Int? {
-  claim result == if @plucks.size == 8 { @plucks.last()?.position } else { none }
+  claim result == if @is_free() { @plucks.last()?.position } else { none }
 
-  if @is_free() { @plucks[plucks_to_thaw - 1].position } else { none }
+  if @is_free() { @plucks[@plucks.size - 1].position } else { none }
 }
 
 pub fn Flamingo.pluck(edit self, pluck: Pluck) {
   require not @is_free()
   claim @plucks == old @plucks + [pluck]
+  claim @plucks_left(pluck.thickness) == (old self).plucks_left(pluck.thickness) - 1
 
   @plucks.push(pluck)
 }

@@ -13,7 +13,7 @@ test "the ice goes from glassy to rubbery to sloshy, and the eighth pluck frees 
   var seen = List<Ice>()
   while not bird.is_free() {
     expect bird.mutter() is none
-    seen.push(ice_with(bird.plucks_left()))
+    seen.push(ice_with(bird.firmness(:usual)))
     bird.pluck(pluck_at(100 * seen.size, strength: 0))
   }
 

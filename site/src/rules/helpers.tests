@@ -10,7 +10,7 @@ pub fn pluck_at(ms: Int, strength: Int = 50) -> Pluck {
 
 // Plucks a bird every `gap` milliseconds until it's free.
 pub fn free_bird(edit night: Night, place: Place, from: Int, gap: Int = 300) {
-  for i in 0..night.birds[place].plucks_left() {
+  for i in 0..night.plucks_left(place) {
     night.pluck(place, pluck_at(from + i * gap, strength: 60))
   }
 }

@@ -8,6 +8,7 @@ import ./pulse {
   the_pulse_never_goes_back, Pulse, Tempo, bar, beat, position_of, step_of, step_size, usual_tempo,
 }
 import ./scale { Place, flock_size }
+import ./thickness { Thickness }
 import ./voicing { Voicing }
 
 // How long the birds take to walk back and freeze, which is seven and a half beats.
@@ -30,6 +31,7 @@ pub type Lake {
   // The position at which the birds began walking back, for as long as they're doing so.
   pub readonly dusk: Int? = none,
   pub readonly voicing: Voicing = Voicing {},
+  pub readonly thickness: Thickness,
   // The first step that hasn't had its chance of a tick.
   next_tick: Int = 0,
 }
@@ -53,12 +55,13 @@ pub type Lake {
   claim @dusk is not none or every time: Int {
     time <= @now + lookahead_ms or @night.voicing_at(time) == @voicing
   }
+  claim @night.thickness == @thickness
 
 fn no_holds() -> List<Hold?> { List.filled(flock_size, none) }
 
-pub fn Lake.new(tempo: Tempo = usual_tempo) -> Lake {
+pub fn Lake.new(tempo: Tempo = usual_tempo, thickness: Thickness = :usual) -> Lake {
   pulse = Pulse(tempo: tempo)
-  Lake { night: Night(pulse: pulse), holds: no_holds(), pulse }
+  Lake { night: Night(pulse: pulse, thickness: thickness), holds: no_holds(), pulse, thickness }
 }
 
 // Where the pulse has got to.
@@ -108,15 +111,15 @@ pub fn Lake.pull(edit self, hand: Hand, pull: F64) {
 pub fn Lake.release(edit self, hand: Hand) -> Sound? {
   spec held = (old self).held_by(hand)
   claim every place in 0..flock_size {
-    thawed = old @night.birds[place].plucks_left() - @night.birds[place].plucks_left()
+    thawed = (old @night).plucks_left(place) - @night.plucks_left(place)
     thawed == if held == place { 1 } else { 0 }
   }
 
   claim match held {
     none => result is none
-    some(place) => result is some(:twang(played, left, _))
+    some(place) => result is some(:twang(played, firmness, _))
       and played == place
-      and left == @night.birds[place].plucks_left()
+      and firmness == @night.thickness.firmness(@night.plucks_left(place))
       and @holds[place] is none
   }
 
@@ -127,6 +130,7 @@ pub fn Lake.release(edit self, hand: Hand) -> Sound? {
       and pluck.position == @position()
       and pluck.strength == strength
       and pluck.voicing == @voicing
+      and pluck.thickness == @thickness
       and plucks == (old @night).birds[place].plucks + [pluck]
   }
 
@@ -142,8 +146,16 @@ pub fn Lake.release(edit self, hand: Hand) -> Sound? {
   hold = try @holds[place].take()
   strength = hold.strength(@now)
   is_forward = hold.bend(@now) > 0.0
-  @night.pluck(place, Pluck { position: @position(), strength, is_forward, voicing: @voicing })
-  :twang(place, @night.birds[place].plucks_left(), strength)
+  pluck = Pluck {
+    position: @position(),
+    strength,
+    is_forward,
+    voicing: @voicing,
+    thickness: @thickness,
+  }
+
+  @night.pluck(place, pluck)
+  :twang(place, @night.firmness(place), strength)
 }
 
 // A gesture that's interrupted wasn't played, so the bird straightens without a note.
@@ -234,7 +246,7 @@ pub fn Lake.advance(edit self, elapsed_ms: Size, nightfall: Nightfall) -> List<C
 
   // Waiting never thaws a bird, and never undoes any playing unless night has been called.
   claim every place in 0..flock_size {
-    @night.birds[place].plucks_left() >= old @night.birds[place].plucks_left()
+    @night.plucks_left(place) >= (old @night).plucks_left(place)
   }
 
   claim if old @dusk is none { identical(@night, old @night) }
@@ -351,6 +363,6 @@ fn Lake.has_basked(self) -> Bool {
 }
 
 fn Lake.freeze(edit self) {
-  @night = Night(voicing: @voicing, pulse: @pulse)
+  @night = Night(voicing: @voicing, pulse: @pulse, thickness: @thickness)
   @dusk = none
 }

@@ -307,3 +307,35 @@ test "there's no tick at dusk, and the next night has one on its first beat" {
   lake.call_night()
   expect lake.ticks_to(5400) == [(4800, true), (5400, false)]
 }
+
+// Plucks a bird at these times. Each answer is how many plucks it has left, and its twang's
+// firmness.
+fn Lake.thaw(edit self, place: Place, times: [Int]) -> List<(Int, Int)> {
+  var stages = List<(Int, Int)>()
+  for time in times {
+    _ = @run_to(time)
+    _ = @grab(place, q)
+    some(:twang(_, firmness, _)) = @release(q) else panic("the bird is in the ice")
+    stages.push((@night.plucks_left(place), firmness))
+  }
+
+  stages
+}
+
+test "on Thin, the first twang is glassy, the fourth rattles, and the fifth frees the bird" {
+  var lake = Lake(thickness: :thin)
+  expect lake.thaw(3, [0, 600, 900, 1200, 1800]) == [(4, 7), (3, 5), (2, 3), (1, 1), (0, 0)]
+  expect honk_times(lake.run_to(12_000))
+    == [0, 4, 6, 8, 12, 32, 36, 38, 40, 44].map(step => 4800 + 150 * step)
+}
+
+test "on Thick, a bird has four plucks left after eight, and can have twelve honks" {
+  var lake = Lake(thickness: :thick)
+  expect lake.thaw(3, List.filled_by(12, i => 300 * i)) == [
+    (11, 7), (10, 7), (9, 6), (8, 6), (7, 5), (6, 4), (5, 4), (4, 3), (3, 3), (2, 2), (1, 1),
+    (0, 0),
+  ]
+
+  expect honk_times(lake.run_to(16_000))
+    == List.filled_by(12, i => 7200 + 300 * i) + List.filled_by(12, i => 12_000 + 300 * i)
+}

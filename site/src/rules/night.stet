@@ -1,7 +1,8 @@
 // One night's flock, from all frozen to all free.
-import ./flamingo { Flamingo, Pluck, plucks_to_thaw }
+import ./flamingo { Flamingo, Pluck }
 import ./pulse { Pulse, Tempo }
 import ./scale { Place, flock_size }
+import ./thickness { Firmness, PlucksLeft, Thickness }
 import ./voicing { Voicing }
 
 // It applies to the accompaniment that sounds later than `after`.
@@ -10,20 +11,30 @@ data Change { after: Int, voicing: Voicing }
 pub type Night {
   pub readonly birds: List<Flamingo>,
   pub readonly pulse: Pulse,
+  pub readonly thickness: Thickness,
   first_voicing: Voicing,
   changes: List<Change> = [],
 }
   claim @birds.size == flock_size
 
-pub fn Night.new(voicing: Voicing = Voicing {}, take pulse: Pulse = Pulse()) -> Night {
-  claim every bird in result.birds { bird.plucks_left() == plucks_to_thaw }
+pub fn Night.new(
+  voicing: Voicing = Voicing {},
+  take pulse: Pulse = Pulse(),
+  thickness: Thickness = :usual,
+) -> Night {
+  claim every bird in result.birds { bird.plucks_left(thickness) == thickness.plucks }
+  claim result.thickness == thickness
   claim every time: Int { result.voicing_at(time) == voicing }
 
-  Night { birds: List.filled(flock_size, Flamingo()), pulse, first_voicing: voicing }
+  Night { birds: List.filled(flock_size, Flamingo()), pulse, thickness, first_voicing: voicing }
 }
 
+pub fn Night.plucks_left(self, place: Place) -> PlucksLeft { @birds[place].plucks_left(@thickness) }
+
+pub fn Night.firmness(self, place: Place) -> Firmness { @birds[place].firmness(@thickness) }
+
 pub fn Night.pluck(edit self, place: Place, pluck: Pluck) {
-  require not @birds[place].is_free()
+  require not @birds[place].is_free() and pluck.thickness == @thickness
   claim @birds[place].plucks == old @birds[place].plucks + [pluck]
   claim every other in 0..flock_size {
     other == place or identical(@birds[other], old @birds[other])

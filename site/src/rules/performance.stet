@@ -1,10 +1,11 @@
 // A finished night as a list of cues, which is worked out by playing its plucks again.
 import ./bank { Ending }
 import ./cue { Cue, Sound }
-import ./flamingo { Pluck, plucks_to_thaw }
+import ./flamingo { Pluck }
 import ./night { Night }
 import ./pulse { Pulse, bar, beat, cycle, ns_per_ms, position_of, step_of, step_size }
 import ./scale { Place }
+import ./thickness { Thickness }
 import ./voicing { Voicing }
 
 // Everything from the first twang to the last word, in order, each with the tempo, scale and voices
@@ -14,13 +15,10 @@ pub fn as_heard(played: Night) -> List<(Cue, Voicing)>? {
   plucks = plucks_in_order(played)
   kept = without_long_rests(plucks)
   cuts = cuts_between(plucks, kept, played.pulse)
-  (try replay(kept)).map(((position, sound)) => {
+  (try replay(kept, played.thickness)).map(((position, sound, plucked_in)) => {
     cut = cut_before(cuts, position)
     time = (played.pulse.ns_at(position + cut.length) - cut.ns).ceil_div(ns_per_ms)
-    if sound is :twang(place, plucks_left, _) {
-      pluck = played.birds[place].plucks[plucks_to_thaw - 1 - plucks_left]
-      return (Cue { time, sound }, pluck.voicing)
-    }
+    if plucked_in is some(voicing) { return (Cue { time, sound }, voicing) }
 
     // A cut can bring a faster tempo in partway through a step, and a honk still has to fit.
     end = position + step_size - 1
@@ -54,27 +52,28 @@ fn cut_before(cuts: [Cut], position: Int) -> Cut {
   cuts[cuts.partition_point(cut => cut.position <= position) - 1]
 }
 
-// The sounds that these plucks lead to, each with its position.
-fn replay(plucks: [(Place, Pluck)]) -> List<(Int, Sound)>? {
+// The sounds that these plucks lead to, each with its position, and a twang with its voicing.
+fn replay(plucks: [(Place, Pluck)], thickness: Thickness) -> List<(Int, Sound, Voicing?)>? {
   (_, first) = try plucks.first()
-  var night = Night()
-  var sounds = List<(Int, Sound)>()
+  var night = Night(thickness: thickness)
+  var sounds = List<(Int, Sound, Voicing?)>()
   var next_step = step_of(first.position)
   for (place, pluck) in plucks {
     sounds.append(accompaniment(night, next_step, step_of(pluck.position) + 1))
     next_step = step_of(pluck.position) + 1
     night.pluck(place, pluck)
-    sounds.push((pluck.position, :twang(place, night.birds[place].plucks_left(), pluck.strength)))
+    twang = Sound.twang(place, night.firmness(place), pluck.strength)
+    sounds.push((pluck.position, twang, pluck.voicing))
   }
 
   ending = try Ending.of(night)
   sounds + accompaniment(night, next_step, ending.last_word() + 1)
 }
 
-fn accompaniment(night: Night, from: Int, to: Int) -> List<(Int, Sound)> {
-  var sounds = List<(Int, Sound)>()
+fn accompaniment(night: Night, from: Int, to: Int) -> List<(Int, Sound, Voicing?)> {
+  var sounds = List<(Int, Sound, Voicing?)>()
   for step in from..to {
-    sounds.append(bank.sounds_at(night, step).map(sound => (position_of(step), sound)))
+    for sound in bank.sounds_at(night, step) { sounds.push((position_of(step), sound, none)) }
   }
 
   sounds

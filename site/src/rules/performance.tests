@@ -328,3 +328,16 @@ test "after the last word, or once night is called, no tempo alters the piece" (
   lake.set_tempo(tempo)
   expect piece is not none and as_heard(lake.night) == piece
 }
+
+test "sunrise comes with the 60th pluck on Thin and the 144th on Thick, and each is saved" {
+  (thickness, plucks) = each((Thickness.thin, 60), (Thickness.thick, 144))
+  var lake = Lake(thickness: thickness)
+  for i in 0..plucks {
+    expect lake.night.sunrise() is none
+    _ = listen(edit lake, 200)
+    pluck_once(edit lake, i % 12)
+  }
+
+  cues = as_heard(lake.night) else panic("the sun has risen")
+  expect lake.night.sunrise() == lake.position() and twangs_in(cues).size == plucks
+}

@@ -13,8 +13,8 @@ pub fn the_last_release_is_sunrise(take lake: Lake, hand: Hand, place: Place) ->
   claim result
 
   was_night = lake.night.sunrise() is none
+  is_last = lake.night.birds.sum(bird => Int(bird.plucks_left(lake.thickness))) == 1
   _ = lake.release(hand)
-  is_last = lake.night.birds.all(bird => bird.plucks.size == 8)
   was_night and lake.night.sunrise() == if is_last { lake.position() } else { none }
 }
 
@@ -28,7 +28,7 @@ pub fn one_pluck_left_is_heard(take lake: Lake, place: Place, nightfall: Nightfa
 
   // This is the drip that's due.
   drip = Cue.on(lake.pulse, first + (-first - 3 * place).floor_mod(8), :drip(place))
-  is_loose = lake.night.birds[place].plucks.size == 7
+  is_loose = lake.night.plucks_left(place) == 1
   cues = lake.advance(half_bar_ms, nightfall)
   prove if is_loose { cues.has(drip) }
 
