@@ -55,7 +55,8 @@ pub type Lake {
   claim @dusk is not none or every time: Int {
     time <= @now + lookahead_ms or @night.voicing_at(time) == @voicing
   }
-  claim @night.thickness == @thickness
+  // While there's a bird to play, the night has the chosen ice.
+  claim @dusk is not none or @night.sunrise() is not none or @night.thickness == @thickness
 
 fn no_holds() -> List<Hold?> { List.filled(flock_size, none) }
 
@@ -203,6 +204,24 @@ pub fn Lake.set_tempo(edit self, tempo: Tempo) {
   if @dusk is none { @night.change_tempo(tempo, @now + lookahead_ms) }
 }
 
+pub fn Lake.set_thickness(edit self, thickness: Thickness) {
+  claim identical(self, Lake { ..old self, night: @night, thickness })
+
+  // It alters no pluck, so it frees no bird, refreezes none and changes no rhythm.
+  claim identical(@night.birds, old @night.birds) and identical(@night.pulse, old @night.pulse)
+  claim every time: Int { @night.voicing_at(time) == (old @night).voicing_at(time) }
+
+  // In the morning or at dusk, a choice is only for the next night.
+  claim if @dusk is none and (old @night).sunrise() is none {
+    @night.thickness == thickness
+  } else {
+    identical(@night, old @night)
+  }
+
+  @thickness = thickness
+  if @dusk is none and @night.sunrise() is none { @night.change_thickness(thickness) }
+}
+
 // Sends the birds back to the ice.
 pub fn Lake.call_night(edit self) {
   claim identical(self, Lake { ..old self, holds: @holds, dusk: @dusk })
@@ -241,13 +260,11 @@ pub fn Lake.is_piece_over(self) -> Bool {
 
 // Lets time pass, and returns the accompaniment that's now nearly due.
 pub fn Lake.advance(edit self, elapsed_ms: Size, nightfall: Nightfall) -> List<Cue> {
-  claim @now == old @now + elapsed_ms and @voicing == old @voicing
+  claim @now == old @now + elapsed_ms and @voicing == old @voicing and @thickness == old @thickness
   claim identical(@pulse, old @pulse) and @next_tick == old @next_tick
 
   // Waiting never thaws a bird, and never undoes any playing unless night has been called.
-  claim every place in 0..flock_size {
-    @night.plucks_left(place) >= (old @night).plucks_left(place)
-  }
+  claim identical(@night, old @night) or (old @dusk is not none and @night.is_untouched())
 
   claim if old @dusk is none { identical(@night, old @night) }
 
@@ -260,12 +277,12 @@ pub fn Lake.advance(edit self, elapsed_ms: Size, nightfall: Nightfall) -> List<C
     @dusk == if nightfall == :by_itself and is_over { some(@position()) } else { none }
   }
 
-  // Dusk always ends, and then every bird is as frozen as it was at first.
+  // Dusk always ends, and then every bird is frozen afresh, in the ice that was last chosen.
   claim if old @dusk is some(began) {
     if @position() < began + 30 * step_size {
       @dusk == began
     } else {
-      @dusk is none and @night.is_untouched()
+      @dusk is none and @night.is_untouched() and @night.thickness == @thickness
     }
   }
 

@@ -339,3 +339,87 @@ test "on Thick, a bird has four plucks left after eight, and can have twelve hon
   expect honk_times(lake.run_to(16_000))
     == List.filled_by(12, i => 7200 + 300 * i) + List.filled_by(12, i => 12_000 + 300 * i)
 }
+
+fn Lake.all_left(self) -> List<Int> { List.filled_by(12, place => Int(@night.plucks_left(place))) }
+
+test "thicker ice counts the plucks so far, and a bird that has left honks as before" {
+  var lake = Lake()
+  lake.tap(0, 8)
+  lake.tap(1, 3)
+  var unchanged = copy lake
+  lake.set_thickness(:thick)
+  expect lake.all_left() == [0, 9] + List.filled(10, 12)
+
+  cues = lake.run_to(20_000)
+  expect honk_times(cues).size == 24 and cues == unchanged.run_to(20_000)
+}
+
+test "thinner ice frees no bird, however many plucks it has had, and its next pluck does" {
+  played = each(4..=11)
+  var lake = Lake(thickness: :thick)
+  lake.tap(2, played)
+  _ = lake.grab(2, mouse)
+  lake.set_thickness(:thin)
+  expect lake.night.plucks_left(2) == 1 and lake.night.free_count() == 0
+  expect lake.advance(2400, :when_called).map(cue => cue.sound) == [:drip(2), :drip(2)]
+
+  var thickened = copy lake
+  thickened.set_thickness(:thick)
+  expect thickened.night.plucks_left(2) == 12 - played
+
+  expect lake.release(mouse) is some(:twang(2, 0, _))
+  lake.set_thickness(:thick)
+  expect lake.night.birds[2].mutter()?.rhythm.offsets.size == played + 1
+}
+
+test "thicker ice stops a drip, and the bird rattles again when it's down to one pluck" {
+  var lake = Lake(thickness: :thin)
+  lake.tap(2, 4)
+  lake.set_thickness(:usual)
+  expect lake.run_to(6000) == []
+  expect lake.thaw(2, [6000; 4]) == [(3, 3), (2, 2), (1, 1), (0, 0)]
+}
+
+test "ice that's chosen in the morning or at dusk is for the next night" {
+  is_morning = each(true, false)
+  var lake = Lake()
+  for place in 0..12 {
+    lake.tap(place, if is_morning { 8 } else { 6 })
+  }
+
+  if not is_morning { lake.call_night() }
+  played = copy lake.night
+  lake.set_thickness(:thin)
+  expect lake.night == played
+
+  lake.call_night()
+  lake.wait(4500)
+  expect lake.all_left() == List.filled(12, 5)
+}
+
+test "through any choices, a bird has the plucks that it's said to have" (
+  choices: List<Thickness?>,
+) {
+  var lake = Lake()
+  var takes = 8, played = 0, is_out = false
+  for choice in choices {
+    if choice is some(thickness) {
+      lake.set_thickness(thickness)
+      takes = [5, 8, 12][Int(thickness)]
+    } else if not is_out {
+      lake.tap(2, 1)
+      played += 1
+      is_out = played >= takes
+    }
+
+    var ahead = copy lake
+    var needed = 0
+    while ahead.grab(2, q) == :creak(2) {
+      _ = ahead.release(q)
+      needed += 1
+    }
+
+    expect lake.night.plucks_left(2) == needed
+    expect needed == if is_out { 0 } else { max(1, takes - played) }
+  }
+}

@@ -59,6 +59,8 @@ pub fn Night.change_voicing(edit self, voicing: Voicing, after: Int) {
 
 pub fn Night.change_tempo(edit self, tempo: Tempo, after: Int) { @pulse.change_tempo(tempo, after) }
 
+pub fn Night.change_thickness(edit self, thickness: Thickness) { @thickness = thickness }
+
 pub fn Night.is_untouched(self) -> Bool { @birds.all(bird => bird.plucks.is_empty()) }
 
 pub fn Night.free_count(self) -> Int { @birds.count(bird => bird.is_free()) }

@@ -6,6 +6,7 @@ import ./hold { Hand }
 import ./lake { Lake, Nightfall, lookahead_ms }
 import ./pulse { Tempo }
 import ./scale { Place }
+import ./thickness { Thickness }
 
 // Letting go brings the sun just if it frees the last bird, and then the sun comes at that moment.
 pub fn the_last_release_is_sunrise(take lake: Lake, hand: Hand, place: Place) -> Bool {
@@ -77,4 +78,17 @@ pub fn a_tempo_changes_only_the_pace(
   lake.position() == before.position()
     and lake.pulse.step_at(sent_until) == before.pulse.step_at(sent_until)
     and is_due == was_due
+}
+
+// No choice of ice frees a bird or takes one back, and a change of mind loses no pluck.
+pub fn the_ice_costs_no_bird(take lake: Lake, thickness: Thickness, place: Place) -> Bool {
+  claim result
+
+  before = copy lake
+  lake.set_thickness(thickness)
+  is_kept = (lake.night.plucks_left(place) == 0) == (before.night.plucks_left(place) == 0)
+    and lake.night.birds[place].mutter() == before.night.birds[place].mutter()
+    and lake.night.sunrise() == before.night.sunrise()
+  lake.set_thickness(before.thickness)
+  is_kept and lake.night.plucks_left(place) == before.night.plucks_left(place)
 }
