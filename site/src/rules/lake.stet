@@ -211,15 +211,20 @@ pub fn Lake.set_thickness(edit self, thickness: Thickness) {
   claim identical(@night.birds, old @night.birds) and identical(@night.pulse, old @night.pulse)
   claim every time: Int { @night.voicing_at(time) == (old @night).voicing_at(time) }
 
+  // The night remembers the ice that it had until now.
+  claim every time: Int {
+    time >= @now or @night.thickness_at(time) == (old @night).thickness_at(time)
+  }
+
   // In the morning or at dusk, a choice is only for the next night.
   claim if @dusk is none and (old @night).sunrise() is none {
-    @night.thickness == thickness
+    @night.thickness == thickness and @night.thickness_at(@now) == thickness
   } else {
     identical(@night, old @night)
   }
 
   @thickness = thickness
-  if @dusk is none and @night.sunrise() is none { @night.change_thickness(thickness) }
+  if @dusk is none and @night.sunrise() is none { @night.change_thickness(thickness, @now) }
 }
 
 // Sends the birds back to the ice.

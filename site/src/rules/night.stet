@@ -8,12 +8,17 @@ import ./voicing { Voicing }
 // It applies to the accompaniment that sounds later than `after`.
 data Change { after: Int, voicing: Voicing }
 
+// `at` is the time that it was chosen.
+data IceChange { at: Int, thickness: Thickness }
+
 pub type Night {
   pub readonly birds: List<Flamingo>,
   pub readonly pulse: Pulse,
   pub readonly thickness: Thickness,
   first_voicing: Voicing,
   changes: List<Change> = [],
+  first_thickness: Thickness,
+  ice_changes: List<IceChange> = [],
 }
   claim @birds.size == flock_size
 
@@ -23,10 +28,16 @@ pub fn Night.new(
   thickness: Thickness = :usual,
 ) -> Night {
   claim every bird in result.birds { bird.plucks_left(thickness) == thickness.plucks }
-  claim result.thickness == thickness
+  claim result.thickness == thickness and every time: Int { result.thickness_at(time) == thickness }
   claim every time: Int { result.voicing_at(time) == voicing }
 
-  Night { birds: List.filled(flock_size, Flamingo()), pulse, thickness, first_voicing: voicing }
+  Night {
+    birds: List.filled(flock_size, Flamingo()),
+    pulse,
+    thickness,
+    first_voicing: voicing,
+    first_thickness: thickness,
+  }
 }
 
 pub fn Night.plucks_left(self, place: Place) -> PlucksLeft { @birds[place].plucks_left(@thickness) }
@@ -59,7 +70,23 @@ pub fn Night.change_voicing(edit self, voicing: Voicing, after: Int) {
 
 pub fn Night.change_tempo(edit self, tempo: Tempo, after: Int) { @pulse.change_tempo(tempo, after) }
 
-pub fn Night.change_thickness(edit self, thickness: Thickness) { @thickness = thickness }
+// The ice that had been chosen by the end of this millisecond.
+pub fn Night.thickness_at(self, time: Int) -> Thickness {
+  @ice_changes.last_where(change => change.at <= time)?.thickness else @first_thickness
+}
+
+pub fn Night.change_thickness(edit self, thickness: Thickness, at: Int) {
+  claim @thickness == thickness
+  claim every time: Int {
+    @thickness_at(time) == if time >= at { thickness } else { (old self).thickness_at(time) }
+  }
+
+  @thickness = thickness
+  @ice_changes.push(IceChange { at, thickness })
+}
+
+// This is for a night that's played again, which has no times of its own to remember.
+pub fn Night.replay_on(edit self, thickness: Thickness) { @thickness = thickness }
 
 pub fn Night.is_untouched(self) -> Bool { @birds.all(bird => bird.plucks.is_empty()) }
 

@@ -2,20 +2,22 @@
 import ./bank { Ending }
 import ./cue { Cue, Sound }
 import ./flamingo { Pluck }
+import ./lake { lookahead_ms }
 import ./night { Night }
 import ./pulse { Pulse, bar, beat, cycle, ns_per_ms, position_of, step_of, step_size }
 import ./scale { Place }
 import ./thickness { Thickness }
 import ./voicing { Voicing }
 
-// Everything from the first twang to the last word, in order, each with the tempo, scale and voices
-// that it was heard with. It's none until sunrise. A shortened rest keeps its beginning, so a
-// choice that was made later in it comes in with the next pluck.
+// Everything from the first twang to the last word, in order, each with the tempo, ice, scale and
+// voices that it was heard with. It's none until sunrise. A shortened rest keeps its beginning, so
+// a choice that was made later in it comes in with the next pluck.
 pub fn as_heard(played: Night) -> List<(Cue, Voicing)>? {
   plucks = plucks_in_order(played)
   kept = without_long_rests(plucks)
   cuts = cuts_between(plucks, kept, played.pulse)
-  (try replay(kept, played.thickness)).map(((position, sound, plucked_in)) => {
+  sounds = try replay(kept, position => thickness_for(played, cuts, position))
+  sounds.map(((position, sound, plucked_in)) => {
     cut = cut_before(cuts, position)
     time = (played.pulse.ns_at(position + cut.length) - cut.ns).ceil_div(ns_per_ms)
     if plucked_in is some(voicing) { return (Cue { time, sound }, voicing) }
@@ -52,27 +54,47 @@ fn cut_before(cuts: [Cut], position: Int) -> Cut {
   cuts[cuts.partition_point(cut => cut.position <= position) - 1]
 }
 
+// The ice that decides the drips at a position, which has to be after the first pluck's. A choice
+// comes in once what was sent ahead has been heard. If a pluck comes sooner, it comes in with that,
+// or the old ice and the new pluck could make a bird drip that never had one pluck left.
+fn thickness_for(played: Night, cuts: [Cut], position: Int) -> Thickness {
+  cut = cut_before(cuts, position - 1)
+  plucked_at = played.pulse.time_at(cut.position + cut.length)
+  before_sent = played.pulse.time_at(position + cut.length) - lookahead_ms - 1
+  played.thickness_at(max(before_sent, plucked_at))
+}
+
 // The sounds that these plucks lead to, each with its position, and a twang with its voicing.
-fn replay(plucks: [(Place, Pluck)], thickness: Thickness) -> List<(Int, Sound, Voicing?)>? {
+fn replay(
+  plucks: [(Place, Pluck)],
+  thickness_at: fn(Int) -> Thickness,
+) -> List<(Int, Sound, Voicing?)>? {
   (_, first) = try plucks.first()
-  var night = Night(thickness: thickness)
+  var night = Night()
   var sounds = List<(Int, Sound, Voicing?)>()
-  var next_step = step_of(first.position)
+  var next_step = step_of(first.position) + 1
   for (place, pluck) in plucks {
-    sounds.append(accompaniment(night, next_step, step_of(pluck.position) + 1))
+    sounds.append(accompaniment(edit night, next_step, step_of(pluck.position) + 1, thickness_at))
     next_step = step_of(pluck.position) + 1
+    night.replay_on(pluck.thickness)
     night.pluck(place, pluck)
     twang = Sound.twang(place, night.firmness(place), pluck.strength)
     sounds.push((pluck.position, twang, pluck.voicing))
   }
 
   ending = try Ending.of(night)
-  sounds + accompaniment(night, next_step, ending.last_word() + 1)
+  sounds + accompaniment(edit night, next_step, ending.last_word() + 1, thickness_at)
 }
 
-fn accompaniment(night: Night, from: Int, to: Int) -> List<(Int, Sound, Voicing?)> {
+fn accompaniment(
+  edit night: Night,
+  from: Int,
+  to: Int,
+  thickness_at: fn(Int) -> Thickness,
+) -> List<(Int, Sound, Voicing?)> {
   var sounds = List<(Int, Sound, Voicing?)>()
   for step in from..to {
+    night.replay_on(thickness_at(position_of(step)))
     for sound in bank.sounds_at(night, step) { sounds.push((position_of(step), sound, none)) }
   }
 

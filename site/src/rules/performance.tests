@@ -7,7 +7,8 @@ import ./scale { Scale }
 data Move { place: Place, rest_ms: u16, choice: Choice? = none }
 
 // It's made this many quarters of the way through a move's rest.
-data Choice { voicing: Voicing, quarters: Int, tempo: Tempo = 100 } where 0 <= quarters <= 4
+data Choice { voicing: Voicing, quarters: Int, tempo: Tempo = 100, thickness: Thickness = :usual }
+  where 0 <= quarters <= 4
 
 fn cues_of(night: Night) -> List<Cue>? { (try as_heard(night)).map(((cue, _)) => cue) }
 
@@ -27,9 +28,9 @@ fn listen_within(edit lake: Lake, time: Int, limit: Int) -> List<(Cue, Voicing)>
 fn play_live(moves: [Move], limit_beats: Int, wait_ms: Size = 0) -> (Night, List<(Cue, Voicing)>) {
   var lake = Lake()
   var heard = listen(edit lake, wait_ms)
-  for i in 0..96 {
+  for i in 0..144 {
     move = if moves.is_empty() { Move { place: 0, rest_ms: 0 } } else { moves[i % moves.size] }
-    lowest = lake.night.birds.find_where(bird => not bird.is_free()) else panic("a pluck is left")
+    lowest = lake.night.birds.find_where(bird => not bird.is_free()) else break
     _ = lake.grab(
       if lake.night.birds[move.place].is_free() { lowest } else { move.place },
       :pointer(1),
@@ -42,6 +43,7 @@ fn play_live(moves: [Move], limit_beats: Int, wait_ms: Size = 0) -> (Night, List
       heard.append(listen_within(edit lake, lake.now + rest_ms * choice.quarters / 4, limit))
       lake.set_voicing(choice.voicing)
       lake.set_tempo(choice.tempo)
+      lake.set_thickness(choice.thickness)
     }
 
     heard.append(listen_within(edit lake, release_at, limit))
@@ -104,10 +106,31 @@ test "a piece that's begun after a while has the same birds in the lead as were 
 // drips haven't yet started or stopped, and the honks haven't yet softened for a larger crowd.
 fn apart_from_lookahead(cues: [(Cue, Voicing)], night: Night) -> List<(Cue, Voicing)> {
   cues.filter_map(((cue, voicing)) => match cue.sound {
-    :drip(place) if is_just_after(night, cue, night.birds[place].plucks[6..]) => none
-    :honk(place, _) if night.birds.any(bird => is_just_after(night, cue, bird.plucks[7..])) =>
-      (Cue { ..cue, sound: :honk(place, 0) }, voicing)
+    :drip(place) if is_just_after(night, cue, last_two_plucks(night.birds[place].plucks)) => none
+    :drip(_) if is_just_after_new_ice(night, cue) => none
+    :honk(place, _)
+      if night.birds.any(bird => is_just_after(night, cue, bird.plucks[bird.plucks.size - 1..])) =>
+        (Cue { ..cue, sound: :honk(place, 0) }, voicing)
     else => (cue, voicing)
+  })
+}
+
+// These are the plucks that left a bird with one to go, or with none.
+fn last_two_plucks(plucks: [Pluck]) -> List<Pluck> {
+  var found = List<Pluck>()
+  for i, pluck in plucks {
+    if i + 2 >= pluck.thickness.plucks { found.push(pluck) }
+  }
+
+  found
+}
+
+// Whether the ice was changed and then a bird was plucked, both since the cue was sent.
+fn is_just_after_new_ice(night: Night, cue: Cue) -> Bool {
+  sent_on = night.thickness_at(cue.time - 251)
+  night.birds.flat_map(bird => bird.plucks).any(pluck => {
+    is_just_after(night, cue, [pluck])
+      and night.thickness_at(night.pulse.time_at(pluck.position)) != sent_on
   })
 }
 
@@ -130,6 +153,7 @@ test "cutting long rests changes no bird's rhythm, or its place in the cycle" (m
   (played, _) = play_live(moves, 50)
   var shortened = Night()
   for (place, pluck) in without_long_rests(plucks_in_order(played)) {
+    shortened.replay_on(pluck.thickness)
     shortened.pluck(place, pluck)
   }
 
@@ -340,4 +364,66 @@ test "sunrise comes with the 60th pluck on Thin and the 144th on Thick, and each
 
   cues = as_heard(lake.night) else panic("the sun has risen")
   expect lake.night.sunrise() == lake.position() and twangs_in(cues).size == plucks
+}
+
+// Plays the rest of the night in one instant, and returns the whole piece.
+fn free_the_rest(edit lake: Lake) -> List<Cue> {
+  for place in 0..12 {
+    for _ in 0..lake.night.plucks_left(place) { pluck_once(edit lake, place) }
+  }
+
+  cues_of(lake.night) else panic("the sun has risen")
+}
+
+fn drip_times(cues: [Cue]) -> List<Int> {
+  cues.filter(cue => cue.sound is :drip(_)).map(cue => cue.time)
+}
+
+test "each twang is saved on the ice that it was played on, even within one instant" {
+  var lake = Lake(thickness: :thin)
+  for thickness in [Thickness.thin, :thin, :thin, :thin, :thick, :thick, :usual, :thin] {
+    lake.set_thickness(thickness)
+    pluck_once(edit lake, 0)
+  }
+
+  twangs = free_the_rest(edit lake).filter(cue => cue.sound is :twang(0, _, _))
+  expect twangs.map(cue => cue.sound)
+    == [7, 5, 3, 1, 5, 4, 1, 0].map(firmness => Sound.twang(0, firmness, 0))
+}
+
+test "the drips that a choice of ice began or stopped are saved as they were heard" {
+  (thinned_at, thickened_at, drips) = each((949, 3349, [1200, 2400]), (950, 3350, [2400, 3600]))
+  var lake = Lake()
+  for _ in 0..6 { pluck_once(edit lake, 0) }
+  var heard = lake.advance(thinned_at, :when_called)
+  lake.set_thickness(:thin)
+  heard.append(lake.advance(thickened_at - thinned_at, :when_called))
+  lake.set_thickness(:thick)
+  heard.append(lake.advance(3000, :when_called))
+  expect drip_times(heard) == drips and drip_times(free_the_rest(edit lake)) == drips
+}
+
+test "a bird that never had one pluck left doesn't drip, though it was plucked just after a choice" {
+  var lake = Lake(thickness: :thin)
+  for _ in 0..3 { pluck_once(edit lake, 0) }
+
+  // On Thin, this fourth pluck would have had it drip at 1200.
+  _ = listen(edit lake, 1100)
+  lake.set_thickness(:thick)
+  pluck_once(edit lake, 0)
+  _ = listen(edit lake, 3000)
+  expect drip_times(free_the_rest(edit lake)) == []
+}
+
+test "ice that's chosen in a shortened rest comes in where it was heard, or else with the next pluck" {
+  // The rest of a minute is cut to 12 seconds, and two more follow it.
+  (chosen_at, first_drip) = each((9000, 9600), (30_000, 13_200))
+  var lake = Lake()
+  for _ in 0..6 { pluck_once(edit lake, 0) }
+  _ = listen(edit lake, chosen_at)
+  lake.set_thickness(:thin)
+  _ = listen(edit lake, 60_000 - chosen_at)
+  pluck_once(edit lake, 1)
+  _ = listen(edit lake, 2000)
+  expect drip_times(free_the_rest(edit lake)).first() == first_drip
 }
