@@ -1,6 +1,6 @@
 // These tests use the real speaker, so they also run the synth on the audio thread.
 import test_tabs { css, open_tab }
-import ./player { open_lake, tempo_shown }
+import ./player { marks_lit, open_lake, tempo_shown }
 
 with test_tabs
 
@@ -33,7 +33,8 @@ test "choices from before there was a tempo still load, and the tempo and tick a
 
   tab.reload()
   tab.click("Tune")
-  expect tab.texts(css("[aria-pressed=true]")) == ["Frost", "Ruler", "Taxi", "When I call it"]
+  expect tab.texts(css("[aria-pressed=true]"))
+    == ["Usual", "Frost", "Ruler", "Taxi", "When I call it"]
   expect tempo_shown(tab) == "100 beats a minute"
 
   tab.type("Beats a minute", "120")
@@ -42,7 +43,31 @@ test "choices from before there was a tempo still load, and the tempo and tick a
   tab.click("Tune")
   expect tempo_shown(tab) == "120 beats a minute" and tab.value("Beats a minute") == "120"
   expect tab.texts(css("[aria-pressed=true]"))
-    == ["Tick", "Frost", "Ruler", "Taxi", "When I call it"]
+    == ["Tick", "Usual", "Frost", "Ruler", "Taxi", "When I call it"]
+}
+
+test "choices from before there was a choice of ice still load, and the ice is kept" {
+  tab = open_lake()
+  tab.store(
+    :local,
+    "preferences",
+    `{"scale":"frost","twang":"ruler","honk":"taxi","nightfall":"when_called","tempo":100,`
+      + `"is_ticking":true}`,
+  )
+
+  tab.reload()
+  tab.click("Tune")
+  expect tab.texts(css("[aria-pressed=true]"))
+    == ["Tick", "Usual", "Frost", "Ruler", "Taxi", "When I call it"]
+  expect marks_lit(tab) == List.filled(12, 8)
+
+  tab.click("Thin")
+  expect marks_lit(tab) == List.filled(12, 5)
+  tab.reload()
+  tab.click("Tune")
+  expect tab.texts(css("[aria-pressed=true]"))
+    == ["Tick", "Thin", "Frost", "Ruler", "Taxi", "When I call it"]
+  expect marks_lit(tab) == List.filled(12, 5)
 }
 
 test "random clicks and keys never break the page" {

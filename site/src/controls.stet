@@ -12,6 +12,7 @@ import ./rules/lake { Nightfall }
 import ./rules/pulse { Tempo, fastest_tempo, slowest_tempo }
 import ./rules/scale { Scale }
 import ./rules/taps { Taps }
+import ./rules/thickness { Thickness }
 import ./session
 import ./speaker { Speaker }
 
@@ -40,6 +41,16 @@ view Choices() {
   live chosen = preferences.chosen
 
   <TempoChoices/>
+  <fieldset>
+    <legend>"Ice " <span>"{@chosen.thickness.plucks} plucks a bird"</span></legend>
+    for thickness in Thickness.all {
+      <Choice
+        label={thickness.label}
+        is_chosen={@chosen.thickness == thickness}
+        on.click={preferences.choose(Preferences { ..@chosen, thickness })}
+      />
+    }
+  </fieldset>
   <fieldset>
     <legend>"Scale"</legend>
     for scale in Scale.all {

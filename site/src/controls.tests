@@ -1,7 +1,7 @@
 import test_tabs { BrowserTab, css, wait }
 import ./player {
-  SilentSpeaker, free_all, honks, open_lake, open_lake_with, pluck, pluck_at, scheduled,
-  tempo_shown, twangs,
+  SilentSpeaker, bird, free_all, honks, marks_lit, open_lake, open_lake_with, pluck, pluck_at,
+  scheduled, tempo_shown, twangs,
 }
 import ./rules/voicing { Voicing }
 import ./speaker { Speaker }
@@ -30,7 +30,8 @@ test "choices reach the synth and the labels, thaw nothing, and hold in a new ta
   // Trying a voice gives no false rattle or pop.
   expect twangs().size == 9 and twangs().all(twang => twang.1 > 1)
   expect synth_settings().0 == Voicing { scale: :frost, twang: :jaw_harp, honk: :taxi }
-  expect tab.texts(css("[aria-pressed=true]")) == ["Frost", "Jaw harp", "Taxi", "When I call it"]
+  expect tab.texts(css("[aria-pressed=true]"))
+    == ["Usual", "Frost", "Jaw harp", "Taxi", "When I call it"]
   expect tab.texts(css(".bird .note")).join(" ") == "D E F A B♭ D E F A B♭ D E"
   expect tab.count(css(".frozen")) == 96
 
@@ -130,7 +131,9 @@ test "saving the last piece doesn't bring the night back, and nor does any other
   wait(5s)
   tab.press("q")
   press_all_but(tab, ["Refreeze and start over"])
-  expect tab.downloads().size == 3 and tab.count(css("#bird-0 .frozen")) == 7
+
+  // Thick was the last ice to be pressed, and the one pluck still counts.
+  expect tab.downloads().size == 3 and tab.count(css("#bird-0 .frozen")) == 11
 }
 
 test "a tempo reaches the bank on a beat, from Tune or from another tab" {
@@ -235,4 +238,48 @@ test "a stored tick keeps the stored tempo until the first stamp, and the bank i
   expect ticks.filter(cue => cue.sound == :tick(true)).map(cue => cue.time) == [2000, 4000]
   expect scheduled().first_where(cue => cue.sound is :stamp(_, _))?.time == 5000
   expect honks() == [0, 4, 6, 8, 12, 14, 16, 20].map(step => (6000 + 125 * step, 0))
+}
+
+test "ice from Tune or from another tab takes effect in this night, and makes no sound" {
+  set_time_limit(120s)
+  is_from_tune = each(true, false)
+  tab = open_lake()
+  tab.resize(640, 400)
+  tab.click("Tune")
+  pluck_at(tab, "q", List.filled_by(8, i => 300 * i))
+  pluck(tab, "w", 3)
+  sent = Speaker.send.calls.size
+  if is_from_tune {
+    tab.click("Thick")
+  } else {
+    tab.store(:local, "preferences", `{"thickness": "thick"}`)
+  }
+
+  expect marks_lit(tab) == [0, 9] + List.filled(10, 12) and tab.count(css("#bird-1 i")) == 12
+  expect tab.name_of(bird(0)) == "Flamingo 1, D, on the bank"
+  expect tab.name_of(bird(1)) == "Flamingo 2, E, rubbery, 9 plucks left"
+  expect tab.name_of(bird(2)) == "Flamingo 3, F♯, glassy, 12 plucks left"
+  expect tab.is_visible("12 plucks a bird")
+
+  wait(8s)
+  expect not Speaker.send.calls[sent..].any(call => call.args.request is :play(_))
+  expect honks() == List.filled_by(8, i => (7200 + 300 * i, 0))
+}
+
+test "a bird that has had more plucks than thinner ice takes shows one, drips, and takes one" {
+  tab = open_lake()
+  tab.resize(640, 400)
+  pluck(tab, "q", 6)
+  pluck(tab, "w", 3)
+  tab.click("Tune")
+  tab.click("Thin")
+  expect marks_lit(tab) == [1, 2] + List.filled(10, 5) and tab.count(css("#bird-0 i")) == 5
+  expect tab.name_of(css(".loose")) == "Flamingo 1, D, one pluck left"
+  expect tab.name_of(bird(1)) == "Flamingo 2, E, sloshy, 2 plucks left"
+  expect tab.is_visible("Hear that drip? That bird has one pluck left.")
+
+  wait(2s)
+  expect scheduled().map(cue => cue.sound) == [:drip(0)]
+  tab.press("q")
+  expect twangs().last() == (0, 0, 0) and tab.name_of(bird(0)) == "Flamingo 1, D, on the bank"
 }

@@ -31,22 +31,27 @@ pub fn open_lake_with(choices: Str) -> BrowserTab {
 
 pub fn tempo_shown(tab: BrowserTab) -> Text { tab.texts(css(".tempo legend span")).join("") }
 
+// How many of each bird's marks are lit.
+pub fn marks_lit(tab: BrowserTab) -> List<Int> {
+  List.filled_by(12, place => tab.count(css("#bird-{place} .frozen")))
+}
+
 pub fn pluck(tab: BrowserTab, key: Str, times: Int) {
   for _ in 0..times { tab.press(key) }
 }
 
-pub fn free_all(tab: BrowserTab, but: Str = "") {
+pub fn free_all(tab: BrowserTab, but: Str = "", plucks: Int = 8) {
   for key in "q w e r t y u i o p [ ]".words() {
-    if key != but { pluck(tab, key, 8) }
+    if key != but { pluck(tab, key, plucks) }
   }
 }
 
-// Each twang so far, as its place, its plucks left and its strength.
+// Each twang so far, as its place, its firmness and its strength.
 pub fn twangs() -> List<(Int, Int, Int)> {
   var found = List<(Int, Int, Int)>()
   for call in Speaker.send.calls {
-    if call.args.request is :play(:twang(place, left, strength)) {
-      found.push((place, left, strength))
+    if call.args.request is :play(:twang(place, firmness, strength)) {
+      found.push((place, firmness, strength))
     }
   }
 

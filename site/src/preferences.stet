@@ -6,6 +6,7 @@ import ./audio/twang { TwangVoice }
 import ./rules/lake { Nightfall }
 import ./rules/pulse { Tempo }
 import ./rules/scale { Scale }
+import ./rules/thickness { Thickness }
 
 pub data Preferences {
   scale: Scale = :lagoon,
@@ -14,6 +15,7 @@ pub data Preferences {
   nightfall: Nightfall = :when_called,
   tempo: Tempo = 100,
   is_ticking: Bool = false,
+  thickness: Thickness = :usual,
 }
 
 pub Preferences is Json

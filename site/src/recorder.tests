@@ -1,6 +1,6 @@
-import test_tabs { BrowserTab, wait }
+import test_tabs { BrowserTab, css, wait }
 import ./audio/ear { amplitude_at, between, cents_off, left_of, loudness }
-import ./player { SilentSpeaker, free_all, open_lake, open_lake_with, pluck, pluck_at }
+import ./player { SilentSpeaker, free_all, marks_lit, open_lake, open_lake_with, pluck, pluck_at }
 import ./speaker { Speaker }
 
 with test_tabs, Speaker = SilentSpeaker {}
@@ -108,4 +108,26 @@ test "a piece has its tempo and no ticks, and a later tempo doesn't change its f
   expect loudness(between(left_of(first.body[..44 + 192 * 20_000]), 10_000, 20_000)) == 0.0
   is_same_file = later.body == first.body
   expect is_same_file
+}
+
+test "ice that's chosen in the morning leaves the birds and the file alone, and is for the next night" {
+  set_time_limit(240s)
+  tab = open_lake()
+  tab.resize(640, 400)
+  free_all(tab)
+  wait(24s)
+  tab.click("Save it as a WAV")
+  wait(1s)
+  tune(tab, ["Thick"])
+  tab.click("Save it as a WAV")
+  wait(1s)
+  expect tab.count(css(".free")) == 12 and marks_lit(tab) == List.filled(12, 0)
+
+  [first, later] = tab.downloads() else panic("there should be two downloads")
+  is_same_file = later.body == first.body
+  expect is_same_file
+
+  tab.click("Bring back the night")
+  wait(5s)
+  expect marks_lit(tab) == List.filled(12, 12)
 }

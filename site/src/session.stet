@@ -8,9 +8,9 @@ import ./rules/scale { Place }
 import ./rules/voicing { Voicing }
 import ./speaker { Speaker }
 
-pub var lake = Lake(tempo: preferences.chosen.tempo)
+pub var lake = Lake(tempo: preferences.chosen.tempo, thickness: preferences.chosen.thickness)
 
-// The lake changes with every frame, and its night only with a pluck.
+// The lake changes with every frame, and its night only with a pluck or a choice.
 pub live night = @lake.night
 
 var caught_up_at = clock_ms()
@@ -92,6 +92,15 @@ task follow_tempo {
 
   catch_up_for_choice()
   @lake.set_tempo(@tempo)
+}
+
+live thickness = preferences.chosen.thickness
+
+task follow_thickness {
+  restart on @thickness
+
+  catch_up_for_choice()
+  @lake.set_thickness(@thickness)
 }
 
 pub fn call_night() { @lake.call_night() }

@@ -186,3 +186,17 @@ test "a piece is saved in the scale and the voices that were chosen before it be
   honk = between(left, last_word_ms, last_word_ms + 120)
   expect cents_off(honk, 196.0).abs() <= 2 and strongest_overtone(honk, 196.0) == 2
 }
+
+test "on Thin the 60th pluck frees the last ankle, and on Thick the 144th" {
+  set_time_limit(120s)
+  (ice, plucks) = each(("Thin", 5), ("Thick", 12))
+  tab = open_lake()
+  tab.resize(640, 400)
+  for button in ["Tune", ice, "Tune"] { tab.click(button) }
+  free_all(tab, but: "y", plucks: plucks)
+  pluck(tab, "y", plucks - 1)
+  expect caption(tab) == "11 on the bank. 1 ankle until sunrise."
+  tab.press("y")
+  expect caption(tab) == "The last ankle is free. Stay for the ending."
+  expect twangs().size == 12 * plucks
+}
