@@ -65,6 +65,15 @@ i {
   background: #ffffff1f;
 }
 
+/* Twelve marks in a row would run into a neighbour's on a phone. */
+.thick {
+  display: grid;
+  grid-template-columns: repeat(6, auto);
+  gap: clamp(2px, 0.25vw, 3px);
+}
+
+.thick i { height: 5px; }
+
 .frozen { background: #a9e4ff; }
 
 .loose .frozen {

@@ -88,7 +88,7 @@ view Bird(place: Place) {
     on.click={click()}
   >
     <span class="name"><kbd>{keyboard.labels[place]}</kbd><span class="note">{@note}</span></span>
-    <span class="ice">
+    <span class="ice" class.thick={session.night.thickness == :thick}>
       for pip in 0..session.night.thickness.plucks { <i class.frozen={pip < @plucks_left}></i> }
     </span>
   </button>

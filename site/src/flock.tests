@@ -1,5 +1,5 @@
 import test_tabs { css, wait }
-import ./player { SilentSpeaker, bird, open_lake, pluck, twangs }
+import ./player { SilentSpeaker, bird, open_lake, open_lake_with, pluck, twangs }
 import ./speaker { Speaker }
 
 with test_tabs, Speaker = SilentSpeaker {}
@@ -164,4 +164,27 @@ test "any key that plays a bird does so with Shift, and never as part of a short
   }
 
   expect tab.count(css(".frozen")) == 96 - 14 * plays
+}
+
+test "on Thick, a bird's twelve marks are apart, and well clear of its neighbours', on any screen" {
+  set_time_limit(120s)
+  tab = open_lake_with(`{"thickness": "thick"}`)
+  for (width, height) in [
+    (320, 480), (320, 568), (390, 844), (568, 320), (1024, 768), (1280, 720),
+  ] {
+    tab.resize(width, height)
+    buttons = tab.bounding_boxes(css(".bird"))
+    marks = tab.bounding_boxes(css(".bird i"))
+    expect marks.size == 144
+    for i, mark in marks {
+      button = buttons[i / 12]
+      expect mark.width >= 4.0 and mark.height >= 4.0
+      expect button.x + 4.0 <= mark.x and mark.x + mark.width <= button.x + button.width - 4.0
+      expect button.y <= mark.y and mark.y + mark.height <= button.y + button.height
+      for earlier in marks[i - i % 12..i] {
+        expect mark.x - earlier.x - earlier.width >= 1.9
+          or mark.y - earlier.y - earlier.height >= 1.9
+      }
+    }
+  }
 }
