@@ -56,6 +56,14 @@ async function openPage(send, { prepare = () => {}, isReachable = () => true } =
       }
       throw new Error(`This never came true: ${expression}`)
     },
+    resize(width, height) {
+      const params = { width, height, deviceScaleFactor: 1, mobile: false }
+      return command("Emulation.setDeviceMetricsOverride", params)
+    },
+    // All that the window shows, as a PNG in base 64.
+    async screenshot() {
+      return (await command("Page.captureScreenshot")).data
+    },
     // Sends a "keyDown" or a "keyUp" for each code, without waiting in between.
     together(type, codes) {
       return Promise.all(codes.map(code => command("Input.dispatchKeyEvent", { type, code })))

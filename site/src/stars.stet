@@ -41,7 +41,8 @@ pub view Stars() {
     <svg class="stars" role="img" aria-label="The rhythms on the bank, as rows of stars">
       <radialGradient id="starlight">
         <stop offset="0.25" stop-color="#fff8e8"/>
-        <stop offset="0.42" stop-color="#ff8cc8" stop-opacity="0.5"/>
+        // The deep pink rim keeps a star clear, even on a short screen where it's over the sun.
+        <stop offset="0.42" stop-color="#d63384" stop-opacity="0.7"/>
         <stop offset="1" stop-color="#ff5fb0" stop-opacity="0"/>
       </radialGradient>
       for step in 0..=cycle by bar {

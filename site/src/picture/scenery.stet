@@ -1,5 +1,6 @@
 // The sky, the hills, the bank, the frozen lake and the drizzle.
 import browser
+import math { pi }
 import ./daylight { first_light }
 import ./paint { Color, disc, glow, scatter, stroke, white }
 import ./palette { Palette }
@@ -9,8 +10,10 @@ pub fn draw_land(pen: CanvasRenderingContext2D, stage: Stage, daylight: F64) {
   colors = Palette.at(daylight)
   risen = max(0.0, daylight - first_light) / (1.0 - first_light)
   draw_sky(pen, stage, colors)
-  if risen > 0.0 { draw_sun(pen, stage, risen) }
+  if risen > 0.0 { draw_sunlight(pen, stage, risen) }
   draw_clouds(pen, stage, colors)
+  draw_veil(pen, stage, daylight)
+  if risen > 0.0 { draw_sun(pen, stage, risen) }
   draw_ridge(
     pen,
     stage,
@@ -36,11 +39,36 @@ fn draw_sky(pen: CanvasRenderingContext2D, stage: Stage, colors: Palette) {
 
 fn sun_color(risen: F64) -> Color { Color(0xff7a52).toward(Color(0xfff3cf), risen) }
 
-fn draw_sun(pen: CanvasRenderingContext2D, stage: Stage, risen: F64) {
-  center = Point(stage.width / 2.0, stage.shore() - 0.13 * stage.height * risen)
+fn sun_center(stage: Stage, risen: F64) -> Point {
+  Point(stage.width / 2.0, stage.shore() - 0.13 * stage.height * risen)
+}
+
+fn draw_sunlight(pen: CanvasRenderingContext2D, stage: Stage, risen: F64) {
+  center = sun_center(stage, risen)
   glow(pen, center, 0.55 * stage.height, Color(0xffb066), 0.85 * risen, flatness: 0.5)
   glow(pen, center, 0.17 * stage.height, sun_color(risen), risen)
-  disc(pen, center, 0.07 * stage.height, sun_color(risen).css(alpha: min(1.0, 10.0 * risen)))
+}
+
+fn draw_sun(pen: CanvasRenderingContext2D, stage: Stage, risen: F64) {
+  color = sun_color(risen).css(alpha: min(1.0, 10.0 * risen))
+  disc(pen, sun_center(stage, risen), 0.07 * stage.height, color)
+}
+
+// A veil of night stays behind the stars, so that they can be read by day. It thins out along a
+// curve that ends behind the hills, since the eye would see any corner in it as a band.
+fn draw_veil(pen: CanvasRenderingContext2D, stage: Stage, daylight: F64) {
+  shore = stage.shore()
+  veil = pen.create_linear_gradient(0, shore - 0.34 * stage.height, 0, shore - 0.04 * stage.height)
+  for i in 0..=16 {
+    down = F64(i) / 16.0
+    veil.add_color_stop(
+      down,
+      Color(0x1a1060).css(alpha: 0.3 * daylight * (1.0 + (pi * down).cos())),
+    )
+  }
+
+  pen.fill_style = veil
+  pen.fill_rect(0, 0, stage.width, shore)
 }
 
 // The sun's path across the ice.
