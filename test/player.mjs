@@ -20,10 +20,10 @@ export function takeOverClockAndDownloads() {
   }
 }
 
-export async function playUntilMorning(page, restMs, endingMs = 22_000) {
+export async function playUntilMorning(page, restMs, endingMs = 22_000, plucks = 8) {
   const letters = [..."QWERTYUIOP"].map(letter => `Key${letter}`)
   for (const code of [...letters, "BracketLeft", "BracketRight"]) {
-    for (let pluck = 0; pluck < 8; pluck++) {
+    for (let pluck = 0; pluck < plucks; pluck++) {
       await page.evaluate(`pass(${restMs})`)
       await page.press(code, "Unidentified")
     }
