@@ -65,38 +65,131 @@ or localhost, and it says so if it has neither.
 
 ## The rules
 
-The proofs hold at every tempo and on any ice, and through any changes.
+The proofs hold at every tempo and on any ice, and through any changes. They're about which sounds
+are asked for and when, and not about what comes out of the speaker. The gaps that all the rules
+share are under [Where the proofs stop](#where-the-proofs-stop).
 
-| Rule | What's proved | What's only tested |
-|-|-|-|
-| Only playing thaws a bird. | Letting go takes exactly one pluck from the bird that was held, and none from any other. Holding, pulling, slipping and waiting take none, and no choice of ice frees a bird. A hand keeps its bird until it lets go or slips, or dusk comes. No code can let go but three functions, for a key's release, a pointer's release and a click. | Which gestures reach those three. A pull across the window doesn't, and nor does a minute's hold or another mouse button. A canceled touch or a lost focus is a slip, and a key that's pressed with Ctrl, Alt or Command plays nothing. |
-| A note sounds the instant it's released. | At night, an empty hand can take any frozen bird that nobody holds. Letting go gives that bird's twang, and the page hands it to the speaker in the same call. The synth obeys every request that reaches the audio thread, and sets a twang to begin on its next sample. | It reaches the audio thread before anything more is painted. Every note of a chord is heard, and notes and settings that queue up keep their order. A note that's played while the synth loads is dropped, and not heard late. In the synth it's audible within 3 ms, and it buzzes and rings on. |
-| Notes stay in tune however wet they get. | In every scale, the twelve notes rise from the first bird to the last. A twang or a honk is made at its bird's pitch in the synth's scale. A twang's oscillator keeps that pitch, whatever the thaw. | Those pitches are concert pitch. Twangs measure within two cents, at every stage of the thaw, in each voice, on low, middle and high notes. Honks, the bass, the drips and the chimes do too, and the sun's chord. |
-| You can hear when one pluck is left. | Except at dusk, the lake hands out a bird's drip in every half bar if it has one pluck left, and otherwise never. A bird's last pluck calls off those of its drips that the synth hasn't begun. | The page sends the drips, and they're audible over the drizzle. Over its first 100 ms, a drip is at least twice as strong as all the honks on its step, in a high octave of its note. That's for every bird, scale and honk over a full bank at 60, 100 and 160, and for generated smaller banks and tempos. It's softer than the lightest twang. The pluck that leaves one to go has a rattle that those either side of it don't, and only the last pops. |
-| A bird mutters what you last played on it. | A pluck is recorded where the pulse was at its release. The rhythm has a honk for each pluck of the last phrase that fits. If the phrase was in time, each honk is on the sixteenth of the bar that it was played on. Otherwise each gap is rounded to the nearest sixteenth note, and to at least one, and the phrase keeps its place in the bar to the nearest eighth. It begins within a bar of reaching the bank, and repeats every two bars if it fits in seven beats, and otherwise every four. Until the ending or dusk, the lake hands out the bird's honks just when that rhythm says. | The page sends the honks, each is over before the next at every tempo, and the stars and beaks match them. |
-| The bank keeps a common pulse. | Every sound of the accompaniment is on one grid of sixteenth notes, and the feet stamp each beat from the first arrival to the ending. However uneven the frames, all that's due is handed out just once. If a frame takes at most 160 ms, its sounds are over 90 ms early, and the synth sets any that early for its exact sample. | The synth plays a sound on the sample that it set, and drops one that's late. The accompaniment doesn't pile up while the browser has the sound paused. |
-| You set the tempo. | A choice gives the lake its tempo from the first beat that's over 250 ms later, and moves nothing up to that beat. It changes no pluck, and no step's sounds. However long a tempo lasts, its steps are within a millisecond of their places. From the fourth tap of a count, the taps give the nearest tempo in the range to their last four. | The slider, Tap and another tab reach the lake, and the choice outlasts a reload. After 2,000 changes a beat is still a millisecond out at most. Dusk's chimes and the closing chord follow a change, and the walk and the light don't jump. At 100, three careless nights have the sounds that they had before there was a choice. |
-| You choose how thick the ice is. | A frozen bird has five, eight or twelve plucks left, less those that it has had, and never under one. While there's a bird to play, that goes by the ice that the lake was last given. A choice alters no pluck, rhythm or sunrise, and going back to the old ice gives each bird what it had. In the morning or at dusk it leaves the night alone, and the next night has it. A twang is given a firmness, which is the glassiest for a bird's first pluck, never rises on one ice, and is that of the rattle or the pop just when one pluck is left, or none. On Usual it's the plucks left. | Tune and another tab reach the lake, with no sound, and the choice outlasts a reload. The marks and a screen reader give the plucks left, and twelve marks stay apart at 320 pixels. Each ice has glassy, rubbery and sloshy plucks, and those sound different. On Usual, three careless nights have the sounds that they had before there was a choice. |
-| The ice ticks until the feet take over. | Asked for its ticks, the lake gives one for each beat of the next 250 ms that it hasn't yet given, from the start of a night until the feet's first stamp. Just those on a bar line are marked as high. | The page asks just while Tick is on, and switching it on starts the sound. A tick is soft, has no note and is higher on a bar line. A saved piece has none. |
-| Sunrise comes when the last ankle is free. | There's a sunrise just when all twelve are free, at the moment of the release that freed the last. | The painted sun and its chord follow that. On a laptop and a phone, the risen sun is as bright at its top as in its middle, the sky has no band, and the stars and their names stand out from it. |
-| Even careless playing ends as a piece. | The ending starts on the first bar line that's 25 beats or more after sunrise, and after every bird has been through its rhythm once. Each bird honks in the order that they left, all twelve sound the chord, and the first to leave has the last word. Then the bank is silent. | The chord is held, and is over before the last word. A hidden tab goes on from where it stopped. |
-| You choose the scale, the voices and how night returns. | The synth keeps the scale and voices that it was last given, and a twang or a honk is made in the voice that it's asked for. Dusk comes uncalled just if that was chosen, two bars after the last word. It ends with every bird refrozen. No code can call it but its two buttons. | No other button ends a night, or a morning unless it chooses "By itself". The choices get from the buttons to the lake, and through the synth to its sounds. They outlast a reload, and each voice has its own sound. |
-| A saved piece is what you played. | Cutting long rests loses no pluck, moves plucks only by multiples of four bars, and leaves any rest under 21 beats alone. The night keeps the scale and voices that the lake had at each pluck, and as it handed out each sound of the accompaniment. A later choice alters none of those, and once night is called no voice, scale, tempo or ice alters the night. | It matches what was heard live, with each sound's tempo, ice, scale and voices, in generated nights with no long rests, apart from drips and loudness in the 250 ms after a pluck that leaves its bird one or none, and drips between a pluck and 250 ms after a change of ice. Cutting changes no rhythm, though it can change which birds are loudest. A piece can be saved however night has returned. Choices reach the lake and the synth together, even from another tab. The file has each sound's scale and voices as the night kept them, and is the same whenever it's saved after the last word. If the recorder doesn't load, the page says so, and trying again works. |
+**Only playing thaws a bird.**
+- *Proved:* Letting go takes exactly one pluck from the bird that you held, and none from any other.
+  Holding, pulling, waiting or an interrupted gesture takes none. You keep hold of a bird until you
+  let go, you're interrupted, or dusk comes. Only the code for a key's release, a pointer's release
+  and a click can let go.
+- *Only tested:* Which gestures count as letting go. A pull across the window, a minute's hold,
+  another mouse button, a canceled touch and a lost focus don't. A key that's pressed with Ctrl, Alt
+  or Command plays nothing.
+
+**A note sounds the instant it's released.**
+- *Proved:* At night you can take any frozen bird that isn't already held. Letting go sends its twang
+  at once. When the twang reaches the synth, it's set to begin on the very next sample.
+- *Only tested:* It gets there before anything more is painted, and is then audible within 3 ms. It
+  buzzes and rings on. Every note of a chord is heard, and notes and choices keep their order. A note
+  that's played while the synth loads is dropped, and not heard late.
+
+**Notes stay in tune however wet they get.**
+- *Proved:* In every scale, the notes rise from the first bird to the last. Given a scale, a twang or
+  a honk is made at its bird's pitch in it. No thaw changes the pitch that a twang is made at.
+- *Only tested:* The scale is the one that you chose, at concert pitch. Low, middle and high twangs
+  measure within two cents, in each voice and at every stage of the thaw. So do honks, the bass, the
+  drips, the chimes and the sun's chord.
+
+**You can hear when one pluck is left.**
+- *Proved:* Except at dusk, a bird has a drip in every half bar if it has one pluck left, and
+  otherwise none. Its last pluck calls off any drips that haven't begun.
+- *Only tested:* That you can hear it. A drip is louder than the drizzle and softer than any twang.
+  In a high octave of its note, it starts at least twice as strong as all the honks that come with
+  it, even from a full bank. Only the last pluck but one rattles, and only the last pops.
+
+**A bird mutters what you last played on it.**
+- *Proved:* It has a honk for each pluck of your last phrase, timed by when you let go. If the phrase
+  was in time, each honk is on the sixteenth of the bar that you played it on. Otherwise each gap is
+  rounded to the nearest sixteenth, and to at least one, and the phrase begins on the nearest eighth.
+  The bird starts within a bar of reaching the bank. Until the ending or dusk it repeats every two
+  bars, or every four if the phrase is over seven beats.
+  [What the brief left open](#what-the-brief-left-open) says what counts as a phrase, and as in time.
+- *Only tested:* Each honk is over before the next, and the stars and beaks match the honks.
+
+**The bank keeps a common pulse.**
+- *Proved:* Every honk, drip and stamp is on one grid of sixteenth notes. The feet stamp each beat,
+  from the first bird's arrival to the ending. However uneven the frames, each sound is asked for
+  just once. If each frame takes at most 160 ms, that's early enough for the synth to set it for its
+  exact sample.
+- *Only tested:* The synth plays a sound on that sample, and drops one that's late. Sounds don't pile
+  up while the browser has them paused.
+
+**You set the tempo.**
+- *Proved:* A tempo takes effect on the first beat that's over 250 ms later, and moves nothing before
+  that. It changes no rhythm, and adds or drops no sound. However long it lasts, each beat is within
+  a millisecond of its place. From the fourth tap on, Tap gives the tempo in the range that's nearest
+  to the last four.
+- *Only tested:* After 2,000 changes a beat is still a millisecond out at most. Dusk's chimes and the
+  closing chord follow a change, and the walk and the light don't jump.
+
+**You choose how thick the ice is.**
+- *Proved:* A frozen bird has five, eight or twelve plucks left, less those that it has had, and
+  never under one. A choice takes effect at once, or for the next night if it's made in the morning
+  or at dusk. It frees no bird, refreezes none and changes no rhythm. Going back to the old ice gives
+  each bird what it had. On any ice, a bird begins at the glassiest stage of the thaw, no pluck makes
+  it firmer, and the stages for the rattle and the pop come just when it has one pluck left, and none.
+- *Only tested:* The stages sound glassy, rubbery and then sloshy. Choosing makes no sound. The
+  marks and a screen reader give the plucks left. Twelve marks stay apart on an upright phone that's
+  320 pixels wide, though they run together in a small, squarish window. At 100 on Usual, three
+  careless nights have the sounds that they had before there was a choice of tempo or ice.
+
+**The ice ticks until the feet take over.**
+- *Proved:* There's one tick for each beat, from the start of a night until the feet's first stamp.
+  Only those on a bar line are high ones.
+- *Only tested:* You hear them just while Tick is on, and switching it on starts the sound. A tick is
+  soft and has no note, and a high one sounds higher. A saved piece has none.
+
+**Sunrise comes when the last ankle is free.**
+- *Proved:* It comes at the moment of the pluck that frees the twelfth bird, and never before.
+- *Only tested:* The painted sun and its chord follow that. On a laptop and a phone, the risen sun is
+  as bright at its top as in its middle, the sky has no band, and the stars and their names stand out.
+
+**Even careless playing ends as a piece.**
+- *Proved:* The ending starts on the first bar line that's 25 beats or more after sunrise. By then
+  every bird has been through its rhythm. The birds honk in the order that they left, all twelve
+  sound the chord, and the first to leave has the last word. Then the bank is silent.
+- *Only tested:* The chord is held, and is over before the last word. A hidden tab goes on from where
+  it stopped.
+
+**You choose the scale, the voices and how night returns.**
+- *Proved:* Given a voice, a twang or a honk is made in it. With "By itself", dusk comes two bars
+  after the last word. Otherwise only "Bring back the night" or "Refreeze and start over" can bring
+  it. Dusk ends with every bird refrozen.
+- *Only tested:* The voices that you hear are those that you chose, and each has its own sound.
+
+**A saved piece is what you played.**
+- *Proved:* The night remembers when each pluck was played, and each sound's scale and voices. No
+  later choice alters those, and once night is called no choice alters the night at all. Shortening
+  long rests loses no pluck, cuts only by multiples of four bars, and leaves any rest under 21 beats
+  alone.
+- *Only tested:* Everything about making the file, including that every pluck is in it. In generated
+  nights with no long rests, its sounds match those that were played live, with their tempo, ice,
+  scale and voices. Drips and loudness may differ for 250 ms after a bird's last two plucks, and
+  drips for 250 ms after a change of ice. Shortening a rest changes no rhythm, though it can change
+  which birds are loudest. The file is the same whenever it's saved after the last word, however
+  night has returned. If the recorder doesn't load, the page says so, and trying again works.
 
 ### Where the proofs stop
 
-- They go from a hand on the lake to the sounds that the synth has lined up, and say nothing of a
-  call that panics. The browser's events and clock, the trip to the audio thread, the samples and
-  the picture are only tested. The claims in the page's own files also trust Stet's experimental
-  model of a page.
-- A sample is exact by the synth's own clock, which jumps if it's over 90 ms from the page's. A frame
-  of over 160 ms may lose some of the accompaniment, which is accepted.
-- The page only hears of a release between paintings, so on a slow screen a note can be a frame late.
-- The accompaniment is sent 250 ms ahead, so the bank goes on that long after night is called, and
-  the tick after it's switched off. So may a drip after thicker ice is chosen, and a rattle that has
-  begun keeps its three drips.
-- Each change of tempo rounds the pulse by under a nanosecond, so a million of them could add up to
-  a millisecond.
+- **Your choices.** It's only tested that a choice in Tune or in another tab reaches the night and
+  the synth, that the synth makes its sounds with it, and that it outlasts a reload.
+- **The bank's sounds.** It's only tested that the page sends the honks, drips, stamps and ticks to
+  the synth.
+- **The browser.** Its events and clock, the trip to the synth, the samples and the picture are only
+  tested. The claims in the page's own files trust Stet's experimental model of a page, and no claim
+  says anything of a call that panics.
+- **The beat that you hear can be up to 90 ms from the one that your plucks are timed by.** The synth
+  has its own clock, which is put right only when it's further out than that. So after a hiccup,
+  playing along with the tick or the bank may not count as in time. REVIEWS.md has an example.
+- **A slow screen.** A note can be a frame late. A frame of over 160 ms may lose some of the bank's
+  sounds, which is accepted.
+- **Sounds are sent 250 ms ahead.** So the bank goes on that long after night is called, the tick
+  after it's switched off, and a drip after thicker ice is chosen. A rattle that has begun keeps its
+  three drips.
+- **Rounding.** Each change of tempo moves the pulse by under a nanosecond, so a million of them
+  could add up to a millisecond.
 
 The sound has been measured, but nobody has yet judged it by ear. The scripts in test/ play the built
 page in Chromium. They check the pitches that come out, the tick, a slow load, a slow screen, other
