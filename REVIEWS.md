@@ -69,3 +69,63 @@ I saw each of these. They may be as you want them.
 
 A reload still loses the night and the last piece without asking, and a muted bird still thaws. An
 earlier ticket accepted both.
+
+## 2027-01-08, at dd91c18: a second look
+
+The code is the same as above, so those bugs and questions stand. I played the built page in Chromium
+where that review hadn't. These were all right:
+
+- Ten fingers at once, long presses, wide taps between two birds, and turning the phone in mid-pull.
+- A key that's held while the focus moves, and the keys after starting over or bringing back the night.
+- Going away and coming Back, with choices made in another tab meanwhile. Larger text, Tune on a phone
+  on its side, and windows from 1 by 1 to 7680 by 4320, which lost no night.
+- The tick after 27 loads and reloads, which was within 6 ms of the beat that times the plucks.
+- A night in real time with two changes of tempo, whose file kept step with the live output.
+- A save that's still running at the next sunrise, and twelve nights in a row, whose memory levelled off.
+
+Nothing was judged by ear, or tried on a real phone or in another browser. Touch and high contrast
+were emulated.
+
+### Bugs
+
+**1. While a finger that missed a bird is still down, no other finger can play.**
+
+- *Input.* At 390 by 844 or 1024 by 768, put a finger on the lake 25 pixels above the last bird, pull
+  it 20 pixels sideways, and keep it down. With another finger, tap any bird three times.
+- *Right answer.* Three twangs, and five plucks left, as when the first finger moves only 10 pixels.
+  README.md says that fingers play, and that at night you can take any frozen bird that isn't held.
+- *What it did.* There was no sound, and the bird still had eight. Pulling a bird did nothing either,
+  with a finger that had slid on the sky or at the foot of the window, as a thumb that holds the phone
+  might. The birds play again once it's lifted.
+
+**2. If the synth fails to load once, the page blames the browser and stays silent.**
+
+- *Input.* Have the server answer 503 for assets/audio-….js as the page opens, and normally after
+  that. Wait 15 seconds, and pluck a bird eight times.
+- *Right answer.* Sound, or a notice that it didn't load and how to try again, as the recorder gives.
+  README.md has the notice about https for a page that has neither https nor localhost.
+- *What it did.* It said "This browser won't make the sound here. It needs Web Audio, and an https
+  address." That's false, since a reload in the same tab had sound, and nothing suggests reloading.
+  It never asked for the file again, and the bird was freed in silence.
+
+**3. In high contrast, the marks or the Mute button can hardly be seen.**
+
+- *Input.* Open the page at 1280 by 720 with `forced-colors: active`, which is what Windows' contrast
+  themes set, and pluck a few birds.
+- *Right answer.* The plucks that are left are lit, as README.md says, and the ticket says that the
+  marks always show them. Mute can be found.
+- *What it did.* In a dark theme, the marks that should be lit were pure black on the navy lake, and
+  the last one had lost its yellow. In a light theme the marks were clear, but Mute was black on the
+  night sky.
+
+### For the owner to decide
+
+- **Should a chord come back as a chord?** Play the ticket's case 2 on two birds together, with the
+  second bird's last pluck 5 ms late. The first begins at 4800 ms and the second at 7200, so they take
+  turns for the rest of the night and never honk together. On Usual, plucks at 0, 600, 900, 1200,
+  2400, 3000, 3300 and 4200 split the same way. It follows from the five-beat walk, but README.md also
+  says that a phrase that's in time "counts as played exactly on those notes". Out of time, 3 of 24
+  pairs that were let go within 15 ms of each other had some honks a sixteenth apart.
+- **Should saving need the server?** The recorder is first fetched when you save. With its file gone,
+  as after a release that replaces it, three tries each said "Check your connection". A reload would
+  fetch the new one, but loses the piece.
