@@ -9,13 +9,14 @@ import { setTimeout as sleep } from "node:timers/promises"
 
 const buttonBits = { left: 1, right: 2, middle: 4 }
 
-// `isReachable` says whether an address can be loaded just now, and may take its time.
-async function serveSite(isReachable) {
+// `isReachable` says whether an address can be loaded just now, and may take its time. `files`
+// has a script's own, by their addresses.
+async function serveSite(isReachable, files) {
   const server = createServer(async (request, response) => {
     const path = request.url === "/" ? "index.html" : request.url
     if (!await isReachable(path)) return response.writeHead(503).end()
     response.setHeader("content-type", path.endsWith(".js") ? "text/javascript" : "text/html")
-    response.end(await readFile(join(process.env.SITE, path)).catch(() => ""))
+    response.end(files[path] ?? await readFile(join(process.env.SITE, path)).catch(() => ""))
   })
   await once(server.listen(0, "127.0.0.1").unref(), "listening")
   return `http://127.0.0.1:${server.address().port}/`
@@ -37,7 +38,7 @@ function commander(browser) {
 }
 
 // `prepare` is a function to run in the page before it loads.
-async function openPage(send, { prepare = () => {}, isReachable = () => true } = {}) {
+async function openPage(send, { prepare = () => {}, isReachable = () => true, files = {} }) {
   const { targetId } = await send("Target.createTarget", { url: "about:blank" })
   const { sessionId } = await send("Target.attachToTarget", { targetId, flatten: true })
   const command = (method, params) => send(method, params, sessionId)
@@ -64,6 +65,11 @@ async function openPage(send, { prepare = () => {}, isReachable = () => true } =
     async screenshot() {
       return (await command("Page.captureScreenshot")).data
     },
+    // Clicks the button with this text, as a script would. That isn't a gesture.
+    click(label) {
+      return page.evaluate(`[...document.querySelectorAll("button")]
+        .find(button => button.textContent === "${label}").click()`)
+    },
     // Sends a "keyDown" or a "keyUp" for each code, without waiting in between.
     together(type, codes) {
       return Promise.all(codes.map(code => command("Input.dispatchKeyEvent", { type, code })))
@@ -88,7 +94,7 @@ async function openPage(send, { prepare = () => {}, isReachable = () => true } =
 
   await command("Page.enable")
   await command("Page.addScriptToEvaluateOnNewDocument", { source: `(${prepare})()` })
-  await command("Page.navigate", { url: await serveSite(isReachable) })
+  await command("Page.navigate", { url: await serveSite(isReachable, files) })
   await page.waitFor("document.querySelectorAll('.bird').length === 12")
   return page
 }

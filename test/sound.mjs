@@ -63,16 +63,14 @@ await withPage({ prepare: eavesdrop }, async page => {
 })
 
 // Nothing that's due while the synth is still loading is heard late, once it has loaded.
-const click = label => `[...document.querySelectorAll("button")]
-  .find(button => button.textContent === "${label}").click()`
 const earlySounds = {
   "a note": page => page.press("KeyQ", "q"),
   "a voice that's tried": async page => {
-    for (const label of ["Tune", "Taxi", "Tune"]) await page.evaluate(click(label))
+    for (const label of ["Tune", "Taxi", "Tune"]) await page.click(label)
   },
   "a bird's whole thaw, and the chimes that are sent ahead as it refreezes": async page => {
     for (let pluck = 1; pluck <= 9; pluck++) await page.press("KeyQ", "q")
-    for (const label of ["Tune", "Refreeze and start over"]) await page.evaluate(click(label))
+    for (const label of ["Tune", "Refreeze and start over"]) await page.click(label)
     await page.waitFor(`document.querySelectorAll(".frozen").length === 96`)
   },
 }
@@ -112,7 +110,7 @@ for (const [letters, notes] of Object.entries(chords)) {
 
     // The neon tube has no octave in it, so a low bird can't pass for a high one.
     if (notes === lagoon) {
-      for (const label of ["Tune", "Neon tube", "Tune"]) await page.evaluate(click(label))
+      for (const label of ["Tune", "Neon tube", "Tune"]) await page.click(label)
       await page.waitFor("loudestHertz() > 0")
       await page.waitFor("loudestHertz() === 0")
     }
@@ -142,7 +140,7 @@ await withPage({ prepare: eavesdrop }, async page => {
   await page.waitFor("'sendLate' in window")
   await page.evaluate(keys("keyup", "ER"))
   await page.evaluate(`document.querySelector("[aria-label=Unmute]").click()`)
-  for (const label of ["Tune", "Frost"]) await page.evaluate(click(label))
+  for (const label of ["Tune", "Frost"]) await page.click(label)
 
   // The notes that try out Frost join the queue too, or they'd drown the others as those fade.
   await sleep(2000)
@@ -157,7 +155,7 @@ await withPage({ prepare: eavesdrop }, async page => {
 await withPage({ prepare: eavesdrop }, async page => {
   await page.waitFor("window.isTicking?.() === false")
   await page.press("KeyZ", "z")
-  for (const label of ["Tune", "Tick"]) await page.evaluate(click(label))
+  for (const label of ["Tune", "Tick"]) await page.click(label)
   await page.waitFor("isTicking()")
 
   await page.evaluate("window.isTicking = null; location.reload()")
@@ -168,7 +166,7 @@ await withPage({ prepare: eavesdrop }, async page => {
   // By now the bird's creak is over.
   await sleep(2000)
   await page.waitFor("isTicking()")
-  for (const label of ["Tune", "Tick"]) await page.evaluate(click(label))
+  for (const label of ["Tune", "Tick"]) await page.click(label)
   await sleep(1500)
   await page.waitFor("!isTicking()")
 })
