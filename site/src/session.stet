@@ -21,6 +21,11 @@ pub fn clock_ms() -> Int { Clock.monotonic_micros() / 1000 }
 const longest_gap_ms = 1000
 
 fn catch_up() {
+  // The synth is told the time whenever it moves on, so that it's on the beat even after a silence.
+  claim after Lake.advance(_, _) returned _ {
+    any Speaker.send(request) returned _ { request is :schedule(_, _) }
+  }
+
   now = clock_ms()
   schedule(
     @lake.advance((now - @caught_up_at).clamp(0, longest_gap_ms), preferences.chosen.nightfall)
