@@ -116,6 +116,15 @@ share are under [Where the proofs stop](#where-the-proofs-stop).
 - *Only tested:* The synth plays a sound on that sample, and drops one that's late. Sounds don't pile
   up while the browser has them paused.
 
+**The beat that you hear is the one that times your plucks.**
+- *Proved:* When the synth checks its clock against the times that the page has sent, it ends up
+  within 14 ms of the range that they cover. If they were all that near already, the check moves it by
+  a quarter of a millisecond at most. With a larger sound buffer than 14 ms, the limit is one buffer.
+- *Only tested:* That those checks are made, and what comes of them. Three seconds after the sound is
+  paused, the page is held up or its tab is hidden, the tick in the output is within 20 ms of the
+  beat, and stays so. Sounds may be late or lost meanwhile, but none is added. With no hiccup, each
+  tick comes a beat after the last to within a millisecond, even if the sound card runs fast or slow.
+
 **You set the tempo.**
 - *Proved:* A tempo takes effect on the first beat that's over 250 ms later, and moves nothing before
   that. It changes no rhythm, and adds or drops no sound. However long it lasts, each beat is within
@@ -180,9 +189,10 @@ share are under [Where the proofs stop](#where-the-proofs-stop).
 - **The browser.** Its events and clock, the trip to the synth, the samples and the picture are only
   tested. The claims in the page's own files trust Stet's experimental model of a page, and no claim
   says anything of a call that panics.
-- **The beat that you hear can be up to 90 ms from the one that your plucks are timed by.** The synth
-  has its own clock, which is put right only when it's further out than that. So after a hiccup,
-  playing along with the tick or the bank may not count as in time. REVIEWS.md has an example.
+- **The 20 ms are tested with sound buffers of up to 10 ms.** Where the browser's is much larger, a
+  slip of under one buffer can't be told from its usual unevenness. The pulse then stays steady, and
+  creeps back by about a millisecond in three seconds. A delay that most requests to the synth share
+  counts as a speaker's, and isn't allowed for.
 - **A slow screen.** A note can be a frame late. A frame of over 160 ms may lose some of the bank's
   sounds, which is accepted.
 - **Sounds are sent 250 ms ahead.** So the bank goes on that long after night is called, the tick
@@ -194,11 +204,13 @@ share are under [Where the proofs stop](#where-the-proofs-stop).
 The sound has been measured, but nobody has yet judged it by ear. The scripts in test/ play the built
 page in Chromium. They check the pitches that come out, the tick, a slow load, a slow screen, other
 keyboard layouts, the mouse's buttons, the notice that there's no sound, the recorder and the morning
-sky. One more takes over a minute, so it's run by hand. It saves the longest possible piece.
+sky. Two more take over a minute, so they're run by hand. One saves the longest possible piece, and
+the other plays along with the tick after hiccups, which needs a machine that isn't busy.
 
     stet prove --thorough
     stet test --thorough --scripts
     stet build && SITE=site/tmp/site slow/longest-piece.mjs
+    SITE=site/tmp/site slow/hiccup.mjs
 
 ## What the brief left open
 

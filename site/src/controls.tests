@@ -284,17 +284,16 @@ test "a bird that has had more plucks than thinner ice takes shows one, drips, a
   expect twangs().last() == (0, 0, 0) and tab.name_of(bird(0)) == "Flamingo 1, D, on the bank"
 }
 
-test "the synth is told the time in every frame, with the tick on or off" {
+test "the synth is told the time every 60 ms, with the tick on or off" {
   tab = open_lake_with(each(`{"is_ticking": true}`, `{"is_ticking": false}`))
   tab.resize(640, 400)
-  tab.set_frame_rate(10)
-  wait(1s)
+  tab.set_frame_rate(50)
   sent = Speaker.send.calls.size
-  wait(1s)
+  wait(500ms)
   var times = List<Int>()
   for call in Speaker.send.calls[sent..] {
     if call.args.request is :schedule(_, now) { times.push(now) }
   }
 
-  expect times == List.filled_by(10, i => 1100 + 100 * i)
+  expect times == List.filled_by(8, i => 60 + 60 * i)
 }

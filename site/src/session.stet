@@ -1,7 +1,7 @@
 // The lake that's being played. This connects its rules to the clock and the speaker.
 import tab
 import ./preferences
-import ./rules/cue { Cue, Sound }
+import ./rules/cue { Sound }
 import ./rules/hold { Hand }
 import ./rules/lake { Lake }
 import ./rules/scale { Place }
@@ -14,30 +14,28 @@ pub var lake = Lake(tempo: preferences.chosen.tempo, thickness: preferences.chos
 pub live night = @lake.night
 
 var caught_up_at = clock_ms()
+var scheduled_at = clock_ms()
 
 pub fn clock_ms() -> Int { Clock.monotonic_micros() / 1000 }
 
 // A longer gap between frames than this is the computer sleeping, or the page being held up.
 const longest_gap_ms = 1000
 
-fn catch_up() {
-  // The synth is told the time whenever it moves on, so that it's on the beat even after a silence.
-  claim after Lake.advance(_, _) returned _ {
-    any Speaker.send(request) returned _ { request is :schedule(_, _) }
-  }
+// The synth is told the time this often, so that it's on the beat even after a silence. Telling it
+// in every frame would hold up the notes.
+const longest_silence_ms = 60
 
+fn catch_up() {
   now = clock_ms()
-  schedule(
-    @lake.advance((now - @caught_up_at).clamp(0, longest_gap_ms), preferences.chosen.nightfall)
-  )
+  elapsed = (now - @caught_up_at).clamp(0, longest_gap_ms)
+  var cues = @lake.advance(elapsed, preferences.chosen.nightfall)
   @caught_up_at = now
 
   // A tick that's nearly due waits for the sound to start, rather than being lost.
-  if preferences.chosen.is_ticking and Speaker.is_awake() { schedule(@lake.take_ticks()) }
-}
-
-fn schedule(cues: [Cue]) {
-  if not cues.is_empty() { Speaker.send(:schedule(cues, @lake.now)) }
+  if preferences.chosen.is_ticking and Speaker.is_awake() { cues.append(@lake.take_ticks()) }
+  if cues.is_empty() and now - @scheduled_at < longest_silence_ms { return }
+  @scheduled_at = now
+  Speaker.send(:schedule(cues, @lake.now))
 }
 
 task keep_time {

@@ -2,7 +2,7 @@
 // listen.
 import browser
 import sound
-import ./audio/signal { sample_rate }
+import ./audio/signal { sample_rate, samples_in }
 import ./audio/synth { Request, Synth }
 
 pub port Speaker {
@@ -83,7 +83,13 @@ task run_synth {
 fn deliver_requests() {
   context = AudioContext(latency_hint: :interactive, sample_rate: sample_rate) catch _ { return }
   @audio = context
-  var (node, kept) = await sound.keep(context, () => Synth(), Synth.fill, channels: 2) else return
+  buffer_size = samples_in(context.base_latency)
+  var (node, kept) = await sound.keep(
+    context,
+    () => Synth(buffer_size: buffer_size),
+    Synth.fill,
+    channels: 2,
+  ) else return
   node.connect(context.destination)
   @status = :ready
 

@@ -1,4 +1,5 @@
 // Joins a lake to a synth as the page does, on a simulated computer, and listens to the ticks.
+import ../rules/cue { Cue }
 import ../rules/lake { Lake }
 import ../rules/pulse { Pulse, Tempo }
 import ./synth { Request, Synth }
@@ -28,20 +29,23 @@ data Hiccup { trouble: Trouble, from: Int, to: Int }
 data Heard { sample: Int, ms: Int, lake_ms: Int }
 
 fn listen(tempo: Tempo, computer: Computer, hiccups: [Hiccup], until_ms: Int) -> List<Heard> {
-  var lake = Lake(tempo: tempo), synth = Synth(), heard = List<Heard>()
+  var lake = Lake(tempo: tempo), heard = List<Heard>()
+  var synth = Synth(buffer_size: 48 * computer.buffer_ms)
   var block = List.filled(2 * 48 * computer.buffer_ms, F32(0.0))
   var on_the_way = List<(Int, Request)>()
-  var caught_up_at = 0, frames = 0, played_ms = 0, made = 0
+  var caught_up_at = 0, sent_at = 0, sent = 0, played_ms = 0, made = 0
   for ms in 0..until_ms {
     trouble = hiccups.first_where(hiccup => hiccup.from <= ms < hiccup.to)?.trouble
     if trouble == :hidden { caught_up_at = ms }
     if ms % computer.frame_ms == 0 and trouble is none | some(:paused) {
       _ = lake.advance(min(ms - caught_up_at, 1000), :when_called)
       caught_up_at = ms
-      frames += 1
-      due = ms + if frames % 5 == 0 { computer.delay_ms } else { 0 }
-      if trouble is none {
-        on_the_way.push((due, :schedule(lake.take_ticks(), lake.now)))
+      ticks = if trouble is none { lake.take_ticks() } else { List<Cue>() }
+      if not ticks.is_empty() or ms - sent_at >= 60 {
+        sent_at = ms
+        sent += 1
+        due = ms + if sent % 5 == 0 { computer.delay_ms } else { 0 }
+        if trouble is none { on_the_way.push((due, :schedule(ticks, lake.now))) }
       }
     }
 
@@ -54,7 +58,9 @@ fn listen(tempo: Tempo, computer: Computer, hiccups: [Hiccup], until_ms: Int) ->
     if block.find_where(sample => sample.abs() > 0.02) is some(at) {
       sample = made + at / 2
       if heard.last() is none or heard.last() is some(last) and sample > last.sample + 48 * 80 {
-        heard.push(Heard { sample, ms, lake_ms: lake.now + ms - caught_up_at })
+        // The middle of a buffer counts as coming out when it's made.
+        out_at = ms + at / 96 - computer.buffer_ms / 2
+        heard.push(Heard { sample, ms: out_at, lake_ms: lake.now + out_at - caught_up_at })
       }
     }
 
@@ -111,9 +117,7 @@ test "three seconds after any hiccups, the tick is on the beat that times the pl
     hiccups.push(Hiccup { trouble, from, to: from + length })
   }
 
-  // Under half of the requests have to wait behind one that's held up.
-  computer = Computer { frame_ms, buffer_ms, delay_ms: min(delay_ms, 2 * frame_ms), gain }
-  expect_recovery(tempo, computer, hiccups)
+  expect_recovery(tempo, Computer { frame_ms, buffer_ms, delay_ms, gain }, hiccups)
 }
 
 fn expect_steady(tempo: Tempo, heard: [Heard]) {
@@ -130,10 +134,46 @@ test "with no hiccup, each tick comes a beat after the last, however unevenly re
   start_ms: StartMs,
 ) {
   set_time_limit(240s)
-  computer = Computer { frame_ms, buffer_ms, delay_ms: min(delay_ms, 2 * frame_ms), gain }
-  heard = listen(100, computer, [Hiccup { trouble: :paused, from: 0, to: start_ms }], 6300)
+  computer = Computer { frame_ms, buffer_ms, delay_ms, gain }
+  start = [Hiccup { trouble: :paused, from: 0, to: start_ms }]
+  heard = listen(100, computer, start, 6300)
   expect heard.size == 10
+
+  // The very first request sets the synth's clock, so it's a hiccup if that one is held up.
+  spacing = 60.ceil_div(frame_ms) * frame_ms
+  is_first_late = delay_ms > 0 and start_ms.ceil_div(spacing) == 5
+  if is_first_late { expect_recovery(100, computer, start) } else { expect_steady(100, heard) }
+}
+
+test "a request with no cues doesn't move the beat, however late it is" {
+  var synth = Synth()
+  synth.obey(:schedule([], 0))
+  var block = List.filled(2 * 48 * 300, F32(0.0))
+  synth.fill(edit block)
+  synth.obey(:schedule([], 10))
+  synth.obey(:schedule([Cue { time: 500, sound: :honk(3, 100) }], 293))
+  synth.fill(edit block)
+  expect block.find_where(sample => sample != 0.0) == 2 * 48 * 200
+}
+
+test "one lost buffer makes the tick creep back to the beat, and not jump" {
+  heard = listen(100, Computer {}, [Hiccup { trouble: :paused, from: 2000, to: 2010 }], 30_300)
   expect_steady(100, heard)
+  expect (heard[49].lake_ms - 30_000).abs() <= 6
+}
+
+test "if the very first request is held up, the tick finds the beat" {
+  computer = Computer { frame_ms: 9, buffer_ms: 4, delay_ms: each(10, 18, 80) }
+  expect_recovery(100, computer, [Hiccup { trouble: :paused, from: 0, to: 299 }])
+}
+
+test "with a large buffer, as for wireless headphones, the tick settles and then stays steady" {
+  set_time_limit(240s)
+  (frame_ms, buffer_ms) = (each(16, 17, 33), each(20, 23, 32, 43, 64, 80, 120))
+  computer = Computer { frame_ms, buffer_ms, delay_ms: 20, gain: 100 }
+  heard = listen(100, computer, [Hiccup { trouble: :paused, from: 0, to: each(0, 50) }], 30_300)
+  expect heard.size == 50
+  expect_steady(100, heard.filter(tick => tick.ms >= 3000))
 }
 
 test "a sound card whose clock gains or loses stays on the beat for minutes, and never jumps" {

@@ -1,8 +1,8 @@
 // Renders cues to a WAV file, with the same synth that plays them live.
 import ../rules/cue { Cue }
 import ../rules/voicing { Voicing }
-import ./signal { sample_rate }
-import ./synth { Synth, samples_per_ms }
+import ./signal { sample_rate, samples_per_ms }
+import ./synth { Synth }
 
 const lead_in_ms = 300
 const tail_ms = 3000

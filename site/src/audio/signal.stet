@@ -2,6 +2,7 @@
 import math { pi }
 
 pub const sample_rate = 48_000
+pub const samples_per_ms = sample_rate / 1000
 
 pub fn samples_in(seconds: F64) -> Int { (seconds * F64(sample_rate)).round().to_int_clamped() }
 

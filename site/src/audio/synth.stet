@@ -3,14 +3,14 @@ import ../rules/cue { Cue, Sound }
 import ../rules/pulse { Tempo, usual_tempo }
 import ../rules/scale { Place, flock_size }
 import ../rules/voicing { Voicing }
+import ./drift { Drift }
 import ./echo { Echo }
 import ./part { Hiss, Part }
 import ./recipes { parts_of, rest_of_chord }
-import ./signal { sample_rate, samples_in }
+import ./signal { samples_in, samples_per_ms }
 
-pub const samples_per_ms = sample_rate / 1000
-
-// What the page can ask for. `now` is the lake's time as the cues are sent.
+// What the page can ask for. `now` is the lake's time as the cues are sent, and it's sent often
+// even with no cues.
 pub type Request =
   | play(Sound)
   | schedule(cues: List<Cue>, now: Int)
@@ -38,9 +38,13 @@ pub type Synth {
   peak: F64 = 1.0,
   // The lake's time at the next sample, in samples.
   clock: Int = 0,
+  drift: Drift,
 }
 
-pub fn Synth.new() -> Synth { Synth { echo: Echo(), rain: Hiss(3800.0, resonance: 0.5) } }
+// `buffer_size` is how many samples the browser asks for in one go.
+pub fn Synth.new(buffer_size: Int = 0) -> Synth {
+  Synth { echo: Echo(), rain: Hiss(3800.0, resonance: 0.5), drift: Drift(buffer_size) }
+}
 
 // A sustain has no sound of its own to begin.
 spec fn Synth.begins(self, sound: Sound, sample: Int) -> Bool {
@@ -86,15 +90,11 @@ pub fn Synth.obey(edit self, request: Request) {
   }
 }
 
-// Requests arrive unevenly, so the synth keeps its own time and resets it only when it's this far
-// from the page's.
-const drift_limit = 90 * samples_per_ms
-
 // A cue that's already late is dropped, since it would be off the pulse.
 fn Synth.schedule(edit self, cues: [Cue], now: Int) {
   claim @keeps_time(cues, now)
 
-  if (@clock - now * samples_per_ms).abs() > drift_limit { @clock = now * samples_per_ms }
+  @clock -= @drift.correction(@clock - now * samples_per_ms, now, not cues.is_empty())
   for cue in cues {
     wait = cue.time * samples_per_ms - @clock
     if wait >= 0 { @start(cue.sound, cue.tempo, wait) }

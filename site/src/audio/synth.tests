@@ -32,6 +32,7 @@ test "a released note sounds from the very next sample" {
 
 test "a honk lands on its exact sample, though its request is a little early or late" {
   var synth = Synth()
+  synth.obey(:schedule([], 0))
   _ = synth.listen(100)
   synth.obey(:schedule(honk_at(300), each(40, 100, 170)))
   expect first_sound(synth.listen(300)) == 200 * 48
@@ -43,7 +44,7 @@ test "the synth catches up with a page that's far ahead, and drops a cue that's 
   expect first_sound(synth.listen(300)) == 150 * 48
 }
 
-test "the lake's first drip is heard on its exact sample, though frames are slow and requests late" {
+test "the lake's first drip is heard on its exact sample, though frames are slow and it began late" {
   frame_ms = each(16, 70, 160)
   var lake = Lake()
   for _ in 0..7 {
@@ -51,16 +52,17 @@ test "the lake's first drip is heard on its exact sample, though frames are slow
     _ = lake.release(:pointer(1))
   }
 
-  // The synth has run on by this much when each request reaches it.
+  // The synth has run for this long before the lake begins.
+  head_start = each(0, 90)
   var synth = Synth()
-  var samples = synth.listen(each(0, 90))
+  var samples = synth.listen(head_start)
   while lake.now < 1400 {
     samples.append(synth.listen(frame_ms))
     cues = lake.advance(frame_ms, :when_called)
     synth.obey(:schedule(cues, lake.now))
   }
 
-  expect first_sound(samples) == 1200 * 48
+  expect first_sound(samples) == (head_start + 1200) * 48
 }
 
 test "the pop waits for the foot to clear the ice" {
