@@ -79,6 +79,17 @@ async function openPage(send, { prepare = () => {}, isReachable = () => true, fi
         await command("Input.dispatchKeyEvent", { type, code, key, modifiers })
       }
     },
+    // Sends a "touchStart" or a "touchEnd" for all of the points at once.
+    touch(type, points = []) {
+      const touchPoints = points.map((point, id) => ({ ...point, id }))
+      return command("Input.dispatchTouchEvent", { type, touchPoints })
+    },
+    async tapWithPen(point) {
+      for (const type of ["mousePressed", "mouseReleased"]) {
+        const params = { type, button: "left", clickCount: 1, pointerType: "pen", ...point }
+        await command("Input.dispatchMouseEvent", params)
+      }
+    },
     moveMouse({ x, y }) {
       Object.assign(mouse, { x, y })
       const held = Object.keys(buttonBits).find(button => mouse.buttons & buttonBits[button])

@@ -1,5 +1,5 @@
-import test_tabs { BrowserTab, css, open_blank_tab }
-import ./player { SilentSpeaker, bird, marks_lit, twangs }
+import test_tabs { BrowserTab, css, open_blank_tab, wait }
+import ./player { SilentSpeaker, bird, marks_lit, pluck, twangs }
 import ./speaker { Speaker }
 
 with test_tabs, Speaker = SilentSpeaker {}
@@ -31,6 +31,63 @@ test "the tap that closes Tune doesn't free the bird under it, and the next one 
 
   tap_feet(tab, 3)
   expect twangs()[4..].map(twang => (twang.0, twang.1)) == [(3, 0)] and marks_lit(tab)[3] == 0
+}
+
+// Every sound that a hand has made, including creaks and splashes.
+fn sounds_played() -> Int {
+  Speaker.send.calls.count(call => call.args.request is :play(_))
+}
+
+type Gesture = tap | hold | slide | canceled
+
+test "wherever and however a touch begins outside Tune, it only closes it" {
+  set_time_limit(240s)
+  (width, height) = each((390, 844), (667, 375))
+  tab = open_touch_screen(width, height)
+  pluck(tab, "q", 8)
+  pluck(tab, "w", 7)
+  (sounds, marks) = (sounds_played(), marks_lit(tab))
+
+  // These are on a hole, a loose bird, a frozen one, the sky and the title.
+  var spots = List.filled_by(3, place => {
+    box = tab.bounding_box(bird(place))
+    (box.x + box.width / 2.0, box.y + box.height - 20.0)
+  })
+
+  spots.extend([(10.0, 100.0), (60.0, 25.0)])
+  for (x, y) in spots {
+    for gesture in Gesture.all {
+      tab.tap("Tune")
+      expect is_tune_open(tab)
+      tab.finger_down(css("main"), x, y)
+      if gesture == :hold { wait(1s) }
+      if gesture == :slide { tab.finger_move(css("main"), x + 70.0, y - 10.0) }
+      expect not is_tune_open(tab) and tab.count(css(".held")) == 0
+      if gesture == :canceled { tab.cancel_touch() } else { tab.finger_up() }
+      expect sounds_played() == sounds and marks_lit(tab) == marks
+    }
+  }
+}
+
+test "while the touch that closed Tune is down, fingers, the mouse and a screen reader all play" {
+  tab = open_touch_screen(1280, 720)
+  tab.tap("Tune")
+  tab.finger_down(bird(0), 50.0, 50.0, finger: 2)
+  tab.fire_event(bird(3), "click")
+  wait(100ms)
+  tap_feet(tab, 0)
+  tab.click(bird(1))
+  tab.finger_up(finger: 2)
+  expect twangs().map(twang => twang.0) == [3, 0, 1]
+}
+
+test "a finger that was holding a bird before Tune opened still plays it" {
+  tab = open_touch_screen(1280, 720)
+  tab.finger_down(bird(0), 50.0, 50.0)
+  tab.click("Tune")
+  expect is_tune_open(tab)
+  tab.finger_up()
+  expect twangs().size == 1
 }
 
 test "keys and the mouse play while Tune is open" {
