@@ -18,6 +18,8 @@ or localhost, and it says so if it has neither.
   places, and each label is corrected when its key is pressed.
 - **A pointer, or fingers.** Pull a bird either way, and let go. Only a mouse's main button plays,
   whatever others are down.
+- **A touch outside Tune closes it,** and plays no bird, even if it's held or moved. A pen counts as a
+  finger. Keys and the mouse play while Tune is open, and any touch still works the other buttons.
 - **A rattle, and then a steady drip,** means that a bird has one pluck left.
 - **The stars** are the bank's rhythms, with four bars across the sky, and a row for each bird that
   has its note's name.
@@ -76,7 +78,7 @@ share are under [Where the proofs stop](#where-the-proofs-stop).
   and a click can let go.
 - *Only tested:* Which gestures count as letting go. A pull across the window, a minute's hold,
   another mouse button, a canceled touch and a lost focus don't. A key that's pressed with Ctrl, Alt
-  or Command plays nothing.
+  or Command plays nothing, and nor does the touch that closes Tune.
 
 **A note sounds the instant it's released.**
 - *Proved:* At night you can take any frozen bird that isn't already held. Letting go sends its twang

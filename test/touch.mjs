@@ -19,9 +19,10 @@ const touches = [
   ["two fingers at once", 2, async page => tap(page, [await feetOf(page, 0), await feetOf(page, 1)])],
   ["a pen", 1, async page => page.tapWithPen(await feetOf(page, 2))],
   ["a near miss, whose click a browser may give to the bird", 1, async page => {
+    await page.evaluate(`addEventListener("pointerup", () => {
+      document.querySelector("#bird-3").click()
+    }, { once: true })`)
     await tap(page, [{ x: 3, y: 841 }])
-    await page.evaluate(`document.querySelector("#bird-3")
-      .dispatchEvent(new PointerEvent("click", { detail: 1, bubbles: true }))`)
   }],
 ]
 

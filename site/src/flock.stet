@@ -8,6 +8,7 @@ import ./rules/scale { Place, flock_size }
 import ./rules/thickness { ice_with }
 import ./screen
 import ./session
+import ./touch
 
 pub view Flock() {
   <div role="group" aria-label="Flamingos">
@@ -29,7 +30,7 @@ view Bird(place: Place) {
   fn grab(event: PointerEvent) {
     claim never uses session.release
 
-    if event.button != 0 or @is_held { return }
+    if event.button != 0 or @is_held or touch.is_closing_tune { return }
     @grabbed_at = position_of(event)
     session.grab(place, :pointer(event.id))
   }
@@ -63,6 +64,7 @@ view Bird(place: Place) {
   // A screen reader may send a click with no press. A pointer's own click has already been played.
   fn click() {
     if @let_go_at is some(time) and session.lake.now - time < 500 { return }
+    if touch.is_closing_click() { return }
     session.grab(place, :key("click"))
     session.release(:key("click"))
   }

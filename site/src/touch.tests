@@ -81,6 +81,15 @@ test "while the touch that closed Tune is down, fingers, the mouse and a screen 
   expect twangs().map(twang => twang.0) == [3, 0, 1]
 }
 
+test "a screen reader plays again soon after a touch has closed Tune" {
+  tab = open_touch_screen(1280, 720)
+  tab.tap("Tune")
+  tab.tap(bird(0))
+  wait(1s)
+  tab.fire_event(bird(3), "click")
+  expect twangs().map(twang => twang.0) == [3]
+}
+
 test "a finger that was holding a bird before Tune opened still plays it" {
   tab = open_touch_screen(1280, 720)
   tab.finger_down(bird(0), 50.0, 50.0)
