@@ -107,3 +107,17 @@ test "keys and the mouse play while Tune is open" {
   tab.click(bird(1))
   expect marks_lit(tab) == [7, 7] + List.filled(10, 8)
 }
+
+test "a finger that slides on the lake doesn't stop another from playing" {
+  (width, height) = each((390, 844), (1024, 768))
+  tab = open_touch_screen(width, height)
+  last = tab.bounding_box(bird(11))
+  (x, y) = (last.x + last.width / 2.0, last.y - 25.0)
+  tab.finger_down(css("main"), x, y, finger: 2)
+  for moved in [10.0, 20.0] { tab.finger_move(css("main"), x - moved, y, finger: 2) }
+  for _ in 0..3 { tap_feet(tab, 0) }
+  expect twangs().size == 3 and marks_lit(tab)[0] == 5
+  wait(1s)
+  tab.finger_up(finger: 2)
+  expect twangs().size == 3
+}
