@@ -1,5 +1,5 @@
 #!/usr/bin/env node
-// Closes Tune with the touches that a page test can't make. None of them may play a bird.
+// Tries the touches that a page test can't make, in the built page.
 import assert from "node:assert/strict"
 import { setTimeout as sleep } from "node:timers/promises"
 import { withPage } from "./chromium.mjs"
@@ -26,6 +26,7 @@ const touches = [
   }],
 ]
 
+// None of them may play a bird as it closes Tune.
 await withPage({}, async page => {
   await page.resize(390, 844)
   await page.waitFor(`document.querySelector("#land").width === 390`)
@@ -42,5 +43,16 @@ await withPage({}, async page => {
     await touch(page)
     expected += count
     await page.waitFor(`${plucks} === ${expected}`)
+  }
+})
+
+// A long press can open a menu, which would take every finger. The mouse keeps its own.
+await withPage({}, async page => {
+  for (const selector of ["#birds", "h1", ".bird"]) {
+    const opensMenu = pointerType => page.evaluate(`document.querySelector("${selector}").dispatchEvent(
+      new PointerEvent("contextmenu", { pointerType: "${pointerType}", bubbles: true, cancelable: true }),
+    )`)
+    assert.equal(await opensMenu("touch"), false, `a long press on ${selector}`)
+    assert.equal(await opensMenu("mouse"), selector !== ".bird", `a right click on ${selector}`)
   }
 })

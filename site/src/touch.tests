@@ -121,3 +121,56 @@ test "a finger that slides on the lake doesn't stop another from playing" {
   tab.finger_up(finger: 2)
   expect twangs().size == 3
 }
+
+// With the last bird on the bank, the first is held before the stray finger lands, and the second
+// is taken after it has.
+test "a finger anywhere but on a bird, still or sliding any way, leaves the others playing" {
+  set_time_limit(240s)
+  (width, height, across, down) = each(
+    (390, 844, 0.0, 0.0),
+    (390, 844, -20.0, 0.0),
+    (390, 844, 90.0, 90.0),
+    (1024, 768, 0.0, -20.0),
+  )
+
+  tab = open_touch_screen(width, height)
+  pluck(tab, "]", 8)
+
+  // These are the sky, the bank, the lake's edge and the window's foot, and then all of the words.
+  var spots = [(0.5, 0.2), (0.5, 0.36), (0.01, 0.7), (0.1, 0.99)].map(
+    ((x, y)) => (x * F64(width), y * F64(height))
+  )
+  for words in ["h1", ".stars text", ".caption"] {
+    box = tab.bounding_box(css(words))
+    spots.push((box.x + box.width / 2.0, box.y + box.height / 2.0))
+  }
+
+  for i, (x, y) in spots {
+    tab.finger_down(bird(0), 30.0, 50.0, finger: 3)
+    tab.finger_down(css("main"), x, y, finger: 2)
+    tab.finger_move(css("main"), x + across, y + down, finger: 2)
+    tap_feet(tab, 1)
+    tab.finger_up(finger: 3)
+    tab.finger_up(finger: 2)
+    expect marks_lit(tab) == [7 - i, 7 - i] + List.filled(9, 8) + [0]
+
+    // The stray finger may also be the first to land.
+    tab.finger_down(css("main"), x, y, finger: 2)
+    tab.finger_move(css("main"), x + across, y + down, finger: 2)
+    tab.finger_down(bird(2), 30.0, 50.0)
+    expect tab.count(css("#bird-2.held")) == 1
+    tab.cancel_touch()
+  }
+}
+
+test "a finger still scrolls Tune, where it doesn't fit" {
+  tab = open_touch_screen(667, 375)
+  tab.tap("Tune")
+  wait(1s)
+  top = tab.bounding_box("Tap").y
+  tab.finger_down(css(".choices"), 8.0, 250.0)
+  tab.finger_move(css(".choices"), 8.0, 50.0)
+  tab.finger_up()
+  wait(1s)
+  expect tab.bounding_box("Tap").y < top - 100.0
+}
