@@ -17,7 +17,8 @@ or localhost, and it says so if it has neither.
   twang. Space or Enter plays the bird that has the focus. On another layout they're in the same
   places, and each label is corrected when its key is pressed.
 - **A pointer, or fingers.** Pull a bird either way, and let go. Only a mouse's main button plays,
-  whatever others are down.
+  whatever others are down. A finger that misses the birds never stops another, so fingers don't
+  zoom the page, and a long press opens no menu.
 - **A touch outside Tune closes it,** and plays no bird, even if it's held or moved. A pen counts as a
   finger. Keys and the mouse play while Tune is open, and any touch still works the other buttons.
 - **A rattle, and then a steady drip,** means that a bird has one pluck left.
@@ -85,7 +86,8 @@ share are under [Where the proofs stop](#where-the-proofs-stop).
   at once. When the twang reaches the synth, it's set to begin on the very next sample.
 - *Only tested:* It gets there before anything more is painted, and is then audible within 3 ms. It
   buzzes and rings on. Every note of a chord is heard, and notes and choices keep their order. A note
-  that's played while the synth loads is dropped, and not heard late.
+  that's played while the synth loads is dropped, and not heard late. A finger plays while another is
+  on the lake, the sky or the words, still or sliding.
 
 **Notes stay in tune however wet they get.**
 - *Proved:* In every scale, the notes rise from the first bird to the last. Given a scale, a twang or

@@ -17,6 +17,9 @@ main {
   color: var(--ink);
   user-select: none;
   -webkit-user-select: none;
+
+  /* If the browser took one finger to scroll or zoom, it would take them all. */
+  touch-action: none;
 }
 
 canvas {

@@ -28,7 +28,13 @@ claim before Speaker.send(request) {
 }
 
 view Page() {
-  <main class="dark" on.keydown={keyboard.press(event)} on.keyup={keyboard.let_go(event)}>
+  <main
+    class="dark"
+    on.keydown={keyboard.press(event)}
+    on.keyup={keyboard.let_go(event)}
+    // A long press's menu would take every finger off the birds.
+    on.contextmenu={if event.touch { event.prevent_default() }}
+  >
     <Scene/>
     <Stars/>
     <header>

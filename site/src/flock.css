@@ -12,7 +12,6 @@
   font-size: clamp(0.7rem, 1.8vh, 1rem);
   line-height: 1;
   cursor: grab;
-  touch-action: none;
   -webkit-tap-highlight-color: transparent;
 }
 

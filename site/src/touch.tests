@@ -128,8 +128,8 @@ test "a finger anywhere but on a bird, still or sliding any way, leaves the othe
   set_time_limit(240s)
   (width, height, across, down) = each(
     (390, 844, 0.0, 0.0),
-    (390, 844, -20.0, 0.0),
-    (390, 844, 90.0, 90.0),
+    (390, 844, 20.0, 0.0),
+    (390, 844, 150.0, 5.0),
     (1024, 768, 0.0, -20.0),
   )
 
