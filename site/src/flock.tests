@@ -1,4 +1,4 @@
-import test_tabs { css, wait }
+import test_tabs { BoundingBox, BrowserTab, css, wait }
 import ./player { SilentSpeaker, bird, open_lake, open_lake_with, pluck, twangs }
 import ./speaker { Speaker }
 
@@ -186,5 +186,40 @@ test "on Thick, a bird's twelve marks are apart, and well clear of its neighbour
           or mark.y - earlier.y - earlier.height >= 1.9
       }
     }
+  }
+}
+
+// How far apart two boxes are, across or down. It's negative if they overlap.
+fn gap_between(a: BoundingBox, b: BoundingBox) -> F64 {
+  across = max(a.x - b.x - b.width, b.x - a.x - a.width)
+  max(across, max(a.y - b.y - b.height, b.y - a.y - a.height))
+}
+
+// Each bird has `count` marks that can be told apart, in the window and under that bird. They're
+// clear of its neighbours' marks, and of all the words.
+fn expect_countable(tab: BrowserTab, count: Int) {
+  buttons = tab.bounding_boxes(css(".bird"))
+  words = tab.bounding_boxes(css(".name, .caption"))
+  marks = tab.bounding_boxes(css(".bird i"))
+  expect marks.size == 12 * count
+  for i, mark in marks {
+    button = buttons[i / count]
+    expect mark.width >= 4.0 and mark.height >= 4.0
+    expect button.x <= mark.x and mark.x + mark.width <= button.x + button.width
+    expect button.y <= mark.y and mark.y + mark.height <= button.y + button.height
+    expect words.all(word => gap_between(mark, word) >= 0.0)
+    for j, earlier in marks[..i] {
+      expect gap_between(mark, earlier) >= if j / count == i / count { 0.99 } else { 4.0 }
+    }
+  }
+}
+
+test "in a small, squarish window, a bird's marks can be counted on any ice" {
+  set_time_limit(120s)
+  (ice, count) = each(("thin", 5), ("usual", 8), ("thick", 12))
+  tab = open_lake_with("\{\"thickness\": \"{ice}\"}")
+  for (width, height) in [(320, 320), (320, 350), (360, 380), (412, 420), (480, 320), (500, 500)] {
+    tab.resize(width, height)
+    expect_countable(tab, count)
   }
 }
