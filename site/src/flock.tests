@@ -223,3 +223,19 @@ test "in a small, squarish window, a bird's marks can be counted on any ice" {
     expect_countable(tab, count)
   }
 }
+
+test "in any window from 320 by 320, the marks can be counted, even under the longest caption" {
+  set_time_limit(240s)
+  (ice, count) = each(("thin", 5), ("usual", 8), ("thick", 12))
+  tab = open_lake_with("\{\"thickness\": \"{ice}\"}")
+  pluck(tab, "q", count)
+  expect tab.has_text(css(".caption"), "It mutters what you last played on it.")
+
+  // The birds are in two rows in a window that's upright, and close together in one that's short.
+  for width in [320, 341, 400, 470, 560, 700, 1300] {
+    for height in [320, 356, 470, 800] {
+      tab.resize(width, height)
+      expect_countable(tab, count)
+    }
+  }
+}
