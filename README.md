@@ -62,7 +62,7 @@ or localhost, and it says so if it has neither.
 - **A bird goes from glassy to rubbery to sloshy** over the plucks that it takes. A twang has the
   tone of the ice that it's played on, so thicker ice can make a bird glassy again.
 - **A bird has a mark for each pluck that the ice takes,** and those that it has left are lit. On
-  Thick they're in two rows of six.
+  Thick they're in two rows of six, and in a small window they take as many rows as they need.
 - **A saved piece has each twang on the ice that it was played on.** Its drips follow a choice
   250 ms later, as they did live, or with the next pluck if that's sooner.
 
@@ -144,8 +144,8 @@ share are under [Where the proofs stop](#where-the-proofs-stop).
   each bird what it had. On any ice, a bird begins at the glassiest stage of the thaw, no pluck makes
   it firmer, and the stages for the rattle and the pop come just when it has one pluck left, and none.
 - *Only tested:* The stages sound glassy, rubbery and then sloshy. Choosing makes no sound. The
-  marks and a screen reader give the plucks left. Twelve marks stay apart on an upright phone that's
-  320 pixels wide, though they run together in a small, squarish window. At 100 on Usual, three
+  marks and a screen reader give the plucks left. In any window of at least 320 by 320, a bird's
+  marks are apart, clear of the words, and at least 4 pixels from a neighbour's. At 100 on Usual, three
   careless nights have the sounds that they had before there was a choice of tempo or ice.
 
 **The ice ticks until the feet take over.**

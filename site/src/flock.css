@@ -52,26 +52,12 @@ kbd {
 
 .note { font: italic 1.15em var(--font-heading); }
 
-.ice {
-  display: flex;
-  gap: clamp(1px, 0.25vw, 3px);
-}
+.ice { display: grid; }
 
 i {
-  width: 4px;
-  height: 7px;
   border-radius: 1px;
   background: #ffffff1f;
 }
-
-/* Twelve marks in a row would run into a neighbour's on a phone. */
-.thick {
-  display: grid;
-  grid-template-columns: repeat(6, auto);
-  gap: clamp(2px, 0.25vw, 3px);
-}
-
-.thick i { height: 5px; }
 
 .frozen { background: #a9e4ff; }
 

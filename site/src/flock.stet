@@ -1,7 +1,7 @@
 // The buttons that lie over the painted birds, for pointers, the focus and screen readers.
 import ./keyboard
 import ./mouse
-import ./picture/stage { Point }
+import ./picture/stage { Point, mark_width }
 import ./preferences
 import ./rules/night { Night }
 import ./rules/scale { Place, flock_size }
@@ -25,6 +25,7 @@ view Bird(place: Place) {
   live plucks_left = session.night.plucks_left(place)
   live note = preferences.chosen.scale.note_name(place)
   live reach = screen.stage.reach(place)
+  live marks = screen.stage.mark_grid(session.night.thickness.plucks)
   live is_held = session.lake.holds[place] is not none
 
   fn grab(event: PointerEvent) {
@@ -90,7 +91,12 @@ view Bird(place: Place) {
     on.click={click()}
   >
     <span class="name"><kbd>{keyboard.labels[place]}</kbd><span class="note">{@note}</span></span>
-    <span class="ice" class.thick={session.night.thickness == :thick}>
+    <span
+      class="ice"
+      style.grid-template-columns="repeat({@marks.columns}, {mark_width}px)"
+      style.grid-auto-rows="{@marks.height}px"
+      style.gap="{@marks.gap}px"
+    >
       for pip in 0..session.night.thickness.plucks { <i class.frozen={pip < @plucks_left}></i> }
     </span>
   </button>

@@ -12,6 +12,14 @@ pub data Area { left: F64, top: F64, width: F64, height: F64 }
 pub data Spot { x: F64 = 0.0, y: F64 = 0.0, size: F64 = 0.0 }
 pub Spot is vector
 
+// How a bird's marks are set out. `height` is one mark's, and `gap` is the space between two.
+pub data MarkGrid { columns: Int, gap: F64, height: F64 }
+
+pub const mark_width = 4.0
+
+// Neighbours' marks are at least twice as far apart as a bird's own.
+const mark_clearance = 6.0
+
 pub data Stage { width: F64, height: F64 }
 
 // Twelve birds in a row would be too thin for a finger on an upright phone, so there they make two.
@@ -30,8 +38,10 @@ pub fn Stage.shore(self) -> F64 {
 // The room that a bird's label needs below its foot.
 fn Stage.label_height(self) -> F64 { (0.09 * @height).clamp(44.0, 80.0) }
 
-// The room for the caption at the foot of the window.
-fn Stage.caption_height(self) -> F64 { (0.07 * @height).clamp(30.0, 70.0) }
+// The room for the caption at the foot of the window. In a narrow one it may take two lines.
+fn Stage.caption_height(self) -> F64 {
+  (0.07 * @height).clamp(if @width < 440.0 { 38.0 } else { 30.0 }, 70.0)
+}
 
 // Like rulers, the longer birds have the lower notes.
 pub fn Stage.ice_spot(self, place: Place) -> Spot {
@@ -43,6 +53,25 @@ pub fn Stage.ice_spot(self, place: Place) -> Spot {
     y: bottom - @label_height() - F64(place / @columns()) * row_height,
     size: tallest * (1.0 - 0.022 * F64(place)),
   }
+}
+
+// The marks go in as few rows as will fit under a bird. Over eight in a row are hard to count.
+pub fn Stage.mark_grid(self, count: Int) -> MarkGrid {
+  room = @column_width() - mark_clearance
+  gap = (0.0025 * @width).clamp(1.0, 3.0)
+  if count <= min(8, marks_across(room, gap)) {
+    return MarkGrid { columns: count, gap, height: 7.0 }
+  }
+
+  stacked_gap = max(gap, 2.0)
+  rows = max(2, count.ceil_div(marks_across(room, stacked_gap)))
+  height = if rows == 2 { 5.0 } else { 4.0 }
+  MarkGrid { columns: count.ceil_div(rows), gap: stacked_gap, height }
+}
+
+// There's always one, however small the window.
+fn marks_across(room: F64, gap: F64) -> Int {
+  max(1, ((room + gap) / (mark_width + gap)).floor().to_int_clamped())
 }
 
 // How far a bird's head can move either way, and still be clear of a neighbour's that does the
