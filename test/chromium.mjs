@@ -61,6 +61,12 @@ async function openPage(send, { prepare = () => {}, isReachable = () => true, fi
       const params = { width, height, deviceScaleFactor: 1, mobile: false }
       return command("Emulation.setDeviceMetricsOverride", params)
     },
+    // This is what a "dark" or a "light" high-contrast theme does.
+    forceColors(theme) {
+      const features = Object.entries({ "forced-colors": "active", "prefers-color-scheme": theme })
+        .map(([name, value]) => ({ name, value }))
+      return command("Emulation.setEmulatedMedia", { features })
+    },
     // All that the window shows, as a PNG in base 64.
     async screenshot() {
       return (await command("Page.captureScreenshot")).data

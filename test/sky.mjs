@@ -2,26 +2,9 @@
 // A page test sees only a canvas's own colors, so this looks at the morning with all that's over it.
 import assert from "node:assert/strict"
 import { withPage } from "./chromium.mjs"
+import { boxesOf, contrast, range, takePicture } from "./picture.mjs"
 import { playUntilMorning, takeOverClockAndDownloads } from "./player.mjs"
 
-// This runs in the page. It returns the luminance of each point, as WCAG defines it.
-async function luminancesIn(png, points) {
-  const bytes = Uint8Array.from(atob(png), letter => letter.charCodeAt(0))
-  const pen = new OffscreenCanvas(innerWidth, innerHeight).getContext("2d")
-  pen.drawImage(await createImageBitmap(new Blob([bytes])), 0, 0)
-  const linear = value => value <= 10 ? value / 3294.6 : ((value / 255 + 0.055) / 1.055) ** 2.4
-  return points.map(([x, y]) => {
-    const [red, green, blue] = [...pen.getImageData(x, y, 1, 1).data].map(linear)
-    return 0.2126 * red + 0.7152 * green + 0.0722 * blue
-  })
-}
-
-const boxesOf = (page, selector) => page.evaluate(
-  `[...document.querySelectorAll("${selector}")].map(it => it.getBoundingClientRect().toJSON())`,
-)
-
-const range = (from, to) => Array.from({ length: Math.floor(to - from) }, (_, i) => from + i)
-const contrast = (light, dark) => (light + 0.05) / (dark + 0.05)
 const lightness = luminance => 116 * Math.cbrt(luminance) - 16
 
 // These are the luminances of the names and of a star's middle.
@@ -34,8 +17,7 @@ await withPage({ prepare: takeOverClockAndDownloads }, async page => {
   for (const [width, height, shore] of [[1280, 720, 331], [390, 844, 312]]) {
     await page.resize(width, height)
     await page.waitFor(`document.querySelector("#land").width === ${width}`)
-    const png = await page.screenshot()
-    const look = points => page.evaluate(`(${luminancesIn})("${png}", ${JSON.stringify(points)})`)
+    const look = await takePicture(page)
     const column = (x, from, to) => look(range(from, to).map(y => [x, y]))
 
     const middle = shore - 0.13 * height
