@@ -145,8 +145,12 @@ share are under [Where the proofs stop](#where-the-proofs-stop).
   it firmer, and the stages for the rattle and the pop come just when it has one pluck left, and none.
 - *Only tested:* The stages sound glassy, rubbery and then sloshy. Choosing makes no sound. The
   marks and a screen reader give the plucks left. In any window of at least 320 by 320, a bird's
-  marks are apart, clear of the words, and at least 4 pixels from a neighbour's. At 100 on Usual, three
-  careless nights have the sounds that they had before there was a choice of tempo or ice.
+  marks are apart, clear of the words, and at least 4 pixels from a neighbour's. At 100 on Usual,
+  three careless nights have the sounds that they had before there was a choice of tempo or ice.
+
+**It can be played in high contrast.**
+- *Only tested:* In a dark theme and a light one, lit marks stand out from the lake and from spent
+  ones. Mute, Tune, the choices and the morning's buttons are plain to see, by night and by day.
 
 **The ice ticks until the feet take over.**
 - *Proved:* There's one tick for each beat, from the start of a night until the feet's first stamp.
@@ -207,9 +211,10 @@ share are under [Where the proofs stop](#where-the-proofs-stop).
 
 The sound has been measured, but nobody has yet judged it by ear. The scripts in test/ play the built
 page in Chromium. They check the pitches that come out, the tick, a slow load, a slow screen, other
-keyboard layouts, the mouse's buttons, the notice that there's no sound, the recorder and the morning
-sky. Two more take over a minute, so they're run by hand. One saves the longest possible piece, and
-the other plays along with the tick after hiccups, which needs a machine that isn't busy.
+keyboard layouts, the mouse's buttons, touches, the notice that there's no sound, the recorder, the
+morning sky and high contrast. Two more take over a minute, so they're run by hand. One saves the
+longest possible piece, and the other plays along with the tick after hiccups, which needs a machine
+that isn't busy.
 
     stet prove --thorough
     stet test --thorough --scripts

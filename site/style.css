@@ -57,3 +57,12 @@ main > header .ghost:is(:hover, [aria-expanded="true"]) { background: #ffffff1f;
   --popover: #17163a;
   color: var(--ink);
 }
+
+/* A theme can't recolor the sky, so the buttons on it need a face, with the focus ring inside it. */
+@media (forced-colors: active) {
+  main > header .ghost,
+  main > header .ghost:is(:hover, [aria-expanded="true"]) {
+    background: ButtonFace;
+    outline-offset: -5px;
+  }
+}

@@ -50,16 +50,16 @@ async function expectButtons(page, count, when) {
   }
 }
 
-// The ring shows which bird Space will play.
-async function expectFocusRing(page, when) {
-  const [bird] = await boxesOf(page, "#bird-11")
-  const edge = pointsIn({ ...inset(bird, -6, 100), left: bird.right - 5 })
-  await page.evaluate(`document.querySelector("#bird-11").focus({ focusVisible: true })`)
+// The ring shows which button Space will play.
+async function expectFocusRing(page, selector, when) {
+  const [box] = await boxesOf(page, selector)
+  const edge = pointsIn({ ...inset(box, -6, box.height / 2 - 2), left: box.right - 6 })
+  await page.evaluate(`document.querySelector("${selector}").focus({ focusVisible: true })`)
   const focused = await (await settledPicture(page))(edge)
   await page.evaluate("document.activeElement.blur()")
   const unfocused = await (await settledPicture(page))(edge)
   const ring = Math.max(...focused.map((it, i) => spreadOf([it, unfocused[i]])))
-  assert.ok(ring >= 3, `${when}, the focus ring has a contrast of ${ring}`)
+  assert.ok(ring >= 3, `${when}, the ring round ${selector} has a contrast of ${ring}`)
 }
 
 await withPage({ prepare: takeOverClockAndDownloads, limitSeconds: 400 }, async page => {
@@ -81,7 +81,7 @@ await withPage({ prepare: takeOverClockAndDownloads, limitSeconds: 400 }, async 
     await expectMarks(page, 0, 5, when)
     await expectMarks(page, 1, 1, when)
     await expectButtons(page, 2, when)
-    await expectFocusRing(page, when)
+    for (const button of ["#bird-11", "[aria-label=Mute]"]) await expectFocusRing(page, button, when)
   })
 
   await page.moveMouse(...(await boxesOf(page, "[aria-label=Mute]")).map(middleOf))

@@ -62,3 +62,11 @@ small {
   width: 3.5rem;
   touch-action: manipulation;
 }
+
+@media (forced-colors: active) {
+  .choice[aria-pressed="true"] {
+    border-color: Highlight;
+    background: Highlight;
+    color: HighlightText;
+  }
+}

@@ -69,3 +69,14 @@ i {
 @media (hover: none) and (pointer: coarse) {
   kbd { display: none; }
 }
+
+/* A theme can't recolor the lake, so the marks and the rings that lie on it keep their own colors. */
+@media (forced-colors: active) {
+  .bird {
+    forced-color-adjust: none;
+    border-color: #ffffff80;
+    outline-color: var(--ink);
+  }
+
+  .name { forced-color-adjust: auto; }
+}
