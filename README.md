@@ -15,7 +15,7 @@ or localhost, and it says so if it has neither.
 
 - **Keys.** The birds are on the top row of letters, from Q to ]. A longer hold gives a harder
   twang. Space or Enter plays the bird that has the focus. On another layout they're in the same
-  places, and each label is corrected when its key is pressed.
+  places, and each label but a dead key's is corrected when its key is pressed.
 - **A pointer, or fingers.** Pull a bird either way, and let go. Only a mouse's main button plays,
   whatever others are down. A finger that misses the birds never stops another, so fingers don't
   zoom the page, and a long press opens no menu.
@@ -221,6 +221,21 @@ that isn't busy.
     stet build && SITE=site/tmp/site slow/longest-piece.mjs
     SITE=site/tmp/site slow/hiccup.mjs
 
+## Limits
+
+The owner has accepted these.
+
+- The walk is timed from the real release, so two birds that are played together in time can come
+  back a bar apart.
+- Playing that isn't in time is rounded gap by gap, so nearly even playing can limp.
+- If the synth fails to load, the page gives its notice about https, and a reload tries again.
+- Saving needs the server.
+- A dead key keeps its first label.
+- At 320 pixels wide, the title can touch the stars' names.
+- Ice that's chosen in one tab changes another's night.
+- The next sunrise replaces an unsaved piece.
+- The longest file is 585 MB.
+
 ## What the brief left open
 
 - The bank's feet stamp a bass line on the pulse.
@@ -228,7 +243,8 @@ that isn't busy.
   pluck that comes by itself joins the phrase before it, with whole bars cut from the rest between.
 - That phrase is *in time* if each pluck is under a quarter of a note from a different eighth, or
   each is that near a different sixteenth. It then counts as played exactly on those notes,
-  and the rules on rests and length apply again to them. Even playing at other tempos stays even.
+  and the rules on rests and length apply again to them. Exactly even playing at other tempos stays
+  even.
 - A honk or a swell of the sun's chord is fitted to the tempo that it begins in. Stamps, drips and
   chimes ring on for as long at any tempo. There's no tick at dusk.
 - A bent bird arches its neck, so that its head stays clear of its neighbours'.
