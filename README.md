@@ -121,13 +121,14 @@ share are under [Where the proofs stop](#where-the-proofs-stop).
   up while the browser has them paused.
 
 **The beat that you hear is the one that times your plucks.**
-- *Proved:* When the synth checks its clock against the times that the page has sent, it ends up
-  within 14 ms of the range that they cover. If they were all that near already, the check moves it by
-  a quarter of a millisecond at most. With a larger sound buffer than 14 ms, the limit is one buffer.
-- *Only tested:* That those checks are made, and what comes of them. Three seconds after the sound is
-  paused, the page is held up or its tab is hidden, the tick in the output is within 20 ms of the
-  beat, and stays so. Sounds may be late or lost meanwhile, but none is added. With no hiccup, each
-  tick comes a beat after the last to within a millisecond, even if the sound card runs fast or slow.
+- *Proved:* Given some readings of how far out the synth's clock is, the correction for them is
+  within 14 ms of their range. If none is over 14 ms, it's a quarter of a millisecond at most. Where
+  the browser's sound buffer is longer than 14 ms, both limits are one buffer.
+- *Only tested:* Taking the readings and making the corrections, and so all that you hear. Three
+  seconds after the sound is paused, the page is held up or its tab is hidden, the tick in the output
+  is within 20 ms of the beat, and stays so. Sounds may be late or lost meanwhile, but none is added.
+  With no hiccup, each tick comes a beat after the last to within a millisecond, even if the sound
+  card runs a little fast or slow.
 
 **You set the tempo.**
 - *Proved:* A tempo takes effect on the first beat that's over 250 ms later, and moves nothing before
@@ -197,10 +198,10 @@ share are under [Where the proofs stop](#where-the-proofs-stop).
 - **The browser.** Its events and clock, the trip to the synth, the samples and the picture are only
   tested. The claims in the page's own files trust Stet's experimental model of a page, and no claim
   says anything of a call that panics.
-- **The 20 ms are tested with sound buffers of up to 10 ms.** Where the browser's is much larger, a
+- **The 20 ms are tested with sound buffers of up to 10 ms.** Where the browser's is over 14 ms, a
   slip of under one buffer can't be told from its usual unevenness. The pulse then stays steady, and
-  creeps back by about a millisecond in three seconds. A delay that most requests to the synth share
-  counts as a speaker's, and isn't allowed for.
+  creeps back by about a millisecond in three seconds. If the very first request to the synth is held
+  up, that's a hiccup. A delay that most of them share is like a speaker's, and isn't allowed for.
 - **A slow screen.** A note can be a frame late. A frame of over 160 ms may lose some of the bank's
   sounds, which is accepted.
 - **Sounds are sent 250 ms ahead.** So the bank goes on that long after night is called, the tick

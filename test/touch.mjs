@@ -49,9 +49,10 @@ await withPage({}, async page => {
 // A long press can open a menu, which would take every finger. The mouse keeps its own.
 await withPage({}, async page => {
   for (const selector of ["#birds", "h1", ".bird"]) {
-    const opensMenu = pointerType => page.evaluate(`document.querySelector("${selector}").dispatchEvent(
-      new PointerEvent("contextmenu", { pointerType: "${pointerType}", bubbles: true, cancelable: true }),
-    )`)
+    const opensMenu = pointerType => page.evaluate(`{
+      const options = { pointerType: "${pointerType}", bubbles: true, cancelable: true }
+      document.querySelector("${selector}").dispatchEvent(new PointerEvent("contextmenu", options))
+    }`)
     assert.equal(await opensMenu("touch"), false, `a long press on ${selector}`)
     assert.equal(await opensMenu("mouse"), selector !== ".bird", `a right click on ${selector}`)
   }

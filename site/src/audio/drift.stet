@@ -9,7 +9,8 @@ const drift_limit = 90 * samples_per_ms
 // Otherwise the leads are judged together, this often.
 const watch_ms = 800
 
-// A clock that's further out than this, and than a buffer, jumps back to the beat.
+// A clock that's further out than this jumps back to the beat. It also has to be out by over a
+// buffer, since the leads can wander that far by themselves.
 const jump_limit = 14 * samples_per_ms
 
 // One that's only this far out creeps back, too slowly to hear. So a sound card that runs a little
