@@ -236,6 +236,9 @@ The owner has accepted these.
 - Ice that's chosen in one tab changes another's night.
 - The next sunrise replaces an unsaved piece.
 - The longest file is 585 MB.
+- With a sound buffer of over 14 ms, a slip of under one buffer only creeps back.
+- Fingers don't zoom the page.
+- In a small, squarish window with a keyboard, the keys' labels cover the notes' names.
 
 ## What the brief left open
 
