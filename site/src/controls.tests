@@ -200,6 +200,23 @@ test "tapping chooses the tempo, and plays no bird" {
   expect twangs() == [] and tab.count(css(".frozen")) == 96
 }
 
+test "taps go on counting while Tune is closed and opened again" {
+  tab = open_lake()
+  tab.click("Tune")
+  for i in 0..4 {
+    if i == 2 {
+      tab.click("Tune")
+      expect not tab.is_visible("Tap")
+      tab.click("Tune")
+    }
+
+    if i > 0 { wait(500ms) }
+    tab.click("Tap")
+  }
+
+  expect tempo_shown(tab) == "120 beats a minute"
+}
+
 test "holding Enter on Tap is one tap" {
   tab = open_lake()
   tab.click("Tune")

@@ -1,5 +1,5 @@
 import test_tabs { BoundingBox, BrowserTab, css, wait }
-import ./player { SilentSpeaker, bird, open_lake, open_lake_with, pluck, twangs }
+import ./player { SilentSpeaker, bird, marks_lit, open_lake, open_lake_with, pluck, twangs }
 import ./speaker { Speaker }
 
 with test_tabs, Speaker = SilentSpeaker {}
@@ -120,6 +120,23 @@ test "a click, a tap, Space, Enter and a screen reader each pluck just once" {
   expect twangs().map(twang => twang.0) == [1, 2, 3, 4, 5]
 }
 
+test "for 500 ms after the mouse lets a bird go, a bare click plays any bird but that one" {
+  set_time_limit(120s)
+  tab = open_lake()
+  tab.resize(640, 400)
+
+  // A click is timed by the last frame, so there's one in every millisecond.
+  tab.set_frame_rate(1000)
+  tab.click(bird(0))
+  wait(499ms)
+  for place in [0, 1] { tab.fire_event(bird(place), "click") }
+  expect marks_lit(tab)[..2] == [7, 7]
+
+  wait(1ms)
+  tab.fire_event(bird(0), "click")
+  expect marks_lit(tab)[..2] == [6, 7]
+}
+
 test "an interrupted gesture, a shortcut and a right click play nothing and thaw nothing" {
   tab = open_lake()
   tab.finger_down(bird(0), 50.0, 50.0)
@@ -221,6 +238,18 @@ test "in a small, squarish window, a bird's marks can be counted on any ice" {
   for (width, height) in [(320, 320), (320, 350), (360, 380), (412, 420), (480, 320), (500, 500)] {
     tab.resize(width, height)
     expect_countable(tab, count)
+  }
+}
+
+test "at 360 by 380, the marks are in rows of three and two, two rows of four, or three of four" {
+  (ice, rows) = each(("thin", "3 2"), ("usual", "4 4"), ("thick", "4 4 4"))
+  tab = open_lake_with("\{\"thickness\": \"{ice}\"}")
+  tab.resize(360, 380)
+  for place in 0..12 {
+    tops = tab.bounding_boxes(css("#bird-{place} i")).map(mark => mark.y.to_int_clamped())
+    var counts = Map<Int, Int>()
+    for top in tops { counts.get_or_insert(top, 0) += 1 }
+    expect counts.values().map(count => "{count}").join(" ") == rows
   }
 }
 

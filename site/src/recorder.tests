@@ -36,6 +36,29 @@ test "a piece has the scales that it was played in, and later choices don't chan
   expect is_same_file
 }
 
+test "a piece that's played while muted is saved as the very same file" {
+  set_time_limit(240s)
+  var files = List<List<u8>>()
+  for is_muted in [false, true] {
+    tab = open_lake()
+    tab.resize(640, 400)
+    if is_muted { tab.click("Mute") }
+    for key in "q w e r t y u i o p [ ]".words() {
+      pluck_at(tab, key, List.filled_by(8, i => 150 + 150 * i))
+    }
+
+    wait(24s)
+    tab.click("Save it as a WAV")
+    wait(1s)
+    files = tab.downloads().map(file => file.body)
+    tab.hide()
+  }
+
+  [heard, muted] = files else panic("there should be two downloads")
+  is_same_file = muted == heard
+  expect is_same_file and loudness(between(left_of(muted), 300, 800)) > 0.05
+}
+
 type Occasion = from_another_tab | once_night_is_called | after_the_last_word
 
 test "whenever a choice is made, the file has it in just the sounds that were heard with it" {

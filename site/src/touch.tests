@@ -90,6 +90,32 @@ test "a screen reader plays again soon after a touch has closed Tune" {
   expect twangs().map(twang => twang.0) == [3]
 }
 
+test "a bare click plays nothing for 500 ms after the finger that closed Tune lifts" {
+  set_time_limit(120s)
+  tab = open_touch_screen(390, 844)
+  tab.set_frame_rate(1000)
+  tab.tap("Tune")
+  tab.finger_down(css("main"), 10.0, 100.0)
+  tab.finger_up()
+  wait(499ms)
+  tab.fire_event(bird(1), "click")
+  expect not is_tune_open(tab) and sounds_played() == 0 and marks_lit(tab)[1] == 8
+
+  wait(1ms)
+  tab.fire_event(bird(1), "click")
+  expect marks_lit(tab)[1] == 7
+}
+
+test "the touch that closes Tune still works Mute, which a reload forgets" {
+  tab = open_touch_screen(390, 844)
+  tab.tap("Tune")
+  expect is_tune_open(tab)
+  tab.tap("Mute")
+  expect not is_tune_open(tab) and tab.is_visible("Unmute") and not tab.is_visible("Mute")
+  tab.reload()
+  expect tab.is_visible("Mute") and not tab.is_visible("Unmute")
+}
+
 test "a finger that was holding a bird before Tune opened still plays it" {
   tab = open_touch_screen(1280, 720)
   tab.finger_down(bird(0), 50.0, 50.0)
