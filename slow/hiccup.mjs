@@ -4,6 +4,7 @@
 import assert from "node:assert/strict"
 import { setTimeout as sleep } from "node:timers/promises"
 import { withPage } from "../test/chromium.mjs"
+import { starsOf } from "../test/player.mjs"
 
 // This runs on the audio thread. A tick stands well above the drizzle, and a high one crosses zero
 // more often.
@@ -102,10 +103,7 @@ for (const [tempo, hiccup, ms, errors] of [
     await page.evaluate(hiccup(ms))
     await sleep(3000)
     await page.evaluate(`(${playAlong})(${tempo}, [${errors}])`)
-    await page.waitFor(`document.querySelector("#stars-0") !== null`)
-    const stars = await page.evaluate(`[...document.querySelectorAll("#stars-0 circle")]
-      .map(star => Math.floor(0.64 * parseFloat(star.getAttribute("cx"))))`)
-    assert.deepEqual(stars.sort((a, b) => a - b), Array.from({ length: 16 }, (_, i) => 4 * i))
+    assert.deepEqual(await starsOf(page, 0), Array.from({ length: 16 }, (_, i) => 4 * i))
   })
 }
 

@@ -67,6 +67,10 @@ async function openPage(send, { prepare = () => {}, isReachable = () => true, fi
         .map(([name, value]) => ({ name, value }))
       return command("Emulation.setEmulatedMedia", { features })
     },
+    reduceMotion() {
+      const features = [{ name: "prefers-reduced-motion", value: "reduce" }]
+      return command("Emulation.setEmulatedMedia", { features })
+    },
     // All that the window shows, as a PNG in base 64.
     async screenshot() {
       return (await command("Page.captureScreenshot")).data

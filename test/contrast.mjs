@@ -2,7 +2,7 @@
 // A page test can't force colors, so this looks at the built page in both high-contrast themes.
 import assert from "node:assert/strict"
 import { withPage } from "./chromium.mjs"
-import { boxesOf, contrast, range, takePicture } from "./picture.mjs"
+import { boxesOf, contrast, range, settle, takePicture } from "./picture.mjs"
 import { takeOverClockAndDownloads } from "./player.mjs"
 
 const middleOf = box => ({ x: box.left + box.width / 2, y: box.top + box.height / 2 })
@@ -15,8 +15,7 @@ const pointsIn = ({ left, right, top, bottom }) =>
   range(left, right).flatMap(x => range(top, bottom).map(y => [x, y]))
 
 async function settledPicture(page) {
-  await page.evaluate("pass(1)")
-  await page.evaluate("Promise.allSettled(document.getAnimations().map(it => it.finished))")
+  await settle(page)
   return takePicture(page)
 }
 

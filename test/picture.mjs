@@ -12,6 +12,12 @@ async function luminancesIn(png, points) {
   })
 }
 
+// Waits for a frame and for any fades. The page has to be on the clock from player.mjs.
+export async function settle(page) {
+  await page.evaluate("pass(1)")
+  await page.evaluate("Promise.allSettled(document.getAnimations().map(it => it.finished))")
+}
+
 // Returns a function that gives the luminances of points in the window, as it is now.
 export async function takePicture(page) {
   const png = await page.screenshot()

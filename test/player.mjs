@@ -13,6 +13,9 @@ export function takeOverClockAndDownloads() {
     }
   }
 
+  // Time passes with no frames.
+  window.holdUp = ms => { now += ms }
+
   window.savedSizes = []
   URL.createObjectURL = file => {
     savedSizes.push(file.size)
@@ -31,6 +34,14 @@ export async function playUntilMorning(page, restMs, endingMs = 22_000, plucks =
 
   await page.evaluate(`pass(${endingMs})`)
   await page.waitFor(`document.querySelector(".morning") !== null`)
+}
+
+// The sixteenths of the four bars that a bird's stars are on.
+export async function starsOf(page, place) {
+  await page.waitFor(`document.querySelector("#stars-${place}") !== null`)
+  const steps = await page.evaluate(`[...document.querySelectorAll("#stars-${place} circle")]
+    .map(star => Math.floor(0.64 * parseFloat(star.getAttribute("cx"))))`)
+  return steps.sort((a, b) => a - b)
 }
 
 export function save(page) {
