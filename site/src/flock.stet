@@ -25,7 +25,7 @@ view Bird(place: Place) {
   live plucks_left = session.night.plucks_left(place)
   live note = preferences.chosen.scale.note_name(place)
   live reach = screen.stage.reach(place)
-  live marks = screen.stage.mark_grid(session.night.thickness.plucks)
+  live marks = screen.stage.mark_grid(session.night.thickness().plucks)
   live is_held = session.lake.holds[place] is not none
 
   fn grab(event: PointerEvent) {
@@ -97,7 +97,7 @@ view Bird(place: Place) {
       style.grid-auto-rows="{@marks.height}px"
       style.gap="{@marks.gap}px"
     >
-      for pip in 0..session.night.thickness.plucks { <i class.frozen={pip < @plucks_left}></i> }
+      for pip in 0..session.night.thickness().plucks { <i class.frozen={pip < @plucks_left}></i> }
     </span>
   </button>
 }

@@ -63,7 +63,7 @@ fn caption_of(lake: Lake) -> Text {
   if free == flock_size { return "The last ankle is free. Stay for the ending." }
   if free > 1 { return "{free} on the bank. {to_go}" }
   if free == 1 { return "It mutters what you last played on it. {to_go}" }
-  if birds.any(bird => bird.plucks_left(lake.night.thickness) == 1) {
+  if birds.any(bird => bird.plucks_left(lake.night.thickness()) == 1) {
     return "Hear that drip? That bird has one pluck left."
   }
 

@@ -40,7 +40,7 @@ pub fn draw_ice(pen: CanvasRenderingContext2D, lake: Lake, place: Place, spot: S
 
 // It's 0 for solid ice, and 1 for open water.
 fn thaw_of(lake: Lake, place: Place) -> F64 {
-  played = 1.0 - F64(lake.night.plucks_left(place)) / F64(lake.night.thickness.plucks)
+  played = 1.0 - F64(lake.night.plucks_left(place)) / F64(lake.night.thickness().plucks)
   frozen = position_of(freezing_step(lake.dusk else return played, place))
   played * (1.0 - progress(lake.position(), frozen - length_of(200), frozen))
 }
@@ -92,7 +92,7 @@ fn draw_hole(pen: CanvasRenderingContext2D, spot: Spot, place: Place, thaw: F64)
 // The shards that grip the ankle. They're drawn after the bird, and each pluck takes one away.
 pub fn draw_grip(pen: CanvasRenderingContext2D, lake: Lake, place: Place, spot: Spot) {
   solid = 1.0 - thaw_of(lake, place)
-  for shard in 0..(solid * F64(lake.night.thickness.plucks)).round().to_int_clamped() {
+  for shard in 0..(solid * F64(lake.night.thickness().plucks)).round().to_int_clamped() {
     turns = 0.1 + 0.382 * F64(shard)
     base = around(spot, turns, 0.032)
     tip = around(spot, turns, 0.05 + 0.025 * scatter(shard, place))

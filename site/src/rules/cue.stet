@@ -5,6 +5,9 @@ import ./pulse { Pulse, Tempo, position_of, usual_tempo }
 import ./scale { Place, Scale }
 import ./thickness { Firmness }
 
+// The accompaniment is handed out this far ahead, so that a slow frame can't make it late.
+pub const lookahead_ms = 250
+
 // A percentage of a sound's full volume.
 pub type Loudness = Int where 0 <= it <= 100
 

@@ -1,6 +1,6 @@
 // The whole instrument: the night, the hands that are on it, and the passing of time.
 import ./bank { Ending }
-import ./cue { Cue, Sound }
+import ./cue { Cue, Sound, lookahead_ms }
 import ./flamingo { Pluck }
 import ./hold { Hand, Hold }
 import ./night { Night }
@@ -13,9 +13,6 @@ import ./voicing { Voicing }
 
 // How long the birds take to walk back and freeze, which is seven and a half beats.
 pub const dusk_length = 30 * step_size
-
-// The accompaniment is handed out this far ahead, so that a slow frame can't make it late.
-pub const lookahead_ms = 250
 
 pub table Nightfall | label: Str       | description: Str {
   when_called       | "When I call it" | "The birds stand in the sun until you're ready."
@@ -53,10 +50,10 @@ pub type Lake {
   }
   // The night has the chosen voicing for all of the accompaniment that's still to be handed out.
   claim @dusk is not none or every time: Int {
-    time <= @now + lookahead_ms or @night.voicing_at(time) == @voicing
+    time <= @now + lookahead_ms or @night.voicings.heard_at(time) == @voicing
   }
   // While there's a bird to play, the night has the chosen ice.
-  claim @dusk is not none or @night.sunrise() is not none or @night.thickness == @thickness
+  claim @dusk is not none or @night.sunrise() is not none or @night.thickness() == @thickness
 
 fn no_holds() -> List<Hold?> { List.filled(flock_size, none) }
 
@@ -120,7 +117,7 @@ pub fn Lake.release(edit self, hand: Hand) -> Sound? {
     none => result is none
     some(place) => result is some(:twang(played, firmness, _))
       and played == place
-      and firmness == @night.thickness.firmness(@night.plucks_left(place))
+      and firmness == @night.thickness().firmness(@night.plucks_left(place))
       and @holds[place] is none
   }
 
@@ -136,7 +133,10 @@ pub fn Lake.release(edit self, hand: Hand) -> Sound? {
   }
 
   claim identical(self, Lake { ..old self, night: @night, holds: @holds })
-  claim every time: Int { @night.voicing_at(time) == (old @night).voicing_at(time) }
+  claim every time: Int {
+    @night.voicings.heard_at(time) == (old @night).voicings.heard_at(time)
+  }
+
   claim every place in 0..flock_size {
     held == place
       or (identical(@night.birds[place], old @night.birds[place])
@@ -182,14 +182,15 @@ pub fn Lake.set_voicing(edit self, voicing: Voicing) {
   // A choice alters no pluck, and none of the accompaniment that has been handed out.
   claim identical(@night.birds, old @night.birds)
   claim every time: Int {
-    time > @now + lookahead_ms or @night.voicing_at(time) == (old @night).voicing_at(time)
+    time > @now + lookahead_ms
+      or @night.voicings.heard_at(time) == (old @night).voicings.heard_at(time)
   }
 
   // Once night is called, a choice is only for the next one.
   claim if @dusk is not none { identical(@night, old @night) }
 
   @voicing = voicing
-  if @dusk is none { @night.change_voicing(voicing, @now + lookahead_ms) }
+  if @dusk is none { @night.change_voicing(voicing, @now) }
 }
 
 pub fn Lake.set_tempo(edit self, tempo: Tempo) {
@@ -209,16 +210,18 @@ pub fn Lake.set_thickness(edit self, thickness: Thickness) {
 
   // It alters no pluck, so it frees no bird, refreezes none and changes no rhythm.
   claim identical(@night.birds, old @night.birds) and identical(@night.pulse, old @night.pulse)
-  claim every time: Int { @night.voicing_at(time) == (old @night).voicing_at(time) }
+  claim every time: Int {
+    @night.voicings.heard_at(time) == (old @night).voicings.heard_at(time)
+  }
 
   // The night remembers the ice that it had until now.
   claim every time: Int {
-    time >= @now or @night.thickness_at(time) == (old @night).thickness_at(time)
+    time >= @now or @night.thicknesses.chosen_by(time) == (old @night).thicknesses.chosen_by(time)
   }
 
   // In the morning or at dusk, a choice is only for the next night.
   claim if @dusk is none and (old @night).sunrise() is none {
-    @night.thickness == thickness and @night.thickness_at(@now) == thickness
+    @night.thickness() == thickness and @night.thicknesses.chosen_by(@now) == thickness
   } else {
     identical(@night, old @night)
   }
@@ -253,7 +256,9 @@ fn chimes_between(night: Night, pulse: Pulse, dusk: Int, from: Int, to: Int) -> 
 
     step = freezing_step(dusk, place)
     if not (from <= step < to) { continue }
-    cues.push(Cue.on(pulse, step, :freeze(place, night.voicing_at(pulse.time_of(step)).scale)))
+    cues.push(
+      Cue.on(pulse, step, :freeze(place, night.voicings.heard_at(pulse.time_of(step)).scale))
+    )
   }
 
   cues
@@ -287,7 +292,7 @@ pub fn Lake.advance(edit self, elapsed_ms: Size, nightfall: Nightfall) -> List<C
     if @position() < began + 30 * step_size {
       @dusk == began
     } else {
-      @dusk is none and @night.is_untouched() and @night.thickness == @thickness
+      @dusk is none and @night.is_untouched() and @night.thickness() == @thickness
     }
   }
 
@@ -306,7 +311,7 @@ pub fn Lake.advance(edit self, elapsed_ms: Size, nightfall: Nightfall) -> List<C
 
   // The night remembers the voicing that each cue is handed out with.
   claim if @dusk is none {
-    every cue in result { @night.voicing_at(cue.time) == @voicing }
+    every cue in result { @night.voicings.heard_at(cue.time) == @voicing }
   }
 
   // At seven frames a second, a cue is still early by more than the 90 ms that the synth may drift.

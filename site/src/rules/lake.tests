@@ -117,11 +117,12 @@ test "a choice at dusk is for the next night" {
   lake.tap(2, 1)
   lake.call_night()
   lake.set_voicing(frost)
-  expect lake.night.voicing_at(6000) == Voicing {}
+  expect lake.night.voicings.heard_at(6000) == Voicing {}
 
   expect lake.advance(4500, :when_called).last()?.sound == :freeze(11, :lagoon)
   lake.tap(2, 1)
-  expect lake.night.voicing_at(6000) == frost and lake.night.birds[2].plucks[0].voicing == frost
+  expect lake.night.voicings.heard_at(6000) == frost
+    and lake.night.birds[2].plucks[0].voicing == frost
 }
 
 // Lets time pass until a moment, and returns all that's handed out.

@@ -1,24 +1,16 @@
 // One night's flock, from all frozen to all free.
 import ./flamingo { Flamingo, Pluck }
+import ./history { History }
 import ./pulse { Pulse, Tempo }
 import ./scale { Place, flock_size }
 import ./thickness { Firmness, PlucksLeft, Thickness }
 import ./voicing { Voicing }
 
-// It applies to the accompaniment that sounds later than `after`.
-data Change { after: Int, voicing: Voicing }
-
-// `at` is the time that it was chosen.
-data IceChange { at: Int, thickness: Thickness }
-
 pub type Night {
   pub readonly birds: List<Flamingo>,
   pub readonly pulse: Pulse,
-  pub readonly thickness: Thickness,
-  first_voicing: Voicing,
-  changes: List<Change> = [],
-  first_thickness: Thickness,
-  ice_changes: List<IceChange> = [],
+  pub readonly voicings: History<Voicing>,
+  pub readonly thicknesses: History<Thickness>,
 }
   claim @birds.size == flock_size
 
@@ -28,24 +20,29 @@ pub fn Night.new(
   thickness: Thickness = :usual,
 ) -> Night {
   claim every bird in result.birds { bird.plucks_left(thickness) == thickness.plucks }
-  claim result.thickness == thickness and every time: Int { result.thickness_at(time) == thickness }
-  claim every time: Int { result.voicing_at(time) == voicing }
+  claim result.thickness() == thickness
+  claim every time: Int { result.thicknesses.chosen_by(time) == thickness }
+  claim every time: Int { result.voicings.heard_at(time) == voicing }
 
   Night {
     birds: List.filled(flock_size, Flamingo()),
     pulse,
-    thickness,
-    first_voicing: voicing,
-    first_thickness: thickness,
+    voicings: History(voicing),
+    thicknesses: History(thickness),
   }
 }
 
-pub fn Night.plucks_left(self, place: Place) -> PlucksLeft { @birds[place].plucks_left(@thickness) }
+// The ice that the birds are in now.
+pub fn Night.thickness(self) -> Thickness { @thicknesses.latest() }
 
-pub fn Night.firmness(self, place: Place) -> Firmness { @birds[place].firmness(@thickness) }
+pub fn Night.plucks_left(self, place: Place) -> PlucksLeft {
+  @birds[place].plucks_left(@thickness())
+}
+
+pub fn Night.firmness(self, place: Place) -> Firmness { @birds[place].firmness(@thickness()) }
 
 pub fn Night.pluck(edit self, place: Place, pluck: Pluck) {
-  require not @birds[place].is_free() and pluck.thickness == @thickness
+  require not @birds[place].is_free() and pluck.thickness == @thickness()
   claim @birds[place].plucks == old @birds[place].plucks + [pluck]
   claim every other in 0..flock_size {
     other == place or identical(@birds[other], old @birds[other])
@@ -54,39 +51,27 @@ pub fn Night.pluck(edit self, place: Place, pluck: Pluck) {
   @birds[place].pluck(pluck)
 }
 
-// The scale and voices of the accompaniment that sounds at a time.
-pub fn Night.voicing_at(self, time: Int) -> Voicing {
-  @changes.last_where(change => change.after < time)?.voicing else @first_voicing
-}
-
-pub fn Night.change_voicing(edit self, voicing: Voicing, after: Int) {
+pub fn Night.change_voicing(edit self, voicing: Voicing, at: Size) {
   claim identical(@birds, old @birds)
   claim every time: Int {
-    @voicing_at(time) == if time > after { voicing } else { (old self).voicing_at(time) }
+    @voicings.heard_at(time)
+      == if time > at + 250 { voicing } else { (old @voicings).heard_at(time) }
   }
 
-  @changes.push(Change { after, voicing })
+  @voicings.choose(voicing, at)
+}
+
+pub fn Night.change_thickness(edit self, thickness: Thickness, at: Size) {
+  claim @thickness() == thickness
+  claim every time: Int {
+    @thicknesses.chosen_by(time)
+      == if time >= at { thickness } else { (old @thicknesses).chosen_by(time) }
+  }
+
+  @thicknesses.choose(thickness, at)
 }
 
 pub fn Night.change_tempo(edit self, tempo: Tempo, after: Int) { @pulse.change_tempo(tempo, after) }
-
-// The ice that had been chosen by the end of this millisecond.
-pub fn Night.thickness_at(self, time: Int) -> Thickness {
-  @ice_changes.last_where(change => change.at <= time)?.thickness else @first_thickness
-}
-
-pub fn Night.change_thickness(edit self, thickness: Thickness, at: Int) {
-  claim @thickness == thickness
-  claim every time: Int {
-    @thickness_at(time) == if time >= at { thickness } else { (old self).thickness_at(time) }
-  }
-
-  @thickness = thickness
-  @ice_changes.push(IceChange { at, thickness })
-}
-
-// This is for a night that's played again, which has no times of its own to remember.
-pub fn Night.replay_on(edit self, thickness: Thickness) { @thickness = thickness }
 
 pub fn Night.is_untouched(self) -> Bool { @birds.all(bird => bird.plucks.is_empty()) }
 

@@ -1,8 +1,7 @@
 // A finished night as a list of cues, which is worked out by playing its plucks again.
 import ./bank { Ending }
-import ./cue { Cue, Sound }
+import ./cue { Cue, Sound, lookahead_ms }
 import ./flamingo { Pluck }
-import ./lake { lookahead_ms }
 import ./night { Night }
 import ./pulse { Pulse, bar, beat, cycle, ns_per_ms, position_of, step_of, step_size }
 import ./scale { Place }
@@ -29,7 +28,10 @@ pub fn as_heard(played: Night) -> List<(Cue, Voicing)>? {
       played.pulse.tempo_at(end + cut_before(cuts, end).length),
     )
 
-    (Cue { time, sound, tempo }, played.voicing_at(played.pulse.time_at(position + cut.length)))
+    (
+      Cue { time, sound, tempo },
+      played.voicings.heard_at(played.pulse.time_at(position + cut.length)),
+    )
   })
 }
 
@@ -60,8 +62,12 @@ fn cut_before(cuts: [Cut], position: Int) -> Cut {
 fn thickness_for(played: Night, cuts: [Cut], position: Int) -> Thickness {
   cut = cut_before(cuts, position - 1)
   plucked_at = played.pulse.time_at(cut.position + cut.length)
-  before_sent = played.pulse.time_at(position + cut.length) - lookahead_ms - 1
-  played.thickness_at(max(before_sent, plucked_at))
+  sounds_at = played.pulse.time_at(position + cut.length)
+  if sounds_at > plucked_at + lookahead_ms {
+    played.thicknesses.heard_at(sounds_at)
+  } else {
+    played.thicknesses.chosen_by(plucked_at)
+  }
 }
 
 // The sounds that these plucks lead to, each with its position, and a twang with its voicing.
@@ -76,7 +82,7 @@ fn replay(
   for (place, pluck) in plucks {
     sounds.append(accompaniment(edit night, next_step, step_of(pluck.position) + 1, thickness_at))
     next_step = step_of(pluck.position) + 1
-    night.replay_on(pluck.thickness)
+    choose_ice(edit night, pluck.thickness, pluck.position)
     night.pluck(place, pluck)
     twang = Sound.twang(place, night.firmness(place), pluck.strength)
     sounds.push((pluck.position, twang, pluck.voicing))
@@ -94,11 +100,17 @@ fn accompaniment(
 ) -> List<(Int, Sound, Voicing?)> {
   var sounds = List<(Int, Sound, Voicing?)>()
   for step in from..to {
-    night.replay_on(thickness_at(position_of(step)))
+    choose_ice(edit night, thickness_at(position_of(step)), position_of(step))
     for sound in bank.sounds_at(night, step) { sounds.push((position_of(step), sound, none)) }
   }
 
   sounds
+}
+
+// A night that's played again has its ice chosen as any other does, by its own pulse's time.
+fn choose_ice(edit night: Night, thickness: Thickness, position: Int) {
+  if night.thickness() == thickness { return }
+  night.change_thickness(thickness, night.pulse.time_at(position))
 }
 
 fn plucks_in_order(night: Night) -> List<(Place, Pluck)> {

@@ -127,10 +127,10 @@ fn last_two_plucks(plucks: [Pluck]) -> List<Pluck> {
 
 // Whether the ice was changed and then a bird was plucked, both since the cue was sent.
 fn is_just_after_new_ice(night: Night, cue: Cue) -> Bool {
-  sent_on = night.thickness_at(cue.time - 251)
+  sent_on = night.thicknesses.chosen_by(cue.time - 251)
   night.birds.flat_map(bird => bird.plucks).any(pluck => {
     is_just_after(night, cue, [pluck])
-      and night.thickness_at(night.pulse.time_at(pluck.position)) != sent_on
+      and night.thicknesses.chosen_by(night.pulse.time_at(pluck.position)) != sent_on
   })
 }
 
@@ -153,7 +153,7 @@ test "cutting long rests changes no bird's rhythm, or its place in the cycle" (m
   (played, _) = play_live(moves, 50)
   var shortened = Night()
   for (place, pluck) in without_long_rests(plucks_in_order(played)) {
-    shortened.replay_on(pluck.thickness)
+    choose_ice(edit shortened, pluck.thickness, pluck.position)
     shortened.pluck(place, pluck)
   }
 

@@ -1,9 +1,9 @@
 // What a player can count on, as short stories that are proved for every lake. The page never runs
 // them. They spell out the plucks and the steps, so that a changed constant can't change a promise.
 import ./bank { Ending }
-import ./cue { Cue, Sound }
+import ./cue { Cue, Sound, lookahead_ms }
 import ./hold { Hand }
-import ./lake { Lake, Nightfall, lookahead_ms }
+import ./lake { Lake, Nightfall }
 import ./pulse { Tempo }
 import ./scale { Place }
 import ./thickness { Thickness }
