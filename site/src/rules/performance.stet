@@ -3,7 +3,7 @@ import ./bank { Ending }
 import ./cue { Cue, Sound, lookahead_ms }
 import ./flamingo { Pluck }
 import ./night { Night }
-import ./pulse { Pulse, bar, beat, cycle, ns_per_ms, position_of, step_of, step_size }
+import ./pulse { Pulse, Tempo, bar, beat, cycle, ns_per_ms, position_of, step_of, step_size }
 import ./scale { Place }
 import ./thickness { Thickness }
 import ./voicing { Voicing }
@@ -15,23 +15,14 @@ pub fn as_heard(played: Night) -> List<(Cue, Voicing)>? {
   plucks = plucks_in_order(played)
   kept = without_long_rests(plucks)
   cuts = cuts_between(plucks, kept, played.pulse)
-  sounds = try replay(kept, position => thickness_for(played, cuts, position))
-  sounds.map(((position, sound, plucked_in)) => {
-    cut = cut_before(cuts, position)
-    time = (played.pulse.ns_at(position + cut.length) - cut.ns).ceil_div(ns_per_ms)
-    if plucked_in is some(voicing) { return (Cue { time, sound }, voicing) }
-
-    // A cut can bring a faster tempo in partway through a step, and a honk still has to fit.
-    end = position + step_size - 1
-    tempo = max(
-      played.pulse.tempo_at(position + cut.length),
-      played.pulse.tempo_at(end + cut_before(cuts, end).length),
-    )
-
-    (
-      Cue { time, sound, tempo },
-      played.voicings.heard_at(played.pulse.time_at(position + cut.length)),
-    )
+  events = try replay(kept, position => thickness_for(played, cuts, position))
+  events.map(event => match event {
+    :twang(sound, pluck) =>
+      (Cue { time: time_for(played, cuts, pluck.position), sound }, pluck.voicing)
+    :accompaniment(sound, position) => {
+      (time, tempo) = (time_for(played, cuts, position), tempo_for(played, cuts, position))
+      (Cue { time, sound, tempo }, voicing_for(played, cuts, position))
+    }
   })
 }
 
@@ -56,6 +47,25 @@ fn cut_before(cuts: [Cut], position: Int) -> Cut {
   cuts[cuts.partition_point(cut => cut.position <= position) - 1]
 }
 
+// Where a position in the piece was in the night, before any rest was cut.
+fn uncut(cuts: [Cut], position: Int) -> Int { position + cut_before(cuts, position).length }
+
+// When the piece reaches a position.
+fn time_for(played: Night, cuts: [Cut], position: Int) -> Int {
+  cut = cut_before(cuts, position)
+  (played.pulse.ns_at(position + cut.length) - cut.ns).ceil_div(ns_per_ms)
+}
+
+// A cut can bring a faster tempo in partway through a step, and a honk still has to fit.
+fn tempo_for(played: Night, cuts: [Cut], position: Int) -> Tempo {
+  end = position + step_size - 1
+  max(played.pulse.tempo_at(uncut(cuts, position)), played.pulse.tempo_at(uncut(cuts, end)))
+}
+
+fn voicing_for(played: Night, cuts: [Cut], position: Int) -> Voicing {
+  played.voicings.heard_at(played.pulse.time_at(uncut(cuts, position)))
+}
+
 // The ice that decides the drips at a position, which has to be after the first pluck's. A choice
 // comes in once what was sent ahead has been heard. If a pluck comes sooner, it comes in with that,
 // or the old ice and the new pluck could make a bird drip that never had one pluck left.
@@ -70,26 +80,26 @@ fn thickness_for(played: Night, cuts: [Cut], position: Int) -> Thickness {
   }
 }
 
-// The sounds that these plucks lead to, each with its position, and a twang with its voicing.
-fn replay(
-  plucks: [(Place, Pluck)],
-  thickness_at: fn(Int) -> Thickness,
-) -> List<(Int, Sound, Voicing?)>? {
+// A sound of the piece, with the pluck that made it or else its position on the pulse.
+type Event = twang(sound: Sound, pluck: Pluck) | accompaniment(sound: Sound, position: Int)
+
+// All that these plucks lead to, in order. It's none unless they free every bird.
+fn replay(plucks: [(Place, Pluck)], thickness_at: fn(Int) -> Thickness) -> List<Event>? {
   (_, first) = try plucks.first()
   var night = Night()
-  var sounds = List<(Int, Sound, Voicing?)>()
+  var events = List<Event>()
   var next_step = step_of(first.position) + 1
   for (place, pluck) in plucks {
-    sounds.append(accompaniment(edit night, next_step, step_of(pluck.position) + 1, thickness_at))
+    events.append(accompaniment(edit night, next_step, step_of(pluck.position) + 1, thickness_at))
     next_step = step_of(pluck.position) + 1
     choose_ice(edit night, pluck.thickness, pluck.position)
     night.pluck(place, pluck)
-    twang = Sound.twang(place, night.firmness(place), pluck.strength)
-    sounds.push((pluck.position, twang, pluck.voicing))
+    sound = Sound.twang(place, night.firmness(place), pluck.strength)
+    events.push(:twang(sound, pluck))
   }
 
   ending = try Ending.of(night)
-  sounds + accompaniment(edit night, next_step, ending.last_word() + 1, thickness_at)
+  events + accompaniment(edit night, next_step, ending.last_word() + 1, thickness_at)
 }
 
 fn accompaniment(
@@ -97,14 +107,15 @@ fn accompaniment(
   from: Int,
   to: Int,
   thickness_at: fn(Int) -> Thickness,
-) -> List<(Int, Sound, Voicing?)> {
-  var sounds = List<(Int, Sound, Voicing?)>()
+) -> List<Event> {
+  var events = List<Event>()
   for step in from..to {
-    choose_ice(edit night, thickness_at(position_of(step)), position_of(step))
-    for sound in bank.sounds_at(night, step) { sounds.push((position_of(step), sound, none)) }
+    position = position_of(step)
+    choose_ice(edit night, thickness_at(position), position)
+    for sound in bank.sounds_at(night, step) { events.push(:accompaniment(sound, position)) }
   }
 
-  sounds
+  events
 }
 
 // A night that's played again has its ice chosen as any other does, by its own pulse's time.
