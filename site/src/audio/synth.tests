@@ -1,5 +1,5 @@
 import ../rules/bank
-import ../rules/helpers { free_bird, pluck_at, whole_night }
+import ../rules/helpers { free_bird, pluck, timed_pluck, whole_night }
 import ../rules/lake { Lake }
 import ../rules/night { Night }
 import ../rules/pulse { Pulse }
@@ -47,10 +47,7 @@ test "the synth catches up with a page that's far ahead, and drops a cue that's 
 test "the lake's first drip is heard on its exact sample, though frames are slow and it began late" {
   frame_ms = each(16, 70, 160)
   var lake = Lake()
-  for _ in 0..7 {
-    _ = lake.grab(0, :pointer(1))
-    _ = lake.release(:pointer(1))
-  }
+  pluck(edit lake, 0, times: 7)
 
   // The synth has run for this long before the lake begins.
   head_start = each(0, 90)
@@ -140,7 +137,7 @@ fn first_100_ms(cues: [Cue], voicing: Voicing, channel: Int) -> List<F64> {
 fn drip_over(honkers: [Place], place: Place, voicing: Voicing, tempo: Tempo, channel: Int) -> F64 {
   step = (-3 * place).floor_mod(8)
   var night = Night(pulse: Pulse(tempo: tempo))
-  for _ in 0..7 { night.pluck(place, pluck_at(0)) }
+  for _ in 0..7 { night.pluck(place, timed_pluck(0)) }
   for honker in honkers { free_bird(edit night, honker, 150 * step) }
   cues = bank.cues_between(night, 48 + step, 49 + step)
   honk_cues = cues.filter(cue => cue.sound is :honk(_, _))

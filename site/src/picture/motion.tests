@@ -1,19 +1,13 @@
+import ../rules/helpers { pass, pluck }
 import ../rules/pulse { Tempo }
 import ./daylight { daylight_of }
 
 const laptop = Stage { width: 1280.0, height: 800.0 }
 
-fn pass(edit lake: Lake, ms: Size) { _ = lake.advance(ms, :when_called) }
-
 // Bird 2 is plucked on eight eighth notes, and so is free at 2.4 s.
 fn after_one_leaves() -> Lake {
   var lake = Lake()
-  for _ in 0..8 {
-    _ = lake.grab(2, :pointer(1))
-    pass(edit lake, 300)
-    _ = lake.release(:pointer(1))
-  }
-
+  pluck(edit lake, 2, times: 8, held_ms: 300)
   lake
 }
 
@@ -63,7 +57,7 @@ test "a bird that's called back turns where it is, and is home when the ice clos
 test "at any tempo, the walk takes five beats, and the pop isn't hurried" {
   (tempo, walk_ms) = each((60, 5000), (160, 1875))
   var lake = Lake(tempo: tempo)
-  free(edit lake, 2)
+  pluck(edit lake, 2, times: 8)
   pass(edit lake, 320)
   expect distance_walked(lake, 2) == 0.0
   pass(edit lake, walk_ms - 321)
@@ -72,23 +66,16 @@ test "at any tempo, the walk takes five beats, and the pop isn't hurried" {
   expect distance_walked(lake, 2) == 1.0
 }
 
-fn free(edit lake: Lake, place: Place) {
-  for _ in 0..8 {
-    _ = lake.grab(place, :pointer(1))
-    _ = lake.release(:pointer(1))
-  }
-}
-
 test "the picture never jumps as the tempo changes" (first: Tempo, others: List<Tempo>) {
   tempos = [first] + others
   var lake = Lake()
-  for place in 0..11 { free(edit lake, place) }
+  for place in 0..11 { pluck(edit lake, place, times: 8) }
   _ = lake.grab(11, :key("]"))
 
   // The changes come while a bird is held, as it rings and walks, at sunrise and at dusk.
   for frame in 0..400 {
     if frame == 20 { _ = lake.release(:key("]")) }
-    if frame == 30 { free(edit lake, 11) }
+    if frame == 30 { pluck(edit lake, 11, times: 8) }
     if frame == 190 { lake.call_night() }
     before = copy lake
     if frame % 7 == 0 {

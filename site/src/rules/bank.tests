@@ -1,4 +1,4 @@
-import ./helpers { free_bird, pluck_at, whole_night }
+import ./helpers { free_bird, timed_pluck, whole_night }
 
 // Each honk's step, and who made it.
 fn honks(night: Night, from: Int, to: Int) -> List<(Int, Int)> {
@@ -15,7 +15,7 @@ test "a frozen lake has no accompaniment" { expect cues_between(Night(), 0, 200)
 test "two birds that were played in turn answer each other on the bank" {
   var night = Night()
   for i in 0..16 {
-    night.pluck(if i % 2 == 0 { 2 } else { 9 }, pluck_at(20 + 300 * i))
+    night.pluck(if i % 2 == 0 { 2 } else { 9 }, timed_pluck(20 + 300 * i))
   }
 
   expect honks(night, 0, 72) == [(64, 2), (66, 9), (68, 2), (70, 9)]
@@ -52,7 +52,7 @@ test "however careless the playing, each rhythm is heard whole before the end" (
   var time = 0
   for i in 0..96 {
     time += 10 * Int(gaps.get(95 - i) else 20)
-    night.pluck(i / 8, pluck_at(time))
+    night.pluck(i / 8, timed_pluck(time))
   }
 
   ending = Ending.of(night) else panic("every bird is free")

@@ -1,10 +1,10 @@
-import ./helpers { pluck_at }
+import ./helpers { timed_pluck }
 import ./pulse { length_of }
 import ./thickness { Ice, ice_with }
 
 fn plucked_at(times: [Int]) -> Flamingo {
   var bird = Flamingo()
-  for time in times { bird.pluck(pluck_at(time)) }
+  for time in times { bird.pluck(timed_pluck(time)) }
   bird
 }
 
@@ -14,7 +14,7 @@ test "the ice goes from glassy to rubbery to sloshy, and the eighth pluck frees 
   while not bird.is_free() {
     expect bird.mutter() is none
     seen.push(ice_with(bird.firmness(:usual)))
-    bird.pluck(pluck_at(100 * seen.size, strength: 0))
+    bird.pluck(timed_pluck(100 * seen.size, strength: 0))
   }
 
   expect seen == [:glassy, :glassy, :rubbery, :rubbery, :rubbery, :sloshy, :sloshy, :last_pluck]

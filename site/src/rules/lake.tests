@@ -1,32 +1,24 @@
+import ./helpers { pass, pluck, pluck_at, run_to, twang_of }
+
 const q = Hand.key("KeyQ")
 const mouse = Hand.pointer(1)
-
-fn Lake.wait(edit self, ms: Size) { _ = @advance(ms, :when_called) }
-
-fn Lake.tap(edit self, place: Place, times: Int) {
-  for _ in 0..times {
-    _ = @grab(place, q)
-    @wait(300)
-    _ = @release(q)
-  }
-}
 
 test "a key plays harder the longer it's held" {
   (held_ms, strength) = each((0, 0), (350, 75), (700, 100), (60_000, 100))
   var lake = Lake()
   expect lake.grab(4, q) == :creak(4)
-  lake.wait(held_ms)
+  pass(edit lake, held_ms)
   expect lake.release(q) == :twang(4, 7, strength)
   expect lake.release(q) is none
 }
 
 test "a pluck is timed by its release, and not by its grab or by the pulse" {
   var lake = Lake()
-  lake.wait(1000)
+  pass(edit lake, 1000)
   _ = lake.grab(4, q)
-  lake.wait(337)
+  pass(edit lake, 337)
   _ = lake.release(q)
-  expect lake.night.birds[4].plucks.map(pluck => lake.pulse.time_at(pluck.position)) == [1337]
+  expect lake.night.birds[4].plucks.map(played => lake.pulse.time_at(played.position)) == [1337]
 }
 
 test "a pointer plays harder the further it pulls, either way" {
@@ -57,7 +49,7 @@ test "a hand that slips plays nothing, and leaves the other hands where they are
 
 test "a bird that has left can't be played" {
   var lake = Lake()
-  lake.tap(2, 8)
+  pluck(edit lake, 2, times: 8, held_ms: 300)
   expect lake.grab(2, q) == :splash(2)
   expect lake.release(q) is none
 }
@@ -65,7 +57,7 @@ test "a bird that has left can't be played" {
 test "a bird drips twice a bar after its seventh pluck, and not after its sixth or eighth" {
   plucks = each(6, 7, 8)
   var lake = Lake()
-  lake.tap(2, plucks)
+  pluck(edit lake, 2, times: plucks, held_ms: 300)
   drips = lake.advance(4800, :when_called).filter(cue => cue.sound == :drip(2))
   expected: List<Int> = if plucks == 7 { [2700, 3900, 5100, 6300] } else { [] }
   expect drips.map(cue => cue.time) == expected
@@ -73,8 +65,8 @@ test "a bird drips twice a bar after its seventh pluck, and not after its sixth 
 
 test "the accompaniment is the same however time is cut into frames" (frames: List<u8>) {
   var lake = Lake()
-  lake.tap(2, 8)
-  lake.tap(6, 7)
+  pluck(edit lake, 2, times: 8, held_ms: 300)
+  pluck(edit lake, 6, times: 7, held_ms: 300)
   var in_one_go = copy lake
   var cues = List<Cue>()
   for ms in frames { cues.append(lake.advance(ms, :when_called)) }
@@ -83,7 +75,7 @@ test "the accompaniment is the same however time is cut into frames" (frames: Li
 
 test "calling the night twice brings it once, and nothing can be played until it's here" {
   var lake = Lake()
-  lake.tap(2, 8)
+  pluck(edit lake, 2, times: 8, held_ms: 300)
   _ = lake.grab(0, mouse)
   lake.call_night()
   expect lake.release(mouse) is none
@@ -93,14 +85,14 @@ test "calling the night twice brings it once, and nothing can be played until it
     == List.filled_by(12, place => Cue { time: 5250 + 150 * place, sound: :freeze(place, :lagoon) })
   lake.call_night()
   expect lake.grab(0, q) is none
-  lake.wait(1)
+  pass(edit lake, 1)
   expect lake.night == Night() and lake.dusk is none
 }
 
 test "night returns by itself only if that was chosen, and only after the last word" {
   nightfall = each(Nightfall.when_called, Nightfall.by_itself)
   var lake = Lake()
-  for place in 0..12 { lake.tap(place, 8) }
+  for place in 0..12 { pluck(edit lake, place, times: 8, held_ms: 300) }
 
   // The sun rises at 28.8 s, the chord is at 48 s and the last word at 51.6 s.
   _ = lake.advance(19_199, nightfall)
@@ -114,26 +106,15 @@ test "night returns by itself only if that was chosen, and only after the last w
 test "a choice at dusk is for the next night" {
   frost = Voicing { scale: :frost }
   var lake = Lake()
-  lake.tap(2, 1)
+  pluck(edit lake, 2, held_ms: 300)
   lake.call_night()
   lake.set_voicing(frost)
   expect lake.night.voicings.heard_at(6000) == Voicing {}
 
   expect lake.advance(4500, :when_called).last()?.sound == :freeze(11, :lagoon)
-  lake.tap(2, 1)
+  pluck(edit lake, 2, held_ms: 300)
   expect lake.night.voicings.heard_at(6000) == frost
     and lake.night.birds[2].plucks[0].voicing == frost
-}
-
-// Lets time pass until a moment, and returns all that's handed out.
-fn Lake.run_to(edit self, time: Int) -> List<Cue> { @advance(time - @now, :when_called) }
-
-fn Lake.pluck_at(edit self, place: Place, times: [Int]) {
-  for time in times {
-    _ = @run_to(time)
-    _ = @grab(place, q)
-    _ = @release(q)
-  }
 }
 
 fn honk_times(cues: [Cue]) -> List<Int> {
@@ -147,9 +128,9 @@ test "long-short-short comes back as it was played, at the tempo that it was pla
   )
 
   var lake = Lake(tempo: tempo)
-  lake.pluck_at(3, [0, 500, 750, 1000, 1500, 1750, 2000, 2500])
+  pluck_at(edit lake, 3, [0, 500, 750, 1000, 1500, 1750, 2000, 2500])
   twice = steps.map(step => step) + steps.map(step => step + 32)
-  expect honk_times(lake.run_to(first_ms + 60 * step_ms))
+  expect honk_times(run_to(edit lake, first_ms + 60 * step_ms))
     == twice.map(step => first_ms + step_ms * step)
 }
 
@@ -163,8 +144,8 @@ test "at 60, a pluck is in time if it's under 125 ms from its eighth note" {
   )
 
   var lake = Lake(tempo: 60)
-  lake.pluck_at(3, [0, 900, third_ms, 3000, 4000, 5000, 6000, 7000])
-  expect honk_times(lake.run_to(19_000)) == steps.map(step => 12_000 + 250 * step)
+  pluck_at(edit lake, 3, [0, 900, third_ms, 3000, 4000, 5000, 6000, 7000])
+  expect honk_times(run_to(edit lake, 19_000)) == steps.map(step => 12_000 + 250 * step)
 }
 
 test "a tempo comes in on the first beat that's over 250 ms later" {
@@ -176,24 +157,24 @@ test "a tempo comes in on the first beat that's over 250 ms later" {
   )
 
   var lake = Lake()
-  lake.wait(chosen_at)
+  pass(edit lake, chosen_at)
   lake.set_tempo(150)
   expect [16, 20, 24].map(step => lake.pulse.time_of(step)) == beats
 }
 
 test "a phrase that spans a change of tempo is measured in sixteenths" {
   var lake = Lake()
-  lake.pluck_at(3, [0, 600, 1200, 1800])
-  _ = lake.run_to(2000)
+  pluck_at(edit lake, 3, [0, 600, 1200, 1800])
+  _ = run_to(edit lake, 2000)
   lake.set_tempo(150)
-  lake.pluck_at(3, [2400, 2800, 3200, 3600])
-  expect honk_times(lake.run_to(8400)) == List.filled_by(8, i => 5600 + 400 * i)
+  pluck_at(edit lake, 3, [2400, 2800, 3200, 3600])
+  expect honk_times(run_to(edit lake, 8400)) == List.filled_by(8, i => 5600 + 400 * i)
 }
 
 test "at 140, a thousand stamps take 428,571 ms" {
   var lake = Lake(tempo: 140)
-  lake.pluck_at(3, [0; 8])
-  stamps = lake.run_to(435_000).filter(cue => cue.sound is :stamp(_, _))
+  pluck(edit lake, 3, times: 8)
+  stamps = run_to(edit lake, 435_000).filter(cue => cue.sound is :stamp(_, _))
   for i in 0..7 {
     expect (stamps[i + 1000].time - stamps[i].time - 428_571).abs() <= 1
   }
@@ -206,7 +187,7 @@ test "the ending and dusk are the same in beats at any tempo" {
   )
 
   var lake = Lake(tempo: tempo)
-  for place in 0..12 { lake.pluck_at(place, [0; 8]) }
+  for place in 0..12 { pluck(edit lake, place, times: 8) }
   cues = lake.advance(dusk - 1, :by_itself)
   honks = honk_times(cues)
   expect honks[honks.size - 13] == roll_call and honks.last() == last_word
@@ -214,20 +195,21 @@ test "the ending and dusk are the same in beats at any tempo" {
 
   expect lake.dusk is none
   _ = lake.advance(1, :by_itself)
-  expect lake.run_to(night - 1).size == 12 and lake.dusk is not none
-  lake.wait(1)
+  expect run_to(edit lake, night - 1).size == 12 and lake.dusk is not none
+  pass(edit lake, 1)
   expect lake.dusk is none and lake.night.is_untouched()
 }
 
 test "a tempo that's chosen at dusk moves the chimes, and is for the next night" {
   var lake = Lake()
-  lake.pluck_at(2, [0])
+  pluck(edit lake, 2)
   lake.call_night()
   called = copy lake.night
   lake.set_tempo(150)
   expect lake.night == called
 
-  expect lake.run_to(3200).map(cue => cue.time) == List.filled_by(12, place => 2100 + 100 * place)
+  expect run_to(edit lake, 3200).map(cue => cue.time)
+    == List.filled_by(12, place => 2100 + 100 * place)
   expect lake.dusk is none and lake.night.pulse.time_of(36) == 3800
 }
 
@@ -236,7 +218,7 @@ data Frame { ms: u8, tempo: Tempo? }
 // Frees every bird at once, and returns the accompaniment up to the last word, and then dusk's.
 fn heard_through(frames: [Frame]) -> List<Cue> {
   var lake = Lake()
-  for place in 0..12 { lake.pluck_at(place, [0; 8]) }
+  for place in 0..12 { pluck(edit lake, place, times: 8) }
   var cues = List<Cue>()
   var count = 0
   while not lake.night.is_untouched() {
@@ -262,17 +244,17 @@ test "no change of tempo drops, repeats or reorders a sound" (first: Frame, othe
 
 test "birds on the bank keep their rhythms at a new pace" {
   var lake = Lake(tempo: 120)
-  lake.pluck_at(3, [0, 500, 750, 1000, 1500, 1750, 2000, 2500])
-  _ = lake.run_to(6600)
+  pluck_at(edit lake, 3, [0, 500, 750, 1000, 1500, 1750, 2000, 2500])
+  _ = run_to(edit lake, 6600)
   lake.set_tempo(60)
-  expect honk_times(lake.run_to(13_000)) == [7000, 8000, 8500, 9000, 10_000, 13_000]
+  expect honk_times(run_to(edit lake, 13_000)) == [7000, 8000, 8500, 9000, 10_000, 13_000]
 }
 
 // Runs on in frames of 20 ms with the tick on. Each tick is its time, and whether it's a high one.
 fn Lake.ticks_to(edit self, time: Int) -> List<(Int, Bool)> {
   var ticks = List<(Int, Bool)>()
   while @now < time {
-    @wait(min(20, time - @now))
+    pass(edit self, min(20, time - @now))
     for cue in @take_ticks() { ticks.push((cue.time, cue.sound == :tick(true))) }
   }
 
@@ -284,18 +266,18 @@ test "the ice ticks on every beat until the first stamp, and higher on a bar lin
   var ticks = List<(Int, Bool)>()
   for time in [0, 500, 750, 1000, 1500, 1750, 2000, 2500] {
     ticks.append(lake.ticks_to(time))
-    lake.pluck_at(3, [time])
+    pluck_at(edit lake, 3, [time])
   }
 
   var twin = copy lake
   ticks.append(lake.ticks_to(9000))
   expect ticks == List.filled_by(9, i => (500 + 500 * i, i == 3 or i == 7))
-  expect twin.run_to(9000).first_where(cue => cue.sound is :stamp(_, _))?.time == 5000
+  expect run_to(edit twin, 9000).first_where(cue => cue.sound is :stamp(_, _))?.time == 5000
 }
 
 test "ticks begin with the very next beat, and follow a change of tempo" {
   var lake = Lake()
-  lake.wait(1190)
+  pass(edit lake, 1190)
   expect lake.take_ticks().map(cue => cue.time) == [1200] and lake.take_ticks() == []
   lake.set_tempo(150)
   expect lake.ticks_to(2600) == [(1800, false), (2200, true), (2600, false)]
@@ -303,8 +285,8 @@ test "ticks begin with the very next beat, and follow a change of tempo" {
 
 test "there's no tick at dusk, and the next night has one on its first beat" {
   var lake = Lake()
-  lake.pluck_at(3, [0; 8])
-  lake.wait(each(250, 300))
+  pluck(edit lake, 3, times: 8)
+  pass(edit lake, each(250, 300))
   lake.call_night()
   expect lake.ticks_to(5400) == [(4800, true), (5400, false)]
 }
@@ -314,9 +296,8 @@ test "there's no tick at dusk, and the next night has one on its first beat" {
 fn Lake.thaw(edit self, place: Place, times: [Int]) -> List<(Int, Int)> {
   var stages = List<(Int, Int)>()
   for time in times {
-    _ = @run_to(time)
-    _ = @grab(place, q)
-    some(:twang(_, firmness, _)) = @release(q) else panic("the bird is in the ice")
+    _ = run_to(edit self, time)
+    some(:twang(_, firmness, _)) = twang_of(edit self, place) else panic("the bird is in the ice")
     stages.push((@night.plucks_left(place), firmness))
   }
 
@@ -326,7 +307,7 @@ fn Lake.thaw(edit self, place: Place, times: [Int]) -> List<(Int, Int)> {
 test "on Thin, the first twang is glassy, the fourth rattles, and the fifth frees the bird" {
   var lake = Lake(thickness: :thin)
   expect lake.thaw(3, [0, 600, 900, 1200, 1800]) == [(4, 7), (3, 5), (2, 3), (1, 1), (0, 0)]
-  expect honk_times(lake.run_to(12_000))
+  expect honk_times(run_to(edit lake, 12_000))
     == [0, 4, 6, 8, 12, 32, 36, 38, 40, 44].map(step => 4800 + 150 * step)
 }
 
@@ -337,7 +318,7 @@ test "on Thick, a bird has four plucks left after eight, and can have twelve hon
     (0, 0),
   ]
 
-  expect honk_times(lake.run_to(16_000))
+  expect honk_times(run_to(edit lake, 16_000))
     == List.filled_by(12, i => 7200 + 300 * i) + List.filled_by(12, i => 12_000 + 300 * i)
 }
 
@@ -345,20 +326,20 @@ fn Lake.all_left(self) -> List<Int> { List.filled_by(12, place => Int(@night.plu
 
 test "thicker ice counts the plucks so far, and a bird that has left honks as before" {
   var lake = Lake()
-  lake.tap(0, 8)
-  lake.tap(1, 3)
+  pluck(edit lake, 0, times: 8, held_ms: 300)
+  pluck(edit lake, 1, times: 3, held_ms: 300)
   var unchanged = copy lake
   lake.set_thickness(:thick)
   expect lake.all_left() == [0, 9] + List.filled(10, 12)
 
-  cues = lake.run_to(20_000)
-  expect honk_times(cues).size == 24 and cues == unchanged.run_to(20_000)
+  cues = run_to(edit lake, 20_000)
+  expect honk_times(cues).size == 24 and cues == run_to(edit unchanged, 20_000)
 }
 
 test "thinner ice frees no bird, however many plucks it has had, and its next pluck does" {
   played = each(4..=11)
   var lake = Lake(thickness: :thick)
-  lake.tap(2, played)
+  pluck(edit lake, 2, times: played, held_ms: 300)
   _ = lake.grab(2, mouse)
   lake.set_thickness(:thin)
   expect lake.night.plucks_left(2) == 1 and lake.night.free_count() == 0
@@ -375,9 +356,9 @@ test "thinner ice frees no bird, however many plucks it has had, and its next pl
 
 test "thicker ice stops a drip, and the bird rattles again when it's down to one pluck" {
   var lake = Lake(thickness: :thin)
-  lake.tap(2, 4)
+  pluck(edit lake, 2, times: 4, held_ms: 300)
   lake.set_thickness(:usual)
-  expect lake.run_to(6000) == []
+  expect run_to(edit lake, 6000) == []
   expect lake.thaw(2, [6000; 4]) == [(3, 3), (2, 2), (1, 1), (0, 0)]
 }
 
@@ -385,7 +366,7 @@ test "ice that's chosen in the morning or at dusk is for the next night" {
   is_morning = each(true, false)
   var lake = Lake()
   for place in 0..12 {
-    lake.tap(place, if is_morning { 8 } else { 6 })
+    pluck(edit lake, place, times: if is_morning { 8 } else { 6 }, held_ms: 300)
   }
 
   if not is_morning { lake.call_night() }
@@ -394,7 +375,7 @@ test "ice that's chosen in the morning or at dusk is for the next night" {
   expect lake.night == played
 
   lake.call_night()
-  lake.wait(4500)
+  pass(edit lake, 4500)
   expect lake.all_left() == List.filled(12, 5)
 }
 
@@ -408,7 +389,7 @@ test "through any choices, a bird has the plucks that it's said to have" (
       lake.set_thickness(thickness)
       takes = [5, 8, 12][Int(thickness)]
     } else if not is_out {
-      lake.tap(2, 1)
+      pluck(edit lake, 2, held_ms: 300)
       played += 1
       is_out = played >= takes
     }

@@ -1,13 +1,13 @@
-import ./helpers { free_bird, pluck_at, whole_night }
+import ./helpers { free_bird, timed_pluck, whole_night }
 import ./pulse { length_of }
 
 test "the sun waits for the last pluck of the last bird" {
   var night = Night()
   for place in 1..12 { free_bird(edit night, place, 0) }
-  for _ in 0..7 { night.pluck(0, pluck_at(5000, strength: 100)) }
+  for _ in 0..7 { night.pluck(0, timed_pluck(5000, strength: 100)) }
   expect night.free_count() == 11 and night.sunrise() is none
 
-  night.pluck(0, pluck_at(9000, strength: 1))
+  night.pluck(0, timed_pluck(9000, strength: 1))
   expect night.sunrise() == length_of(9000)
 }
 

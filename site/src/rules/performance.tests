@@ -1,5 +1,5 @@
 import ./cue { Sound }
-import ./helpers { free_bird, whole_night }
+import ./helpers { free_bird, pass, pluck, whole_night }
 import ./lake { Lake }
 import ./pulse { Tempo }
 import ./scale { Scale }
@@ -186,13 +186,12 @@ test "a choice in a shortened rest comes in where it was heard, or else with the
   var lake = Lake()
   for i in 0..96 {
     if i == 8 {
-      _ = listen(edit lake, chosen_at)
+      pass(edit lake, chosen_at)
       lake.set_voicing(Voicing { scale: :frost })
-      _ = listen(edit lake, 60_000 - chosen_at)
+      pass(edit lake, 60_000 - chosen_at)
     }
 
-    _ = lake.grab(i / 8, :pointer(1))
-    _ = lake.release(:pointer(1))
+    pluck(edit lake, i / 8)
   }
 
   cues = as_heard(lake.night) else panic("the sun has risen")
@@ -245,25 +244,23 @@ test "at 100, a careless night is heard and saved as it always was" {
   expect digest(heard) == live and as_heard(night).map(cues => digest(cues)) == saved
 }
 
-// Plays all the plucks after the first `skipped` in one instant.
-fn finish(edit lake: Lake, skipped: Int) -> List<Cue> {
-  for i in skipped..96 { pluck_once(edit lake, i / 8) }
-  cues_of(lake.night) else panic("the sun has risen")
-}
+// Plays the rest of the night in one instant, and returns the whole piece.
+fn free_the_rest(edit lake: Lake) -> List<Cue> {
+  for place in 0..12 {
+    pluck(edit lake, place, times: lake.night.plucks_left(place))
+  }
 
-fn pluck_once(edit lake: Lake, place: Place) {
-  _ = lake.grab(place, :pointer(1))
-  _ = lake.release(:pointer(1))
+  cues_of(lake.night) else panic("the sun has risen")
 }
 
 test "a phrase that spans a change of tempo is saved as it came back" {
   var lake = Lake()
   for time in [0, 600, 1200, 1800, 2000, 2400, 2800, 3200, 3600] {
-    _ = listen(edit lake, time - lake.now)
-    if time == 2000 { lake.set_tempo(150) } else { pluck_once(edit lake, 0) }
+    pass(edit lake, time - lake.now)
+    if time == 2000 { lake.set_tempo(150) } else { pluck(edit lake, 0) }
   }
 
-  honks = finish(edit lake, 8).filter(cue => cue.sound is :honk(0, _))
+  honks = free_the_rest(edit lake).filter(cue => cue.sound is :honk(0, _))
   expect honks[..8].map(cue => cue.time) == List.filled_by(8, i => 5600 + 400 * i)
 }
 
@@ -279,9 +276,9 @@ test "a rest of 21 beats or more loses four bars at a time" {
   )
 
   var lake = Lake(tempo: tempo)
-  pluck_once(edit lake, 0)
-  _ = listen(edit lake, rest_ms)
-  expect finish(edit lake, 1)[1].time == saved_ms
+  pluck(edit lake, 0)
+  pass(edit lake, rest_ms)
+  expect free_the_rest(edit lake)[1].time == saved_ms
 }
 
 test "a tempo in a shortened rest comes in where it was heard, or else with the next pluck" {
@@ -292,23 +289,23 @@ test "a tempo in a shortened rest comes in where it was heard, or else with the 
   )
 
   var lake = Lake()
-  for _ in 0..8 { pluck_once(edit lake, 0) }
-  _ = listen(edit lake, chosen_at)
+  pluck(edit lake, 0, times: 8)
+  pass(edit lake, chosen_at)
   lake.set_tempo(150)
-  _ = listen(edit lake, lake.pulse.time_of(98) - lake.now)
-  cues = finish(edit lake, 8).filter(cue => cue.sound is :stamp(_, _))
+  pass(edit lake, lake.pulse.time_of(98) - lake.now)
+  cues = free_the_rest(edit lake).filter(cue => cue.sound is :stamp(_, _))
   expect cues[..7].map(cue => cue.time) == stamps
 }
 
 test "a honk that a faster tempo catches up with at a cut is still over before the next" {
   var lake = Lake(tempo: 60)
-  for _ in 0..8 { pluck_once(edit lake, 0) }
+  pluck(edit lake, 0, times: 8)
 
   // The bird honks on steps 32 to 39, and the cut leaves the next pluck just after step 34.
-  _ = listen(edit lake, 20_000)
+  pass(edit lake, 20_000)
   lake.set_tempo(160)
-  _ = listen(edit lake, lake.pulse.time_of(98) + 1 - lake.now)
-  honks = finish(edit lake, 8).filter(cue => cue.sound is :honk(0, _))
+  pass(edit lake, lake.pulse.time_of(98) + 1 - lake.now)
+  honks = free_the_rest(edit lake).filter(cue => cue.sound is :honk(0, _))
   expect honks[..5].map(cue => (cue.time, cue.tempo))
     == [(8000, 60), (8250, 60), (8500, 160), (8597, 160), (8690, 160)]
 }
@@ -316,12 +313,12 @@ test "a honk that a faster tempo catches up with at a cut is still over before t
 test "the rounding of one cut doesn't add to the next" {
   var lake = Lake(tempo: 140)
   for i in 0..96 {
-    _ = listen(edit lake, 12_000 * i - lake.now)
-    pluck_once(edit lake, i / 8)
+    pass(edit lake, 12_000 * i - lake.now)
+    pluck(edit lake, i / 8)
   }
 
   // Each rest is 28 beats, and 12 are kept.
-  twangs = finish(edit lake, 96).filter(cue => cue.sound is :twang(_, _, _))
+  twangs = free_the_rest(edit lake).filter(cue => cue.sound is :twang(_, _, _))
   for i, twang in twangs { expect (140 * twang.time - 12 * 60_000 * i).abs() <= 140 }
 }
 
@@ -334,11 +331,11 @@ test "after the last word, or once night is called, no tempo alters the piece" (
   var lake = Lake()
   for i in 0..96 {
     if moves.get(i) is some(move) {
-      _ = listen(edit lake, Int(move.rest_ms) % 9000)
+      pass(edit lake, Int(move.rest_ms) % 9000)
       if move.choice is some(choice) { lake.set_tempo(choice.tempo) }
     }
 
-    pluck_once(edit lake, i / 8)
+    pluck(edit lake, i / 8)
   }
 
   piece = as_heard(lake.night)
@@ -346,7 +343,7 @@ test "after the last word, or once night is called, no tempo alters the piece" (
   if is_called {
     lake.call_night()
   } else {
-    _ = listen(edit lake, lake.pulse.time_of(ending.last_word()) - lake.now)
+    pass(edit lake, lake.pulse.time_of(ending.last_word()) - lake.now)
   }
 
   lake.set_tempo(tempo)
@@ -358,21 +355,12 @@ test "sunrise comes with the 60th pluck on Thin and the 144th on Thick, and each
   var lake = Lake(thickness: thickness)
   for i in 0..plucks {
     expect lake.night.sunrise() is none
-    _ = listen(edit lake, 200)
-    pluck_once(edit lake, i % 12)
+    pass(edit lake, 200)
+    pluck(edit lake, i % 12)
   }
 
   cues = as_heard(lake.night) else panic("the sun has risen")
   expect lake.night.sunrise() == lake.position() and twangs_in(cues).size == plucks
-}
-
-// Plays the rest of the night in one instant, and returns the whole piece.
-fn free_the_rest(edit lake: Lake) -> List<Cue> {
-  for place in 0..12 {
-    for _ in 0..lake.night.plucks_left(place) { pluck_once(edit lake, place) }
-  }
-
-  cues_of(lake.night) else panic("the sun has risen")
 }
 
 fn drip_times(cues: [Cue]) -> List<Int> {
@@ -383,7 +371,7 @@ test "each twang is saved on the ice that it was played on, even within one inst
   var lake = Lake(thickness: :thin)
   for thickness in [Thickness.thin, :thin, :thin, :thin, :thick, :thick, :usual, :thin] {
     lake.set_thickness(thickness)
-    pluck_once(edit lake, 0)
+    pluck(edit lake, 0)
   }
 
   twangs = free_the_rest(edit lake).filter(cue => cue.sound is :twang(0, _, _))
@@ -394,7 +382,7 @@ test "each twang is saved on the ice that it was played on, even within one inst
 test "the drips that a choice of ice began or stopped are saved as they were heard" {
   (thinned_at, thickened_at, drips) = each((949, 3349, [1200, 2400]), (950, 3350, [2400, 3600]))
   var lake = Lake()
-  for _ in 0..6 { pluck_once(edit lake, 0) }
+  pluck(edit lake, 0, times: 6)
   var heard = lake.advance(thinned_at, :when_called)
   lake.set_thickness(:thin)
   heard.append(lake.advance(thickened_at - thinned_at, :when_called))
@@ -405,13 +393,13 @@ test "the drips that a choice of ice began or stopped are saved as they were hea
 
 test "a bird that never had one pluck left doesn't drip, though it was plucked just after a choice" {
   var lake = Lake(thickness: :thin)
-  for _ in 0..3 { pluck_once(edit lake, 0) }
+  pluck(edit lake, 0, times: 3)
 
   // On Thin, this fourth pluck would have had it drip at 1200.
-  _ = listen(edit lake, 1100)
+  pass(edit lake, 1100)
   lake.set_thickness(:thick)
-  pluck_once(edit lake, 0)
-  _ = listen(edit lake, 3000)
+  pluck(edit lake, 0)
+  pass(edit lake, 3000)
   expect drip_times(free_the_rest(edit lake)) == []
 }
 
@@ -419,11 +407,11 @@ test "ice that's chosen in a shortened rest comes in where it was heard, or else
   // The rest of a minute is cut to 12 seconds, and two more follow it.
   (chosen_at, first_drip) = each((9000, 9600), (30_000, 13_200))
   var lake = Lake()
-  for _ in 0..6 { pluck_once(edit lake, 0) }
-  _ = listen(edit lake, chosen_at)
+  pluck(edit lake, 0, times: 6)
+  pass(edit lake, chosen_at)
   lake.set_thickness(:thin)
-  _ = listen(edit lake, 60_000 - chosen_at)
-  pluck_once(edit lake, 1)
-  _ = listen(edit lake, 2000)
+  pass(edit lake, 60_000 - chosen_at)
+  pluck(edit lake, 1)
+  pass(edit lake, 2000)
   expect drip_times(free_the_rest(edit lake)).first() == first_drip
 }
