@@ -1,11 +1,11 @@
 // These tests use the real speaker, so they also run the synth on the audio thread.
-import test_tabs { css, open_tab }
+import test_tabs { css }
 import ./player { marks_lit, open_lake, tempo_shown }
 
 with test_tabs
 
 test "the page opens at night" {
-  tab = open_tab("/")
+  tab = open_lake()
   expect tab.title() == "Flamingos Until Sunrise"
   sky = tab.color_at(css("#land"), 640.0, 20.0)
   expect sky.a == 255 and sky.r < 60 and sky.b < 90

@@ -1,7 +1,7 @@
 import test_tabs { BrowserTab, css, wait }
 import ./player {
-  SilentSpeaker, bird, free_all, honks, marks_lit, open_lake, open_lake_with, pluck, pluck_at,
-  scheduled, tempo_shown, twangs,
+  SilentSpeaker, bird, free_all, honks, marks_lit, open_lake, pluck, press_at, scheduled,
+  small_window, tempo_shown, twangs,
 }
 import ./rules/voicing { Voicing }
 import ./speaker { Speaker }
@@ -65,8 +65,7 @@ test "starting over refreezes every bird, even one that's being held" {
 
 test "night can return by itself" {
   set_time_limit(180s)
-  tab = open_lake()
-  tab.resize(640, 400)
+  tab = open_lake(size: small_window)
   free_all(tab)
   tab.click("Tune")
   tab.click("By itself")
@@ -85,8 +84,7 @@ test "however night returns, the last piece that reached sunrise can still be sa
     (30s, "Tune, By itself"),
   )
 
-  tab = open_lake()
-  tab.resize(640, 400)
+  tab = open_lake(size: small_window)
   tab.click("Tune")
   expect not tab.is_visible("Save the last piece")
   tab.click("Tune")
@@ -118,8 +116,7 @@ fn press_all_but(tab: BrowserTab, labels: [Str]) {
 
 test "saving the last piece doesn't bring the night back, and nor does any other button" {
   set_time_limit(240s)
-  tab = open_lake()
-  tab.resize(640, 400)
+  tab = open_lake(size: small_window)
   free_all(tab)
   wait(30s)
   tab.click("Save it as a WAV")
@@ -139,10 +136,9 @@ test "saving the last piece doesn't bring the night back, and nor does any other
 test "a tempo reaches the bank on a beat, from Tune or from another tab" {
   set_time_limit(120s)
   is_from_tune = each(true, false)
-  tab = open_lake()
-  tab.resize(640, 400)
+  tab = open_lake(size: small_window)
   tab.click("Tune")
-  pluck_at(tab, "q", [0, 600, 1200, 1800])
+  press_at(tab, "q", [0, 600, 1200, 1800])
   wait(200ms)
   if is_from_tune {
     tab.type("Beats a minute", "150")
@@ -150,7 +146,7 @@ test "a tempo reaches the bank on a beat, from Tune or from another tab" {
     tab.store(:local, "preferences", `{"tempo": 150}`)
   }
 
-  pluck_at(tab, "q", [400, 800, 1200, 1600])
+  press_at(tab, "q", [400, 800, 1200, 1600])
   wait(6s)
   expect honks()[..8] == List.filled_by(8, i => (5600 + 400 * i, 0))
   expect tempo_shown(tab) == "150 beats a minute"
@@ -180,8 +176,7 @@ test "the tempo's slider works by pointer, finger and keyboard, and leaves the b
 
 test "tapping chooses the tempo, and plays no bird" {
   set_time_limit(120s)
-  tab = open_lake()
-  tab.resize(640, 400)
+  tab = open_lake(size: small_window)
   tab.click("Tune")
   var shown = List<Text>()
   for i, gap in [0, 480, 530, 490, 400, 2100, 300, 300, 300, 2001, 1500, 1500, 1500] {
@@ -229,9 +224,7 @@ test "holding Enter on Tap is one tap" {
 
 test "the tick is heard just while it's on" {
   set_time_limit(120s)
-  tab = open_lake()
-  tab.resize(640, 400)
-  tab.set_frame_rate(10)
+  tab = open_lake(size: small_window, frame_rate: 10)
   tab.click("Tune")
   for gap in [1050ms, 1500ms, 1200ms] {
     wait(gap)
@@ -244,10 +237,8 @@ test "the tick is heard just while it's on" {
 
 test "a stored tick keeps the stored tempo until the first stamp, and the bank is in time with it" {
   set_time_limit(120s)
-  tab = open_lake_with(`{"tempo": 120, "is_ticking": true}`)
-  tab.resize(640, 400)
-  tab.set_frame_rate(5)
-  pluck_at(tab, "q", [0, 500, 750, 1000, 1500, 1750, 2000, 2500])
+  tab = open_lake(size: small_window, frame_rate: 5, choices: `{"tempo": 120, "is_ticking": true}`)
+  press_at(tab, "q", [0, 500, 750, 1000, 1500, 1750, 2000, 2500])
   wait(6200ms)
 
   ticks = scheduled().filter(cue => cue.sound is :tick(_))
@@ -260,10 +251,9 @@ test "a stored tick keeps the stored tempo until the first stamp, and the bank i
 test "ice from Tune or from another tab takes effect in this night, and makes no sound" {
   set_time_limit(120s)
   is_from_tune = each(true, false)
-  tab = open_lake()
-  tab.resize(640, 400)
+  tab = open_lake(size: small_window)
   tab.click("Tune")
-  pluck_at(tab, "q", List.filled_by(8, i => 300 * i))
+  press_at(tab, "q", List.filled_by(8, i => 300 * i))
   pluck(tab, "w", 3)
   sent = Speaker.send.calls.size
   if is_from_tune {
@@ -284,8 +274,7 @@ test "ice from Tune or from another tab takes effect in this night, and makes no
 }
 
 test "a bird that has had more plucks than thinner ice takes shows one, drips, and takes one" {
-  tab = open_lake()
-  tab.resize(640, 400)
+  tab = open_lake(size: small_window)
   pluck(tab, "q", 6)
   pluck(tab, "w", 3)
   tab.click("Tune")
@@ -302,9 +291,11 @@ test "a bird that has had more plucks than thinner ice takes shows one, drips, a
 }
 
 test "the synth is told the time every 60 ms, with the tick on or off" {
-  tab = open_lake_with(each(`{"is_ticking": true}`, `{"is_ticking": false}`))
-  tab.resize(640, 400)
-  tab.set_frame_rate(50)
+  tab = open_lake(
+    size: small_window,
+    frame_rate: 50,
+    choices: each(`{"is_ticking": true}`, `{"is_ticking": false}`),
+  )
   sent = Speaker.send.calls.size
   wait(500ms)
   var times = List<Int>()

@@ -1,5 +1,5 @@
 import test_tabs { BoundingBox, BrowserTab, css, wait }
-import ./player { SilentSpeaker, bird, marks_lit, open_lake, open_lake_with, pluck, twangs }
+import ./player { SilentSpeaker, bird, marks_lit, open_lake, pluck, small_window, twangs }
 import ./speaker { Speaker }
 
 with test_tabs, Speaker = SilentSpeaker {}
@@ -74,9 +74,7 @@ test "a bird that's pulled 600 pixels to the right plays only as it's let go" {
 test "wherever it's pulled in a minute, a bird stays in the hand until it's let go" {
   set_time_limit(240s)
   (by_mouse, by_finger) = each((0, 11), (11, 0))
-  tab = open_lake()
-  tab.set_frame_rate(1)
-  tab.resize(1920, 1200)
+  tab = open_lake(size: (1920, 1200), frame_rate: 1)
   tab.key_down("y")
   tab.point_at(bird(by_mouse), 50.0, 50.0)
   tab.pointer_down()
@@ -122,11 +120,9 @@ test "a click, a tap, Space, Enter and a screen reader each pluck just once" {
 
 test "for 500 ms after the mouse lets a bird go, a bare click plays any bird but that one" {
   set_time_limit(120s)
-  tab = open_lake()
-  tab.resize(640, 400)
 
   // A click is timed by the last frame, so there's one in every millisecond.
-  tab.set_frame_rate(1000)
+  tab = open_lake(size: small_window, frame_rate: 1000)
   tab.click(bird(0))
   wait(499ms)
   for place in [0, 1] { tab.fire_event(bird(place), "click") }
@@ -173,8 +169,7 @@ test "Ctrl+Space, which changes the keyboard's language, doesn't pluck the bird 
 test "any key that plays a bird does so with Shift, and never as part of a shortcut" {
   set_time_limit(120s)
   (modifier, plays) = each(("shift", 1), ("ctrl", 0), ("alt", 0), ("meta", 0), ("ctrl+shift", 0))
-  tab = open_lake()
-  tab.resize(640, 400)
+  tab = open_lake(size: small_window)
   for i, key in "space enter q w e r t y u i o p [ ]".words().list() {
     tab.press_in(bird(i % 12), "{modifier}+{key}")
     expect twangs().size == plays * (i + 1) and tab.count(css(".held")) == 0
@@ -185,7 +180,7 @@ test "any key that plays a bird does so with Shift, and never as part of a short
 
 test "on Thick, a bird's twelve marks are apart, and well clear of its neighbours', on any screen" {
   set_time_limit(120s)
-  tab = open_lake_with(`{"thickness": "thick"}`)
+  tab = open_lake(choices: `{"thickness": "thick"}`)
   for (width, height) in [
     (320, 480), (320, 568), (390, 844), (568, 320), (1024, 768), (1280, 720),
   ] {
@@ -234,7 +229,7 @@ fn expect_countable(tab: BrowserTab, count: Int) {
 test "in a small, squarish window, a bird's marks can be counted on any ice" {
   set_time_limit(120s)
   (ice, count) = each(("thin", 5), ("usual", 8), ("thick", 12))
-  tab = open_lake_with("\{\"thickness\": \"{ice}\"}")
+  tab = open_lake(choices: "\{\"thickness\": \"{ice}\"}")
   for (width, height) in [(320, 320), (320, 350), (360, 380), (412, 420), (480, 320), (500, 500)] {
     tab.resize(width, height)
     expect_countable(tab, count)
@@ -243,8 +238,7 @@ test "in a small, squarish window, a bird's marks can be counted on any ice" {
 
 test "at 360 by 380, the marks are in rows of three and two, two rows of four, or three of four" {
   (ice, rows) = each(("thin", "3 2"), ("usual", "4 4"), ("thick", "4 4 4"))
-  tab = open_lake_with("\{\"thickness\": \"{ice}\"}")
-  tab.resize(360, 380)
+  tab = open_lake(size: (360, 380), choices: "\{\"thickness\": \"{ice}\"}")
   for place in 0..12 {
     tops = tab.bounding_boxes(css("#bird-{place} i")).map(mark => mark.y.to_int_clamped())
     var counts = Map<Int, Int>()
@@ -256,7 +250,7 @@ test "at 360 by 380, the marks are in rows of three and two, two rows of four, o
 test "in any window from 320 by 320, the marks can be counted, even under the longest caption" {
   set_time_limit(240s)
   (ice, count) = each(("thin", 5), ("usual", 8), ("thick", 12))
-  tab = open_lake_with("\{\"thickness\": \"{ice}\"}")
+  tab = open_lake(choices: "\{\"thickness\": \"{ice}\"}")
   pluck(tab, "q", count)
   expect tab.has_text(css(".caption"), "It mutters what you last played on it.")
 

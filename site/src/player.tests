@@ -1,5 +1,5 @@
 // Ways for a page test to play the birds, and to hear what the page asks for.
-import test_tabs { BrowserTab, css, open_blank_tab, open_tab, wait }
+import test_tabs { BrowserTab, css, open_blank_tab, wait }
 import ./audio/synth { Request }
 import ./rules/cue { Cue }
 import ./speaker { Speaker }
@@ -12,22 +12,34 @@ pub SilentSpeaker is Speaker {
   fn is_awake(self) -> Bool { true }
 }
 
-// Painting is most of what a test costs, so this asks for few frames.
-pub fn open_lake() -> BrowserTab {
-  tab = open_tab("/")
-  tab.set_frame_rate(2)
+// Painting is most of what a test costs. So a lake has few frames unless a test asks for more, and
+// a long test that doesn't look at the picture uses this window.
+pub const small_window = (640, 400)
+
+// `choices` is the JSON that an earlier visit left in the browser.
+pub fn open_lake(
+  size: (Int, Int) = (1280, 800),
+  frame_rate: Int = 2,
+  choices: Str? = none,
+  has_touch: Bool = false,
+) -> BrowserTab {
+  tab = open_blank_tab()
+  if choices is some(stored) { tab.store(:local, "preferences", stored) }
+  if has_touch { tab.add_touch_screen() }
+  tab.resize(size.0, size.1)
+  tab.visit("/")
+  tab.set_frame_rate(frame_rate)
   tab
+}
+
+// Opens Tune, presses these buttons and closes it again.
+pub fn tune(tab: BrowserTab, buttons: [Str]) {
+  tab.click("Tune")
+  for button in buttons { tab.click(button) }
+  tab.click("Tune")
 }
 
 pub fn bird(place: Int) -> Text { css("#bird-{place}") }
-
-pub fn open_lake_with(choices: Str) -> BrowserTab {
-  tab = open_blank_tab()
-  tab.store(:local, "preferences", choices)
-  tab.visit("/")
-  tab.set_frame_rate(2)
-  tab
-}
 
 pub fn tempo_shown(tab: BrowserTab) -> Text { tab.texts(css(".tempo legend span")).join("") }
 
@@ -68,6 +80,16 @@ pub fn scheduled() -> List<Cue> {
   found
 }
 
+// How early each of the accompaniment's sounds has been sent. The synth drops one that's late.
+pub fn leads_ms() -> List<Int> {
+  var leads = List<Int>()
+  for call in Speaker.send.calls {
+    if call.args.request is :schedule(cues, now) { leads.append(cues.map(cue => cue.time - now)) }
+  }
+
+  leads
+}
+
 // Each honk so far, as its time and its place.
 pub fn honks() -> List<(Int, Int)> {
   var found = List<(Int, Int)>()
@@ -78,8 +100,8 @@ pub fn honks() -> List<(Int, Int)> {
   found
 }
 
-// Plucks a bird at each of these times, counted from now.
-pub fn pluck_at(tab: BrowserTab, key: Str, times: [Int]) {
+// Presses a key at each of these times, counted from now.
+pub fn press_at(tab: BrowserTab, key: Str, times: [Int]) {
   var now = 0
   for time in times {
     wait(Duration.from_ms(time - now))

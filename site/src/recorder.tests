@@ -1,20 +1,15 @@
 import test_tabs { BrowserTab, css, wait }
 import ./audio/ear { amplitude_at, between, cents_off, left_of, loudness }
-import ./player { SilentSpeaker, free_all, marks_lit, open_lake, open_lake_with, pluck, pluck_at }
+import ./player {
+  SilentSpeaker, free_all, marks_lit, open_lake, pluck, press_at, small_window, tune,
+}
 import ./speaker { Speaker }
 
 with test_tabs, Speaker = SilentSpeaker {}
 
-fn tune(tab: BrowserTab, buttons: [Str]) {
-  tab.click("Tune")
-  for button in buttons { tab.click(button) }
-  tab.click("Tune")
-}
-
 test "a piece has the scales that it was played in, and later choices don't change its file" {
   set_time_limit(240s)
-  tab = open_lake()
-  tab.resize(640, 400)
+  tab = open_lake(size: small_window)
   tab.press("e")
   wait(5s)
   tune(tab, ["Frost"])
@@ -40,11 +35,10 @@ test "a piece that's played while muted is saved as the very same file" {
   set_time_limit(240s)
   var files = List<List<u8>>()
   for is_muted in [false, true] {
-    tab = open_lake()
-    tab.resize(640, 400)
+    tab = open_lake(size: small_window)
     if is_muted { tab.click("Mute") }
     for key in "q w e r t y u i o p [ ]".words() {
-      pluck_at(tab, key, List.filled_by(8, i => 150 + 150 * i))
+      press_at(tab, key, List.filled_by(8, i => 150 + 150 * i))
     }
 
     wait(24s)
@@ -65,8 +59,7 @@ test "whenever a choice is made, the file has it in just the sounds that were he
   set_time_limit(240s)
   occasion =
     each(Occasion.from_another_tab, Occasion.once_night_is_called, Occasion.after_the_last_word)
-  tab = open_lake()
-  tab.resize(640, 400)
+  tab = open_lake(size: small_window)
 
   // A choice comes between two plucks in one instant. The fifth bird is B in Lagoon and B♭ in
   // Frost, and the third is F♯ in Lagoon, F in Frost and G in Midnight.
@@ -111,9 +104,8 @@ test "whenever a choice is made, the file has it in just the sounds that were he
 
 test "a piece has its tempo and no ticks, and a later tempo doesn't change its file" {
   set_time_limit(240s)
-  tab = open_lake_with(`{"tempo": 60, "is_ticking": true}`)
-  tab.resize(640, 400)
-  pluck_at(tab, "q", [0, 20_000, 42_000])
+  tab = open_lake(size: small_window, choices: `{"tempo": 60, "is_ticking": true}`)
+  press_at(tab, "q", [0, 20_000, 42_000])
   free_all(tab)
   wait(41s)
   tab.click("Save it as a WAV")
@@ -135,8 +127,7 @@ test "a piece has its tempo and no ticks, and a later tempo doesn't change its f
 
 test "ice that's chosen in the morning leaves the birds and the file alone, and is for the next night" {
   set_time_limit(240s)
-  tab = open_lake()
-  tab.resize(640, 400)
+  tab = open_lake(size: small_window)
   free_all(tab)
   wait(24s)
   tab.click("Save it as a WAV")

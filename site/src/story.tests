@@ -1,6 +1,8 @@
 import test_tabs { BrowserTab, css, role, wait }
 import ./audio/ear { amplitude_at, between, cents_off, left_of, strongest_overtone }
-import ./player { SilentSpeaker, free_all, honks, open_lake, pluck, twangs }
+import ./player {
+  SilentSpeaker, free_all, honks, leads_ms, open_lake, pluck, scheduled, small_window, tune, twangs,
+}
 import ./speaker { Speaker }
 
 with test_tabs, Speaker = SilentSpeaker {}
@@ -42,26 +44,18 @@ test "a bird honks back the rhythm that was last tapped on its key, every two ba
 }
 
 test "a bird with one pluck left drips, and each drip is sent early with the lake's time" {
-  tab = open_lake()
-  tab.resize(640, 400)
+  tab = open_lake(size: small_window)
   pluck(tab, "t", 7)
   tab.set_frame_rate(10)
   wait(3600ms)
 
-  var leads = List<Int>()
-  for call in Speaker.send.calls {
-    :schedule(cues, now) = call.args.request else continue
-    expect cues.all(cue => cue.sound == :drip(4))
-    leads.append(cues.map(cue => cue.time - now))
-  }
-
-  expect leads.size == 3 and leads.all(ms => 90 < ms <= 250)
+  expect scheduled().all(cue => cue.sound == :drip(4))
+  expect leads_ms().size == 3 and leads_ms().all(ms => 90 < ms <= 250)
 }
 
 test "the night waits while its tab is hidden, so that nobody misses the ending" {
   set_time_limit(120s)
-  tab = open_lake()
-  tab.resize(640, 400)
+  tab = open_lake(size: small_window)
   free_all(tab)
   tab.hide()
   wait(5m)
@@ -82,21 +76,9 @@ test "a choice that comes from another tab doesn't move a hidden tab's night on"
   expect tab.texts(css("#bird-2 .note")) == ["G"] and leads_ms() == []
 }
 
-// How early each of the accompaniment's sounds has been sent. The synth drops one that's late.
-fn leads_ms() -> List<Int> {
-  var leads = List<Int>()
-  for call in Speaker.send.calls {
-    if call.args.request is :schedule(cues, now) { leads.append(cues.map(cue => cue.time - now)) }
-  }
-
-  leads
-}
-
 test "a tab that's hidden as the last ankle comes free still gets the sun's chord" {
   set_time_limit(120s)
-  tab = open_lake()
-  tab.resize(640, 400)
-  tab.set_frame_rate(10)
+  tab = open_lake(size: small_window, frame_rate: 10)
   free_all(tab)
   tab.hide()
   wait(5m)
@@ -107,9 +89,7 @@ test "a tab that's hidden as the last ankle comes free still gets the sun's chor
 
 test "whenever a tab is hidden, and for however long, all of the music is sent in time" {
   set_time_limit(120s)
-  tab = open_lake()
-  tab.resize(640, 400)
-  tab.set_frame_rate(10)
+  tab = open_lake(size: small_window, frame_rate: 10)
   free_all(tab)
 
   // It's hidden after each half second, from sunrise until after the last word.
@@ -159,10 +139,8 @@ test "a whole night ends in sunrise and silence, can be saved, and gives way to 
 
 test "a piece is saved in the scale and the voices that were chosen before it began" {
   set_time_limit(240s)
-  tab = open_lake()
-  tab.resize(640, 400)
-
-  for button in ["Tune", "Midnight", "Neon tube", "Bassoon", "Tune"] { tab.click(button) }
+  tab = open_lake(size: small_window)
+  tune(tab, ["Midnight", "Neon tube", "Bassoon"])
 
   // The third bird starts alone, and has the last word. It's F♯ in Lagoon, and G in Midnight.
   tab.press("e")
@@ -190,9 +168,8 @@ test "a piece is saved in the scale and the voices that were chosen before it be
 test "on Thin the 60th pluck frees the last ankle, and on Thick the 144th" {
   set_time_limit(120s)
   (ice, plucks) = each(("Thin", 5), ("Thick", 12))
-  tab = open_lake()
-  tab.resize(640, 400)
-  for button in ["Tune", ice, "Tune"] { tab.click(button) }
+  tab = open_lake(size: small_window)
+  tune(tab, [ice])
   free_all(tab, but: "y", plucks: plucks)
   pluck(tab, "y", plucks - 1)
   expect caption(tab) == "11 on the bank. 1 ankle until sunrise."

@@ -1,17 +1,8 @@
-import test_tabs { BrowserTab, css, open_blank_tab, wait }
-import ./player { SilentSpeaker, bird, marks_lit, pluck, twangs }
+import test_tabs { BrowserTab, css, wait }
+import ./player { SilentSpeaker, bird, marks_lit, open_lake, pluck, twangs }
 import ./speaker { Speaker }
 
 with test_tabs, Speaker = SilentSpeaker {}
-
-fn open_touch_screen(width: Int, height: Int) -> BrowserTab {
-  tab = open_blank_tab()
-  tab.add_touch_screen()
-  tab.resize(width, height)
-  tab.visit("/")
-  tab.set_frame_rate(2)
-  tab
-}
 
 fn is_tune_open(tab: BrowserTab) -> Bool { tab.count(css(".choices")) == 1 }
 
@@ -22,7 +13,7 @@ fn tap_feet(tab: BrowserTab, place: Int) {
 }
 
 test "the tap that closes Tune doesn't free the bird under it, and the next one does" {
-  tab = open_touch_screen(390, 844)
+  tab = open_lake(size: (390, 844), has_touch: true)
   for _ in 0..4 { tab.tap(bird(3)) }
   tab.tap("Tune")
   tab.tap("Thin")
@@ -43,7 +34,7 @@ type Gesture = tap | hold | slide | canceled
 test "wherever and however a touch begins outside Tune, it only closes it" {
   set_time_limit(240s)
   (width, height) = each((390, 844), (667, 375))
-  tab = open_touch_screen(width, height)
+  tab = open_lake(size: (width, height), has_touch: true)
   pluck(tab, "q", 8)
   pluck(tab, "w", 7)
   (sounds, marks) = (sounds_played(), marks_lit(tab))
@@ -70,7 +61,7 @@ test "wherever and however a touch begins outside Tune, it only closes it" {
 }
 
 test "while the touch that closed Tune is down, fingers, the mouse and a screen reader all play" {
-  tab = open_touch_screen(1280, 720)
+  tab = open_lake(size: (1280, 720), has_touch: true)
   tab.tap("Tune")
   tab.finger_down(bird(0), 50.0, 50.0, finger: 2)
   tab.fire_event(bird(3), "click")
@@ -82,7 +73,7 @@ test "while the touch that closed Tune is down, fingers, the mouse and a screen 
 }
 
 test "a screen reader plays again soon after a touch has closed Tune" {
-  tab = open_touch_screen(1280, 720)
+  tab = open_lake(size: (1280, 720), has_touch: true)
   tab.tap("Tune")
   tab.tap(bird(0))
   wait(1s)
@@ -92,8 +83,7 @@ test "a screen reader plays again soon after a touch has closed Tune" {
 
 test "a bare click plays nothing for 500 ms after the finger that closed Tune lifts" {
   set_time_limit(120s)
-  tab = open_touch_screen(390, 844)
-  tab.set_frame_rate(1000)
+  tab = open_lake(size: (390, 844), frame_rate: 1000, has_touch: true)
   tab.tap("Tune")
   tab.finger_down(css("main"), 10.0, 100.0)
   tab.finger_up()
@@ -107,7 +97,7 @@ test "a bare click plays nothing for 500 ms after the finger that closed Tune li
 }
 
 test "the touch that closes Tune still works Mute, which a reload forgets" {
-  tab = open_touch_screen(390, 844)
+  tab = open_lake(size: (390, 844), has_touch: true)
   tab.tap("Tune")
   expect is_tune_open(tab)
   tab.tap("Mute")
@@ -117,7 +107,7 @@ test "the touch that closes Tune still works Mute, which a reload forgets" {
 }
 
 test "a finger that was holding a bird before Tune opened still plays it" {
-  tab = open_touch_screen(1280, 720)
+  tab = open_lake(size: (1280, 720), has_touch: true)
   tab.finger_down(bird(0), 50.0, 50.0)
   tab.click("Tune")
   expect is_tune_open(tab)
@@ -126,7 +116,7 @@ test "a finger that was holding a bird before Tune opened still plays it" {
 }
 
 test "keys and the mouse play while Tune is open" {
-  tab = open_touch_screen(1280, 720)
+  tab = open_lake(size: (1280, 720), has_touch: true)
   tab.tap("Tune")
   tab.press("q")
   expect is_tune_open(tab)
@@ -136,7 +126,7 @@ test "keys and the mouse play while Tune is open" {
 
 test "a finger that slides on the lake doesn't stop another from playing" {
   (width, height) = each((390, 844), (1024, 768))
-  tab = open_touch_screen(width, height)
+  tab = open_lake(size: (width, height), has_touch: true)
   last = tab.bounding_box(bird(11))
   (x, y) = (last.x + last.width / 2.0, last.y - 25.0)
   tab.finger_down(css("main"), x, y, finger: 2)
@@ -159,7 +149,7 @@ test "a finger anywhere but on a bird, still or sliding any way, leaves the othe
     (1024, 768, 0.0, -20.0),
   )
 
-  tab = open_touch_screen(width, height)
+  tab = open_lake(size: (width, height), has_touch: true)
   pluck(tab, "]", 8)
 
   // These are the sky, the bank, the lake's edge and the window's foot, and then all of the words.
@@ -190,7 +180,7 @@ test "a finger anywhere but on a bird, still or sliding any way, leaves the othe
 }
 
 test "a finger still scrolls Tune, where it doesn't fit" {
-  tab = open_touch_screen(667, 375)
+  tab = open_lake(size: (667, 375), has_touch: true)
   tab.tap("Tune")
   wait(1s)
   top = tab.bounding_box("Tap").y
