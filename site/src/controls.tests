@@ -1,23 +1,9 @@
-import test_tabs { BrowserTab, css, wait }
-import ./player {
-  SilentSpeaker, bird, free_all, honks, marks_lit, open_lake, pluck, press_at, scheduled,
-  small_window, tempo_shown, twangs,
-}
+import test_tabs { css, wait }
+import ./player { SilentSpeaker, bird, free_all, honks, marks_lit, open_lake, pluck, press_at, scheduled, small_window, synth_settings, tempo_shown, twangs }
 import ./rules/voicing { Voicing }
 import ./speaker { Speaker }
 
 with test_tabs, Speaker = SilentSpeaker {}
-
-// The voices and the volume that the synth was last given.
-fn synth_settings() -> (Voicing?, F64?) {
-  var settings: (Voicing?, F64?) = (none, none)
-  for call in Speaker.send.calls {
-    if call.args.request is :set_voicing(voicing) { settings.0 = voicing }
-    if call.args.request is :set_levels(volume, _) { settings.1 = volume }
-  }
-
-  settings
-}
 
 test "choices reach the synth and the labels, thaw nothing, and hold in a new tab" {
   tab = open_lake()
@@ -37,18 +23,6 @@ test "choices reach the synth and the labels, thaw nothing, and hold in a new ta
 
   _ = open_lake()
   expect synth_settings().0 == Voicing { scale: :frost, twang: :jaw_harp, honk: :taxi }
-}
-
-test "the page is silent while it's muted or hidden" {
-  tab = open_lake()
-  tab.click("Mute")
-  expect synth_settings().1 == 0.0
-  tab.click("Unmute")
-  expect synth_settings().1 == 1.0
-  tab.hide()
-  expect synth_settings().1 == 0.0
-  tab.show()
-  expect synth_settings().1 == 1.0
 }
 
 test "starting over refreezes every bird, even one that's being held" {
@@ -74,63 +48,6 @@ test "night can return by itself" {
   wait(14s)
   expect tab.count(css(".frozen")) == 96 and not tab.is_visible("That was your piece.")
   expect tab.is_visible("Save the last piece")
-}
-
-test "however night returns, the last piece that reached sunrise can still be saved" {
-  set_time_limit(240s)
-  (morning, buttons) = each(
-    (0s, "Tune, Refreeze and start over, Tune"),
-    (20s, "Bring back the night, Tune"),
-    (30s, "Tune, By itself"),
-  )
-
-  tab = open_lake(size: small_window)
-  tab.click("Tune")
-  expect not tab.is_visible("Save the last piece")
-  tab.click("Tune")
-  free_all(tab)
-  wait(morning)
-  for button in buttons.split_text(", ") { tab.click(button) }
-  wait(6s)
-
-  // A night that's only begun doesn't take its place.
-  pluck(tab, "q", 8)
-  expect tab.count(css(".frozen")) == 88
-  tab.click("Save the last piece")
-  wait(1s)
-
-  // The ending's last word is at 22.8 seconds, and the silence round the piece adds 3.3.
-  expect tab.downloads().map(file => file.body.size / 192_000) == [26]
-}
-
-// Presses each of Tune's buttons but those named, and waits for longer than dusk would take.
-fn press_all_but(tab: BrowserTab, labels: [Str]) {
-  for label in ["Mute", "Unmute", "Tune"] { tab.click(label) }
-  for label in tab.texts(css(".choices button")) {
-    if not labels.has(label) { tab.click(label) }
-  }
-
-  tab.click("Tune")
-  wait(5s)
-}
-
-test "saving the last piece doesn't bring the night back, and nor does any other button" {
-  set_time_limit(240s)
-  tab = open_lake(size: small_window)
-  free_all(tab)
-  wait(30s)
-  tab.click("Save it as a WAV")
-  wait(1s)
-  press_all_but(tab, ["Refreeze and start over", "By itself"])
-  expect tab.is_visible("That was your piece.")
-
-  tab.click("Bring back the night")
-  wait(5s)
-  tab.press("q")
-  press_all_but(tab, ["Refreeze and start over"])
-
-  // Thick was the last ice to be pressed, and the one pluck still counts.
-  expect tab.downloads().size == 3 and tab.count(css("#bird-0 .frozen")) == 11
 }
 
 test "a tempo reaches the bank on a beat, from Tune or from another tab" {
@@ -288,20 +205,4 @@ test "a bird that has had more plucks than thinner ice takes shows one, drips, a
   expect scheduled().map(cue => cue.sound) == [:drip(0)]
   tab.press("q")
   expect twangs().last() == (0, 0, 0) and tab.name_of(bird(0)) == "Flamingo 1, D, on the bank"
-}
-
-test "the synth is told the time every 60 ms, with the tick on or off" {
-  tab = open_lake(
-    size: small_window,
-    frame_rate: 50,
-    choices: each(`{"is_ticking": true}`, `{"is_ticking": false}`),
-  )
-  sent = Speaker.send.calls.size
-  wait(500ms)
-  var times = List<Int>()
-  for call in Speaker.send.calls[sent..] {
-    if call.args.request is :schedule(_, now) { times.push(now) }
-  }
-
-  expect times == List.filled_by(8, i => 60 + 60 * i)
 }

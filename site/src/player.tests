@@ -2,6 +2,7 @@
 import test_tabs { BrowserTab, css, open_blank_tab, wait }
 import ./audio/synth { Request }
 import ./rules/cue { Cue }
+import ./rules/voicing { Voicing }
 import ./speaker { Speaker }
 
 pub data SilentSpeaker {}
@@ -41,6 +42,8 @@ pub fn tune(tab: BrowserTab, buttons: [Str]) {
 
 pub fn bird(place: Int) -> Text { css("#bird-{place}") }
 
+pub fn caption(tab: BrowserTab) -> Text { tab.texts(css(".caption")).join("") }
+
 pub fn tempo_shown(tab: BrowserTab) -> Text { tab.texts(css(".tempo legend span")).join("") }
 
 // How many of each bird's marks are lit.
@@ -56,6 +59,17 @@ pub fn free_all(tab: BrowserTab, but: Str = "", plucks: Int = 8) {
   for key in "q w e r t y u i o p [ ]".words() {
     if key != but { pluck(tab, key, plucks) }
   }
+}
+
+// The voices and the volume that the synth was last given.
+pub fn synth_settings() -> (Voicing?, F64?) {
+  var settings: (Voicing?, F64?) = (none, none)
+  for call in Speaker.send.calls {
+    if call.args.request is :set_voicing(voicing) { settings.0 = voicing }
+    if call.args.request is :set_levels(volume, _) { settings.1 = volume }
+  }
+
+  settings
 }
 
 // Each twang so far, as its place, its firmness and its strength.

@@ -1,11 +1,39 @@
 import test_tabs { BrowserTab, css, wait }
-import ./audio/ear { amplitude_at, between, cents_off, left_of, loudness }
+import ./audio/ear { amplitude_at, between, cents_off, left_of, loudness, strongest_overtone }
 import ./player {
   SilentSpeaker, free_all, marks_lit, open_lake, pluck, press_at, small_window, tune,
 }
 import ./speaker { Speaker }
 
 with test_tabs, Speaker = SilentSpeaker {}
+
+test "a piece is saved in the scale and the voices that were chosen before it began" {
+  set_time_limit(240s)
+  tab = open_lake(size: small_window)
+  tune(tab, ["Midnight", "Neon tube", "Bassoon"])
+
+  // The third bird starts alone, and has the last word. It's F♯ in Lagoon, and G in Midnight.
+  tab.press("e")
+  wait(1s)
+  pluck(tab, "e", 7)
+  wait(1s)
+  free_all(tab, but: "e")
+  wait(20s)
+  tab.click("Save it as a WAV")
+  wait(1s)
+
+  [file] = tab.downloads() else panic("there should be one download")
+  left = left_of(file.body)
+  twang = between(left, 300, 800)
+  expect cents_off(twang, 196.0).abs() <= 2
+
+  // Of the twangs, only the neon tube has no octave in it.
+  expect amplitude_at(twang, 392.0) < 0.05 * amplitude_at(twang, 196.0)
+
+  last_word_ms = left.size / 48 - 3000
+  honk = between(left, last_word_ms, last_word_ms + 120)
+  expect cents_off(honk, 196.0).abs() <= 2 and strongest_overtone(honk, 196.0) == 2
+}
 
 test "a piece has the scales that it was played in, and later choices don't change its file" {
   set_time_limit(240s)
@@ -144,4 +172,61 @@ test "ice that's chosen in the morning leaves the birds and the file alone, and 
   tab.click("Bring back the night")
   wait(5s)
   expect marks_lit(tab) == List.filled(12, 12)
+}
+
+test "however night returns, the last piece that reached sunrise can still be saved" {
+  set_time_limit(240s)
+  (morning, buttons) = each(
+    (0s, "Tune, Refreeze and start over, Tune"),
+    (20s, "Bring back the night, Tune"),
+    (30s, "Tune, By itself"),
+  )
+
+  tab = open_lake(size: small_window)
+  tab.click("Tune")
+  expect not tab.is_visible("Save the last piece")
+  tab.click("Tune")
+  free_all(tab)
+  wait(morning)
+  for button in buttons.split_text(", ") { tab.click(button) }
+  wait(6s)
+
+  // A night that's only begun doesn't take its place.
+  pluck(tab, "q", 8)
+  expect tab.count(css(".frozen")) == 88
+  tab.click("Save the last piece")
+  wait(1s)
+
+  // The ending's last word is at 22.8 seconds, and the silence round the piece adds 3.3.
+  expect tab.downloads().map(file => file.body.size / 192_000) == [26]
+}
+
+// Presses each of Tune's buttons but those named, and waits for longer than dusk would take.
+fn press_all_but(tab: BrowserTab, labels: [Str]) {
+  for label in ["Mute", "Unmute", "Tune"] { tab.click(label) }
+  for label in tab.texts(css(".choices button")) {
+    if not labels.has(label) { tab.click(label) }
+  }
+
+  tab.click("Tune")
+  wait(5s)
+}
+
+test "saving the last piece doesn't bring the night back, and nor does any other button" {
+  set_time_limit(240s)
+  tab = open_lake(size: small_window)
+  free_all(tab)
+  wait(30s)
+  tab.click("Save it as a WAV")
+  wait(1s)
+  press_all_but(tab, ["Refreeze and start over", "By itself"])
+  expect tab.is_visible("That was your piece.")
+
+  tab.click("Bring back the night")
+  wait(5s)
+  tab.press("q")
+  press_all_but(tab, ["Refreeze and start over"])
+
+  // Thick was the last ice to be pressed, and the one pluck still counts.
+  expect tab.downloads().size == 3 and tab.count(css("#bird-0 .frozen")) == 11
 }
