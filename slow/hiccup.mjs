@@ -73,17 +73,16 @@ async function playAlong(tempo, errors) {
 }
 
 const files = { "/ear.js": `(${defineEar})()` }
-const withTick = (tempo, steps) => withPage({ prepare: eavesdrop, files }, async page => {
-  await page.evaluate(`localStorage.preferences = '{"tempo": ${tempo}}'
-    window.listen = null
-    location.reload()`)
-  await page.waitFor("Boolean(window.listen)")
-  await page.evaluate("listen()")
-  await page.press("KeyZ", "z")
-  for (const label of ["Tune", "Tick", "Tune"]) await page.click(label)
-  await page.waitFor("ticks.length >= 5")
-  await steps(page)
-})
+function withTick(tempo, steps) {
+  return withPage({ prepare: eavesdrop, choices: { tempo }, files }, async page => {
+    await page.waitFor("Boolean(window.listen)")
+    await page.evaluate("listen()")
+    await page.press("KeyZ", "z")
+    for (const label of ["Tune", "Tick", "Tune"]) await page.click(label)
+    await page.waitFor("ticks.length >= 5")
+    await steps(page)
+  })
+}
 
 const pause = ms => `audio.suspend()
   .then(() => new Promise(resolve => setTimeout(resolve, ${ms})))

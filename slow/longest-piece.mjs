@@ -5,11 +5,9 @@ import assert from "node:assert/strict"
 import { withPage } from "../test/chromium.mjs"
 import { playUntilMorning, save, takeOverClockAndDownloads } from "../test/player.mjs"
 
-await withPage({ prepare: takeOverClockAndDownloads, limitSeconds: 500 }, async page => {
-  await page.evaluate(`localStorage.preferences = '{"tempo": 60, "thickness": "thick"}'
-    window.pass = null
-    location.reload()`)
-  await page.waitFor(`window.pass !== null && document.querySelector(".bird") !== null`)
+const choices = { tempo: 60, thickness: "thick" }
+
+await withPage({ prepare: takeOverClockAndDownloads, choices, limitSeconds: 500 }, async page => {
   await playUntilMorning(page, 20_999, 40_000, 12)
   const began = Date.now()
   await save(page)

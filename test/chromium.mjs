@@ -37,8 +37,9 @@ function commander(browser) {
   })
 }
 
-// `prepare` is a function to run in the page before it loads.
-async function openPage(send, { prepare = () => {}, isReachable = () => true, files = {} }) {
+// `prepare` is a function to run in the page before it loads, and `choices` are what an earlier
+// visit left in the browser.
+async function openPage(send, { prepare, choices, isReachable = () => true, files = {} }) {
   const { targetId } = await send("Target.createTarget", { url: "about:blank" })
   const { sessionId } = await send("Target.attachToTarget", { targetId, flatten: true })
   const command = (method, params) => send(method, params, sessionId)
@@ -114,7 +115,9 @@ async function openPage(send, { prepare = () => {}, isReachable = () => true, fi
   }
 
   await command("Page.enable")
-  await command("Page.addScriptToEvaluateOnNewDocument", { source: `(${prepare})()` })
+  const runFirst = source => command("Page.addScriptToEvaluateOnNewDocument", { source })
+  if (choices) await runFirst(`localStorage.preferences ??= '${JSON.stringify(choices)}'`)
+  if (prepare) await runFirst(`(${prepare})()`)
   await command("Page.navigate", { url: await serveSite(isReachable, files) })
   await page.waitFor("document.querySelectorAll('.bird').length === 12")
   return page

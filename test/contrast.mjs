@@ -1,11 +1,11 @@
 #!/usr/bin/env node
 // A page test can't force colors, so this looks at the built page in both high-contrast themes.
 import assert from "node:assert/strict"
+import { boxesOf, middleOf } from "./boxes.mjs"
 import { withPage } from "./chromium.mjs"
-import { boxesOf, contrast, range, settle, takePicture } from "./picture.mjs"
+import { contrast, range, settle, takePicture } from "./picture.mjs"
 import { takeOverClockAndDownloads } from "./player.mjs"
 
-const middleOf = box => ({ x: box.left + box.width / 2, y: box.top + box.height / 2 })
 const spreadOf = luminances => contrast(Math.max(...luminances), Math.min(...luminances))
 
 const inset = ({ left, right, top, bottom }, across, down) =>

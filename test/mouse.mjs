@@ -2,12 +2,8 @@
 // A page test can hold only the mouse's main button, so this plays the built page with the others.
 import assert from "node:assert/strict"
 import { setTimeout as sleep } from "node:timers/promises"
+import { birdBoxes, middleOf } from "./boxes.mjs"
 import { withPage } from "./chromium.mjs"
-
-const middleOf = (page, place) => page.evaluate(`{
-  const box = document.querySelector("#bird-${place}").getBoundingClientRect();
-  ({ x: box.x + box.width / 2, y: box.y + box.height / 2 })
-}`)
 
 // How many birds are held in the next frame, and how many plucks there have been.
 const lookAt = page => page.evaluate(`new Promise(requestAnimationFrame).then(() => ({
@@ -16,7 +12,8 @@ const lookAt = page => page.evaluate(`new Promise(requestAnimationFrame).then(()
 }))`)
 
 await withPage({}, async page => {
-  await page.moveMouse(await middleOf(page, 0))
+  const [first] = await birdBoxes(page)
+  await page.moveMouse(middleOf(first))
   for (const button of ["left", "right", "left"]) await page.toggleButton(button)
   assert.deepEqual(await lookAt(page), { held: 0, plucks: 1 })
 
@@ -36,13 +33,14 @@ function countMenus() {
 
 // The main button always goes down on a bird. The rest happens there, on another or in the sky.
 await withPage({ prepare: countMenus }, async page => {
-  const spots = [await middleOf(page, 0), await middleOf(page, 11), { x: 300, y: 100 }]
+  const birds = (await birdBoxes(page)).map(middleOf)
+  const spots = [birds[0], birds[11], { x: 300, y: 100 }]
   const expected = { held: 0, plucks: 0 }
   for (const [place, spot] of spots.entries()) {
     for (const [i, button] of walk.entries()) {
       const step = `bird ${place}, step ${i}, ${button}`
       const isGrab = button === "left" && !expected.held
-      await page.moveMouse(isGrab ? await middleOf(page, place) : spot)
+      await page.moveMouse(isGrab ? birds[place] : spot)
       assert.deepEqual(await lookAt(page), expected, `moving to ${step}`)
 
       await page.evaluate("menus = 0")

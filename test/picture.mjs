@@ -24,10 +24,6 @@ export async function takePicture(page) {
   return points => page.evaluate(`(${luminancesIn})("${png}", ${JSON.stringify(points)})`)
 }
 
-export const boxesOf = (page, selector) => page.evaluate(
-  `[...document.querySelectorAll("${selector}")].map(it => it.getBoundingClientRect().toJSON())`,
-)
-
 export const range = (from, to) =>
   Array.from({ length: Math.floor(to - from) }, (_, i) => from + i)
 export const contrast = (light, dark) => (light + 0.05) / (dark + 0.05)

@@ -1,8 +1,9 @@
 #!/usr/bin/env node
 // A page test can't compare whole pictures, so this watches the built page's drizzle.
 import assert from "node:assert/strict"
+import { birdBoxes } from "./boxes.mjs"
 import { withPage } from "./chromium.mjs"
-import { boxesOf, settle } from "./picture.mjs"
+import { settle } from "./picture.mjs"
 import { takeOverClockAndDownloads } from "./player.mjs"
 
 // This runs in the page. It finds the middle of a bird's paint, and leaves out the faint drizzle.
@@ -26,7 +27,7 @@ for (const isReduced of [true, false]) {
     await settle(page)
     assert.equal(await page.screenshot() === before, isReduced, `the pictures ${when}`)
 
-    const [box] = await boxesOf(page, "#bird-0")
+    const [box] = await birdBoxes(page)
     const lean = () => page.evaluate(`(${middleOfPaint})(${JSON.stringify(box)})`)
     const upright = await lean()
     await page.together("keyDown", ["KeyQ"])

@@ -1,8 +1,9 @@
 #!/usr/bin/env node
 // A page test sees only a canvas's own colors, so this looks at the morning with all that's over it.
 import assert from "node:assert/strict"
+import { boxesOf } from "./boxes.mjs"
 import { withPage } from "./chromium.mjs"
-import { boxesOf, contrast, range, takePicture } from "./picture.mjs"
+import { contrast, range, takePicture } from "./picture.mjs"
 import { playUntilMorning, takeOverClockAndDownloads } from "./player.mjs"
 
 const lightness = luminance => 116 * Math.cbrt(luminance) - 16

@@ -2,12 +2,8 @@
 // Tries the touches that a page test can't make, in the built page.
 import assert from "node:assert/strict"
 import { setTimeout as sleep } from "node:timers/promises"
+import { birdBoxes, middleOf } from "./boxes.mjs"
 import { withPage } from "./chromium.mjs"
-
-const feetOf = (page, place) => page.evaluate(`{
-  const box = document.querySelector("#bird-${place}").getBoundingClientRect();
-  ({ x: box.x + box.width / 2, y: box.bottom - 20 })
-}`)
 
 async function tap(page, points) {
   await page.touch("touchStart", points)
@@ -16,8 +12,8 @@ async function tap(page, points) {
 
 // Each has the plucks that it makes while Tune is closed.
 const touches = [
-  ["two fingers at once", 2, async page => tap(page, [await feetOf(page, 0), await feetOf(page, 1)])],
-  ["a pen", 1, async page => page.tapWithPen(await feetOf(page, 2))],
+  ["two fingers at once", 2, (page, feet) => tap(page, [feet[0], feet[1]])],
+  ["a pen", 1, (page, feet) => page.tapWithPen(feet[2])],
   ["a near miss, whose click a browser may give to the bird", 1, async page => {
     await page.evaluate(`addEventListener("pointerup", () => {
       document.querySelector("#bird-3").click()
@@ -30,17 +26,18 @@ const touches = [
 await withPage({}, async page => {
   await page.resize(390, 844)
   await page.waitFor(`document.querySelector("#land").width === 390`)
+  const feet = (await birdBoxes(page)).map(box => ({ ...middleOf(box), y: box.bottom - 20 }))
   const plucks = `96 - document.querySelectorAll(".frozen").length`
   let expected = 0
   for (const [name, count, touch] of touches) {
     await page.click("Tune")
     await page.waitFor(`document.querySelector(".choices") !== null`)
-    await touch(page)
+    await touch(page, feet)
     await page.waitFor(`document.querySelector(".choices") === null`)
     await sleep(1000)
     assert.equal(await page.evaluate(plucks), expected, name)
 
-    await touch(page)
+    await touch(page, feet)
     expected += count
     await page.waitFor(`${plucks} === ${expected}`)
   }
