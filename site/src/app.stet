@@ -2,6 +2,7 @@
 import ./controls { Controls }
 import ./flock { Flock }
 import ./keyboard
+import ./pointer
 import ./rules/lake { Lake }
 import ./rules/night { Night }
 import ./rules/performance
@@ -16,7 +17,11 @@ with Speaker = BrowserSpeaker {}
 // Only playing thaws a bird, so no timer, frame or choice may let one go.
 claim never uses Night.pluck except [Lake.release, performance.replay]
 claim never uses Lake.release except [session.release]
-claim never uses session.release except [keyboard.let_go, flock.Bird]
+claim never uses session.release except [keyboard.let_go, pointer.let_go, pointer.click]
+
+// A pointer plays only by letting go of its main button, or by a click, and only on a bird.
+claim never uses pointer.let_go except [flock.Bird]
+claim never uses pointer.click except [flock.Bird]
 
 // Nor may any of those undo the playing. Night is called by two buttons, or by the lake's own rule.
 claim never uses Lake.call_night except [session.call_night, Lake.advance]

@@ -1,4 +1,5 @@
 // The buttons in the corner, and the choices behind them.
+import browser
 import icons { Icon }
 import widgets/floating
 import widgets/menus
@@ -17,6 +18,10 @@ import ./session
 import ./speaker { Speaker }
 
 var taps = Taps()
+var tune_button: HTMLElement? = none
+
+// The popover keeps its own state, and shows it on its button.
+pub fn is_tune_open() -> Bool { @tune_button?.get_attribute("aria-expanded") == "true" }
 
 pub view Controls() {
   <button
@@ -31,6 +36,7 @@ pub view Controls() {
     popup_label="Choices"
     popup_class="choices"
     placement={floating.Placement { align: :end }}
+    on.mount={@tune_button = element}
   >
     view label() { <Icon name={icons.sliders_horizontal}/>"Tune" }
     <Choices/>

@@ -1,5 +1,8 @@
 import test_tabs { css, wait }
-import ./player { SilentSpeaker, bird, free_all, honks, marks_lit, open_lake, pluck, press_at, scheduled, small_window, synth_settings, tempo_shown, twangs }
+import ./player {
+  SilentSpeaker, bird, free_all, honks, marks_lit, open_lake, pluck, press_at, scheduled,
+  small_window, synth_settings, tempo_shown, twangs,
+}
 import ./rules/voicing { Voicing }
 import ./speaker { Speaker }
 

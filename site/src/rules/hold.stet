@@ -2,7 +2,7 @@
 import ./flamingo { Strength }
 
 // A key is named by its position on the keyboard, and a pointer by the browser's number for it.
-pub type Hand = key(code: Text) | pointer(id: Int)
+pub type Hand = key(code: Text) | pointer(id: Int) | screen_reader
 
 // `pull` is how far a pointer has dragged, where 1 is a full bend and a negative pull is backward.
 pub data Hold { hand: Hand, since: Int, pull: F64 = 0.0 }
@@ -15,7 +15,7 @@ pub fn Hold.bend(self, now: Int) -> F64 {
   slack = 1.0 - (F64(now - @since) / full_bend_ms).clamp(0.0, 1.0)
   drawn = 1.0 - slack * slack
   match @hand {
-    :key(_) => -drawn
+    :key(_) | :screen_reader => -drawn
     :pointer(_) => (@pull - 0.3 * drawn).clamp(-1.0, 1.0)
   }
 }
