@@ -7,7 +7,7 @@ const shift = 8
 
 // Each bird's label, and then how many plucks it has left.
 const row = `[...document.querySelectorAll(".bird")]
-  .map(bird => bird.querySelector("kbd").textContent + bird.querySelectorAll(".frozen").length)
+  .map(bird => bird.querySelector("kbd").textContent + bird.querySelectorAll(".lit").length)
   .join(" ")`
 
 await withPage({}, async page => {

@@ -8,7 +8,7 @@ import { withPage } from "./chromium.mjs"
 // How many birds are held in the next frame, and how many plucks there have been.
 const lookAt = page => page.evaluate(`new Promise(requestAnimationFrame).then(() => ({
   held: document.querySelectorAll(".held").length,
-  plucks: 96 - document.querySelectorAll(".frozen").length,
+  plucks: 96 - document.querySelectorAll(".lit").length,
 }))`)
 
 await withPage({}, async page => {
@@ -56,7 +56,7 @@ await withPage({ prepare: countMenus }, async page => {
       if (expected.held) assert.equal(await page.evaluate("menus"), 0, `a menu at ${step}`)
     }
 
-    const plucksLeft = `document.querySelectorAll("#bird-${place} .frozen").length`
+    const plucksLeft = `document.querySelectorAll("#bird-${place} .lit").length`
     assert.equal(await page.evaluate(plucksLeft), 4)
   }
 })

@@ -30,7 +30,7 @@ await withPage({ isReachable, prepare: takeOverClockAndDownloads }, async page =
 
   await playUntilMorning(page, 0)
   await page.evaluate(`document.querySelector(".morning .primary").click(); pass(6000)`)
-  await page.waitFor(`document.querySelectorAll(".frozen").length === 96`)
+  await page.waitFor(`document.querySelectorAll(".lit").length === 96`)
   assert.equal(await page.evaluate("framesWithout"), 0)
 })
 
@@ -41,7 +41,7 @@ for (const [name, fault] of Object.entries(faults)) {
 
     // The birds can still be played.
     await page.press("KeyQ", "q")
-    await page.waitFor(`document.querySelectorAll(".frozen").length === 95 && ${isNoticeShown}`)
+    await page.waitFor(`document.querySelectorAll(".lit").length === 95 && ${isNoticeShown}`)
 
     for (let pluck = 2; pluck <= 8; pluck++) await page.press("KeyQ", "q")
     await page.waitFor(`document.querySelectorAll(".free").length === 1 && ${isNoticeShown}`)

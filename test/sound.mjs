@@ -71,7 +71,7 @@ const earlySounds = {
   "a bird's whole thaw, and the chimes that are sent ahead as it refreezes": async page => {
     for (let pluck = 1; pluck <= 9; pluck++) await page.press("KeyQ", "q")
     for (const label of ["Tune", "Refreeze and start over"]) await page.click(label)
-    await page.waitFor(`document.querySelectorAll(".frozen").length === 96`)
+    await page.waitFor(`document.querySelectorAll(".lit").length === 96`)
   },
 }
 

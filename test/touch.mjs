@@ -27,7 +27,7 @@ await withPage({}, async page => {
   await page.resize(390, 844)
   await page.waitFor(`document.querySelector("#land").width === 390`)
   const feet = (await birdBoxes(page)).map(box => ({ ...middleOf(box), y: box.bottom - 20 }))
-  const plucks = `96 - document.querySelectorAll(".frozen").length`
+  const plucks = `96 - document.querySelectorAll(".lit").length`
   let expected = 0
   for (const [name, count, touch] of touches) {
     await page.click("Tune")

@@ -129,9 +129,9 @@ view TempoChoices() {
 }
 
 view StartOverButton() {
-  live is_frozen = session.lake.dusk is not none or session.night.is_untouched()
+  live can_start_over = session.lake.dusk is none and not session.night.is_untouched()
 
-  <button class="command" disabled={@is_frozen} on.click={start_over()}>
+  <button class="command" disabled={not @can_start_over} on.click={start_over()}>
     <Icon name={icons.snowflake}/>"Refreeze and start over"
   </button>
 }

@@ -22,7 +22,7 @@ test "choices reach the synth and the labels, thaw nothing, and hold in a new ta
   expect tab.texts(css("[aria-pressed=true]"))
     == ["Usual", "Frost", "Jaw harp", "Taxi", "When I call it"]
   expect tab.texts(css(".bird .note")).join(" ") == "D E F A B♭ D E F A B♭ D E"
-  expect tab.count(css(".frozen")) == 96
+  expect tab.count(css(".lit")) == 96
 
   _ = open_lake()
   expect synth_settings().0 == Voicing { scale: :frost, twang: :jaw_harp, honk: :taxi }
@@ -37,7 +37,7 @@ test "starting over refreezes every bird, even one that's being held" {
   tab.click("Refreeze and start over")
   wait(5s)
   tab.key_up("w")
-  expect twangs().size == 8 and tab.count(css(".frozen")) == 96 and tab.count(css(".stars")) == 0
+  expect twangs().size == 8 and tab.count(css(".lit")) == 96 and tab.count(css(".stars")) == 0
 }
 
 test "night can return by itself" {
@@ -49,7 +49,7 @@ test "night can return by itself" {
   wait(22s)
   expect tab.is_visible("That was your piece.")
   wait(14s)
-  expect tab.count(css(".frozen")) == 96 and not tab.is_visible("That was your piece.")
+  expect tab.count(css(".lit")) == 96 and not tab.is_visible("That was your piece.")
   expect tab.is_visible("Save the last piece")
 }
 
@@ -112,7 +112,7 @@ test "tapping chooses the tempo, and plays no bird" {
   }
 
   expect shown.join(" ") == "100 100 100 120 127 127 127 127 160 160 160 160 60"
-  expect twangs() == [] and tab.count(css(".frozen")) == 96
+  expect twangs() == [] and tab.count(css(".lit")) == 96
 }
 
 test "taps go on counting while Tune is closed and opened again" {

@@ -52,16 +52,16 @@ kbd {
 
 .note { font: italic 1.15em var(--font-heading); }
 
-.ice { display: grid; }
+.marks { display: grid; }
 
 i {
   border-radius: 1px;
   background: #ffffff1f;
 }
 
-.frozen { background: #a9e4ff; }
+.lit { background: #a9e4ff; }
 
-.loose .frozen {
+.loose .lit {
   background: #ffd37a;
   box-shadow: 0 0 8px 2px #ffd37a;
 }

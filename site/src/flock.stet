@@ -5,7 +5,7 @@ import ./pointer
 import ./preferences
 import ./rules/night { Night }
 import ./rules/scale { Place, flock_size }
-import ./rules/thickness { ice_with }
+import ./rules/thickness { thaw_stage_at }
 import ./screen
 import ./session
 
@@ -50,19 +50,19 @@ view Marks(count: Int, lit: Int) {
   live grid = screen.stage.mark_grid(count)
 
   <span
-    class="ice"
+    class="marks"
     style.grid-template-columns="repeat({@grid.columns}, {mark_width}px)"
     style.grid-auto-rows="{@grid.height}px"
     style.gap="{@grid.gap}px"
   >
-    for pip in 0..count { <i class.frozen={pip < lit}></i> }
+    for mark in 0..count { <i class.lit={mark < lit}></i> }
   </span>
 }
 
 fn describe(night: Night, place: Place) -> Text {
-  match ice_with(night.firmness(place)) {
+  match thaw_stage_at(night.firmness(place)) {
     :gone => "on the bank"
     :last_pluck => "one pluck left"
-    ice => "{ice.name}, {night.plucks_left(place)} plucks left"
+    stage => "{stage.name}, {night.plucks_left(place)} plucks left"
   }
 }

@@ -39,7 +39,7 @@ test "a bird shows how much ice it has left, and gives no note once it's gone" {
   expect tab.name_of(bird(3)) == "Flamingo 4, A, glassy, 8 plucks left"
   pluck(tab, "r", 3)
   expect tab.name_of(bird(3)) == "Flamingo 4, A, rubbery, 5 plucks left"
-  expect tab.count(css("#bird-3 .frozen")) == 5 and tab.count(css(".frozen")) == 93
+  expect tab.count(css("#bird-3 .lit")) == 5 and tab.count(css(".lit")) == 93
   pluck(tab, "r", 4)
   expect tab.name_of(css(".loose")) == "Flamingo 4, A, one pluck left"
   pluck(tab, "r", 3)
@@ -65,10 +65,10 @@ test "a bird that's pulled 600 pixels to the right plays only as it's let go" {
   tab.point_at(bird(0), 50.0, 50.0)
   tab.pointer_down()
   tab.point_at(bird(0), 650.0, 50.0)
-  expect twangs() == [] and tab.count(css("#bird-0 .frozen")) == 8
+  expect twangs() == [] and tab.count(css("#bird-0 .lit")) == 8
 
   tab.pointer_up()
-  expect twangs() == [(0, 7, 100)] and tab.count(css("#bird-0 .frozen")) == 7
+  expect twangs() == [(0, 7, 100)] and tab.count(css("#bird-0 .lit")) == 7
 }
 
 test "wherever it's pulled in a minute, a bird stays in the hand until it's let go" {
@@ -148,7 +148,7 @@ test "an interrupted gesture, a shortcut and a right click play nothing and thaw
   tab.key_up("e")
   tab.press("ctrl+y")
   tab.right_click(bird(6))
-  expect twangs() == [] and tab.count(css(".frozen")) == 96 and tab.count(css(".held")) == 0
+  expect twangs() == [] and tab.count(css(".lit")) == 96 and tab.count(css(".held")) == 0
 }
 
 test "a key that's held over an empty hole splashes once, however often it repeats" {
@@ -163,7 +163,7 @@ test "a key that's held over an empty hole splashes once, however often it repea
 test "Ctrl+Space, which changes the keyboard's language, doesn't pluck the bird with the focus" {
   tab = open_lake()
   tab.press_in(bird(1), "ctrl+space")
-  expect twangs() == [] and tab.count(css(".frozen")) == 96
+  expect twangs() == [] and tab.count(css(".lit")) == 96
 }
 
 test "any key that plays a bird does so with Shift, and never as part of a shortcut" {
@@ -175,7 +175,7 @@ test "any key that plays a bird does so with Shift, and never as part of a short
     expect twangs().size == plays * (i + 1) and tab.count(css(".held")) == 0
   }
 
-  expect tab.count(css(".frozen")) == 96 - 14 * plays
+  expect tab.count(css(".lit")) == 96 - 14 * plays
 }
 
 test "on Thick, a bird's twelve marks are apart, and well clear of its neighbours', on any screen" {

@@ -48,7 +48,7 @@ pub fn tempo_shown(tab: BrowserTab) -> Text { tab.texts(css(".tempo legend span"
 
 // How many of each bird's marks are lit.
 pub fn marks_lit(tab: BrowserTab) -> List<Int> {
-  List.filled_by(12, place => tab.count(css("#bird-{place} .frozen")))
+  List.filled_by(12, place => tab.count(css("#bird-{place} .lit")))
 }
 
 pub fn pluck(tab: BrowserTab, key: Str, times: Int) {

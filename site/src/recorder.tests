@@ -193,7 +193,7 @@ test "however night returns, the last piece that reached sunrise can still be sa
 
   // A night that's only begun doesn't take its place.
   pluck(tab, "q", 8)
-  expect tab.count(css(".frozen")) == 88
+  expect tab.count(css(".lit")) == 88
   tab.click("Save the last piece")
   wait(1s)
 
@@ -228,5 +228,5 @@ test "saving the last piece doesn't bring the night back, and nor does any other
   press_all_but(tab, ["Refreeze and start over"])
 
   // Thick was the last ice to be pressed, and the one pluck still counts.
-  expect tab.downloads().size == 3 and tab.count(css("#bird-0 .frozen")) == 11
+  expect tab.downloads().size == 3 and tab.count(css("#bird-0 .lit")) == 11
 }

@@ -65,7 +65,7 @@ test "a whole night ends in sunrise and silence, can be saved, and gives way to 
   wait(5s)
   expect caption(tab) == "12 ankles until sunrise." and not is_sun_up(tab)
   tab.press("q")
-  expect twangs().size == 97 and tab.count(css(".frozen")) == 95
+  expect twangs().size == 97 and tab.count(css(".lit")) == 95
 
   // With its rest cut short the piece lasts about 32 seconds, and each is 192,000 bytes.
   [file] = tab.downloads() else panic("there should be one download")

@@ -1,5 +1,5 @@
 // The parts that make up each sound.
-import ../rules/bank { chord_ms }
+import ../rules/bank { usual_chord_ms }
 import ../rules/cue { Sound }
 import ../rules/flamingo { pop_ms }
 import ../rules/pulse { Tempo, usual_tempo }
@@ -35,7 +35,7 @@ pub fn parts_of(sound: Sound, voicing: Voicing, tempo: Tempo) -> List<Part> {
       honk(voicing.honk, scale.hertz(place), 75, stretch, 0.38 * share(loudness)),
     ]
     :long_honk(place) => [
-      honk(voicing.honk, scale.hertz(place), chord_ms, stretch, chord_volume(place)),
+      honk(voicing.honk, scale.hertz(place), usual_chord_ms, stretch, chord_volume(place)),
     ]
     :sustain(_) => []
     :tick(is_bar_line) => [tick(if is_bar_line { 3400.0 } else { 1500.0 })]
@@ -68,14 +68,14 @@ fn pluck(voice: TwangVoice, hertz: F64, firmness: Firmness, force: F64) -> List<
     0.26 + 0.2 * force,
   )
 
-  ice: List<Part> = match firmness {
-    0 => pop() + splash(1.0)
-    1 => warning(hertz) + splash(0.8)
+  noises: List<Part> = match firmness {
+    thickness.pop_firmness => pop() + splash(1.0)
+    thickness.rattle_firmness => warning(hertz) + splash(0.8)
     2 => splash(0.7)
     else => [crack(700.0 * F64(firmness), 0.5, 0.0)]
   }
 
-  [note] + ice
+  [note] + noises
 }
 
 fn crack(hertz: F64, volume: F64, delay: F64) -> Part {
@@ -138,14 +138,14 @@ fn bubble(index: F64, volume: F64) -> Part {
 
 const honk_rise = 0.012
 
-fn honk(voice: HonkVoice, hertz: F64, ms: Int, stretch: F64, volume: F64) -> Part {
-  envelope = Envelope(honk_rise * stretch, 0.07 * stretch, hold: stretch * F64(ms) / 1000.0)
+fn honk(voice: HonkVoice, hertz: F64, usual_ms: Int, stretch: F64, volume: F64) -> Part {
+  envelope = Envelope(honk_rise * stretch, 0.07 * stretch, hold: stretch * F64(usual_ms) / 1000.0)
   Part(:honk(Honk(voice, hertz)), envelope, volume)
 }
 
 // How many more seconds the chord is held for, once this many beats of it have gone.
 pub fn rest_of_chord(beats: Int, tempo: Tempo) -> F64 {
-  (honk_rise + F64(chord_ms) / 1000.0) * stretch_at(tempo) - 60.0 * F64(beats) / F64(tempo)
+  (honk_rise + F64(usual_chord_ms) / 1000.0) * stretch_at(tempo) - 60.0 * F64(beats) / F64(tempo)
 }
 
 // The roots and fifths carry the last chord, so that twelve notes at once still sound like home.

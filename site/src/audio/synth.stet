@@ -2,6 +2,7 @@
 import ../rules/cue { Cue, Sound }
 import ../rules/pulse { Tempo, usual_tempo }
 import ../rules/scale { Place, flock_size }
+import ../rules/thickness
 import ../rules/voicing { Voicing }
 import ./drift { Drift }
 import ./echo { Echo }
@@ -123,7 +124,9 @@ fn Synth.start(edit self, sound: Sound, tempo: Tempo, wait: Int) {
 
 // Once a bird is free, it's too late to warn that it has one pluck left.
 fn calls_off(sound: Sound, earlier: Sound) -> Bool {
-  sound is :twang(freed, 0, _) and earlier is :drip(bird) | :twang(bird, 1, _) and bird == freed
+  sound is :twang(freed, thickness.pop_firmness, _)
+    and earlier is :drip(bird) | :twang(bird, thickness.rattle_firmness, _)
+    and bird == freed
 }
 
 // A bird has one note to give, so a new twang takes over from its last.

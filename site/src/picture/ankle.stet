@@ -4,7 +4,7 @@ import math { tau }
 import ../rules/flamingo { pop_ms }
 import ../rules/bank
 import ../rules/lake { Lake, freezing_step }
-import ../rules/pulse { length_of, position_of }
+import ../rules/pulse { length_of_usual_ms, position_of }
 import ../rules/scale { Place }
 import ./motion { progress }
 import ./paint { Color, disc, glow, scatter, stroke }
@@ -29,7 +29,8 @@ pub fn draw_ice(pen: CanvasRenderingContext2D, lake: Lake, place: Place, spot: S
   }
 
   if last_drip(lake, place) is some(drip) {
-    draw_ring(pen, spot, progress(lake.position(), drip, drip + length_of(1000)), 0.24, amber)
+    age = progress(lake.position(), drip, drip + length_of_usual_ms(1000))
+    draw_ring(pen, spot, age, 0.24, amber)
   }
 
   if bird.freed_at() is some(freed) {
@@ -42,7 +43,7 @@ pub fn draw_ice(pen: CanvasRenderingContext2D, lake: Lake, place: Place, spot: S
 fn thaw_of(lake: Lake, place: Place) -> F64 {
   played = 1.0 - F64(lake.night.plucks_left(place)) / F64(lake.night.thickness().plucks)
   frozen = position_of(freezing_step(lake.dusk else return played, place))
-  played * (1.0 - progress(lake.position(), frozen - length_of(200), frozen))
+  played * (1.0 - progress(lake.position(), frozen - length_of_usual_ms(200), frozen))
 }
 
 fn last_drip(lake: Lake, place: Place) -> Int? {

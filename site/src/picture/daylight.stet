@@ -1,11 +1,14 @@
 // The light and the weather, which follow the playing and not the clock.
 import math
 import ../rules/lake { Lake, dusk_length }
-import ../rules/pulse { length_of }
+import ../rules/pulse { length_of_usual_ms }
 import ../rules/scale { flock_size }
 import ./motion { progress }
 
-const sunrise_length = length_of(14_000)
+const sunrise_length = length_of_usual_ms(14_000)
+
+// Each bird that leaves changes the light and the drizzle over this long.
+const leaving_length = length_of_usual_ms(2000)
 
 // This is as light as it gets while any bird is still in the ice. The sun is out of sight until
 // then.
@@ -28,7 +31,7 @@ pub fn drizzle_of(lake: Lake) -> F64 { 1.0 - share_gone(lake).powi(2) * (1.0 - d
 
 fn share_gone(lake: Lake) -> F64 {
   departures = lake.night.birds.filter_map(bird => bird.freed_at())
-  gone = math.sum_of(departures, freed => progress(lake.position(), freed, freed + length_of(2000)))
+  gone = math.sum_of(departures, freed => progress(lake.position(), freed, freed + leaving_length))
   gone / F64(flock_size)
 }
 

@@ -1,9 +1,9 @@
 // Works out each bird's pose from the lake, as it's bent, rings, walks off, honks and comes back.
 import math { pi, tau }
-import ../rules/bank { Ending, chord_ms }
+import ../rules/bank { Ending, usual_chord_ms }
 import ../rules/flamingo { pop_ms, walk_length }
 import ../rules/lake { Lake, freezing_step }
-import ../rules/pulse { beat, length_of, position_of }
+import ../rules/pulse { beat, length_of_usual_ms, position_of }
 import ../rules/scale { Place, flock_size }
 import ./pose { Pose }
 import ./stage { Stage }
@@ -20,7 +20,7 @@ pub fn distance_walked(lake: Lake, place: Place) -> F64 {
   outward = progress(lake.dusk else lake.position(), popped, freed + walk_length)
   dusk = lake.dusk else return outward
   frozen = position_of(freezing_step(dusk, place))
-  outward * (1.0 - progress(lake.position(), dusk + length_of(100 * place), frozen))
+  outward * (1.0 - progress(lake.position(), dusk + length_of_usual_ms(100 * place), frozen))
 }
 
 pub fn pose_of(lake: Lake, place: Place, stage: Stage) -> Pose {
@@ -85,7 +85,7 @@ fn on_bank(lake: Lake, place: Place, upright: Pose) -> Pose {
 fn voice_of(lake: Lake, place: Place) -> F64 {
   if lake.dusk is not none { return 0.0 }
   if Ending.of(lake.night) is some(ending)
-      and 0 <= lake.position() - position_of(ending.chord()) < length_of(chord_ms) {
+      and 0 <= lake.position() - position_of(ending.chord()) < length_of_usual_ms(usual_chord_ms) {
     return 1.0
   }
 

@@ -13,7 +13,7 @@ const dawn_chord: List<Place> = [0, 3, 7, 10]
 const shuffling_crowd = 5
 
 // How long the closing chord is held, at the usual tempo.
-pub const chord_ms = 2200
+pub const usual_chord_ms = 2200
 
 // After sunrise the bank plays on until the last bird has had its say. Then each bird honks once,
 // in the order that they left, they all hold a chord, and the first to leave has the last word.

@@ -1,6 +1,6 @@
 import ./helpers { timed_pluck }
-import ./pulse { length_of }
-import ./thickness { Ice, ice_with }
+import ./pulse { length_of_usual_ms }
+import ./thickness { ThawStage, thaw_stage_at }
 
 fn plucked_at(times: [Int]) -> Flamingo {
   var bird = Flamingo()
@@ -10,15 +10,15 @@ fn plucked_at(times: [Int]) -> Flamingo {
 
 test "the ice goes from glassy to rubbery to sloshy, and the eighth pluck frees the bird" {
   var bird = Flamingo()
-  var seen = List<Ice>()
+  var seen = List<ThawStage>()
   while not bird.is_free() {
     expect bird.mutter() is none
-    seen.push(ice_with(bird.firmness(:usual)))
+    seen.push(thaw_stage_at(bird.firmness(:usual)))
     bird.pluck(timed_pluck(100 * seen.size, strength: 0))
   }
 
   expect seen == [:glassy, :glassy, :rubbery, :rubbery, :rubbery, :sloshy, :sloshy, :last_pluck]
-  expect bird.freed_at() == length_of(800)
+  expect bird.freed_at() == length_of_usual_ms(800)
 }
 
 test "a free bird mutters its last phrase, from the same place in the bar" {

@@ -4,12 +4,12 @@ import ./flamingo { Pluck }
 import ./hold { Hand }
 import ./lake { Lake }
 import ./night { Night }
-import ./pulse { length_of }
+import ./pulse { length_of_usual_ms }
 import ./scale { Place }
 
 // A pluck at this time, at the usual tempo.
 pub fn timed_pluck(ms: Int, strength: Int = 50) -> Pluck {
-  Pluck { position: length_of(ms), strength }
+  Pluck { position: length_of_usual_ms(ms), strength }
 }
 
 // Plucks a bird every `gap` milliseconds until it's free.

@@ -1,5 +1,5 @@
 import ./helpers { free_bird, timed_pluck, whole_night }
-import ./pulse { length_of }
+import ./pulse { length_of_usual_ms }
 
 test "the sun waits for the last pluck of the last bird" {
   var night = Night()
@@ -8,7 +8,7 @@ test "the sun waits for the last pluck of the last bird" {
   expect night.free_count() == 11 and night.sunrise() is none
 
   night.pluck(0, timed_pluck(9000, strength: 1))
-  expect night.sunrise() == length_of(9000)
+  expect night.sunrise() == length_of_usual_ms(9000)
 }
 
 test "departures are in the order of leaving, and a tie goes to the lower bird" {

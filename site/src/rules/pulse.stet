@@ -30,8 +30,9 @@ pub fn on_pulse(position: Int) -> Int {
   position_of(step_of(position + step_size / 2))
 }
 
-// How far the pulse moves in this many milliseconds at the usual tempo.
-pub fn length_of(usual_ms: Int) -> Int { usual_ms * ns_per_ms * usual_tempo }
+// How far the pulse moves in this many milliseconds at the usual tempo. At any other, that length
+// takes more time or less.
+pub fn length_of_usual_ms(usual_ms: Int) -> Int { usual_ms * ns_per_ms * usual_tempo }
 
 // A stretch of one tempo. Its times are counted from its start and not from step to step, and that
 // start is kept to the nanosecond, so rounding to milliseconds never adds up.

@@ -1,7 +1,7 @@
-import ./pulse { length_of }
+import ./pulse { length_of_usual_ms }
 
 // The rhythm of plucks at these times, at the usual tempo.
-fn rhythm_of(times: [Int]) -> Rhythm { Rhythm.last_played(times.map(length_of)) }
+fn rhythm_of(times: [Int]) -> Rhythm { Rhythm.last_played(times.map(length_of_usual_ms)) }
 
 fn offsets_of(times: [Int]) -> List<Int> { rhythm_of(times).offsets }
 

@@ -13,6 +13,10 @@ pub table Thickness | label: Str | plucks: PlucksLeft {
 // How far a bird has thawed, on one scale for any ice. It's what gives a twang its tone.
 pub type Firmness = Int where 0 <= it <= 8
 
+// The twang that leaves a bird one pluck rattles, and the one that frees it pops.
+pub const rattle_firmness = 1
+pub const pop_firmness = 0
+
 pub fn Thickness.firmness(self, plucks_left: PlucksLeft) -> Firmness {
   claim if self == :usual and plucks_left <= 8 { result == plucks_left }
 
@@ -22,7 +26,8 @@ pub fn Thickness.firmness(self, plucks_left: PlucksLeft) -> Firmness {
   // The first pluck is as glassy on any ice.
   claim if plucks_left == @plucks - 1 { result == 7 }
 
-  if plucks_left <= 1 { return plucks_left }
+  if plucks_left == 0 { return pop_firmness }
+  if plucks_left == 1 { return rattle_firmness }
   if plucks_left >= @plucks { return 8 }
 
   // The plucks from the first to the rattle are spread evenly, from 7 down to 1.
@@ -37,12 +42,12 @@ pub proof fn plucking_never_firms_the_ice(
   claim if fewer <= more { thickness.firmness(fewer) <= thickness.firmness(more) }
 }
 
-pub type Ice = glassy | rubbery | sloshy | last_pluck | gone
+pub type ThawStage = glassy | rubbery | sloshy | last_pluck | gone
 
-pub table ice_with(firmness: Firmness) -> Ice {
-  0     => :gone
-  1     => :last_pluck
-  2..=3 => :sloshy
-  4..=6 => :rubbery
-  else  => :glassy
+pub table thaw_stage_at(firmness: Firmness) -> ThawStage {
+  thickness.pop_firmness    => :gone
+  thickness.rattle_firmness => :last_pluck
+  2..=3                     => :sloshy
+  4..=6                     => :rubbery
+  else                      => :glassy
 }
