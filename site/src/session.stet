@@ -1,7 +1,7 @@
 // The lake that's being played. This connects its rules to the clock and the speaker.
 import tab
 import ./preferences
-import ./rules/cue { Sound }
+import ./rules/cue { Cue, Sound }
 import ./rules/hold { Hand }
 import ./rules/lake { Lake }
 import ./rules/scale { Place }
@@ -14,28 +14,40 @@ pub var lake = Lake(tempo: preferences.chosen.tempo, thickness: preferences.chos
 pub live night = @lake.night
 
 var caught_up_at = clock_ms()
-var scheduled_at = clock_ms()
+var synced_at = clock_ms()
 
 pub fn clock_ms() -> Int { Clock.monotonic_micros() / 1000 }
 
 // A longer gap between frames than this is the computer sleeping, or the page being held up.
 const longest_gap_ms = 1000
 
-// The synth is told the time this often, so that it's on the beat even after a silence. Telling it
-// in every frame would hold up the notes.
-const longest_silence_ms = 60
+// While there are no cues, the synth is told the time this often, so that the next one is on the
+// beat. Telling it in every frame would hold up the notes.
+const sync_interval_ms = 60
 
 fn catch_up() {
   now = clock_ms()
-  elapsed = (now - @caught_up_at).clamp(0, longest_gap_ms)
-  var cues = @lake.advance(elapsed, preferences.chosen.nightfall)
-  @caught_up_at = now
+  accompaniment = move_lake_to(now)
+  send_to_synth(accompaniment + take_ticks(), now)
+}
 
-  // A tick that's nearly due waits for the sound to start, rather than being lost.
-  if preferences.chosen.is_ticking and Speaker.is_awake() { cues.append(@lake.take_ticks()) }
-  if cues.is_empty() and now - @scheduled_at < longest_silence_ms { return }
-  @scheduled_at = now
-  Speaker.send(:schedule(cues, @lake.now))
+// Returns the accompaniment that's now nearly due.
+fn move_lake_to(now: Int) -> List<Cue> {
+  elapsed = (now - @caught_up_at).clamp(0, longest_gap_ms)
+  @caught_up_at = now
+  @lake.advance(elapsed, preferences.chosen.nightfall)
+}
+
+// A tick that's nearly due waits for the sound to start, rather than being lost.
+fn take_ticks() -> List<Cue> {
+  if preferences.chosen.is_ticking and Speaker.is_awake() { @lake.take_ticks() } else { [] }
+}
+
+// Either request tells the synth the lake's time.
+fn send_to_synth(take cues: List<Cue>, now: Int) {
+  if cues.is_empty() and now - @synced_at < sync_interval_ms { return }
+  @synced_at = now
+  Speaker.send(if cues.is_empty() { :sync_clock(@lake.now) } else { :schedule(cues, @lake.now) })
 }
 
 task keep_time {

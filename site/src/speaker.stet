@@ -51,7 +51,7 @@ fn post(request: Request) {
   // the browser has sound paused, since it wakes it.
   can_send = match request {
     :play(_) => @status == :ready
-    :schedule(_, _) => is_running()
+    :schedule(_, _) | :sync_clock(_) => is_running()
     :set_voicing(_) | :set_levels(_, _) => @status != :unavailable
   }
 

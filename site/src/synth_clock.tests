@@ -25,7 +25,7 @@ test "the synth is told the time every 60 ms, with the tick on or off" {
   wait(500ms)
   var times = List<Int>()
   for call in Speaker.send.calls[sent..] {
-    if call.args.request is :schedule(_, now) { times.push(now) }
+    if call.args.request is :schedule(_, now) | :sync_clock(now) { times.push(now) }
   }
 
   expect times == List.filled_by(8, i => 60 + 60 * i)

@@ -45,7 +45,13 @@ fn listen(tempo: Tempo, computer: Computer, hiccups: [Hiccup], until_ms: Int) ->
         sent_at = ms
         sent += 1
         due = ms + if sent % 5 == 0 { computer.delay_ms } else { 0 }
-        if trouble is none { on_the_way.push((due, :schedule(ticks, lake.now))) }
+        request: Request = if ticks.is_empty() {
+          :sync_clock(lake.now)
+        } else {
+          :schedule(ticks, lake.now)
+        }
+
+        if trouble is none { on_the_way.push((due, request)) }
       }
     }
 
@@ -147,10 +153,10 @@ test "with no hiccup, each tick comes a beat after the last, however unevenly re
 
 test "a request with no cues doesn't move the beat, however late it is" {
   var synth = Synth()
-  synth.obey(:schedule([], 0))
+  synth.obey(:sync_clock(0))
   var block = List.filled(2 * 48 * 300, F32(0.0))
   synth.fill(edit block)
-  synth.obey(:schedule([], 10))
+  synth.obey(:sync_clock(10))
   synth.obey(:schedule([Cue { time: 500, sound: :honk(3, 100) }], 293))
   synth.fill(edit block)
   expect block.find_where(sample => sample != 0.0) == 2 * 48 * 200

@@ -6,7 +6,7 @@ import ./signal { samples_per_ms }
 // Cues can't be set by a clock that's this far out, so it's put right at once.
 const drift_limit = 90 * samples_per_ms
 
-// Otherwise the leads are judged together, this often.
+// Otherwise the leads are gathered for a *watch* of this long, and then judged together.
 const watch_ms = 800
 
 // A clock that's further out than this jumps back to the beat. It also has to be out by over a
@@ -23,18 +23,36 @@ pub type Drift { buffer_size: Int, leads: List<Int> = [], since: Int? = none }
 
 pub fn Drift.new(buffer_size: Int) -> Drift { Drift { buffer_size } }
 
-// How many samples to put the synth's clock back by, for a request that was sent at `now`.
-pub fn Drift.correction(edit self, lead: Int, now: Int, has_cues: Bool) -> Int {
-  claim if has_cues { (lead - result).abs() <= 90 * 48 }
-
-  @leads.push(lead)
-  is_due = @since is some(since) and now - since >= watch_ms
-  agreed = if is_due { correction_for(@leads, @buffer_size) } else { 0 }
-  is_lost = @since is none or (has_cues and (lead - agreed).abs() > drift_limit)
-  if is_due or is_lost { self = Drift { buffer_size: @buffer_size, since: now } }
-  if is_lost { lead } else { agreed }
+// Takes a reading of `clock` from a request that was sent at `now`. The very first sets the clock,
+// and after that it's moved once a watch, by what that watch's readings say.
+pub fn Drift.steer(edit self, edit clock: Int, now: Int) {
+  since = @since else return @reset(edit clock, now)
+  @leads.push(lead_of(clock, now))
+  if now - since < watch_ms { return }
+  clock -= correction_for(@leads, @buffer_size)
+  @begin_watch(now)
 }
 
+// Only a request with cues does this, since one without may just have been held up.
+pub fn Drift.reset_if_far_out(edit self, edit clock: Int, now: Int) {
+  claim (clock - 48 * now).abs() <= 90 * 48
+
+  if lead_of(clock, now).abs() > drift_limit { @reset(edit clock, now) }
+}
+
+fn Drift.reset(edit self, edit clock: Int, now: Int) {
+  clock = now * samples_per_ms
+  @begin_watch(now)
+}
+
+fn Drift.begin_watch(edit self, now: Int) {
+  @leads.clear()
+  @since = now
+}
+
+fn lead_of(clock: Int, now: Int) -> Int { clock - now * samples_per_ms }
+
+// How many samples to put the clock back by.
 fn correction_for(leads: [Int], buffer_size: Int) -> Int {
   require leads.size > 0
 

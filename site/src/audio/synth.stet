@@ -10,11 +10,12 @@ import ./part { Hiss, Part }
 import ./recipes { parts_of, rest_of_chord }
 import ./signal { samples_in, samples_per_ms }
 
-// What the page can ask for. `now` is the lake's time as the cues are sent, and it's sent often
-// even with no cues.
+// What the page can ask for. `now` is the lake's time as the request is sent.
 pub type Request =
   | play(Sound)
   | schedule(cues: List<Cue>, now: Int)
+  // Keeps the synth on the beat while there are no cues to send.
+  | sync_clock(now: Int)
   | set_voicing(Voicing)
   | set_levels(volume: F64, drizzle: F64)
 
@@ -83,6 +84,7 @@ pub fn Synth.obey(edit self, request: Request) {
   match request {
     :play(sound) => @start(sound, usual_tempo, 0)
     :schedule(cues, now) => @schedule(cues, now)
+    :sync_clock(now) => @drift.steer(edit @clock, now)
     :set_voicing(voicing) => @voicing = voicing
     :set_levels(volume, drizzle) => {
       @volume.target = volume
@@ -95,7 +97,8 @@ pub fn Synth.obey(edit self, request: Request) {
 fn Synth.schedule(edit self, cues: [Cue], now: Int) {
   claim @keeps_time(cues, now)
 
-  @clock -= @drift.correction(@clock - now * samples_per_ms, now, not cues.is_empty())
+  @drift.steer(edit @clock, now)
+  @drift.reset_if_far_out(edit @clock, now)
   for cue in cues {
     wait = cue.time * samples_per_ms - @clock
     if wait >= 0 { @start(cue.sound, cue.tempo, wait) }

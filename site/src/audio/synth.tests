@@ -32,7 +32,7 @@ test "a released note sounds from the very next sample" {
 
 test "a honk lands on its exact sample, though its request is a little early or late" {
   var synth = Synth()
-  synth.obey(:schedule([], 0))
+  synth.obey(:sync_clock(0))
   _ = synth.listen(100)
   synth.obey(:schedule(honk_at(300), each(40, 100, 170)))
   expect first_sound(synth.listen(300)) == 200 * 48
@@ -56,7 +56,7 @@ test "the lake's first drip is heard on its exact sample, though frames are slow
   while lake.now < 1400 {
     samples.append(synth.listen(frame_ms))
     cues = lake.advance(frame_ms, :when_called)
-    synth.obey(:schedule(cues, lake.now))
+    synth.obey(if cues.is_empty() { :sync_clock(lake.now) } else { :schedule(cues, lake.now) })
   }
 
   expect first_sound(samples) == (head_start + 1200) * 48
