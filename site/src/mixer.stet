@@ -1,30 +1,16 @@
-// Keeps the synth's voices and levels in step with the page.
+// Keeps the synth's levels in step with the page, and tries out a choice of sound.
 import tab
 import ./picture/daylight { drizzle_of }
-import ./preferences
 import ./rules/cue { Sound }
-import ./rules/voicing { Voicing }
 import ./session
 import ./speaker { Speaker }
 
 pub var is_muted = false
 
-pub live voicing = Voicing {
-  scale: preferences.chosen.scale,
-  twang: preferences.chosen.twang,
-  honk: preferences.chosen.honk,
-}
-
 live volume = if @is_muted or not tab.visible { 0.0 } else { 1.0 }
 live drizzle = drizzle_of(session.lake).round_to(1)
 
 pub fn toggle_mute() { @is_muted = not @is_muted }
-
-task send_voicing {
-  restart on @voicing
-
-  session.set_voicing(@voicing)
-}
 
 task send_levels {
   restart on @volume, @drizzle

@@ -1,4 +1,4 @@
-// The lake that's being played. This connects its rules to the clock and the speaker.
+// The lake that's being played. This connects its rules to the clock, the choices and the speaker.
 import tab
 import ./preferences
 import ./rules/cue { Cue, Sound }
@@ -93,11 +93,20 @@ fn catch_up_for_choice() {
   if tab.visible { catch_up() }
 }
 
+live voicing = Voicing {
+  scale: preferences.chosen.scale,
+  twang: preferences.chosen.twang,
+  honk: preferences.chosen.honk,
+}
+
 // The lake and the synth are told together, so that a saved piece has what was heard.
-pub fn set_voicing(voicing: Voicing) {
+task follow_voicing {
+  restart on @voicing
+
   catch_up_for_choice()
-  @lake.set_voicing(voicing)
-  Speaker.send(:set_voicing(voicing))
+  chosen = @voicing
+  @lake.set_voicing(chosen)
+  Speaker.send(:set_voicing(chosen))
 }
 
 live tempo = preferences.chosen.tempo
