@@ -63,26 +63,26 @@ pub fn Lake.is_piece_over(self) -> Bool {
   Ending.of(@night) is some(ending) and @step() >= ending.chord()
 }
 
-// Lets time pass, and returns the accompaniment that's now nearly due.
+// Lets time pass, and returns the accompaniment that's now nearly due. Its claims come in three
+// groups: what waiting leaves alone, when dusk comes and goes, and which cues are handed out.
 pub fn Lake.advance(edit self, elapsed_ms: Size, nightfall: Nightfall) -> List<Cue> {
+  // 1. Waiting moves the time on, and changes no choice.
   claim @now == old @now + elapsed_ms and @voicing == old @voicing and @thickness == old @thickness
   claim identical(@pulse, old @pulse) and @next_tick == old @next_tick
 
-  // Waiting never thaws a bird, and never undoes any playing unless night has been called.
+  // It never thaws a bird, and never undoes any playing unless night has been called.
   claim identical(@night, old @night) or (old @dusk is not none and @night.is_untouched())
 
-  claim if old @dusk is none { identical(@night, old @night) }
-
-  // However long a bird is held, waiting doesn't take it from the hand.
+  // However long a bird is held, it stays in the hand.
   claim if @dusk is none { identical(@holds, old @holds) }
 
-  // Dusk comes uncalled just if that was chosen, and it's two bars since the last word.
+  // 2. Dusk comes uncalled just if that was chosen, and it's two bars since the last word.
   claim if old @dusk is none {
     is_over = Ending.of(@night) is some(ending) and @step() >= ending.last_word() + 32
     @dusk == if nightfall == :by_itself and is_over { some(@position()) } else { none }
   }
 
-  // Dusk always ends, and then every bird is frozen afresh, in the ice that was last chosen.
+  // It always ends, and then every bird is frozen afresh, in the ice that was last chosen.
   claim if old @dusk is some(began) {
     if @position() < began + 30 * step_size {
       @dusk == began
@@ -91,6 +91,7 @@ pub fn Lake.advance(edit self, elapsed_ms: Size, nightfall: Nightfall) -> List<C
     }
   }
 
+  // 3. The cues are on the pulse, and none comes twice.
   claim every cue in result { cue.is_on(@pulse) }
   claim bank.has_no_repeats(result)
 
@@ -104,12 +105,12 @@ pub fn Lake.advance(edit self, elapsed_ms: Size, nightfall: Nightfall) -> List<C
     }
   }
 
-  // The night remembers the voicing that each cue is handed out with.
+  // The night remembers the voicing that each is handed out with.
   claim if @dusk is none {
     every cue in result { @night.voicings.heard_at(cue.time) == @voicing }
   }
 
-  // At seven frames a second, a cue is still early by more than the 90 ms that the synth may drift.
+  // At seven frames a second, each is still early by more than the 90 ms that the synth may drift.
   claim if elapsed_ms <= 160 {
     every cue in result { cue.time > @now + 90 }
   }

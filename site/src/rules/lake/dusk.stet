@@ -35,9 +35,8 @@ fn chimes_between(night: Night, pulse: Pulse, dusk: Int, from: Int, to: Int) -> 
 
     step = freezing_step(dusk, place)
     if not (from <= step < to) { continue }
-    cues.push(
-      Cue.on(pulse, step, :freeze(place, night.voicings.heard_at(pulse.time_of(step)).scale))
-    )
+    scale = night.voicings.heard_at(pulse.time_of(step)).scale
+    cues.push(Cue.on(pulse, step, :freeze(place, scale)))
   }
 
   cues
