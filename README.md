@@ -1,282 +1,277 @@
 # Flamingos Until Sunrise
 
-Twelve neon flamingos stand frozen in a lake, and each is a note. Bend one back and let go, and it
-twangs like a ruler on a desk. After five, eight or twelve plucks it pops out, walks to the bank,
-and mutters the rhythm that you last played on it. When all twelve are free, the sun rises and the
-bank plays the piece to its end. The page synthesizes every sound itself.
+This web page is an instrument that melts as you play it. Twelve neon flamingos stand frozen in a
+lake, and each is a note. Bend one back and let go, and it twangs like a ruler on a desk. Every
+pluck loosens the ice, until the bird walks to the bank and mutters the rhythm that you last played
+on it. When all twelve are free, the sun rises and the bank plays your piece to its end. The page
+synthesizes every sound itself.
 
-    stet run --watch    # serves it at http://127.0.0.1:8080
-    stet release        # writes the site to site/dist
+## Start it
 
-Stet's pages are experimental, and this one has been tried only in Chromium. Its sound needs https
-or localhost, and it says so if it has neither.
+You need Stet and Node. Run this at the top of the project, and open http://127.0.0.1:8080.
 
-## Playing
+    stet run
 
-- **Keys.** The birds are on the top row of letters, from Q to ]. A longer hold gives a harder
-  twang. Space or Enter plays the bird that has the focus. On another layout they're in the same
-  places, and each label but a dead key's is corrected when its key is pressed.
-- **A pointer, or fingers.** Pull a bird either way, and let go. Only a mouse's main button plays,
-  whatever others are down. A finger that misses the birds never stops another, so fingers don't
-  zoom the page, and a long press opens no menu.
-- **A touch outside Tune closes it,** and plays no bird, even if it's held or moved. A pen counts as a
-  finger. Keys and the mouse play while Tune is open, and any touch still works the other buttons.
-- **A rattle, and then a steady drip,** means that a bird has one pluck left.
-- **The stars** are the bank's rhythms, with four bars across the sky, and a row for each bird that
-  has its note's name.
-- **Tune** has the tempo, a tick, the ice, four scales, three twangs, three honks and two ways for
-  night to return, and lets you start over. Your choices are remembered, but a reload begins a new
-  night.
-- **In the morning** you can save the piece as a WAV file, or bring back the night. Tune can still
-  save it after that, until the next sunrise or a reload.
+Add `--watch` if you're changing the code. To host the page, run `stet release`, which writes the
+site to site/dist.
 
-## The tempo
+## Play a first piece
 
-- **It's any whole number from 60 to 160,** and 100 at first. From the fourth press of Tap on, each
-  chooses the tempo of the last four, held within that range. A gap of over two seconds starts the
-  count again.
-- **A choice takes effect on the first beat that's over 250 ms later,** and replaces any that was
-  waiting for that beat. The bar carries on from there. A pluck keeps the place on the pulse that it
-  had, so a phrase that spans a change is measured in sixteenths, and no rhythm changes.
-- **What's on the pulse is measured in beats.** The walk to the bank takes five, and dusk seven and
-  a half. Honks, the closing chord and the sun keep pace too. Twangs, their ice noises and every
-  pitch are the same at any tempo. A time may be a millisecond out, but errors don't add up.
-- **Tick** is off at first. While it's on, the ice ticks on every beat, higher on a bar line, from
-  the start of a night until the feet's first stamp. After a reload it's heard from the first touch
-  of a bird. It has no note, and a saved piece leaves it out.
-- **A saved piece has the tempo as it was heard.** A rest of 21 beats or more loses four bars at a
-  time, until it's under 21.
-- **Two limits hold at any tempo.** A rest that rounds to over a bar ends a phrase, even if every
-  pluck is in time. And "in time" makes no allowance for a speaker's delay.
+Turn your sound on, and leave the choices in Tune as they first are.
 
-## The ice
-
-- **A bird takes five plucks on Thin, eight on Usual and twelve on Thick.** It's Usual at first.
-- **A choice takes effect at once,** and makes no sound. The plucks that you've played still count,
-  and birds that have left stay out, with their rhythms. From sunrise until dusk is over, a choice
-  is for the next night.
-- **A choice never frees a bird,** since only playing does. One that has already had all that the
-  new ice takes, or more, has one pluck left. If you go back to thicker ice, all its plucks count.
-- **The drip follows the choice.** A bird that it leaves with one pluck drips without having
-  rattled. One that it gives more plucks stops dripping, and rattles again when it's down to one.
-- **A bird goes from glassy to rubbery to sloshy** over the plucks that it takes. A twang has the
-  tone of the ice that it's played on, so thicker ice can make a bird glassy again.
-- **A bird has a mark for each pluck that the ice takes,** and those that it has left are lit. On
-  Thick they're in two rows of six, and in a small window they take as many rows as they need.
-- **A saved piece has each twang on the ice that it was played on.** Its drips follow a choice
-  250 ms later, as they did live, or with the next pluck if that's sooner.
+1. **Hold Q for a moment, and let go.** The first bird bends back, and twangs a glassy D. One of the
+   eight marks under it goes out, and the caption says "Every pluck loosens the ice."
+2. **Press Q six more times, at a steady pace.** The twang turns rubbery and then sloshy, and the
+   last one rattles. The caption says "Hear that drip? That bird has one pluck left."
+3. **Press Q once more.** The bird pops out, and walks to the bank. A row of stars in the sky shows
+   its rhythm, and within six seconds it begins to honk that, over the stamp of its feet.
+4. **Press W eight times, then E, and so on along the row to ].** Each bird joins the bank. After
+   the last, the caption says "The last ankle is free. Stay for the ending." The sun rises.
+5. **Wait about twenty seconds.** The birds honk in turn and hold a chord, and a card says "That was
+   your piece." The first bird has the last word.
+6. **Press "Save it as a WAV".** The browser downloads flamingos-until-sunrise.wav. Press "Bring
+   back the night" to play another.
 
 ## The rules
 
-The proofs hold at every tempo and on any ice, and through any changes. They're about which sounds
-are asked for and when, and not about what comes out of the speaker. The gaps that all the rules
-share are under [Where the proofs stop](#where-the-proofs-stop).
+Each rule that's proved says so, and the others are at most tested. The
+[next section](#what-is-proved-and-what-is-only-tested) says how far the proofs and the tests go.
 
-**Only playing thaws a bird.**
-- *Proved:* Letting go takes exactly one pluck from the bird that you held, and none from any other.
-  Holding, pulling, waiting or an interrupted gesture takes none. You keep hold of a bird until you
-  let go, you're interrupted, or dusk comes. Only the code for a key's release, a pointer's release
-  and a click can let go.
-- *Only tested:* Which gestures count as letting go. A pull across the window, a minute's hold,
-  another mouse button, a canceled touch and a lost focus don't. A key that's pressed with Ctrl, Alt
-  or Command plays nothing, and nor does the touch that closes Tune.
+### Playing a bird
 
-**A note sounds the instant it's released.**
-- *Proved:* At night you can take any frozen bird that isn't already held. Letting go sends its twang
-  at once. When the twang reaches the synth, it's set to begin on the very next sample.
-- *Only tested:* It gets there before anything more is painted, and is then audible within 3 ms. It
-  buzzes and rings on. Every note of a chord is heard, and notes and choices keep their order. A note
-  that's played while the synth loads is dropped, and not heard late. A finger plays while another is
-  on the lake, the sky or the words, still or sliding.
+- The birds are on the top row of letters, from Q to ], and a longer hold gives a harder twang.
+  Space or Enter plays the bird that has the focus. On another layout the keys are in the same
+  places, and a label is corrected when its key is pressed. A key plays nothing with Ctrl, Alt or
+  Command.
+- The mouse's main button or a finger pulls a bird either way, whatever other buttons or fingers are
+  down. A pen counts as a finger, and a long press opens no menu. A bent bird arches its neck to
+  keep clear of its neighbours.
+- *Proved:* At night you can take any frozen bird that isn't already held. You keep hold of it until
+  you let go, you're interrupted, or dusk comes.
+- *Proved:* Only playing thaws a bird. Letting go takes one pluck from the bird that you held, and
+  none from any other. Holding, pulling, waiting and being interrupted take none. Only the code for
+  a key's release, a pointer's release and a click can let go.
+- A canceled touch or a lost focus interrupts you. A pull across the window, a minute's hold and
+  another mouse button don't.
+- A touch outside Tune closes it and plays no bird, even if it's held or moved. It still works the
+  other buttons, and the keys and the mouse play while Tune is open.
+- A screen reader's click plays a bird. It doesn't for 500 ms after a pointer lets that bird go, or
+  after the touch that closed Tune lifts, since a browser sends a click of its own then.
+- A bird that has left can't be played, and its key only splashes in the hole.
 
-**Notes stay in tune however wet they get.**
-- *Proved:* In every scale, the notes rise from the first bird to the last. Given a scale, a twang or
-  a honk is made at its bird's pitch in it. No thaw changes the pitch that a twang is made at.
-- *Only tested:* The scale is the one that you chose, at concert pitch. Low, middle and high twangs
-  measure within two cents, in each voice and at every stage of the thaw. So do honks, the bass, the
-  drips, the chimes and the sun's chord.
+### The notes
 
-**You can hear when one pluck is left.**
+- *Proved:* Letting go sends the twang at once, and the synth sets it for the very next sample.
+- It reaches the synth before anything more is painted, and is then audible within 3 ms. It buzzes
+  and rings on. Every note of a chord is heard, and notes and choices keep their order. A note
+  that's played while the synth loads is dropped, and not heard late.
+- *Proved:* In every scale, the notes rise from the first bird to the last. Given a scale and a
+  voice, a twang or a honk is made in that voice, at its bird's pitch. No thaw changes that pitch.
+- Twangs, honks, the bass, the drips, the chimes and the sun's chord are within two cents of concert
+  pitch, however wet the bird. Each voice has a sound of its own.
+
+### The ice
+
+- *Proved:* A bird takes five plucks on Thin, eight on Usual and twelve on Thick. A choice of ice
+  takes effect at once, or for the next night if it's made between sunrise and the end of dusk.
+- *Proved:* A choice frees no bird, refreezes none and changes no rhythm. All the plucks that you've
+  played still count, and a frozen bird that has had all that the new ice takes has one left.
+- *Proved:* A bird begins at the glassiest stage of the thaw, and no pluck makes it firmer. It's at
+  the stage for the rattle just when it has one pluck left, and for the pop when it has none.
+- The stages sound glassy, rubbery and then sloshy. A twang has the tone of the ice that it's played
+  on, so thicker ice can make a bird glassy again, and it then rattles again on the way down.
 - *Proved:* Except at dusk, a bird has a drip in every half bar if it has one pluck left, and
   otherwise none. Its last pluck calls off any drips that haven't begun.
-- *Only tested:* That you can hear it. A drip is louder than the drizzle and softer than any twang.
-  In a high octave of its note, it starts at least twice as strong as all the honks that come with
-  it, even from a full bank. Only the last pluck but one rattles, and only the last pops.
+- A drip is louder than the drizzle and softer than any twang. In a high octave of its note, it
+  starts at least twice as strong as all the honks that come with it. A choice of ice makes no sound
+  itself, so it can leave a bird dripping that hasn't rattled.
 
-**A bird mutters what you last played on it.**
-- *Proved:* It has a honk for each pluck of your last phrase, timed by when you let go. If the phrase
-  was in time, each honk is on the sixteenth of the bar that you played it on. Otherwise each gap is
-  rounded to the nearest sixteenth, and to at least one, and the phrase begins on the nearest eighth.
-  The bird starts within a bar of reaching the bank. Until the ending or dusk it repeats every two
-  bars, or every four if the phrase is over seven beats.
-  [What the brief left open](#what-the-brief-left-open) says what counts as a phrase, and as in time.
-- *Only tested:* Each honk is over before the next, and the stars and beaks match the honks.
+### The bank
 
-**The bank keeps a common pulse.**
-- *Proved:* Every honk, drip and stamp is on one grid of sixteenth notes. The feet stamp each beat,
-  from the first bird's arrival to the ending. However uneven the frames, each sound is asked for
-  just once. If each frame takes at most 160 ms, that's early enough for the synth to set it for its
-  exact sample.
-- *Only tested:* The synth plays a sound on that sample, and drops one that's late. Sounds don't pile
-  up while the browser has them paused.
+- A bird's *last phrase* goes back to a rest of over a bar, or as far as fits in fifteen beats. A
+  last pluck that comes by itself joins the phrase before it, with whole bars cut from the rest.
+- *Proved:* A bird has a honk for each pluck of its last phrase, timed by when you let go.
+- *Proved:* A phrase is *in time* if each pluck is under a quarter of a note from a different
+  eighth, or each is that near a different sixteenth. It then counts as played on those notes, for
+  its rests and its length too, and comes back on the same ones of the bar. Otherwise each gap is
+  rounded to the nearest sixteenth, and to at least one, and it begins on the nearest eighth.
+- *Proved:* The walk to the bank takes five beats, and the bird starts within a bar of arriving.
+  Until the ending or dusk it repeats every two bars, or every four if the phrase is over seven
+  beats.
+- *Proved:* Every honk, drip and stamp is on one grid of sixteenths. The feet stamp each beat, from
+  the first bird's arrival to the ending. However uneven the frames, each sound is asked for just
+  once. If each frame takes at most 160 ms, the synth can set it for its exact sample.
+- The stamps are a bass line, and each honk is over before the next. The synth drops a sound that's
+  late, and sounds don't pile up while the browser has them paused.
 
-**The beat that you hear is the one that times your plucks.**
+### The tempo and the beat
+
+- *Proved:* The tempo is a whole number from 60 to 160. From the fourth press on, Tap gives the one
+  that's nearest to the last four presses. A gap of over two seconds starts the count again.
+- *Proved:* A tempo takes effect on the first beat that's over 250 ms later, in place of any that
+  was waiting for that beat. It moves nothing before that, changes no rhythm, and adds or drops no
+  sound. However long it lasts, each beat is within a millisecond of its place.
+- Whatever is on the pulse is measured in beats, including a phrase that spans a change. The honks,
+  the closing chord, the sun and dusk keep pace, and the picture never jumps. A honk or a swell of
+  the sun's chord is fitted to the tempo that it begins in. Twangs, their ice noises and all pitches
+  are the same at any tempo, and stamps, drips and chimes ring for as long.
+- *Proved:* There's a tick for each beat, from the start of a night until the feet's first stamp,
+  and none at dusk. Only those on a bar line are high ones.
+- You hear the ticks just while Tick is on. They're soft, and have no note. Switching Tick on starts
+  the sound, and after a reload the first touch of a bird does.
+- The beat that you hear is the one that times your plucks. With no hiccup, each tick comes a beat
+  after the last to within a millisecond, even if the sound card runs a little fast or slow. Three
+  seconds after the sound is paused, the page is held up or its tab is hidden, the tick is within
+  20 ms of the beat, and stays so. Sounds may be late or lost meanwhile, but none is added.
 - *Proved:* Given some readings of how far out the synth's clock is, the correction for them is
   within 14 ms of their range. If none is over 14 ms, it's a quarter of a millisecond at most. Where
   the browser's sound buffer is longer than 14 ms, both limits are one buffer.
-- *Only tested:* Taking the readings and making the corrections, and so all that you hear. Three
-  seconds after the sound is paused, the page is held up or its tab is hidden, the tick in the output
-  is within 20 ms of the beat, and stays so. Sounds may be late or lost meanwhile, but none is added.
-  With no hiccup, each tick comes a beat after the last to within a millisecond, even if the sound
-  card runs a little fast or slow.
+- A hidden tab is silent, and its night waits. If the page is held up for over a second, that counts
+  as one second.
 
-**You set the tempo.**
-- *Proved:* A tempo takes effect on the first beat that's over 250 ms later, and moves nothing before
-  that. It changes no rhythm, and adds or drops no sound. However long it lasts, each beat is within
-  a millisecond of its place. From the fourth tap on, Tap gives the tempo in the range that's nearest
-  to the last four.
-- *Only tested:* After 2,000 changes a beat is still a millisecond out at most. Dusk's chimes and the
-  closing chord follow a change, and the walk and the light don't jump.
+### Morning and dusk
 
-**You choose how thick the ice is.**
-- *Proved:* A frozen bird has five, eight or twelve plucks left, less those that it has had, and
-  never under one. A choice takes effect at once, or for the next night if it's made in the morning
-  or at dusk. It frees no bird, refreezes none and changes no rhythm. Going back to the old ice gives
-  each bird what it had. On any ice, a bird begins at the glassiest stage of the thaw, no pluck makes
-  it firmer, and the stages for the rattle and the pop come just when it has one pluck left, and none.
-- *Only tested:* The stages sound glassy, rubbery and then sloshy. Choosing makes no sound. The
-  marks and a screen reader give the plucks left. In any window of at least 320 by 320, a bird's
-  marks are apart, clear of the words, and at least 4 pixels from a neighbour's. At 100 on Usual,
-  three careless nights have the sounds that they had before there was a choice of tempo or ice.
+- *Proved:* Sunrise comes with the pluck that frees the twelfth bird, and never before.
+- *Proved:* The ending starts on the first bar line that's 25 beats or more after sunrise, and by
+  then every bird has been through its rhythm. The birds honk in the order that they left, all
+  twelve sound a chord, and the first to leave has the last word. Then the bank is silent.
+- The painted sun and its own chord follow sunrise. The birds' chord is held, and is over before the
+  last word.
+- *Proved:* If night returns "By itself", dusk comes two bars after the last word. Otherwise only
+  "Bring back the night" or "Refreeze and start over" can bring it. It takes seven and a half beats,
+  and ends with every bird refrozen.
 
-**It can be played in high contrast.**
-- *Only tested:* In a dark theme and a light one, lit marks stand out from the lake and from spent
-  ones. Mute, Tune, the choices and the morning's buttons are plain to see, by night and by day.
+### Saving
 
-**The ice ticks until the feet take over.**
-- *Proved:* There's one tick for each beat, from the start of a night until the feet's first stamp.
-  Only those on a bar line are high ones.
-- *Only tested:* You hear them just while Tick is on, and switching it on starts the sound. A tick is
-  soft and has no note, and a high one sounds higher. A saved piece has none.
-
-**Sunrise comes when the last ankle is free.**
-- *Proved:* It comes at the moment of the pluck that frees the twelfth bird, and never before.
-- *Only tested:* The painted sun and its chord follow that. On a laptop and a phone, the risen sun is
-  as bright at its top as in its middle, the sky has no band, and the stars and their names stand out.
-
-**Even careless playing ends as a piece.**
-- *Proved:* The ending starts on the first bar line that's 25 beats or more after sunrise. By then
-  every bird has been through its rhythm. The birds honk in the order that they left, all twelve
-  sound the chord, and the first to leave has the last word. Then the bank is silent.
-- *Only tested:* The chord is held, and is over before the last word. A hidden tab goes on from where
-  it stopped.
-
-**You choose the scale, the voices and how night returns.**
-- *Proved:* Given a voice, a twang or a honk is made in it. With "By itself", dusk comes two bars
-  after the last word. Otherwise only "Bring back the night" or "Refreeze and start over" can bring
-  it. Dusk ends with every bird refrozen.
-- *Only tested:* The voices that you hear are those that you chose, and each has its own sound.
-
-**A saved piece is what you played.**
+- You can save a piece as a WAV file from the morning's card. Tune can save it from its sunrise
+  until the next, even after night has returned. If the recorder doesn't load, the page says so, and
+  trying again works.
+- The file has every pluck, and each sound has the tempo, ice, scale and voices that it was heard
+  with. It leaves out the ticks, the drizzle, the noises of handling and the notes that try out a
+  choice. It's the same if you played muted, and whenever it's saved after the last word.
 - *Proved:* The night remembers when each pluck was played, and each sound's scale and voices. No
-  later choice alters those, and once night is called no choice alters the night at all. Shortening
-  long rests loses no pluck, cuts only by multiples of four bars, and leaves any rest under 21 beats
-  alone.
-- *Only tested:* Everything about making the file, including that every pluck is in it. In generated
-  nights with no long rests, its sounds match those that were played live, with their tempo, ice,
-  scale and voices. Drips and loudness may differ for 250 ms after a bird's last two plucks, and
-  drips for 250 ms after a change of ice. Shortening a rest changes no rhythm, though it can change
-  which birds are loudest. The file is the same whenever it's saved after the last word, however
-  night has returned. If the recorder doesn't load, the page says so, and trying again works.
+  later choice alters those, and once night is called no choice alters the night at all.
+- *Proved:* A rest of 21 beats or more loses four bars at a time, until it's under 21. No other rest
+  is shortened, and no pluck is lost.
+- That changes no rhythm, though it can change which birds are loudest. A choice from the part of a
+  rest that's cut comes in with the next pluck.
 
-### Where the proofs stop
+### Tune and the picture
 
-- **Your choices.** It's only tested that a choice in Tune or in another tab reaches the night and
-  the synth, that the synth makes its sounds with it, and that it outlasts a reload.
-- **The bank's sounds.** It's only tested that the page sends the honks, drips, stamps and ticks to
-  the synth.
-- **The browser.** Its events and clock, the trip to the synth, the samples and the picture are only
-  tested. The claims in the page's own files trust Stet's experimental model of a page, and no claim
-  says anything of a call that panics.
-- **The 20 ms are tested with sound buffers of up to 10 ms.** Where the browser's is over 14 ms, a
-  slip of under one buffer can't be told from its usual unevenness. The pulse then stays steady, and
-  creeps back by about a millisecond in three seconds. If the very first request to the synth is held
-  up, that's a hiccup. A delay that most of them share is like a speaker's, and isn't allowed for.
-- **A slow screen.** A note can be a frame late. A frame of over 160 ms may lose some of the bank's
-  sounds, which is accepted.
-- **Sounds are sent 250 ms ahead.** So the bank goes on that long after night is called, the tick
-  after it's switched off, and a drip after thicker ice is chosen. A rattle that has begun keeps its
-  three drips.
-- **Rounding.** Each change of tempo moves the pulse by under a nanosecond, so a million of them
-  could add up to a millisecond.
+- Tune has the tempo, Tick, the ice, four scales, three twangs, three honks and two ways for night
+  to return, and lets you start over. At first the tempo is 100, Tick is off, the ice is Usual, and
+  night waits to be called. These choices outlast a reload, but Mute doesn't.
+- A bird has a mark for each pluck that the ice takes, and those that it has left are lit. A screen
+  reader gives the count too. The marks are in one row, or two of six on Thick, and in more where
+  the window is small. In any window of at least 320 by 320, they're apart, clear of the words, and
+  at least 4 pixels from a neighbour's.
+- The stars and the beaks match the honks. The sky shows four bars, with a row for each bird on the
+  bank that has its note's name. Where the rows are close, the names are staggered. By day a veil of
+  night stays behind the stars, with no hard edge, and the sun rises bright in front of it.
+- In a dark or a light high-contrast theme, the lit marks and all the buttons are plain to see, by
+  night and by day. With reduced motion, the drizzle stands still, but the birds still bend.
 
-The sound has been measured, but nobody has yet judged it by ear. The scripts in test/ play the built
-page in Chromium. They check the pitches that come out, the tick, a slow load, a slow screen, other
-keyboard layouts, the mouse's buttons, touches, the notice that there's no sound, the recorder, the
-morning sky and high contrast. Two more take over a minute, so they're run by hand. One saves the
-longest possible piece, and the other plays along with the tick after hiccups, which needs a machine
-that isn't busy.
+## What is proved, and what is only tested
+
+The proofs hold at every tempo and on any ice, and through any changes. They're about which sounds
+are asked for and when, and not about what comes out of the speaker. So even for a proved rule,
+these steps are only tested:
+
+- The browser's events and its clock reach the lake as the right gestures, at the right times.
+- A choice in Tune or in another tab reaches the night and the synth.
+- The page sends the honks, drips, stamps and ticks to the synth, which makes the right samples.
+- The synth takes the readings of its clock, and makes the corrections.
+- The picture and the saved file are made from what was played.
+
+The claims in the page's own files trust Stet's experimental model of a page, and no claim says
+anything of a call that panics.
+
+The tests play the rules with generated nights, measure the synth's samples, and work the page in a
+browser. The scripts in test/ play the built page in Chromium, for what a page test can't reach.
+These two commands run it all:
 
     stet prove --thorough
     stet test --thorough --scripts
-    stet build && SITE=site/tmp/site slow/longest-piece.mjs
+
+Two more scripts take over a minute each, so they're run by hand. One saves the longest possible
+piece. The other plays along with the tick after hiccups, and needs a machine that isn't busy.
+
+    stet build
+    SITE=site/tmp/site slow/longest-piece.mjs
     SITE=site/tmp/site slow/hiccup.mjs
 
 ## Limits
 
-The owner has accepted these.
+**Browsers and sound**
 
+- Stet's pages are experimental, and this one has been tried only in Chromium, with touch and high
+  contrast emulated. The sound has been measured, but nobody has judged it by ear.
+- Sound needs https or localhost, and the page says so if it has neither. It gives the same notice
+  if the synth fails to load, and a reload tries again.
+- A bird thaws even when it can't be heard, as while the page is muted or the synth is loading.
+
+**Timing**
+
+- Keeping the beat adds about 3 ms to some notes. On a slow screen a note can be a frame late, and a
+  frame of over 160 ms may lose some of the bank's sounds.
+- With a sound buffer of over 14 ms, a slip of under one buffer only creeps back, by about a
+  millisecond in three seconds. The 20 ms after a hiccup are tested with buffers of up to 10 ms.
+- Nothing allows for a speaker's delay, or for one that most requests to the synth share. If the
+  very first request is held up, that's a hiccup.
+- The bank's sounds, the drips and the ticks are sent 250 ms ahead. So they go on as they were for
+  that long after a choice, or after night is called, and a tab that's hidden misses those that were
+  on their way. A rattle that has begun keeps its three drips.
+- Each change of tempo moves the pulse by under a nanosecond, so a million could add up to a
+  millisecond.
+
+**Rhythms**
+
+- A rest that rounds to over a bar ends a phrase, even if every pluck is in time.
+- Playing that isn't in time is rounded gap by gap. Exactly even playing stays even, but nearly even
+  playing can limp.
 - The walk is timed from the real release, so two birds that are played together in time can come
   back a bar apart.
-- Playing that isn't in time is rounded gap by gap, so nearly even playing can limp.
-- If the synth fails to load, the page gives its notice about https, and a reload tries again.
+
+**Keeping a piece**
+
+- Reloading or leaving loses the night and any unsaved piece, starting over loses an unfinished
+  night, and the next sunrise replaces an unsaved piece. None of them asks first.
 - Saving needs the server.
-- A dead key keeps its first label.
-- At 320 pixels wide, the title can touch the stars' names.
-- Ice that's chosen in one tab changes another's night.
-- The next sunrise replaces an unsaved piece.
-- The longest file is 585 MB.
-- With a sound buffer of over 14 ms, a slip of under one buffer only creeps back.
-- Fingers don't zoom the page.
-- In a small, squarish window with a keyboard, the keys' labels cover the notes' names.
-
-## What the brief left open
-
-- The bank's feet stamp a bass line on the pulse.
-- A bird's last phrase goes back to a rest of over a bar, or as far as fits in fifteen beats. A last
-  pluck that comes by itself joins the phrase before it, with whole bars cut from the rest between.
-- That phrase is *in time* if each pluck is under a quarter of a note from a different eighth, or
-  each is that near a different sixteenth. It then counts as played exactly on those notes,
-  and the rules on rests and length apply again to them. Exactly even playing at other tempos stays
-  even.
-- A honk or a swell of the sun's chord is fitted to the tempo that it begins in. Stamps, drips and
-  chimes ring on for as long at any tempo. There's no tick at dusk.
-- A bent bird arches its neck, so that its head stays clear of its neighbours'.
-- Where the stars' rows are close, as on a phone, their names are staggered in two or three columns.
-- As day comes, a veil of night stays in the sky behind the stars, and the sun rises in front of it.
-- A bird that has left can't be played. Its key only splashes in the hole.
-- Night returns when you call it, or by itself if you choose that. The birds walk back and refreeze.
-- A hidden tab is silent, and its night waits. Sounds that had begun or been sent ahead are missed.
-- A recording leaves out the drizzle, the noises of handling and the notes that try out a choice.
-- Each sound in it has the scale and voices that it was heard with, so the bank changes 250 ms after
-  a choice. Any choice from the part of a rest that's cut comes in with the next pluck.
-  After the last word, or once night is called, no choice alters the piece.
 - The longest possible piece lasts 51 minutes, on Thick at 60, and its file is 585 MB. Saving it
   takes about 2 GB of memory, which a phone may not have.
-- Reloading or leaving loses the night and any unsaved piece, and "Refreeze and start over" loses an
-  unfinished night. None of them asks first.
-- A bird thaws even when it can't be heard, as while the page is muted, has no sound, or is still
-  loading the synth.
+- For 250 ms after a bird's last two plucks, a file's drips and loudness may differ from what was
+  heard. So may its drips after a choice of ice, since the next pluck brings that in at once.
+- Ice that's chosen in one tab changes another's night.
+
+**The screen and the keys**
+
+- Fingers don't zoom the page.
+- In a small, squarish window with a keyboard, the keys' labels cover the notes' names.
+- At 320 pixels wide, the title can touch the stars' names.
+- A dead key keeps its first label.
 
 ## The code
 
-In site/src, rules/ has the instrument as plain values, audio/ has the synthesizer, and picture/ has
-the layout and the painting. None of those has a var or a view. The files beside them are the page,
-starting from app.stet. Each claim is on the code that it's about, apart from five in
-rules/promises.stet that join the others up from the player's side, and the pulse's lemmas in
-rules/proofs.
+In site/src, rules/ has the instrument as plain values, starting from lake.stet. audio/ has the
+synthesizer, and picture/ has the layout and the painting. None of those has a var or a view. The
+files beside them are the page. app.stet draws it, keyboard.stet and pointer.stet read the gestures,
+and session.stet joins the lake to the clock, the choices and the speaker.
+
+Each claim is on the code that it's about. The exceptions are five in rules/promises.stet, which
+join the others up from the player's side, and the pulse's lemmas in rules/proofs. The tests share
+the helpers in rules/helpers.tests for a lake, player.tests for a page, and audio/ear.tests for
+listening.
+
+Two things look like repetition, and are meant to stay:
+
+- **Claims spell out their numbers,** such as 48 samples to a millisecond or 250 ms ahead, where the
+  code has a constant. A claim that used the constant would change with it, so a slip there would
+  break a promise and still be proved.
+- **Spec functions and the tests' models stay apart from the code that they check,** however alike
+  they look, or one slip would change both. They include `Lake.is_tick`, the pulse's `exact_`
+  functions, audio/ear.tests and the simulation in audio/beat.tests.
 
 The page uses Stet's look, icons, popover and toasts. It leaves out widgets/shortcuts, which runs a
 command as a key goes down, where a bird needs the key's release and its position on the keyboard.
-The tempo is the browser's own slider, since widgets/range_slider has two thumbs.
-The morning's card isn't a widgets/dialog, since a modal would interrupt the end of the piece.
+The tempo is the browser's own slider, since widgets/range_slider has two thumbs. The morning's card
+isn't a widgets/dialog, since a modal would interrupt the end of the piece.
